@@ -1,0 +1,13 @@
+# Notes
+
+## Open questions
+- The spec doesn't say which name a file is charged to. It's the oldest name that the file still has, so making a link to someone's file never takes the charge off their folder.
+- The spec doesn't say how much of a volume to simulate. It's tables of records in memory that count their reads and writes. Files have sizes and no contents, and nothing is saved.
+
+## Rules that must always hold
+1. A folder's bytes, file count and largest file are what I'd get by walking all of it, even with updates pending.
+2. A file with several names is charged to exactly one of them, and the charge moves if that name is removed.
+3. The search for the biggest files never skips a larger file.
+4. Moving a folder shifts its totals whole. Nothing is lost or counted twice, and nothing inside it is opened.
+5. A question opens only the branches that could matter, however big the volume is.
+6. A change that's refused changes nothing.
