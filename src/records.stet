@@ -1,0 +1,54 @@
+// The simulated medium: tables of numbered records, which count each read and write.
+
+// How many records have been read and written. Nothing is cached, so a record that's read twice
+// counts twice. Changing a record in place counts as one write.
+pub data Traffic { reads: Int = 0, writes: Int = 0 }
+
+pub fn Traffic.plus(self, other: Traffic) -> Traffic {
+  Traffic { reads: @reads + other.reads, writes: @writes + other.writes }
+}
+
+// The traffic between an earlier count and this one.
+pub fn Traffic.since(self, earlier: Traffic) -> Traffic {
+  Traffic { reads: @reads - earlier.reads, writes: @writes - earlier.writes }
+}
+
+// The records are private to this module, so no other code can reach one without being counted.
+pub type Table<T: Owned> { records: List<T?>, vacant: List<u32>, pub readonly traffic: Traffic }
+
+pub fn Table.new() -> Table<T> { Table { records: [], vacant: [], traffic: Traffic {} } }
+
+// How many records are in use.
+pub fn Table.count(self) -> Int { @records.size - @vacant.size }
+
+// Stores a record and returns its number, which may be that of one that was removed.
+pub fn Table.add(edit self, take record: T) -> u32 {
+  @traffic.writes += 1
+  if @vacant.pop() is some(number) {
+    @records[number] = record
+    return number
+  }
+
+  number = u32.of(@records.size) else panic("a table holds at most 2^32 records")
+  @records.push(record)
+  number
+}
+
+// Reads a record, and returns what `pick` takes from it.
+pub fn Table.read<T: Owned, R: Owned>(edit self, number: u32, pick: fn(T) -> R) -> R {
+  @traffic.reads += 1
+  pick(@records[number] else panic("a record was read after it was removed"))
+}
+
+// Returns the record itself, to be changed in place.
+pub fn Table.write(edit self, number: u32) -> edit T {
+  @traffic.writes += 1
+  @records[number] else panic("a record was written after it was removed")
+}
+
+pub fn Table.remove(edit self, number: u32) -> T {
+  @traffic.writes += 1
+  record = @records[number].take() else panic("a record was removed twice")
+  @vacant.push(number)
+  record
+}
