@@ -1,0 +1,121 @@
+// The folders' records, and the lazy carrying of their totals.
+//
+// A change is applied to the folder that it happens in, and that folder then waits in its parent's
+// list to be carried. These hold between calls:
+// - A folder's total is that of its own files, plus each child's total less what's pending there.
+// - A child that isn't waiting has nothing pending, and its parent's ranking has its peak.
+// - The parent of a waiting folder is waiting too, unless it's the root.
+// So the waiting lists lead from any folder to all that's pending below it, and to nothing else.
+
+import ./ranking { Peak, Ranking, no_file }
+import ./records { Table, Traffic }
+import ./tally { Tally, Usage }
+
+pub type FolderId = distinct u32
+pub type FileId = distinct u32
+
+pub const root = FolderId(0)
+
+// What a name in a folder stands for.
+pub type Entry = folder(FolderId) | file(FileId)
+
+// Where a name is kept.
+pub data Place { folder: FolderId, slot: u32 }
+
+pub data Folder {
+  place: Place?,                      // Only the root has none.
+  entries: Map<Text, Entry> = Map(),  // An entry's position here is its slot in the ranking.
+  ranking: Ranking = Ranking.new(),
+  tally: Tally = Tally.new(),
+  waiting: List<FolderId> = [],
+  waits_at: u32? = none,  // Its position in its parent's waiting list.
+}
+
+pub type Tree { folders: Table<Folder>, pub readonly waiting_count: Int }
+
+pub fn Tree.new() -> Tree {
+  var folders = Table<Folder>.new()
+  _ = folders.add(Folder { place: none })
+  Tree { folders, waiting_count: 0 }
+}
+
+pub fn Tree.traffic(self) -> Traffic { @folders.traffic }
+
+// Reads a folder's record. Its totals are exact only if nothing in it is waiting.
+pub fn Tree.read<R: Owned>(edit self, id: FolderId, pick: fn(Folder) -> R) -> R {
+  @folders.read(u32(id), pick)
+}
+
+fn Tree.write(edit self, id: FolderId) -> edit Folder { @folders.write(u32(id)) }
+
+// The place that the next entry of a folder will get.
+pub fn Tree.next_place(edit self, id: FolderId) -> Place {
+  Place { folder: id, slot: @read(id, folder => u32(folder.entries.size)) }
+}
+
+// Adds a name that the folder doesn't have yet, with nothing charged to it.
+pub fn Tree.add_entry(edit self, id: FolderId, name: Str, entry: Entry) {
+  edit folder = @write(id)
+  if folder.entries.put(name, entry) is not none { panic("a name was added twice") }
+  folder.ranking.push(no_file)
+}
+
+pub fn Tree.add_folder(edit self, parent: FolderId, name: Str) -> FolderId {
+  place = @next_place(parent)
+  id = FolderId(@folders.add(Folder { place }))
+  @add_entry(parent, name, :folder(id))
+  id
+}
+
+// Changes what's charged to an entry, and leaves the difference pending in its folder.
+pub fn Tree.charge(edit self, place: Place, difference: Usage, peak: Peak) {
+  @write(place.folder).apply(place.slot, difference, peak)
+  @start_waiting(place.folder)
+}
+
+fn Folder.apply(edit self, slot: u32, difference: Usage, peak: Peak) {
+  @tally.add(difference)
+  @ranking.set(slot, peak)
+}
+
+// Leaves a trail up to the first folder that's already waiting, which in a busy branch is this one.
+fn Tree.start_waiting(edit self, changed: FolderId) {
+  var id = changed
+  while @read(id, folder => folder.parent_to_tell()) is some(parent) {
+    edit waiting = @write(parent).waiting
+    position = u32(waiting.size)
+    waiting.push(id)
+    @write(id).waits_at = position
+    @waiting_count += 1
+    id = parent
+  }
+}
+
+fn Folder.parent_to_tell(self) -> FolderId? {
+  if @waits_at is none { @place?.folder } else { none }
+}
+
+// Carries all that's pending below a folder up to it, so that its record is exact. Children go
+// before their parents, so each folder passes up one combined difference.
+pub fn Tree.settle(edit self, top: FolderId) {
+  if @read(top, folder => folder.waiting.is_empty()) { return }
+
+  var id = top
+  loop {
+    edit folder = @write(id)
+    if folder.waiting.pop() is some(child) {
+      id = child
+      continue
+    }
+
+    if id == top { return }
+
+    place = folder.place else panic("the root never waits")
+    difference = folder.tally.take_pending()
+    peak = folder.ranking.peak()
+    folder.waits_at = none
+    @waiting_count -= 1
+    @write(place.folder).apply(place.slot, difference, peak)
+    id = place.folder
+  }
+}

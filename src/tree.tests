@@ -1,0 +1,42 @@
+fn Tree.add_file(edit self, folder: FolderId, name: Str, size: Peak) {
+  place = @next_place(folder)
+  @add_entry(folder, name, :file(FileId(0)))
+  @charge(place, Usage { bytes: size, files: 1 }, size)
+}
+
+// What a folder's record says, without settling it.
+fn Tree.stored(edit self, id: FolderId) -> (Usage, Int) {
+  @read(id, folder => (folder.tally.total, Int(folder.ranking.peak())))
+}
+
+test "differences are combined in their folder until they're carried" {
+  var tree = Tree.new()
+  home = tree.add_folder(root, "home")
+  ann = tree.add_folder(home, "ann")
+  tree.add_file(ann, "essay", 5)
+  tree.add_file(ann, "photo", 70)
+  expect tree.read(ann, folder => folder.tally.pending) == Usage { bytes: 75, files: 2 }
+  expect tree.stored(home) == (Usage {}, no_file)
+
+  tree.settle(root)
+  expect tree.stored(root) == (Usage { bytes: 75, files: 2 }, 70)
+  expect tree.waiting_count == 0
+}
+
+test "settling a folder leaves other branches, and the folders above it, pending" {
+  var tree = Tree.new()
+  staff = tree.add_folder(root, "staff")
+  pupils = tree.add_folder(root, "pupils")
+  ann = tree.add_folder(staff, "ann")
+  bo = tree.add_folder(pupils, "bo")
+  tree.add_file(ann, "marks", 5)
+  tree.add_file(bo, "game", 70)
+
+  tree.settle(staff)
+  expect tree.stored(staff) == (Usage { bytes: 5, files: 1 }, 5)
+  expect tree.stored(pupils) == (Usage {}, no_file)
+  expect tree.stored(root) == (Usage {}, no_file)
+
+  tree.settle(root)
+  expect tree.stored(root) == (Usage { bytes: 75, files: 2 }, 70)
+}
