@@ -31,6 +31,12 @@ pub data Folder {
   waits_at: u32? = none,  // Its position in its parent's waiting list.
 }
 
+// Returns a name's slot, and what it stands for.
+pub fn Folder.find(self, name: Str) -> (u32, Entry)? {
+  slot = try @entries.position(name)
+  (u32(slot), @entries.value_at(slot))
+}
+
 pub type Tree { folders: Table<Folder>, pub readonly waiting_count: Int }
 
 pub fn Tree.new() -> Tree {

@@ -1,0 +1,69 @@
+// Follows paths through the tree, and says why one is refused.
+
+import ./tree { Entry, FolderId, Place, Tree, root }
+
+pub table Reason | message: Str {
+  bad_path       | "not a path of the form /folder/name"
+  missing        | "no such file or folder"
+  exists         | "the name is taken"
+  not_a_folder   | "not a folder"
+  not_a_file     | "not a file"
+  too_large      | "the volume would hold more bytes than an Int can count"
+}
+
+pub data Error { reason: Reason, path: Text }
+
+Error is Shown {
+  fn text(self) -> LogLine { "{@path}: {@reason.message}" }
+}
+
+// Only the root has no place.
+pub data Found { entry: Entry, place: Place? }
+
+// A name that a folder doesn't have.
+pub data Vacancy { folder: FolderId, name: Str }
+
+pub type Target = found(Found) | vacant(Vacancy)
+
+// Each path has one spelling. Otherwise "/home/{user}" would mean all of /home for a user's name
+// that's empty or a dot, and the whole volume for two dots.
+fn is_path(path: Str) -> Bool {
+  names = path.strip_prefix("/") else return false
+  names.is_empty() or names.split('/').all(name => name != "" and name != "." and name != "..")
+}
+
+// Reads one folder for each name in the path. Only the last name may be missing.
+pub fn follow(edit tree: Tree, path: Str) -> Target {
+  if not is_path(path) { fail Error { reason: :bad_path, path } }
+
+  var found = Found { entry: :folder(root), place: none }
+  var rest = if path == "/" { none } else { path.strip_prefix("/") }
+  while rest is some(names) {
+    (name, after) = names.cut('/')
+    :folder(id) = found.entry else fail Error { reason: :not_a_folder, path }
+    (slot, entry) = tree.read(id, folder => folder.find(name)) else {
+      if after is not none { fail Error { reason: :missing, path } }
+      return :vacant(Vacancy { folder: id, name })
+    }
+
+    found = Found { entry, place: Place { folder: id, slot } }
+    rest = after
+  }
+
+  :found(found)
+}
+
+pub fn find(edit tree: Tree, path: Str) -> Found {
+  :found(found) = follow(edit tree, path) else fail Error { reason: :missing, path }
+  found
+}
+
+pub fn find_folder(edit tree: Tree, path: Str) -> FolderId {
+  :folder(id) = find(edit tree, path).entry else fail Error { reason: :not_a_folder, path }
+  id
+}
+
+pub fn find_vacancy(edit tree: Tree, path: Str) -> Vacancy {
+  :vacant(vacancy) = follow(edit tree, path) else fail Error { reason: :exists, path }
+  vacancy
+}
