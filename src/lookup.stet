@@ -2,19 +2,21 @@
 
 import ./tree { Entry, FolderId, Place, Tree, root }
 
-pub table Reason | message: Str {
-  bad_path       | "not a path of the form /folder/name"
-  missing        | "no such file or folder"
-  exists         | "the name is taken"
-  not_a_folder   | "not a folder"
-  not_a_file     | "not a file"
-  too_large      | "the volume would hold more bytes than an Int can count"
-}
+pub type Reason = bad_path | missing | exists | not_a_folder | not_a_file | too_large
 
 pub data Error { reason: Reason, path: Text }
 
 Error is Shown {
-  fn text(self) -> LogLine { "{@path}: {@reason.message}" }
+  fn text(self) -> LogLine {
+    match @reason {
+      :bad_path => "{@path} isn't a path of the form /folder/name"
+      :missing => "{@path}: no such file or folder"
+      :exists => "{@path} already exists"
+      :not_a_folder => "{@path} has a file where a folder is needed"
+      :not_a_file => "{@path} is a folder"
+      :too_large => "{@path} would take the volume past 2^63 - 1 bytes"
+    }
+  }
 }
 
 // Only the root has no place.

@@ -1,0 +1,63 @@
+fn school(batch_size: BatchSize = 1024) -> Volume {
+  var volume = Volume.new(batch_size)
+  for path in ["/home", "/home/ann", "/home/ann/art", "/home/bo"] { volume.make_folder(path) }
+  volume.write("/home/ann/essay", 10)
+  volume.write("/home/ann/art/film", 900)
+  volume.write("/home/bo/song", 50)
+  volume
+}
+
+test "totals are exact while updates are pending" {
+  var volume = school()
+  expect volume.pending() == 4
+  expect volume.totals("/home/ann") == Totals { bytes: 910, files: 2, largest: 900 }
+  expect volume.pending() == 3
+  expect volume.totals("/") == Totals { bytes: 960, files: 3, largest: 900 }
+  expect volume.pending() == 0
+}
+
+test "when the largest file shrinks, the next largest is found in another branch" {
+  var volume = school()
+  volume.flush()
+  volume.write("/home/ann/art/film", 1)
+  expect volume.totals("/") == Totals { bytes: 61, files: 3, largest: 50 }
+}
+
+test "an empty file isn't the same as no file" {
+  var volume = Volume.new()
+  expect volume.totals("/") == Totals { bytes: 0, files: 0, largest: none }
+  volume.write("/empty", 0)
+  expect volume.totals("/") == Totals { bytes: 0, files: 1, largest: 0 }
+}
+
+test "a full batch is carried without being asked" {
+  expect school(batch_size: 5).pending() == 4
+  expect school(batch_size: 4).pending() == 0
+}
+
+test "a refusal names its path and its reason" {
+  var volume = school()
+  expect volume.write("/home", 1) fails Error { reason: :not_a_file, path: "/home" }
+  expect volume.write("/home/bo/song/x", 1) fails Error { reason: :not_a_folder, .. }
+  expect volume.totals("/home/bo/song") fails Error { reason: :not_a_folder, .. }
+  expect volume.make_folder("/home/bo/song") fails Error { reason: :exists, .. }
+  expect "{Error { reason: :missing, path: "/etc" }}" == `"/etc": no such file or folder`
+}
+
+test "the volume fills to the largest Int and no further" {
+  var volume = school()
+  volume.write("/home/bo/song", Int.max_value() - 910)
+  expect volume.write("/more", 1) fails Error { reason: :too_large, .. }
+  expect volume.write("/home/ann/essay", 11) fails Error { reason: :too_large, .. }
+  expect volume.totals("/").bytes == Int.max_value()
+}
+
+test "a sum survives hearing of growth before the shrinking that made room for it" {
+  var volume = Volume.new()
+  volume.make_folder("/old")
+  volume.write("/old/image", Int.max_value())
+  volume.flush()
+  volume.write("/old/image", 0)
+  volume.write("/image", Int.max_value())
+  expect volume.totals("/").bytes == Int.max_value()
+}

@@ -1,0 +1,36 @@
+// The files' records, and the charges that they make to the tree.
+
+import ./records { Table, Traffic }
+import ./tally { Usage }
+import ./tree { FileId, FolderId, Place, Tree }
+
+pub type ByteCount = Int where it >= 0
+
+type File { size: ByteCount, charged_to: Place }
+
+// `bytes` is the sum of all the files' sizes, and is never behind.
+pub type Files { files: Table<File>, bytes: ByteCount }
+
+pub fn Files.new() -> Files { Files { files: Table.new(), bytes: 0 } }
+
+pub fn Files.traffic(self) -> Traffic { @files.traffic }
+
+pub fn Files.size(edit self, id: FileId) -> ByteCount { @files.read(u32(id), file => file.size) }
+
+// Whether the volume's total would still fit in an Int, and so every folder's would.
+pub fn Files.has_room(self, growth: Int) -> Bool { growth <= Int.max_value() - @bytes }
+
+pub fn Files.create(edit self, edit tree: Tree, folder: FolderId, name: Str, size: ByteCount) {
+  place = tree.next_place(folder)
+  id = FileId(@files.add(File { size, charged_to: place }))
+  @bytes += size
+  tree.add_entry(folder, name, :file(id))
+  tree.charge(place, Usage { bytes: size, files: 1 }, size)
+}
+
+pub fn Files.resize(edit self, edit tree: Tree, id: FileId, size: ByteCount) {
+  edit file = @files.write(u32(id))
+  growth = size - replace(edit file.size, size)
+  @bytes += growth
+  tree.charge(file.charged_to, Usage { bytes: growth }, size)
+}
