@@ -1,0 +1,89 @@
+// Runs random histories on a real volume and a plain one, which have to agree after every step.
+
+import foldersizes { Error, Reason, Volume }
+import random { Rng }
+import ./plain { Plain }
+
+type Step = make_folder(Text) | write(Text, Int) | ask(Text) | flush
+
+// Usually a name of the kind that's asked for, and sometimes any name, so that steps get refused.
+fn pick(edit rng: Rng, model: Plain, wanted: fn(plain.Name) -> Bool) -> Text {
+  names = if rng.below(10) == 0 { model.names } else { model.names.filter(wanted) }
+  rng.choice(names)?.path else "/"
+}
+
+// Many sizes tie, some are zero, and a few fill the volume.
+fn random_size(edit rng: Rng) -> Int {
+  match rng.below(20) {
+    0 => Int.max_value() - rng.below(20_000)
+    1..=8 => rng.below(3)
+    else => rng.below(1000)
+  }
+}
+
+fn random_step(edit rng: Rng, model: Plain) -> Step {
+  folder = pick(edit rng, model, name => name.file is none)
+  file = pick(edit rng, model, name => name.file is not none)
+  fresh = "{folder.trim_suffix("/")}/{rng.below(12)}"
+  match rng.below(40) {
+    0 => :flush
+    1..=4 => :ask(folder)
+    5..=10 => :make_folder(fresh)
+    11..=17 => :write(fresh, random_size(edit rng))
+    else => :write(file, random_size(edit rng))
+  }
+}
+
+// These two return the reason that a step was refused, if it was.
+fn run_real(edit volume: Volume, step: Step) -> Reason? {
+  {
+    match step {
+      :make_folder(path) => volume.make_folder(path)
+      :write(path, size) => volume.write(path, size)
+      :ask(path) => _ = volume.totals(path)
+      :flush => volume.flush()
+    }
+  } catch error {
+    return error.reason
+  }
+
+  none
+}
+
+fn run_plain(edit model: Plain, step: Step) -> Reason? {
+  {
+    match step {
+      :make_folder(path) => model.make_folder(path)
+      :write(path, size) => model.write(path, size)
+      :ask(path) => _ = model.totals(path)
+      :flush => {}
+    }
+  } catch reason {
+    return reason
+  }
+
+  none
+}
+
+// Each question goes to a copy, or it would carry the updates that the next should find pending.
+fn expect_same_folder(volume: Volume, model: Plain, path: Str) {
+  var asked = copy volume
+  expect asked.totals(path) == model.totals(path)
+}
+
+test "every answer equals a full walk, whatever is pending" (seed: u64) {
+  var rng = random.new(seed)
+  batch_size = [1, 4, 1024, 1024][rng.below(4)]
+  var volume = Volume.new(batch_size), model = Plain {}
+  for _ in 0..120 {
+    step = random_step(edit rng, model)
+    expect run_real(edit volume, step) == run_plain(edit model, step)
+    expect volume.pending() < batch_size
+    for name in model.names {
+      if name.file is none { expect_same_folder(volume, model, name.path) }
+    }
+  }
+
+  volume.flush()
+  expect volume.pending() == 0
+}

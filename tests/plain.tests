@@ -1,0 +1,71 @@
+// A plain volume, written from the spec: a list of whole paths that every question walks in full.
+// It shares the package's types for answers, and none of its code.
+
+import foldersizes { Reason, Totals }
+
+// `file` is a position in `sizes`, or none for a folder.
+pub data Name { path: Text, file: Int? }
+
+// The names are in the order that they were made.
+pub data Plain { names: List<Name> = [Name { path: "/", file: none }], sizes: List<Int> = [] }
+
+fn is_inside(path: Str, folder: Str) -> Bool {
+  path != folder and (folder == "/" or path.starts_with("{folder}/"))
+}
+
+fn parent_of(path: Str) -> Str {
+  (parent, _) = path.cut_last('/')
+  if parent == "" { "/" } else { parent }
+}
+
+fn Plain.find(self, path: Str) -> Name {
+  if @names.any(name => name.file is not none and is_inside(path, name.path)) {
+    fail Reason.not_a_folder
+  }
+
+  @names.first_where(name => name.path == path) else fail Reason.missing
+}
+
+fn Plain.has(self, path: Str) -> Bool { @names.any(name => name.path == path) }
+
+fn Plain.file(self, path: Str) -> Int { @find(path).file else fail Reason.not_a_file }
+
+fn Plain.check_folder(self, path: Str) {
+  if @find(path).file is not none { fail Reason.not_a_folder }
+}
+
+fn Plain.check_vacant(self, path: Str) {
+  if @has(path) { fail Reason.exists }
+  @check_folder(parent_of(path))
+}
+
+fn Plain.check_room(self, growth: Int) {
+  if @totals("/").bytes.checked_add(growth) is none { fail Reason.too_large }
+}
+
+// The size that's charged to a name, if any is.
+fn Plain.charge(self, name: Name) -> Int? { @sizes[try name.file] }
+
+pub fn Plain.make_folder(edit self, path: Str) {
+  @check_vacant(path)
+  @names.push(Name { path, file: none })
+}
+
+pub fn Plain.write(edit self, path: Str, size: Int) {
+  if @has(path) {
+    file = @file(path)
+    @check_room(size - @sizes[file])
+    @sizes[file] = size
+  } else {
+    @check_vacant(path)
+    @check_room(size)
+    @names.push(Name { path, file: @sizes.size })
+    @sizes.push(size)
+  }
+}
+
+pub fn Plain.totals(self, path: Str) -> Totals {
+  @check_folder(path)
+  sizes = @names.filter(name => is_inside(name.path, path)).filter_map(name => @charge(name))
+  Totals { bytes: sizes.sum(), files: sizes.size, largest: sizes.max() }
+}
