@@ -7,6 +7,7 @@ pub module
 
 import ./src/files { Files }
 import ./src/lookup
+import ./src/names
 import ./src/records
 import ./src/tree { Folder, Tree, root }
 
@@ -50,6 +51,25 @@ pub fn Volume.write(edit self, path: Str, size: ByteCount) fails Error {
     }
   }
 
+  @flush_if_due()
+}
+
+// Removes a file or an empty folder.
+pub fn Volume.remove(edit self, path: Str) fails Error {
+  (place, entry) = lookup.find_name(edit @tree, path)
+  if entry is :folder(id) and not @tree.read(id, folder => folder.entries.is_empty()) {
+    fail Error { reason: :not_empty, path }
+  }
+
+  names.remove(edit @tree, edit @files, place, entry)
+  @flush_if_due()
+}
+
+// Like `remove`, but a folder goes with all that's in it.
+pub fn Volume.remove_all(edit self, path: Str) fails Error {
+  (place, entry) = lookup.find_name(edit @tree, path)
+  if entry is :folder(id) { names.empty_folder(edit @tree, edit @files, id) }
+  names.remove(edit @tree, edit @files, place, entry)
   @flush_if_due()
 }
 

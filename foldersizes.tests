@@ -61,3 +61,19 @@ test "a sum survives hearing of growth before the shrinking that made room for i
   volume.write("/image", Int.max_value())
   expect volume.totals("/").bytes == Int.max_value()
 }
+
+test "a folder can be removed while the removal of its last file is pending" {
+  var volume = school()
+  volume.flush()
+  expect volume.remove("/home/ann/art") fails Error { reason: :not_empty, .. }
+  volume.remove("/home/ann/art/film")
+  volume.remove("/home/ann/art")
+  expect volume.totals("/") == Totals { bytes: 60, files: 2, largest: 50 }
+}
+
+test "a whole branch can be removed, but not the root" {
+  var volume = school(each(1, 1024))
+  expect volume.remove_all("/") fails Error { reason: :is_root, .. }
+  volume.remove_all("/home/ann")
+  expect volume.totals("/") == Totals { bytes: 50, files: 1, largest: 50 }
+}

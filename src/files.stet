@@ -1,5 +1,6 @@
 // The files' records, and the charges that they make to the tree.
 
+import ./ranking { no_file }
 import ./records { Table, Traffic }
 import ./tally { Usage }
 import ./tree { FileId, FolderId, Place, Tree }
@@ -21,11 +22,10 @@ pub fn Files.size(edit self, id: FileId) -> ByteCount { @files.read(u32(id), fil
 pub fn Files.has_room(self, growth: Int) -> Bool { growth <= Int.max_value() - @bytes }
 
 pub fn Files.create(edit self, edit tree: Tree, folder: FolderId, name: Str, size: ByteCount) {
-  place = tree.next_place(folder)
-  id = FileId(@files.add(File { size, charged_to: place }))
+  file = File { size, charged_to: tree.next_place(folder) }
+  tree.add_entry(folder, name, :file(FileId(@files.add(file))))
   @bytes += size
-  tree.add_entry(folder, name, :file(id))
-  tree.charge(place, Usage { bytes: size, files: 1 }, size)
+  file.charge(edit tree)
 }
 
 pub fn Files.resize(edit self, edit tree: Tree, id: FileId, size: ByteCount) {
@@ -33,4 +33,24 @@ pub fn Files.resize(edit self, edit tree: Tree, id: FileId, size: ByteCount) {
   growth = size - replace(edit file.size, size)
   @bytes += growth
   tree.charge(file.charged_to, Usage { bytes: growth }, size)
+}
+
+// Takes the charge off a name that's about to be removed, and deletes its file.
+pub fn Files.release(edit self, edit tree: Tree, id: FileId) {
+  file = @files.remove(u32(id))
+  @bytes -= file.size
+  file.refund(edit tree)
+}
+
+// Records that a file's name has shifted to another slot of the same folder.
+pub fn Files.relocate(edit self, id: FileId, place: Place) {
+  @files.write(u32(id)).charged_to = place
+}
+
+fn File.charge(self, edit tree: Tree) {
+  tree.charge(@charged_to, Usage { bytes: @size, files: 1 }, @size)
+}
+
+fn File.refund(self, edit tree: Tree) {
+  tree.charge(@charged_to, Usage { bytes: -@size, files: -1 }, no_file)
 }

@@ -2,7 +2,15 @@
 
 import ./tree { Entry, FolderId, Place, Tree, root }
 
-pub type Reason = bad_path | missing | exists | not_a_folder | not_a_file | too_large
+pub type Reason =
+  | bad_path
+  | missing
+  | exists
+  | not_a_folder
+  | not_a_file
+  | not_empty
+  | is_root
+  | too_large
 
 pub data Error { reason: Reason, path: Text }
 
@@ -14,6 +22,8 @@ Error is Shown {
       :exists => "{@path} already exists"
       :not_a_folder => "{@path} has a file where a folder is needed"
       :not_a_file => "{@path} is a folder"
+      :not_empty => "{@path} isn't empty"
+      :is_root => "the root has to stay where it is"
       :too_large => "{@path} would take the volume past 2^63 - 1 bytes"
     }
   }
@@ -63,6 +73,13 @@ pub fn find(edit tree: Tree, path: Str) -> Found {
 pub fn find_folder(edit tree: Tree, path: Str) -> FolderId {
   :folder(id) = find(edit tree, path).entry else fail Error { reason: :not_a_folder, path }
   id
+}
+
+// Finds a name that's kept in some folder, as all are but the root's.
+pub fn find_name(edit tree: Tree, path: Str) -> (Place, Entry) {
+  found = find(edit tree, path)
+  place = found.place else fail Error { reason: :is_root, path }
+  (place, found.entry)
 }
 
 pub fn find_vacancy(edit tree: Tree, path: Str) -> Vacancy {

@@ -26,3 +26,7 @@ pub fn Tally.add(edit self, difference: Usage) {
 
 // Returns the combined difference, which the caller has to add to the parent.
 pub fn Tally.take_pending(edit self) -> Usage { replace(edit @pending, Usage {}) }
+
+// Returns the difference that undoes all that the parent has been given. The whole total is then
+// pending, for whichever parent comes next.
+pub fn Tally.withdraw(edit self) -> Usage { replace(edit @pending, @total).minus(@total) }

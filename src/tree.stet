@@ -37,6 +37,11 @@ pub fn Folder.find(self, name: Str) -> (u32, Entry)? {
   (u32(slot), @entries.value_at(slot))
 }
 
+pub fn Folder.last_entry(self) -> (u32, Entry)? {
+  if @entries.is_empty() { return none }
+  (u32(@entries.size - 1), @entries.value_at(@entries.size - 1))
+}
+
 pub type Tree { folders: Table<Folder>, pub readonly waiting_count: Int }
 
 pub fn Tree.new() -> Tree {
@@ -73,6 +78,33 @@ pub fn Tree.add_folder(edit self, parent: FolderId, name: Str) -> FolderId {
   id
 }
 
+// Removes a name that has nothing charged to it. If the folder's last entry shifts into its slot,
+// this returns that entry.
+pub fn Tree.remove_entry(edit self, place: Place) -> Entry? {
+  edit folder = @write(place.folder)
+  folder.entries.swap_remove(folder.entries.key_at(place.slot))
+  folder.ranking.swap_remove(place.slot)
+  if place.slot < folder.entries.size { folder.entries.value_at(place.slot) } else { none }
+}
+
+// Deletes the record of an empty folder, whose name is about to be removed.
+pub fn Tree.remove_folder(edit self, id: FolderId) {
+  @leave_parent(id)
+  _ = @folders.remove(u32(id))
+}
+
+// Records that a folder's name is in another place.
+pub fn Tree.relocate(edit self, id: FolderId, place: Place) { @write(id).place = place }
+
+// Takes back all that a folder has given its parent, and stops waiting there.
+fn Tree.leave_parent(edit self, id: FolderId) {
+  edit folder = @write(id)
+  place = folder.place else panic("the root has no parent to leave")
+  difference = folder.tally.withdraw()
+  if folder.waits_at.take() is some(position) { @stop_waiting(place.folder, position) }
+  @charge(place, difference, no_file)
+}
+
 // Changes what's charged to an entry, and leaves the difference pending in its folder.
 pub fn Tree.charge(edit self, place: Place, difference: Usage, peak: Peak) {
   @write(place.folder).apply(place.slot, difference, peak)
@@ -99,6 +131,13 @@ fn Tree.start_waiting(edit self, changed: FolderId) {
 
 fn Folder.parent_to_tell(self) -> FolderId? {
   if @waits_at is none { @place?.folder } else { none }
+}
+
+fn Tree.stop_waiting(edit self, parent: FolderId, position: u32) {
+  @waiting_count -= 1
+  edit waiting = @write(parent).waiting
+  waiting.swap_remove(position)
+  if waiting.get(position) is some(shifted) { @write(shifted).waits_at = position }
 }
 
 // Carries all that's pending below a folder up to it, so that its record is exact. Children go

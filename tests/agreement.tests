@@ -4,7 +4,13 @@ import foldersizes { Error, Reason, Volume }
 import random { Rng }
 import ./plain { Plain }
 
-type Step = make_folder(Text) | write(Text, Int) | ask(Text) | flush
+type Step =
+  | make_folder(Text)
+  | write(Text, Int)
+  | remove(Text)
+  | remove_all(Text)
+  | ask(Text)
+  | flush
 
 // Usually a name of the kind that's asked for, and sometimes any name, so that steps get refused.
 fn pick(edit rng: Rng, model: Plain, wanted: fn(plain.Name) -> Bool) -> Text {
@@ -30,6 +36,9 @@ fn random_step(edit rng: Rng, model: Plain) -> Step {
     1..=4 => :ask(folder)
     5..=10 => :make_folder(fresh)
     11..=17 => :write(fresh, random_size(edit rng))
+    18..=20 => :remove(file)
+    21 => :remove(folder)
+    22 => :remove_all(folder)
     else => :write(file, random_size(edit rng))
   }
 }
@@ -40,6 +49,8 @@ fn run_real(edit volume: Volume, step: Step) -> Reason? {
     match step {
       :make_folder(path) => volume.make_folder(path)
       :write(path, size) => volume.write(path, size)
+      :remove(path) => volume.remove(path)
+      :remove_all(path) => volume.remove_all(path)
       :ask(path) => _ = volume.totals(path)
       :flush => volume.flush()
     }
@@ -55,6 +66,8 @@ fn run_plain(edit model: Plain, step: Step) -> Reason? {
     match step {
       :make_folder(path) => model.make_folder(path)
       :write(path, size) => model.write(path, size)
+      :remove(path) => model.remove(path)
+      :remove_all(path) => model.remove_all(path)
       :ask(path) => _ = model.totals(path)
       :flush => {}
     }

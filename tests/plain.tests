@@ -64,6 +64,16 @@ pub fn Plain.write(edit self, path: Str, size: Int) {
   }
 }
 
+pub fn Plain.remove(edit self, path: Str) {
+  if path != "/" and @names.any(name => is_inside(name.path, path)) { fail Reason.not_empty }
+  @remove_all(path)
+}
+
+pub fn Plain.remove_all(edit self, path: Str) {
+  if @find(path).path == "/" { fail Reason.is_root }
+  @names.retain(name => name.path != path and not is_inside(name.path, path))
+}
+
 pub fn Plain.totals(self, path: Str) -> Totals {
   @check_folder(path)
   sizes = @names.filter(name => is_inside(name.path, path)).filter_map(name => @charge(name))

@@ -1,0 +1,41 @@
+// Changes to names, which have to keep the folders' and the files' records in step.
+
+import ./files { Files }
+import ./tree { Entry, FolderId, Place, Tree }
+
+// Removes the name of a file or of an empty folder.
+pub fn remove(edit tree: Tree, edit files: Files, place: Place, entry: Entry) {
+  match entry {
+    :folder(id) => tree.remove_folder(id)
+    :file(id) => files.release(edit tree, id)
+  }
+
+  vacate(edit tree, edit files, place)
+}
+
+// Removes all that's in a folder. It's a loop, so that no tree is too deep for the stack.
+pub fn empty_folder(edit tree: Tree, edit files: Files, top: FolderId) {
+  var entered = List<(Place, Entry)>(), id = top
+  loop {
+    if tree.read(id, folder => folder.last_entry()) is some((slot, entry)) {
+      entered.push((Place { folder: id, slot }, entry))
+      if entry is :folder(child) {
+        id = child
+        continue
+      }
+    }
+
+    (place, leaf) = entered.pop() else return
+    remove(edit tree, edit files, place, leaf)
+    id = place.folder
+  }
+}
+
+// Frees a slot, and tells the record of the entry that fills it.
+fn vacate(edit tree: Tree, edit files: Files, place: Place) {
+  shifted = tree.remove_entry(place) else return
+  match shifted {
+    :folder(id) => tree.relocate(id, place)
+    :file(id) => files.relocate(id, place)
+  }
+}
