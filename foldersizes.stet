@@ -54,6 +54,19 @@ pub fn Volume.write(edit self, path: Str, size: ByteCount) fails Error {
   @flush_if_due()
 }
 
+// Moves or renames a file or a folder to a path that's free. A folder's totals shift whole, so the
+// cost doesn't depend on what's in it.
+pub fn Volume.move(edit self, path: Str, new_path: Str) fails Error {
+  (place, entry) = lookup.find_name(edit @tree, path)
+  vacancy = lookup.find_vacancy(edit @tree, new_path)
+  if entry is :folder(id) and @tree.is_within(vacancy.folder, id) {
+    fail Error { reason: :inside_itself, path: new_path }
+  }
+
+  names.move(edit @tree, edit @files, place, entry, vacancy)
+  @flush_if_due()
+}
+
 // Removes a file or an empty folder.
 pub fn Volume.remove(edit self, path: Str) fails Error {
   (place, entry) = lookup.find_name(edit @tree, path)

@@ -77,3 +77,23 @@ test "a whole branch can be removed, but not the root" {
   volume.remove_all("/home/ann")
   expect volume.totals("/") == Totals { bytes: 50, files: 1, largest: 50 }
 }
+
+test "a folder takes its totals and its pending updates with it" {
+  var volume = school()
+  volume.make_folder("/alumni")
+  volume.flush()
+  volume.write("/home/ann/art/film", 700)
+  volume.write("/home/ann/essay", 20)
+  volume.move("/home/ann", "/alumni/ann")
+  expect volume.totals("/home") == Totals { bytes: 50, files: 1, largest: 50 }
+  expect volume.totals("/alumni") == Totals { bytes: 720, files: 2, largest: 700 }
+  expect volume.totals("/") == Totals { bytes: 770, files: 3, largest: 700 }
+}
+
+test "a move never cuts a folder off from the root, or replaces anything" {
+  var volume = school()
+  inner = each("/home/ann/old", "/home/ann/art/old")
+  expect volume.move("/home/ann", inner) fails Error { reason: :inside_itself, .. }
+  expect volume.move("/home/bo/song", "/home/ann/essay") fails Error { reason: :exists, .. }
+  expect volume.move("/home/ann", "/home/anna") succeeds
+}

@@ -42,6 +42,13 @@ pub fn Files.release(edit self, edit tree: Tree, id: FileId) {
   file.refund(edit tree)
 }
 
+pub fn Files.move_charge(edit self, edit tree: Tree, id: FileId, place: Place) {
+  edit file = @files.write(u32(id))
+  file.refund(edit tree)
+  file.charged_to = place
+  file.charge(edit tree)
+}
+
 // Records that a file's name has shifted to another slot of the same folder.
 pub fn Files.relocate(edit self, id: FileId, place: Place) {
   @files.write(u32(id)).charged_to = place

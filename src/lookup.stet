@@ -10,6 +10,7 @@ pub type Reason =
   | not_a_file
   | not_empty
   | is_root
+  | inside_itself
   | too_large
 
 pub data Error { reason: Reason, path: Text }
@@ -24,6 +25,7 @@ Error is Shown {
       :not_a_file => "{@path} is a folder"
       :not_empty => "{@path} isn't empty"
       :is_root => "the root has to stay where it is"
+      :inside_itself => "{@path} is inside the folder that would be moved there"
       :too_large => "{@path} would take the volume past 2^63 - 1 bytes"
     }
   }

@@ -1,6 +1,7 @@
 // Changes to names, which have to keep the folders' and the files' records in step.
 
 import ./files { Files }
+import ./lookup { Vacancy }
 import ./tree { Entry, FolderId, Place, Tree }
 
 // Removes the name of a file or of an empty folder.
@@ -29,6 +30,18 @@ pub fn empty_folder(edit tree: Tree, edit files: Files, top: FolderId) {
     remove(edit tree, edit files, place, leaf)
     id = place.folder
   }
+}
+
+pub fn move(edit tree: Tree, edit files: Files, source: Place, entry: Entry, to: Vacancy) {
+  place = tree.next_place(to.folder)
+  tree.add_entry(to.folder, to.name, entry)
+  match entry {
+    :folder(id) => tree.move_folder(id, place)
+    :file(id) => files.move_charge(edit tree, id, place)
+  }
+
+  // This comes last, since a rename within one folder shifts the new name into the old slot.
+  vacate(edit tree, edit files, source)
 }
 
 // Frees a slot, and tells the record of the entry that fills it.

@@ -93,6 +93,23 @@ pub fn Tree.remove_folder(edit self, id: FolderId) {
   _ = @folders.remove(u32(id))
 }
 
+// Gives a folder a new parent. What's waiting inside it stays as it is, and goes along.
+pub fn Tree.move_folder(edit self, id: FolderId, place: Place) {
+  @leave_parent(id)
+  @relocate(id, place)
+  @start_waiting(id)
+}
+
+// Whether `inner` is `outer`, or is somewhere inside it.
+pub fn Tree.is_within(edit self, inner: FolderId, outer: FolderId) -> Bool {
+  var id = inner
+  while id != outer {
+    id = @read(id, folder => folder.place?.folder) else return false
+  }
+
+  true
+}
+
 // Records that a folder's name is in another place.
 pub fn Tree.relocate(edit self, id: FolderId, place: Place) { @write(id).place = place }
 

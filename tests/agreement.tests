@@ -7,6 +7,7 @@ import ./plain { Plain }
 type Step =
   | make_folder(Text)
   | write(Text, Int)
+  | move(Text, Text)
   | remove(Text)
   | remove_all(Text)
   | ask(Text)
@@ -39,6 +40,8 @@ fn random_step(edit rng: Rng, model: Plain) -> Step {
     18..=20 => :remove(file)
     21 => :remove(folder)
     22 => :remove_all(folder)
+    23..=25 => :move(file, fresh)
+    26..=29 => :move(pick(edit rng, model, name => name.file is none), fresh)
     else => :write(file, random_size(edit rng))
   }
 }
@@ -49,6 +52,7 @@ fn run_real(edit volume: Volume, step: Step) -> Reason? {
     match step {
       :make_folder(path) => volume.make_folder(path)
       :write(path, size) => volume.write(path, size)
+      :move(path, new_path) => volume.move(path, new_path)
       :remove(path) => volume.remove(path)
       :remove_all(path) => volume.remove_all(path)
       :ask(path) => _ = volume.totals(path)
@@ -66,6 +70,7 @@ fn run_plain(edit model: Plain, step: Step) -> Reason? {
     match step {
       :make_folder(path) => model.make_folder(path)
       :write(path, size) => model.write(path, size)
+      :move(path, new_path) => model.move(path, new_path)
       :remove(path) => model.remove(path)
       :remove_all(path) => model.remove_all(path)
       :ask(path) => _ = model.totals(path)

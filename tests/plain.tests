@@ -64,6 +64,17 @@ pub fn Plain.write(edit self, path: Str, size: Int) {
   }
 }
 
+pub fn Plain.move(edit self, path: Str, new_path: Str) {
+  if @find(path).path == "/" { fail Reason.is_root }
+  @check_vacant(new_path)
+  if is_inside(new_path, path) { fail Reason.inside_itself }
+  for edit name in @names {
+    if name.path == path or is_inside(name.path, path) {
+      name.path = new_path + name.path.trim_prefix(path)
+    }
+  }
+}
+
 pub fn Plain.remove(edit self, path: Str) {
   if path != "/" and @names.any(name => is_inside(name.path, path)) { fail Reason.not_empty }
   @remove_all(path)
