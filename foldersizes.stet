@@ -9,7 +9,7 @@ import ./src/files { Files }
 import ./src/lookup
 import ./src/names
 import ./src/records
-import ./src/tree { Folder, Tree, root }
+import ./src/tree { FileId, Folder, Tree, root }
 
 pub type ByteCount = files.ByteCount
 pub type Error = lookup.Error
@@ -36,7 +36,7 @@ pub fn Volume.make_folder(edit self, path: Str) fails Error {
   _ = @tree.add_folder(vacancy.folder, vacancy.name)
 }
 
-// Sets the size of a file, and creates it if it's missing.
+// Sets the size of a file, through any of its names. It creates the file if it's missing.
 pub fn Volume.write(edit self, path: Str, size: ByteCount) fails Error {
   match lookup.follow(edit @tree, path) {
     :vacant(vacancy) => {
@@ -44,7 +44,7 @@ pub fn Volume.write(edit self, path: Str, size: ByteCount) fails Error {
       @files.create(edit @tree, vacancy.folder, vacancy.name, size)
     }
     :found(found) => {
-      :file(id) = found.entry else fail Error { reason: :not_a_file, path }
+      id = @files.named_by(found.entry) else fail Error { reason: :not_a_file, path }
       growth = size - @files.size(id)
       if not @files.has_room(growth) { fail Error { reason: :too_large, path } }
       @files.resize(edit @tree, id, size)
@@ -52,6 +52,13 @@ pub fn Volume.write(edit self, path: Str, size: ByteCount) fails Error {
   }
 
   @flush_if_due()
+}
+
+// Gives a file another name, as a hard link does. The file stays charged to its oldest name.
+pub fn Volume.link(edit self, path: Str, new_path: Str) fails Error {
+  id = @find_file(path)
+  vacancy = lookup.find_vacancy(edit @tree, new_path)
+  @files.add_link(edit @tree, id, vacancy.folder, vacancy.name)
 }
 
 // Moves or renames a file or a folder to a path that's free. A folder's totals shift whole, so the
@@ -67,7 +74,8 @@ pub fn Volume.move(edit self, path: Str, new_path: Str) fails Error {
   @flush_if_due()
 }
 
-// Removes a file or an empty folder.
+// Removes an empty folder, or one name of a file. If the file was charged to that name, the charge
+// moves to its next oldest, and with its last name the file itself goes.
 pub fn Volume.remove(edit self, path: Str) fails Error {
   (place, entry) = lookup.find_name(edit @tree, path)
   if entry is :folder(id) and not @tree.read(id, folder => folder.entries.is_empty()) {
@@ -84,6 +92,22 @@ pub fn Volume.remove_all(edit self, path: Str) fails Error {
   if entry is :folder(id) { names.empty_folder(edit @tree, edit @files, id) }
   names.remove(edit @tree, edit @files, place, entry)
   @flush_if_due()
+}
+
+// The size of a file, whether or not it's charged to this name.
+pub fn Volume.file_size(edit self, path: Str) -> ByteCount fails Error {
+  id = @find_file(path)
+  @files.size(id)
+}
+
+// All the names of a file, oldest first. It's charged to the first.
+pub fn Volume.paths(edit self, path: Str) -> List<Text> fails Error {
+  id = @find_file(path)
+  @files.places(id).map(place => lookup.path_of(edit @tree, place))
+}
+
+fn Volume.find_file(edit self, path: Str) -> FileId {
+  @files.named_by(lookup.find(edit @tree, path).entry) else fail Error { reason: :not_a_file, path }
 }
 
 // Returns a folder's exact totals. It opens only the branches of it that have updates pending.

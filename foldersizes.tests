@@ -97,3 +97,22 @@ test "a move never cuts a folder off from the root, or replaces anything" {
   expect volume.move("/home/bo/song", "/home/ann/essay") fails Error { reason: :exists, .. }
   expect volume.move("/home/ann", "/home/anna") succeeds
 }
+
+test "a file is charged to its oldest name, and the charge moves when that's removed" {
+  var volume = school()
+  volume.link("/home/ann/art/film", "/home/bo/film")
+  volume.link("/home/bo/film", "/film")
+  volume.write("/film", 800)
+  expect volume.totals("/home/ann") == Totals { bytes: 810, files: 2, largest: 800 }
+  expect volume.totals("/home/bo") == Totals { bytes: 50, files: 1, largest: 50 }
+
+  volume.remove_all(each("/home/ann/art/film", "/home/ann/art"))
+  expect volume.paths("/film") == ["/home/bo/film", "/film"]
+  expect volume.totals("/home/ann") == Totals { bytes: 10, files: 1, largest: 10 }
+  expect volume.totals("/home/bo") == Totals { bytes: 850, files: 2, largest: 800 }
+
+  volume.remove("/home/bo/film")
+  expect volume.totals("/") == Totals { bytes: 860, files: 3, largest: 800 }
+  volume.remove("/film")
+  expect volume.totals("/") == Totals { bytes: 60, files: 2, largest: 50 }
+}

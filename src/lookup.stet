@@ -88,3 +88,17 @@ pub fn find_vacancy(edit tree: Tree, path: Str) -> Vacancy {
   :vacant(vacancy) = follow(edit tree, path) else fail Error { reason: :exists, path }
   vacancy
 }
+
+// Spells out the path of a name, by reading each folder above it.
+pub fn path_of(edit tree: Tree, place: Place) -> Text {
+  var names = List<Text>(), next: Place? = place
+  while next is some(at) {
+    (name, above) =
+      tree.read(at.folder, folder => (copy folder.entries.key_at(at.slot), folder.place))
+    names.push(name)
+    next = above
+  }
+
+  names.reverse()
+  "/{names.join("/")}"
+}

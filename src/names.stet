@@ -9,6 +9,7 @@ pub fn remove(edit tree: Tree, edit files: Files, place: Place, entry: Entry) {
   match entry {
     :folder(id) => tree.remove_folder(id)
     :file(id) => files.release(edit tree, id)
+    :link(id) => _ = files.remove_link(id)
   }
 
   vacate(edit tree, edit files, place)
@@ -38,6 +39,7 @@ pub fn move(edit tree: Tree, edit files: Files, source: Place, entry: Entry, to:
   match entry {
     :folder(id) => tree.move_folder(id, place)
     :file(id) => files.move_charge(edit tree, id, place)
+    :link(id) => files.relocate_link(id, place)
   }
 
   // This comes last, since a rename within one folder shifts the new name into the old slot.
@@ -50,5 +52,6 @@ fn vacate(edit tree: Tree, edit files: Files, place: Place) {
   match shifted {
     :folder(id) => tree.relocate(id, place)
     :file(id) => files.relocate(id, place)
+    :link(id) => files.relocate_link(id, place)
   }
 }

@@ -21,16 +21,16 @@ pub fn Table.new() -> Table<T> { Table { records: [], vacant: [], traffic: Traff
 // How many records are in use.
 pub fn Table.count(self) -> Int { @records.size - @vacant.size }
 
-// Stores a record and returns its number, which may be that of one that was removed.
+// The number that the next record will get, which may be that of one that was removed.
+pub fn Table.next_number(self) -> u32 {
+  @vacant.last() else u32.of(@records.size) else panic("a table holds at most 2^32 records")
+}
+
+// Stores a record and returns its number.
 pub fn Table.add(edit self, take record: T) -> u32 {
   @traffic.writes += 1
-  if @vacant.pop() is some(number) {
-    @records[number] = record
-    return number
-  }
-
-  number = u32.of(@records.size) else panic("a table holds at most 2^32 records")
-  @records.push(record)
+  number = @next_number()
+  if @vacant.pop() is none { @records.push(record) } else { @records[number] = record }
   number
 }
 

@@ -13,11 +13,12 @@ import ./tally { Tally, Usage }
 
 pub type FolderId = distinct u32
 pub type FileId = distinct u32
+pub type LinkId = distinct u32
 
 pub const root = FolderId(0)
 
-// What a name in a folder stands for.
-pub type Entry = folder(FolderId) | file(FileId)
+// What a name in a folder stands for. A link is a name of a file that's charged to another name.
+pub type Entry = folder(FolderId) | file(FileId) | link(LinkId)
 
 // Where a name is kept.
 pub data Place { folder: FolderId, slot: u32 }
@@ -76,6 +77,10 @@ pub fn Tree.add_folder(edit self, parent: FolderId, name: Str) -> FolderId {
   id = FolderId(@folders.add(Folder { place }))
   @add_entry(parent, name, :folder(id))
   id
+}
+
+pub fn Tree.set_entry(edit self, place: Place, entry: Entry) {
+  @write(place.folder).entries.value_at(place.slot) = entry
 }
 
 // Removes a name that has nothing charged to it. If the folder's last entry shifts into its slot,

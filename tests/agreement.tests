@@ -7,6 +7,7 @@ import ./plain { Plain }
 type Step =
   | make_folder(Text)
   | write(Text, Int)
+  | link(Text, Text)
   | move(Text, Text)
   | remove(Text)
   | remove_all(Text)
@@ -42,6 +43,7 @@ fn random_step(edit rng: Rng, model: Plain) -> Step {
     22 => :remove_all(folder)
     23..=25 => :move(file, fresh)
     26..=29 => :move(pick(edit rng, model, name => name.file is none), fresh)
+    30..=34 => :link(file, fresh)
     else => :write(file, random_size(edit rng))
   }
 }
@@ -52,6 +54,7 @@ fn run_real(edit volume: Volume, step: Step) -> Reason? {
     match step {
       :make_folder(path) => volume.make_folder(path)
       :write(path, size) => volume.write(path, size)
+      :link(path, new_path) => volume.link(path, new_path)
       :move(path, new_path) => volume.move(path, new_path)
       :remove(path) => volume.remove(path)
       :remove_all(path) => volume.remove_all(path)
@@ -70,6 +73,7 @@ fn run_plain(edit model: Plain, step: Step) -> Reason? {
     match step {
       :make_folder(path) => model.make_folder(path)
       :write(path, size) => model.write(path, size)
+      :link(path, new_path) => model.link(path, new_path)
       :move(path, new_path) => model.move(path, new_path)
       :remove(path) => model.remove(path)
       :remove_all(path) => model.remove_all(path)
@@ -89,6 +93,15 @@ fn expect_same_folder(volume: Volume, model: Plain, path: Str) {
   expect asked.totals(path) == model.totals(path)
 }
 
+fn expect_same_files(volume: Volume, model: Plain) {
+  var asked = copy volume
+  for name in model.names {
+    file = name.file else continue
+    expect asked.file_size(name.path) == model.sizes[file]
+    expect asked.paths(name.path) == model.paths(file)
+  }
+}
+
 test "every answer equals a full walk, whatever is pending" (seed: u64) {
   var rng = random.new(seed)
   batch_size = [1, 4, 1024, 1024][rng.below(4)]
@@ -97,6 +110,7 @@ test "every answer equals a full walk, whatever is pending" (seed: u64) {
     step = random_step(edit rng, model)
     expect run_real(edit volume, step) == run_plain(edit model, step)
     expect volume.pending() < batch_size
+    expect_same_files(volume, model)
     for name in model.names {
       if name.file is none { expect_same_folder(volume, model, name.path) }
     }

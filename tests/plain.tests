@@ -43,8 +43,11 @@ fn Plain.check_room(self, growth: Int) {
   if @totals("/").bytes.checked_add(growth) is none { fail Reason.too_large }
 }
 
-// The size that's charged to a name, if any is.
-fn Plain.charge(self, name: Name) -> Int? { @sizes[try name.file] }
+// The size that's charged to a name, if it's the oldest name of a file.
+fn Plain.charge(self, name: Name) -> Int? {
+  file = try name.file
+  if @names.first_where(other => other.file == file) == name { @sizes[file] } else { none }
+}
 
 pub fn Plain.make_folder(edit self, path: Str) {
   @check_vacant(path)
@@ -62,6 +65,12 @@ pub fn Plain.write(edit self, path: Str, size: Int) {
     @names.push(Name { path, file: @sizes.size })
     @sizes.push(size)
   }
+}
+
+pub fn Plain.link(edit self, path: Str, new_path: Str) {
+  file = @file(path)
+  @check_vacant(new_path)
+  @names.push(Name { path: new_path, file })
 }
 
 pub fn Plain.move(edit self, path: Str, new_path: Str) {
@@ -83,6 +92,10 @@ pub fn Plain.remove(edit self, path: Str) {
 pub fn Plain.remove_all(edit self, path: Str) {
   if @find(path).path == "/" { fail Reason.is_root }
   @names.retain(name => name.path != path and not is_inside(name.path, path))
+}
+
+pub fn Plain.paths(self, file: Int) -> List<Text> {
+  @names.filter(name => name.file == file).map(name => name.path)
 }
 
 pub fn Plain.totals(self, path: Str) -> Totals {
