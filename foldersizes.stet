@@ -9,11 +9,13 @@ import ./src/files { Files }
 import ./src/lookup
 import ./src/names
 import ./src/records
+import ./src/search
 import ./src/tree { FileId, Folder, Tree, root }
 
 pub type ByteCount = files.ByteCount
 pub type Error = lookup.Error
 pub type Reason = lookup.Reason
+pub type SizedFile = search.SizedFile
 pub type Traffic = records.Traffic
 
 // How many folders may have updates pending before they're all carried to the root.
@@ -124,6 +126,16 @@ fn stored_totals(folder: Folder) -> Totals {
     files: total.files,
     largest: ByteCount.of(folder.ranking.peak()),
   }
+}
+
+// Returns the `count` biggest files that are charged under a folder, biggest first, or all of them
+// if there are fewer. Files of equal size come in no particular order. Once pending updates are
+// carried, it opens only the folders on the paths that it returns.
+pub fn Volume.biggest(edit self, path: Str, count: Int) -> List<SizedFile> fails Error {
+  require count >= 0
+
+  id = lookup.find_folder(edit @tree, path)
+  search.biggest(edit @tree, id, count)
 }
 
 // Carries every pending update to the root. No answer depends on it, but it makes the next

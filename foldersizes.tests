@@ -116,3 +116,17 @@ test "a file is charged to its oldest name, and the charge moves when that's rem
   volume.remove("/film")
   expect volume.totals("/") == Totals { bytes: 60, files: 2, largest: 50 }
 }
+
+test "the search sees a file whose growth is still pending, and names each file once" {
+  var volume = school()
+  volume.link("/home/bo/song", "/song")
+  volume.flush()
+  volume.write("/song", 5000)
+  expect volume.biggest("/", 2) == [
+    SizedFile { path: "/home/bo/song", size: 5000 },
+    SizedFile { path: "/home/ann/art/film", size: 900 },
+  ]
+
+  expect volume.biggest("/home/ann", Int.max_value()).map(file => file.size) == [900, 10]
+  expect volume.biggest("/", 0).is_empty()
+}

@@ -91,6 +91,14 @@ fn run_plain(edit model: Plain, step: Step) -> Reason? {
 fn expect_same_folder(volume: Volume, model: Plain, path: Str) {
   var asked = copy volume
   expect asked.totals(path) == model.totals(path)
+
+  walked = model.walk(path).sorted_by(file => -file.size)
+  for count in [3, walked.size + 1] {
+    asked = copy volume
+    found = asked.biggest(path, count)
+    expect found.map(file => file.size) == walked.first_items(count).map(file => file.size)
+    expect found.all(file => walked.has(file)) and Set.of(found).size == found.size
+  }
 }
 
 fn expect_same_files(volume: Volume, model: Plain) {

@@ -1,7 +1,7 @@
 // A plain volume, written from the spec: a list of whole paths that every question walks in full.
 // It shares the package's types for answers, and none of its code.
 
-import foldersizes { Reason, Totals }
+import foldersizes { Reason, SizedFile, Totals }
 
 // `file` is a position in `sizes`, or none for a folder.
 pub data Name { path: Text, file: Int? }
@@ -98,8 +98,14 @@ pub fn Plain.paths(self, file: Int) -> List<Text> {
   @names.filter(name => name.file == file).map(name => name.path)
 }
 
-pub fn Plain.totals(self, path: Str) -> Totals {
+// Every file that's charged under a folder.
+pub fn Plain.walk(self, path: Str) -> List<SizedFile> {
   @check_folder(path)
-  sizes = @names.filter(name => is_inside(name.path, path)).filter_map(name => @charge(name))
+  inside = @names.filter(name => is_inside(name.path, path))
+  inside.filter_map(name => @charge(name).map(size => SizedFile { path: name.path, size }))
+}
+
+pub fn Plain.totals(self, path: Str) -> Totals {
+  sizes = @walk(path).map(file => file.size)
   Totals { bytes: sizes.sum(), files: sizes.size, largest: sizes.max() }
 }
