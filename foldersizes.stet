@@ -6,23 +6,24 @@
 pub module
 
 import ./src/files { Files }
+import ./src/listing
 import ./src/lookup
 import ./src/names
 import ./src/records
 import ./src/search
-import ./src/tree { FileId, Folder, Tree, root }
+import ./src/tree { Entry, FileId, Folder, Tree, root }
 
 pub type ByteCount = files.ByteCount
 pub type Error = lookup.Error
+pub type Kind = listing.Kind
+pub type Listed = listing.Listed
 pub type Reason = lookup.Reason
 pub type SizedFile = search.SizedFile
+pub type Totals = listing.Totals
 pub type Traffic = records.Traffic
 
 // How many folders may have updates pending before they're all carried to the root.
 pub type BatchSize = Int where it >= 1
-
-// All that's charged to a folder and the folders inside it. With no files, there's no largest.
-pub data Totals { bytes: ByteCount, files: Int, largest: ByteCount? }
 
 // Questions take `edit self` too, since they count their reads and carry what's pending.
 pub type Volume { tree: Tree, files: Files, batch_size: BatchSize }
@@ -117,6 +118,27 @@ pub fn Volume.totals(edit self, path: Str) -> Totals fails Error {
   id = lookup.find_folder(edit @tree, path)
   @tree.settle(id)
   @tree.read(id, stored_totals)
+}
+
+// Returns each name in a folder with its exact totals, in order of name. Once pending updates are
+// carried, it reads at most one record for each.
+pub fn Volume.list(edit self, path: Str) -> List<Listed> fails Error {
+  id = lookup.find_folder(edit @tree, path)
+  @tree.settle(id)
+  var entries = @tree.read(id, folder => folder.entries.entry_list())
+  entries.sort_by(entry => entry.key[..])
+  entries.map(entry => @describe(entry.key, entry.value))
+}
+
+fn Volume.describe(edit self, name: Str, entry: Entry) -> Listed {
+  match entry {
+    :folder(id) => Listed { name, kind: :folder, totals: @tree.read(id, stored_totals) }
+    :file(id) => {
+      size = @files.size(id)
+      Listed { name, kind: :file, totals: Totals { bytes: size, files: 1, largest: size } }
+    }
+    :link(_) => Listed { name, kind: :link, totals: Totals { bytes: 0, files: 0, largest: none } }
+  }
 }
 
 fn stored_totals(folder: Folder) -> Totals {

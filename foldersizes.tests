@@ -130,3 +130,13 @@ test "the search sees a file whose growth is still pending, and names each file 
   expect volume.biggest("/home/ann", Int.max_value()).map(file => file.size) == [900, 10]
   expect volume.biggest("/", 0).is_empty()
 }
+
+test "a listing has what's charged to each name, in order of name" {
+  var volume = school()
+  volume.link("/home/bo/song", "/home/ann/borrowed")
+  expect volume.list("/home/ann") == [
+    Listed { name: "art", kind: :folder, totals: Totals { bytes: 900, files: 1, largest: 900 } },
+    Listed { name: "borrowed", kind: :link, totals: Totals { bytes: 0, files: 0, largest: none } },
+    Listed { name: "essay", kind: :file, totals: Totals { bytes: 10, files: 1, largest: 10 } },
+  ]
+}

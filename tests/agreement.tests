@@ -91,6 +91,8 @@ fn run_plain(edit model: Plain, step: Step) -> Reason? {
 fn expect_same_folder(volume: Volume, model: Plain, path: Str) {
   var asked = copy volume
   expect asked.totals(path) == model.totals(path)
+  asked = copy volume
+  expect asked.list(path) == model.list(path)
 
   walked = model.walk(path).sorted_by(file => -file.size)
   for count in [3, walked.size + 1] {

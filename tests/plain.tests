@@ -1,7 +1,7 @@
 // A plain volume, written from the spec: a list of whole paths that every question walks in full.
 // It shares the package's types for answers, and none of its code.
 
-import foldersizes { Reason, SizedFile, Totals }
+import foldersizes { Listed, Reason, SizedFile, Totals }
 
 // `file` is a position in `sizes`, or none for a folder.
 pub data Name { path: Text, file: Int? }
@@ -105,7 +105,21 @@ pub fn Plain.walk(self, path: Str) -> List<SizedFile> {
   inside.filter_map(name => @charge(name).map(size => SizedFile { path: name.path, size }))
 }
 
-pub fn Plain.totals(self, path: Str) -> Totals {
-  sizes = @walk(path).map(file => file.size)
+pub fn Plain.totals(self, path: Str) -> Totals { add_up(@walk(path).map(file => file.size)) }
+
+pub fn Plain.list(self, path: Str) -> List<Listed> {
+  children = @names.filter(name => name.path != "/" and parent_of(name.path) == path)
+  children.sorted_by(child => child.path[..]).map(child => {
+    name = child.path.trim_prefix(path).trim_prefix("/")
+    if child.file is none {
+      return Listed { name, kind: :folder, totals: @totals(child.path) }
+    }
+
+    size = @charge(child) else return Listed { name, kind: :link, totals: add_up([]) }
+    Listed { name, kind: :file, totals: add_up([size]) }
+  })
+}
+
+fn add_up(sizes: [Int]) -> Totals {
   Totals { bytes: sizes.sum(), files: sizes.size, largest: sizes.max() }
 }
