@@ -15,6 +15,7 @@ import ./src/tree { Entry, FileId, Folder, Tree, root }
 
 pub type ByteCount = files.ByteCount
 pub type Error = lookup.Error
+pub type Growth = listing.Growth
 pub type Kind = listing.Kind
 pub type Listed = listing.Listed
 pub type Reason = lookup.Reason
@@ -149,6 +150,10 @@ fn stored_totals(folder: Folder) -> Totals {
     largest: ByteCount.of(folder.ranking.peak()),
   }
 }
+
+// Compares two listings of a folder, and returns the names that gained bytes, most first. A name
+// that's new gained all that it holds.
+pub fn growth(before: [Listed], after: [Listed]) -> List<Growth> { listing.growth(before, after) }
 
 // Returns the `count` biggest files that are charged under a folder, biggest first, or all of them
 // if there are fewer. Files of equal size come in no particular order. Once pending updates are

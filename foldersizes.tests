@@ -140,3 +140,17 @@ test "a listing has what's charged to each name, in order of name" {
     Listed { name: "essay", kind: :file, totals: Totals { bytes: 10, files: 1, largest: 10 } },
   ]
 }
+
+test "two listings show which homes grew, and a new home grew by all that it holds" {
+  var volume = school()
+  volume.make_folder("/home/idle")
+  monday = volume.list("/home")
+  volume.write("/home/ann/essay", 1)
+  volume.write("/home/bo/song", 57)
+  volume.make_folder("/home/cy")
+  volume.write("/home/cy/game", 300)
+  expect growth(monday, volume.list("/home"))
+    == [Growth { name: "cy", bytes: 300 }, Growth { name: "bo", bytes: 7 }]
+
+  expect growth(monday, []).is_empty() and growth(monday.reversed(), monday).is_empty()
+}

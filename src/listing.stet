@@ -9,3 +9,17 @@ pub data Totals { bytes: ByteCount, files: Int, largest: ByteCount? }
 pub type Kind = folder | file | link
 
 pub data Listed { name: Text, kind: Kind, totals: Totals }
+
+pub data Growth { name: Text, bytes: Int }
+
+pub fn growth(before: [Listed], after: [Listed]) -> List<Growth> {
+  earlier = Map.of(before, listed => (listed.name[..], listed.totals.bytes))
+  var grown = List<Growth>()
+  for listed in after {
+    bytes = listed.totals.bytes - (earlier.get(listed.name) else 0)
+    if bytes > 0 { grown.push(Growth { name: listed.name, bytes }) }
+  }
+
+  grown.sort_by_int(gain => -gain.bytes)
+  grown
+}
