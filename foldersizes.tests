@@ -154,3 +154,19 @@ test "two listings show which homes grew, and a new home grew by all that it hol
 
   expect growth(monday, []).is_empty() and growth(monday.reversed(), monday).is_empty()
 }
+
+test "no tree is too deep" {
+  // Each pass wraps the whole chain in a new folder, which needs no long paths.
+  depth = 100_000
+  var volume = Volume.new(batch_size: Int.max_value())
+  volume.write("/a", 7)
+  for _ in 0..depth {
+    volume.make_folder("/outer")
+    volume.move("/a", "/outer/a")
+    volume.move("/outer", "/a")
+  }
+
+  expect volume.biggest("/", 2) == [SizedFile { path: "/a".repeat(depth + 1), size: 7 }]
+  volume.remove_all("/a")
+  expect volume.totals("/") == Totals { bytes: 0, files: 0, largest: none }
+}

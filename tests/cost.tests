@@ -1,0 +1,82 @@
+// What each call reads and writes. The counts are the same on a small volume and a larger one.
+
+import foldersizes { Totals, Traffic, Volume }
+
+// Every file has the same size, which is the hardest case for the search to prune.
+fn district(homes: Int) -> Volume {
+  var volume = Volume.new()
+  for path in ["/home", "/archive"] { volume.make_folder(path) }
+  for home in 0..homes {
+    volume.make_folder("/home/{home}")
+    volume.make_folder("/home/{home}/work")
+    for file in 0..10 { volume.write("/home/{home}/work/{file}", 100) }
+  }
+
+  volume.flush()
+  volume
+}
+
+fn cost(edit volume: Volume, work: fn(edit Volume) fails foldersizes.Error) -> Traffic {
+  before = volume.traffic()
+  work(edit volume)
+  volume.traffic().since(before)
+}
+
+test "with nothing pending, the volume's total reads only the root" {
+  var volume = district(each(5, 300))
+  expect cost(edit volume, asked => _ = asked.totals("/")) == Traffic { reads: 2 }
+}
+
+test "a total doesn't touch what's pending in other branches" {
+  homes = each(5, 300)
+  var volume = district(homes)
+  quiet = cost(edit volume, asked => _ = asked.totals("/home/0"))
+  for home in 1..homes { volume.write("/home/{home}/work/0", 7) }
+  expect cost(edit volume, asked => _ = asked.totals("/home/0")) == quiet
+}
+
+test "any number of writes to a folder are carried as one difference, along one branch" {
+  var volume = district(each(5, 300))
+  for size in 0..each(1, 1000) { volume.write("/home/3/work/{size % 10}", size) }
+  expect volume.pending() == 3
+  expect cost(edit volume, asked => _ = asked.totals("/")) == Traffic { reads: 2, writes: 10 }
+}
+
+test "a write in a busy branch changes only its file and its folder" {
+  var volume = district(5)
+  volume.write("/home/3/work/0", 1)
+  expect cost(edit volume, changed => changed.write("/home/3/work/1", 2)).writes == 2
+}
+
+test "a move costs the same whatever is in the folder, and whatever is pending there" {
+  homes = each(5, 300)
+  var volume = district(homes)
+  for home in 0..homes { volume.write("/home/{home}/work/0", 7) }
+  spent = cost(edit volume, changed => changed.move("/home", "/archive/home"))
+  expect spent == Traffic { reads: 10, writes: 11 }
+  expect volume.totals("/archive") == Totals { bytes: 907 * homes, files: 10 * homes, largest: 100 }
+}
+
+test "the search reads at most each path that it returns, down and back up, even when sizes tie" {
+  var volume = district(each(5, 300))
+  count = each(1, 30)
+  spent = cost(edit volume, asked => _ = asked.biggest("/", count))
+  expect spent.reads <= 2 + count * 8 and spent.writes == 0
+}
+
+test "the search doesn't open branches that have no files charged to them" {
+  var volume = district(1)
+  for number in 0..50 {
+    volume.make_folder("/archive/{number}")
+    volume.link("/home/0/work/0", "/archive/{number}/link")
+  }
+
+  // The first file is four folders down and four up. The other nine start from its folder.
+  expect cost(edit volume, asked => _ = asked.biggest("/", 99)) == Traffic { reads: 2 + 8 + 9 * 5 }
+}
+
+test "a listing reads one record for each home" {
+  homes = each(5, 300)
+  var volume = district(homes)
+  expect cost(edit volume, asked => _ = asked.list("/home")) == Traffic { reads: 3 + homes }
+}
