@@ -143,7 +143,7 @@ fn Volume.describe(edit self, name: Str, entry: Entry) -> Listed {
 }
 
 fn stored_totals(folder: Folder) -> Totals {
-  total = folder.tally.total
+  total = folder.total
   Totals {
     bytes: Int(total.bytes),
     files: total.files,
@@ -174,7 +174,7 @@ fn Volume.flush_if_due(edit self) {
 }
 
 // How many folders are waiting to pass an update to their parents.
-pub fn Volume.pending(self) -> Int { @tree.waiting_count }
+pub fn Volume.pending(self) -> Int { @tree.waiting_count() }
 
 // How many records have been read and written since the volume was made.
 pub fn Volume.traffic(self) -> Traffic { @tree.traffic().plus(@files.traffic()) }

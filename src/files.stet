@@ -6,7 +6,7 @@
 import ./links { Links }
 import ./ranking { no_file }
 import ./records { Table, Traffic }
-import ./tally { Usage }
+import ./usage { Usage }
 import ./tree { Entry, FileId, FolderId, LinkId, Place, Tree }
 
 pub type ByteCount = Int where it >= 0

@@ -1,15 +1,16 @@
 // The folders' records, and the lazy carrying of their totals.
 //
-// A change is applied to the folder that it happens in, and that folder then waits in its parent's
-// list to be carried. These hold between calls:
+// A change is applied to the folder that it happens in, and that folder then waits in the backlog
+// to be carried. These hold between calls:
 // - A folder's total is that of its own files, plus each child's total less what's pending there.
 // - A child that isn't waiting has nothing pending, and its parent's ranking has its peak.
 // - The parent of a waiting folder is waiting too, unless it's the root.
-// So the waiting lists lead from any folder to all that's pending below it, and to nothing else.
+// So the backlog leads from any folder to all that's pending below it, and to nothing else.
 
-import ./ranking { Peak, Ranking, no_file }
+import ./backlog { Backlog }
+import ./ranking { Peak, Ranked, Ranking, no_file }
 import ./records { Table, Traffic }
-import ./tally { Tally, Usage }
+import ./usage { Usage }
 
 pub type FolderId = distinct u32
 pub type FileId = distinct u32
@@ -27,10 +28,10 @@ pub data Folder {
   place: Place?,                      // Only the root has none.
   entries: Map<Text, Entry> = Map(),  // An entry's position here is its slot in the ranking.
   ranking: Ranking = Ranking.new(),
-  tally: Tally = Tally.new(),
-  waiting: List<FolderId> = [],
-  waits_at: u32? = none,  // Its position in its parent's waiting list.
+  total: Usage = Usage {},
 }
+
+fn Folder.place_in_parent(self) -> Place { @place else panic("the root has no parent") }
 
 // Returns a name's slot, and what it stands for.
 pub fn Folder.find(self, name: Str) -> (u32, Entry)? {
@@ -43,15 +44,17 @@ pub fn Folder.last_entry(self) -> (u32, Entry)? {
   (u32(@entries.size - 1), @entries.value_at(@entries.size - 1))
 }
 
-pub type Tree { folders: Table<Folder>, pub readonly waiting_count: Int }
+pub type Tree { folders: Table<Folder>, backlog: Backlog }
 
 pub fn Tree.new() -> Tree {
   var folders = Table<Folder>.new()
   _ = folders.add(Folder { place: none })
-  Tree { folders, waiting_count: 0 }
+  Tree { folders, backlog: Backlog.new() }
 }
 
 pub fn Tree.traffic(self) -> Traffic { @folders.traffic }
+
+pub fn Tree.waiting_count(self) -> Int { @backlog.waiting_count() }
 
 // Reads a folder's record. Its totals are exact only if nothing in it is waiting.
 pub fn Tree.read<R: Owned>(edit self, id: FolderId, pick: fn(Folder) -> R) -> R {
@@ -94,15 +97,17 @@ pub fn Tree.remove_entry(edit self, place: Place) -> Entry? {
 
 // Deletes the record of an empty folder, whose name is about to be removed.
 pub fn Tree.remove_folder(edit self, id: FolderId) {
-  @leave_parent(id)
+  _ = @leave_parent(id)
+  @backlog.forget(id)
   _ = @folders.remove(u32(id))
 }
 
 // Gives a folder a new parent. What's waiting inside it stays as it is, and goes along.
 pub fn Tree.move_folder(edit self, id: FolderId, place: Place) {
-  @leave_parent(id)
+  given = @leave_parent(id)
   @relocate(id, place)
-  @start_waiting(id)
+  _ = @backlog.add(id, given)
+  @mark_trail(id)
 }
 
 // Whether `inner` is `outer`, or is somewhere inside it.
@@ -118,71 +123,46 @@ pub fn Tree.is_within(edit self, inner: FolderId, outer: FolderId) -> Bool {
 // Records that a folder's name is in another place.
 pub fn Tree.relocate(edit self, id: FolderId, place: Place) { @write(id).place = place }
 
-// Takes back all that a folder has given its parent, and stops waiting there.
-fn Tree.leave_parent(edit self, id: FolderId) {
-  edit folder = @write(id)
-  place = folder.place else panic("the root has no parent to leave")
-  difference = folder.tally.withdraw()
-  if folder.waits_at.take() is some(position) { @stop_waiting(place.folder, position) }
-  @charge(place, difference, no_file)
+// Takes back all that a folder has given its parent, and returns it.
+fn Tree.leave_parent(edit self, id: FolderId) -> Usage {
+  (place, total) = @read(id, folder => (folder.place_in_parent(), folder.total))
+  given = total.minus(@backlog.pending(id))
+  @backlog.detach(id, place.folder)
+  @charge(place, Usage {}.minus(given), no_file)
+  given
 }
 
-// Changes what's charged to an entry, and leaves the difference pending in its folder.
+// Changes what's charged to an entry. Only its own folder's record is written.
 pub fn Tree.charge(edit self, place: Place, difference: Usage, peak: Peak) {
-  @write(place.folder).apply(place.slot, difference, peak)
-  @start_waiting(place.folder)
+  edit folder = @write(place.folder)
+  folder.total = folder.total.plus(difference)
+  folder.ranking.set(place.slot, peak)
+  if @backlog.add(place.folder, difference) { @mark_trail(place.folder) }
 }
 
-fn Folder.apply(edit self, slot: u32, difference: Usage, peak: Peak) {
-  @tally.add(difference)
-  @ranking.set(slot, peak)
-}
-
-// Leaves a trail up to the first folder that's already waiting, which in a busy branch is this one.
-fn Tree.start_waiting(edit self, changed: FolderId) {
-  var id = changed
-  while @read(id, folder => folder.parent_to_tell()) is some(parent) {
-    edit waiting = @write(parent).waiting
-    position = u32(waiting.size)
-    waiting.push(id)
-    @write(id).waits_at = position
-    @waiting_count += 1
+// Joins a folder in the backlog to the nearest one above it that's already there.
+fn Tree.mark_trail(edit self, changed: FolderId) {
+  var id = changed, is_loose = true
+  while is_loose {
+    parent = @read(id, folder => folder.place_in_parent().folder)
+    is_loose = @backlog.add(parent, Usage {})
+    @backlog.attach(id, parent)
     id = parent
   }
 }
 
-fn Folder.parent_to_tell(self) -> FolderId? {
-  if @waits_at is none { @place?.folder } else { none }
-}
-
-fn Tree.stop_waiting(edit self, parent: FolderId, position: u32) {
-  @waiting_count -= 1
-  edit waiting = @write(parent).waiting
-  waiting.swap_remove(position)
-  if waiting.get(position) is some(shifted) { @write(shifted).waits_at = position }
-}
-
 // Carries all that's pending below a folder up to it, so that its record is exact. Children go
-// before their parents, so each folder passes up one combined difference.
+// before their parents, so each record is written once, however much has changed under it.
 pub fn Tree.settle(edit self, top: FolderId) {
-  if @read(top, folder => folder.waiting.is_empty()) { return }
-
-  var id = top
-  loop {
+  for id in reverse @backlog.parents_under(top) {
+    (children, difference) = @backlog.merge_children(id)
+    peaks = children.map(child => @read(child, Folder.as_ranked))
     edit folder = @write(id)
-    if folder.waiting.pop() is some(child) {
-      id = child
-      continue
-    }
-
-    if id == top { return }
-
-    place = folder.place else panic("the root never waits")
-    difference = folder.tally.take_pending()
-    peak = folder.ranking.peak()
-    folder.waits_at = none
-    @waiting_count -= 1
-    @write(place.folder).apply(place.slot, difference, peak)
-    id = place.folder
+    folder.total = folder.total.plus(difference)
+    for ranked in peaks { folder.ranking.set(ranked.slot, ranked.peak) }
   }
+}
+
+fn Folder.as_ranked(self) -> Ranked {
+  Ranked { peak: @ranking.peak(), slot: @place_in_parent().slot }
 }

@@ -6,21 +6,21 @@ fn Tree.add_file(edit self, folder: FolderId, name: Str, size: Peak) {
 
 // What a folder's record says, without settling it.
 fn Tree.stored(edit self, id: FolderId) -> (Usage, Int) {
-  @read(id, folder => (folder.tally.total, Int(folder.ranking.peak())))
+  @read(id, folder => (folder.total, Int(folder.ranking.peak())))
 }
 
-test "differences are combined in their folder until they're carried" {
+test "differences are combined until they're carried" {
   var tree = Tree.new()
   home = tree.add_folder(root, "home")
   ann = tree.add_folder(home, "ann")
   tree.add_file(ann, "essay", 5)
   tree.add_file(ann, "photo", 70)
-  expect tree.read(ann, folder => folder.tally.pending) == Usage { bytes: 75, files: 2 }
+  expect tree.backlog.pending(ann) == Usage { bytes: 75, files: 2 }
   expect tree.stored(home) == (Usage {}, no_file)
 
   tree.settle(root)
   expect tree.stored(root) == (Usage { bytes: 75, files: 2 }, 70)
-  expect tree.waiting_count == 0
+  expect tree.waiting_count() == 0
 }
 
 test "settling a folder leaves other branches, and the folders above it, pending" {

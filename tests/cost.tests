@@ -24,7 +24,7 @@ fn cost(edit volume: Volume, work: fn(edit Volume) fails foldersizes.Error) -> T
 
 test "with nothing pending, the volume's total reads only the root" {
   var volume = district(each(5, 300))
-  expect cost(edit volume, asked => _ = asked.totals("/")) == Traffic { reads: 2 }
+  expect cost(edit volume, asked => _ = asked.totals("/")) == Traffic { reads: 1 }
 }
 
 test "a total doesn't touch what's pending in other branches" {
@@ -39,12 +39,19 @@ test "any number of writes to a folder are carried as one difference, along one 
   var volume = district(each(5, 300))
   for size in 0..each(1, 1000) { volume.write("/home/3/work/{size % 10}", size) }
   expect volume.pending() == 3
-  expect cost(edit volume, asked => _ = asked.totals("/")) == Traffic { reads: 2, writes: 10 }
+  expect cost(edit volume, asked => _ = asked.totals("/")) == Traffic { reads: 4, writes: 3 }
 }
 
-test "a write in a busy branch changes only its file and its folder" {
+test "a batch writes each folder above the changes once" {
+  homes = each(5, 300)
+  var volume = district(homes)
+  for home in 0..homes { volume.write("/home/{home}/work/0", 7) }
+  expect cost(edit volume, flushed => flushed.flush()).writes == homes + 2
+}
+
+test "a write changes only its file and its folder, in a busy branch or a quiet one" {
   var volume = district(5)
-  volume.write("/home/3/work/0", 1)
+  if each(true, false) { volume.write("/home/3/work/0", 1) }
   expect cost(edit volume, changed => changed.write("/home/3/work/1", 2)).writes == 2
 }
 
@@ -53,7 +60,7 @@ test "a move costs the same whatever is in the folder, and whatever is pending t
   var volume = district(homes)
   for home in 0..homes { volume.write("/home/{home}/work/0", 7) }
   spent = cost(edit volume, changed => changed.move("/home", "/archive/home"))
-  expect spent == Traffic { reads: 10, writes: 11 }
+  expect spent == Traffic { reads: 9, writes: 5 }
   expect volume.totals("/archive") == Totals { bytes: 907 * homes, files: 10 * homes, largest: 100 }
 }
 
@@ -61,7 +68,7 @@ test "the search reads at most each path that it returns, down and back up, even
   var volume = district(each(5, 300))
   count = each(1, 30)
   spent = cost(edit volume, asked => _ = asked.biggest("/", count))
-  expect spent.reads <= 2 + count * 8 and spent.writes == 0
+  expect spent.reads <= 1 + count * 8 and spent.writes == 0
 }
 
 test "the search doesn't open branches that have no files charged to them" {
@@ -72,11 +79,11 @@ test "the search doesn't open branches that have no files charged to them" {
   }
 
   // The first file is four folders down and four up. The other nine start from its folder.
-  expect cost(edit volume, asked => _ = asked.biggest("/", 99)) == Traffic { reads: 2 + 8 + 9 * 5 }
+  expect cost(edit volume, asked => _ = asked.biggest("/", 99)) == Traffic { reads: 1 + 8 + 9 * 5 }
 }
 
 test "a listing reads one record for each home" {
   homes = each(5, 300)
   var volume = district(homes)
-  expect cost(edit volume, asked => _ = asked.list("/home")) == Traffic { reads: 3 + homes }
+  expect cost(edit volume, asked => _ = asked.list("/home")) == Traffic { reads: 2 + homes }
 }
