@@ -15,66 +15,188 @@ pub data Ranked { peak: Peak, slot: u32 }
 
 // A rank is a position in `heap`, and `ranks` has the rank of each slot.
 pub type Ranking { heap: List<Ranked>, ranks: List<u32> }
+  claim is_indexed(@heap, @ranks)
+  claim is_ordered(@heap)
 
-pub fn Ranking.new() -> Ranking { Ranking { heap: [], ranks: [] } }
+pub fn Ranking.new() -> Ranking {
+  claim result.slot_count() == 0
+
+  Ranking { heap: [], ranks: [] }
+}
 
 // The highest peak of any slot.
-pub fn Ranking.peak(self) -> Peak { @heap.first()?.peak else no_file }
+pub fn Ranking.peak(self) -> Peak {
+  claim every slot in 0..@slot_count() { @peak_of(slot) <= result }
+  claim if @slot_count() == 0 { result == no_file } else { result == @peak_of(@heap[0].slot) }
+
+  prove every rank in 0..@heap.size { @heap[rank].peak <= @heap[0].peak } by {
+    first_is_highest(@heap, rank)
+  }
+
+  @heap.first()?.peak else no_file
+}
 
 // The entry at a rank. The highest is at 0, and the two below rank r are at 2r + 1 and 2r + 2.
-pub fn Ranking.at(self, rank: Int) -> Ranked? { @heap.get(rank) }
+pub fn Ranking.at(self, rank: Int) -> Ranked? {
+  claim (result is not none) == (0 <= rank < @slot_count())
+  claim if result is some(ranked) { ranked.peak == @peak_of(ranked.slot) }
+
+  @heap.get(rank)
+}
 
 // Adds a slot after the last one.
 pub fn Ranking.push(edit self, peak: Peak) {
-  slot = u32(@ranks.size)
-  @heap.push(Ranked { peak, slot })
-  @ranks.push(slot)
-  @raise(slot)
+  spec added = (old self).slot_count()
+
+  claim @slot_count() == added + 1 and @peak_of(added) == peak
+  claim every slot in 0..added { @peak_of(slot) == (old self).peak_of(slot) }
+
+  last = u32(@ranks.size)
+  @heap.push(Ranked { peak, slot: last })
+  @ranks.push(last)
+  raise(edit @heap, edit @ranks, last)
 }
 
 pub fn Ranking.set(edit self, slot: u32, peak: Peak) {
+  claim @slot_count() == (old self).slot_count()
+  claim every other in 0..@slot_count() {
+    @peak_of(other) == if other == slot { peak } else { (old self).peak_of(other) }
+  }
+
   rank = @ranks[slot]
   before = replace(edit @heap[rank].peak, peak)
-  if peak > before { @raise(rank) } else if peak < before { @lower(rank) }
+  if peak > before {
+    raise(edit @heap, edit @ranks, rank)
+  } else if peak < before {
+    lower(edit @heap, edit @ranks, rank)
+  }
 }
 
 // Removes a slot and gives its number to the last one, as a Map does with its entries.
 pub fn Ranking.swap_remove(edit self, slot: u32) {
+  require slot < @ranks.size
+  claim @slot_count() == (old self).slot_count() - 1
+  claim every other in 0..@slot_count() {
+    @peak_of(other) == (old self).peak_of(if other == slot { @slot_count() } else { other })
+  }
+
+  peak = @pop()
+  if slot < @ranks.size { @set(slot, peak) }
+}
+
+// Removes the last slot, and returns its peak.
+fn Ranking.pop(edit self) -> Peak {
+  require @ranks.size > 0
+  claim @slot_count() == (old self).slot_count() - 1 and result == (old self).peak_of(@slot_count())
+  claim every slot in 0..@slot_count() { @peak_of(slot) == (old self).peak_of(slot) }
+
   // The heap's last item is the only one that can go without leaving a hole, so its slot takes
   // over the rank of the one that's removed.
-  last = @heap.pop() else panic("the ranking is empty")
-  if last.slot != slot {
-    rank = @ranks[slot]
+  end = @ranks.size - 1
+  rank = @ranks[end]
+  peak = @heap[rank].peak
+  last = @heap[end]
+  @heap.truncate(end)
+  @ranks.truncate(end)
+  if rank != end {
     @heap[rank].slot = last.slot
     @ranks[last.slot] = rank
     @set(last.slot, last.peak)
   }
 
-  @ranks.swap_remove(slot)
-  if slot < @ranks.size { @heap[@ranks[slot]].slot = slot }
+  peak
 }
 
-fn Ranking.raise(edit self, start: Size) {
+// Restores the order after the peak at `start` has grown.
+fn raise(edit heap: [Ranked], edit ranks: [u32], start: Size) {
+  proved require start < heap.size and is_indexed(heap, ranks) and may_only_rise(heap, start)
+  claim is_indexed(heap, ranks)
+    and is_ordered(heap)
+    and same_peaks(heap, ranks, old heap, old ranks)
+
   var rank = start
-  while rank > 0 and @heap[(rank - 1) / 2].peak < @heap[rank].peak {
-    @swap(rank, (rank - 1) / 2)
+  while rank > 0 and heap[(rank - 1) / 2].peak < heap[rank].peak {
+    invariant rank < heap.size and is_indexed(heap, ranks) and may_only_rise(heap, rank)
+    invariant same_peaks(heap, ranks, old heap, old ranks)
+
+    swap_ranks(edit heap, edit ranks, rank, (rank - 1) / 2)
     rank = (rank - 1) / 2
   }
 }
 
-fn Ranking.lower(edit self, start: Size) {
+// Restores the order after the peak at `start` has shrunk.
+fn lower(edit heap: [Ranked], edit ranks: [u32], start: Size) {
+  proved require start < heap.size and is_indexed(heap, ranks) and may_only_sink(heap, start)
+  claim is_indexed(heap, ranks)
+    and is_ordered(heap)
+    and same_peaks(heap, ranks, old heap, old ranks)
+
   var rank = start
-  while 2 * rank + 1 < @heap.size {
+  while 2 * rank + 1 < heap.size {
+    invariant rank < heap.size and is_indexed(heap, ranks) and may_only_sink(heap, rank)
+    invariant same_peaks(heap, ranks, old heap, old ranks)
+
     var child = 2 * rank + 1
-    if child + 1 < @heap.size and @heap[child + 1].peak > @heap[child].peak { child += 1 }
-    if @heap[child].peak <= @heap[rank].peak { break }
-    @swap(rank, child)
+    if child + 1 < heap.size and heap[child + 1].peak > heap[child].peak { child += 1 }
+    if heap[child].peak <= heap[rank].peak { break }
+    swap_ranks(edit heap, edit ranks, rank, child)
     rank = child
   }
 }
 
-fn Ranking.swap(edit self, a: Size, b: Size) {
-  @heap.swap(a, b)
-  @ranks[@heap[a].slot] = u32(a)
-  @ranks[@heap[b].slot] = u32(b)
+fn swap_ranks(edit heap: [Ranked], edit ranks: [u32], a: Size, b: Size) {
+  heap.swap(a, b)
+  ranks[heap[a].slot] = u32(a)
+  ranks[heap[b].slot] = u32(b)
+}
+
+pub spec fn Ranking.slot_count(self) -> Int { @ranks.size }
+
+pub spec fn Ranking.peak_of(self, slot: Int) -> Int { @heap[@ranks[slot]].peak }
+
+// Each slot is in the heap exactly once, where `ranks` says that it is.
+spec fn is_indexed(heap: [Ranked], ranks: [u32]) -> Bool {
+  heap.size == ranks.size
+    and (every rank in 0..heap.size {
+      heap[rank].slot < ranks.size and ranks[heap[rank].slot] == rank
+    })
+    and every slot in 0..ranks.size { ranks[slot] < heap.size and heap[ranks[slot]].slot == slot }
+}
+
+spec fn same_peaks(heap: [Ranked], ranks: [u32], old_heap: [Ranked], old_ranks: [u32]) -> Bool {
+  every slot in 0..ranks.size { heap[ranks[slot]].peak == old_heap[old_ranks[slot]].peak }
+}
+
+spec fn above(rank: Int) -> Int { (rank - 1) / 2 }
+
+spec fn is_ordered(heap: [Ranked]) -> Bool {
+  every rank in 1..heap.size { heap[rank].peak <= heap[above(rank)].peak }
+}
+
+// The heap is ordered, except that one item may be higher than the one above it.
+spec fn may_only_rise(heap: [Ranked], moving: Int) -> Bool {
+  is_ordered_across(heap, moving)
+    and every rank in 1..heap.size { rank == moving or heap[rank].peak <= heap[above(rank)].peak }
+}
+
+// The heap is ordered, except that one item may be lower than those below it.
+spec fn may_only_sink(heap: [Ranked], moving: Int) -> Bool {
+  is_ordered_across(heap, moving) and every rank in 1..heap.size {
+    above(rank) == moving or heap[rank].peak <= heap[above(rank)].peak
+  }
+}
+
+// The items just below `moving` are no higher than the one above it.
+spec fn is_ordered_across(heap: [Ranked], moving: Int) -> Bool {
+  moving == 0 or every rank in 1..heap.size {
+    above(rank) != moving or heap[rank].peak <= heap[above(moving)].peak
+  }
+}
+
+proof fn first_is_highest(heap: [Ranked], rank: Int) {
+  require is_ordered(heap), 0 <= rank < heap.size
+  decreases rank
+  claim heap[rank].peak <= heap[0].peak
+
+  if rank > 0 { first_is_highest(heap, above(rank)) }
 }
