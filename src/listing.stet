@@ -13,6 +13,17 @@ pub data Listed { name: Text, kind: Kind, totals: Totals }
 pub data Growth { name: Text, bytes: Int }
 
 pub fn growth(before: [Listed], after: [Listed]) -> List<Growth> {
+  // No name that grew is missed.
+  claim every now in after {
+    if now.totals.bytes > 0
+        and every was in before { was.name != now.name or was.totals.bytes < now.totals.bytes } {
+      any gain in result { gain.name == now.name }
+    }
+  }
+
+  claim every gain in result { gain.bytes > 0 }
+  claim every at in 1..result.size { result[at - 1].bytes >= result[at].bytes }
+
   earlier = Map.of(before, listed => (listed.name[..], listed.totals.bytes))
   var grown = List<Growth>()
   for listed in after {

@@ -15,6 +15,10 @@ pub fn Traffic.since(self, earlier: Traffic) -> Traffic {
 
 // The records are private to this module, so no other code can reach one without being counted.
 pub type Table<T: Owned> { records: List<T?>, vacant: List<u32>, pub readonly traffic: Traffic }
+  claim every number in @vacant { number < @records.size and @records[number] is none }
+  claim every later in 0..@vacant.size {
+    every earlier in 0..later { @vacant[earlier] != @vacant[later] }
+  }
 
 pub fn Table.new() -> Table<T> { Table { records: [], vacant: [], traffic: Traffic {} } }
 
@@ -28,6 +32,11 @@ pub fn Table.next_number(self) -> u32 {
 
 // Stores a record and returns its number.
 pub fn Table.add(edit self, take record: T) -> u32 {
+  claim identical(@records[result], some(old record))
+
+  // No record that's in use is overwritten.
+  claim every at, kept in old @records { kept is none or identical(@records[at], kept) }
+
   @traffic.writes += 1
   number = @next_number()
   if @vacant.pop() is none { @records.push(record) } else { @records[number] = record }
