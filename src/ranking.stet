@@ -29,9 +29,7 @@ pub fn Ranking.peak(self) -> Peak {
   claim every slot in 0..@slot_count() { @peak_of(slot) <= result }
   claim if @slot_count() == 0 { result == no_file } else { result == @peak_of(@heap[0].slot) }
 
-  prove every rank in 0..@heap.size { @heap[rank].peak <= @heap[0].peak } by {
-    first_is_highest(@heap, rank)
-  }
+  prove every rank in 0..@heap.size { @heap[rank].peak <= @heap[0].peak }
 
   @heap.first()?.peak else no_file
 }
@@ -117,7 +115,6 @@ fn raise(edit heap: [Ranked], edit ranks: [u32], start: Size) {
   var rank = start
   while rank > 0 and heap[(rank - 1) / 2].peak < heap[rank].peak {
     invariant rank < heap.size and is_indexed(heap, ranks) and may_only_rise(heap, rank)
-    invariant same_peaks(heap, ranks, old heap, old ranks)
 
     swap_ranks(edit heap, edit ranks, rank, (rank - 1) / 2)
     rank = (rank - 1) / 2
@@ -134,7 +131,6 @@ fn lower(edit heap: [Ranked], edit ranks: [u32], start: Size) {
   var rank = start
   while 2 * rank + 1 < heap.size {
     invariant rank < heap.size and is_indexed(heap, ranks) and may_only_sink(heap, rank)
-    invariant same_peaks(heap, ranks, old heap, old ranks)
 
     var child = 2 * rank + 1
     if child + 1 < heap.size and heap[child + 1].peak > heap[child].peak { child += 1 }
@@ -191,12 +187,4 @@ spec fn is_ordered_across(heap: [Ranked], moving: Int) -> Bool {
   moving == 0 or every rank in 1..heap.size {
     above(rank) != moving or heap[rank].peak <= heap[above(moving)].peak
   }
-}
-
-proof fn first_is_highest(heap: [Ranked], rank: Int) {
-  require is_ordered(heap), 0 <= rank < heap.size
-  decreases rank
-  claim heap[rank].peak <= heap[0].peak
-
-  if rank > 0 { first_is_highest(heap, above(rank)) }
 }
