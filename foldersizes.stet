@@ -176,5 +176,8 @@ fn Volume.flush_if_due(edit self) {
 // How many folders are waiting to pass an update to their parents.
 pub fn Volume.pending(self) -> Int { @tree.waiting_count() }
 
+// How many records the volume holds, which is what a full walk would have to read.
+pub fn Volume.record_count(self) -> Int { @tree.record_count() + @files.record_count() }
+
 // How many records have been read and written since the volume was made.
 pub fn Volume.traffic(self) -> Traffic { @tree.traffic().plus(@files.traffic()) }

@@ -20,6 +20,8 @@ pub fn Files.new() -> Files { Files { files: Table.new(), links: Links.new(), by
 
 pub fn Files.traffic(self) -> Traffic { @files.traffic.plus(@links.traffic()) }
 
+pub fn Files.record_count(self) -> Int { @files.count() + @links.record_count() }
+
 // The file that an entry is a name of, unless it's a folder.
 pub fn Files.named_by(edit self, entry: Entry) -> FileId? {
   match entry {

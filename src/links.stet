@@ -13,6 +13,8 @@ pub fn Links.new() -> Links { Links { links: Table.new() } }
 
 pub fn Links.traffic(self) -> Traffic { @links.traffic }
 
+pub fn Links.record_count(self) -> Int { @links.count() }
+
 pub fn Links.read(edit self, id: LinkId) -> Link { @links.read(u32(id), link => link) }
 
 fn Links.write(edit self, id: LinkId) -> edit Link { @links.write(u32(id)) }

@@ -54,6 +54,8 @@ pub fn Tree.new() -> Tree {
 
 pub fn Tree.traffic(self) -> Traffic { @folders.traffic }
 
+pub fn Tree.record_count(self) -> Int { @folders.count() }
+
 pub fn Tree.waiting_count(self) -> Int { @backlog.waiting_count() }
 
 // Reads a folder's record. Its totals are exact only if nothing in it is waiting.

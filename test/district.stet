@@ -72,6 +72,7 @@ fn main() {
   var rng = random.new(1), volume = Volume.new()
   var sizes = List.filled_by(homes * files_per_home, _ => random_size(edit rng))
   measure(edit volume, "create every file", timed => fill(edit timed, sizes))
+  Console.print("a full walk would read {volume.record_count().with_commas()} records")
   yesterday = volume.list("/home")
   walked_yesterday = home_totals(sizes)
   measure(edit volume, "a million scattered writes", timed => {
@@ -100,5 +101,5 @@ fn main() {
   verify(volume.totals("/archive") == add_up(sizes))
 
   measure(edit volume, "remove everything", timed => timed.remove_all("/archive"))
-  verify(volume.totals("/") == add_up([]))
+  verify(volume.totals("/") == add_up([]) and volume.record_count() == 1)
 }

@@ -120,6 +120,7 @@ test "every answer equals a full walk, whatever is pending" (seed: u64) {
     step = random_step(edit rng, model)
     expect run_real(edit volume, step) == run_plain(edit model, step)
     expect volume.pending() < batch_size
+    expect volume.record_count() == model.names.size
     expect_same_files(volume, model)
     for name in model.names {
       if name.file is none { expect_same_folder(volume, model, name.path) }
