@@ -170,3 +170,21 @@ test "no tree is too deep" {
   volume.remove_all("/a")
   expect volume.totals("/") == Totals { bytes: 0, files: 0, largest: none }
 }
+
+test "a blank or dotted user's name can't remove everyone's homes" {
+  var volume = school()
+  user = each("", ".", "..", "ann/..")
+  expect volume.remove_all("/home/{user}") fails Error { reason: :bad_path, .. }
+  expect volume.totals("/").files == 3
+}
+
+test "any text is either refused as a name or kept exactly" (name: Text) {
+  var volume = Volume.new()
+  if name is "" | "." | ".." or name.has('/') {
+    expect volume.write("/{name}", 1) fails Error { .. }
+    expect volume.record_count() == 1
+  } else {
+    volume.write("/{name}", 1)
+    expect volume.biggest("/", 1) == [SizedFile { path: "/{name}", size: 1 }]
+  }
+}

@@ -130,3 +130,17 @@ test "every answer equals a full walk, whatever is pending" (seed: u64) {
   volume.flush()
   expect volume.pending() == 0
 }
+
+test "a long history on a larger volume ends with the same answers" (seed: u64) {
+  set_time_limit(120s)
+  var rng = random.new(seed), volume = Volume.new(), model = Plain {}
+  for _ in 0..1000 {
+    step = random_step(edit rng, model)
+    expect run_real(edit volume, step) == run_plain(edit model, step)
+  }
+
+  expect_same_files(volume, model)
+  for name in model.names {
+    if name.file is none { expect_same_folder(volume, model, name.path) }
+  }
+}
