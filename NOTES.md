@@ -11,3 +11,13 @@
 4. Moving a folder shifts its totals whole. Nothing is lost or counted twice, and nothing inside it is opened.
 5. A question opens only the branches that could matter, however big the volume is.
 6. A change that's refused changes nothing.
+
+## Other rules
+- A name keeps its age, and any charge, when it's moved or renamed.
+- A name that isn't charged adds nothing to any total, not even to the file count, and the search never returns it.
+- Only files can have several names. Folders take no bytes, and aren't counted as files.
+- Files of equal size come out of the search in no particular order, and any of them may take the last place.
+- `growth` matches by name, so a home that was renamed between two listings looks new.
+- Names are compared byte for byte, and have no limit on their length or depth.
+- A write is refused if it would take the volume past 2^63 - 1 bytes.
+- Records have 32-bit numbers, so more than 2^32 folders, files, links or names in one folder is a panic, as running out of memory is.

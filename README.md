@@ -1,3 +1,74 @@
 # Instant Folder Sizes
 
-A simulated file system that keeps recursive totals in every folder's record, so finding what fills a huge volume takes few reads.
+A simulated file system that keeps total bytes, a file count and the largest file's size in every folder's record, so finding what fills a huge volume takes few reads.
+
+Add it to a program with `stet add PATH-TO-THIS-FOLDER school/foldersizes`, and then:
+
+```stet
+import school/foldersizes { Volume }
+
+fn main() {
+  var volume = Volume.new()
+  for path in ["/home", "/home/ann", "/home/bo"] { volume.make_folder(path) }
+  volume.write("/home/ann/film.mov", 900)
+  volume.write("/home/bo/essay.txt", 4)
+  volume.link("/home/ann/film.mov", "/home/bo/film.mov")
+  Console.print("{volume.totals("/home").bytes}")  // 904, since the film counts once
+
+  volume.remove_all("/home/ann")
+  for file in volume.biggest("/", 1) { Console.print(file.path) }  // /home/bo/film.mov
+}
+```
+
+demo/main.stet is a longer example. Run it with `stet run demo/main.stet`.
+
+## Calls
+| Call | What it does |
+|-|-|
+| `Volume.new(batch_size: 1024)` | Makes an empty volume, which carries its updates whenever that many folders have some pending. |
+| `make_folder(path)` | Makes a folder inside one that exists. |
+| `write(path, size)` | Creates a file, or sets its size. Files have no contents. |
+| `link(path, new_path)` | Gives a file another name. A file is charged to its oldest name. |
+| `move(path, new_path)` | Moves or renames a file or a folder. It never replaces anything. |
+| `remove(path)`, `remove_all(path)` | Remove a file's name or an empty folder, or a whole branch. |
+| `totals(path)` | Returns a folder's exact bytes, file count and largest size. |
+| `list(path)` | Returns each name in a folder, with its totals. |
+| `foldersizes.growth(before, after)` | Compares two listings, and returns the names that grew, most first. |
+| `biggest(path, count)` | Returns the biggest files under a folder. |
+| `file_size(path)`, `paths(path)` | Return a file's size, or all its names with the charged one first. |
+| `flush()`, `pending()` | Carry all pending updates now, or count the folders that have some. |
+| `traffic()`, `record_count()` | Count the records read and written so far, or those that the volume holds. |
+
+A path is `/` or looks like `/home/ann`, with no name that's empty, `.` or `..`. A call that's refused fails with an `Error`, which has a `reason` and a `path`, and changes nothing.
+
+## How it works
+A write changes the file's record and its folder's, and leaves a difference in the backlog (src/backlog.stet), where it's combined with others. A batch carries differences upward, children first, and writes each folder once (src/tree.stet). A question first carries just what's pending under the folder that it asks about.
+
+Each folder also keeps its entries in a heap, by the largest file in each (src/ranking.stet). That finds the runner-up when the largest file shrinks, and leads the search straight to each big file (src/search.stet).
+
+## What it costs
+test/district.stet makes 50,000 homes with 5,000,000 files, in about 850 MB of memory. To repeat the run, use `stet build test/district.stet -o tmp/district && tmp/district`.
+
+| Job | Records read | Records written | Time |
+|-|-:|-:|-:|
+| A full walk, for comparison | 5,250,003 | | |
+| The volume's total, with nothing pending | 1 | 0 | 0.002 ms |
+| The same, with 687 folders pending | 688 | 345 | 0.1 ms |
+| The 100 biggest files | 702 | 0 | 0.2 ms |
+| Which homes grew | 50,602 | 301 | 10 ms |
+| Moving the folder of all the homes | 9 | 5 | 0.004 ms |
+| A million writes to random files | 8,990,164 | 2,998,333 | 2.3 s |
+
+A record is a folder, a file or a link. A folder's index of names and its heap count as part of its record, however large they are. The backlog is in memory, and isn't counted.
+
+## What's proved, and what's tested
+Proved, for calls that return:
+- Within one folder, the ranking puts first the largest of the sizes that it was given, and adding, changing or removing an entry loses none of the others.
+- Storing a record never overwrites one that's in use.
+- `growth` misses no name that gained bytes, and lists the largest gain first. The amounts are only tested.
+
+Only tested:
+- Totals equal a full walk with updates pending, each file is charged to one name, the search skips no larger file, moves lose nothing, and a refusal changes nothing. Random histories are compared after every step with a plain volume that walks everything (tests/agreement.tests), and the district run checks its answers too.
+- Calls open only the branches that matter (tests/cost.tests).
+
+Checked at run time: a negative size or count, or a batch size below 1, is the caller's mistake, and panics.

@@ -165,7 +165,7 @@ pub fn Volume.biggest(edit self, path: Str, count: Int) -> List<SizedFile> fails
   search.biggest(edit @tree, id, count)
 }
 
-// Carries every pending update to the root. No answer depends on it, but it makes the next
+// Carries every pending update to the root. Answers are exact without it, but it makes the next
 // question cheaper, so it suits an idle moment.
 pub fn Volume.flush(edit self) { @tree.settle(root) }
 
