@@ -2,6 +2,7 @@
 
 import foldersizes { Error, Reason, Volume }
 import random { Rng }
+import /bench/load { Call, District, Scale }
 import ./plain { Plain }
 
 type Step =
@@ -137,6 +138,39 @@ test "a long history on a larger volume ends with the same answers" (seed: u64) 
   for _ in 0..1000 {
     step = random_step(edit rng, model)
     expect run_real(edit volume, step) == run_plain(edit model, step)
+  }
+
+  expect_same_files(volume, model)
+  for name in model.names {
+    if name.file is none { expect_same_folder(volume, model, name.path) }
+  }
+}
+
+fn step_of(call: Call) -> Step {
+  match call {
+    :make_folder(path) => :make_folder(path)
+    :write(path, size) => :write(path, size)
+    :link(path, new_path) => :link(path, new_path)
+    :move(path, new_path) => :move(path, new_path)
+    :remove(path) => :remove(path)
+    :remove_all(path) => :remove_all(path)
+  }
+}
+
+test "a small district's month ends with the same answers" {
+  set_time_limit(120s)
+  scale = Scale { homes: 9, busy_homes: 3, archived_daily: 1, removed_daily: 1 }
+  var district = District.new(scale, 1), volume = Volume.new(), model = Plain {}
+  var calls: List<Call> = [:make_folder("/home"), :make_folder("/archive")]
+  for _ in 0..scale.homes { calls.append(district.fill_home()) }
+  for _ in 0..3 {
+    district.start_day()
+    calls.append(district.changes(300))
+    calls.append(district.retire_homes())
+  }
+
+  for step in calls.map(step_of) {
+    expect run_real(edit volume, step) is none and run_plain(edit model, step) is none
   }
 
   expect_same_files(volume, model)
