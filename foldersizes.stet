@@ -143,12 +143,7 @@ fn Volume.describe(edit self, name: Str, entry: Entry) -> Listed {
 }
 
 fn stored_totals(folder: Folder) -> Totals {
-  total = folder.total
-  Totals {
-    bytes: Int(total.bytes),
-    files: total.files,
-    largest: ByteCount.of(folder.ranking.peak()),
-  }
+  Totals { bytes: folder.bytes, files: folder.files, largest: ByteCount.of(folder.ranking.peak()) }
 }
 
 // Compares two listings of a folder, and returns the names that gained bytes, most first. A name

@@ -1,83 +1,110 @@
-// The differences that folders haven't passed to their parents yet.
+// The differences that haven't been carried into folders' totals yet.
 //
 // It's a small copy of the branches that changed, kept in memory as a kernel's list of dirty
 // records is. Keeping it in the folders' records would cost more writes than batching saves.
 
+import ./ranking { Peak, no_file }
 import ./tree { FolderId, root }
 import ./usage { Usage }
 
-type Update {
+pub type UpdateId = distinct u32
+
+// The root's update is always there, so that every trail has an end. It's nobody's child, so its
+// number also ends each list, and marks any other folder as not waiting.
+pub const end = UpdateId(0)
+
+pub data Update {
+  folder: FolderId,
+  known_peak: Peak,  // What the parent's ranking has for this folder.
   difference: Usage = Usage {},
-  children: List<FolderId> = [],  // Those that are waiting too.
-  position: Int = 0,              // Where it is among its parent's `children`.
+  parent: UpdateId = end,
+  first_child: UpdateId = end,
+  previous: UpdateId = end,
+  next: UpdateId = end,
 }
 
-// The root is always here, so that every trail has an end. Nothing takes its difference.
-pub type Backlog { updates: Map<FolderId, Update> }
+// Updates that aren't in use form a list, which starts at `vacant`.
+pub type Backlog { updates: List<Update>, vacant: UpdateId = end, pub readonly waiting: Int = 0 }
 
-pub fn Backlog.new() -> Backlog { Backlog { updates: Map.of_pairs([(root, Update {})]) } }
+pub fn Backlog.new() -> Backlog {
+  Backlog { updates: [Update { folder: root, known_peak: no_file }] }
+}
 
-pub fn Backlog.waiting_count(self) -> Int { @updates.size - 1 }
+fn Backlog.at(self, id: UpdateId) -> edit Update { @updates[u32(id)] }
 
-// The part of a folder's total that its parent hasn't been given.
-pub fn Backlog.pending(self, id: FolderId) -> Usage { @updates.get(id)?.difference else Usage {} }
+// Starts an update for a folder that wasn't waiting. It then has to be attached to its parent's.
+pub fn Backlog.open(edit self, folder: FolderId, known_peak: Peak) -> UpdateId {
+  @waiting += 1
+  id = @vacant
+  if id == end {
+    @updates.push(Update { folder, known_peak })
+    return UpdateId(u32(@updates.size - 1))
+  }
 
-// Combines a difference with what a folder has pending. Returns true if it wasn't waiting before,
-// and then it has to be attached to its parent.
-pub fn Backlog.add(edit self, id: FolderId, difference: Usage) -> Bool {
-  size_before = @updates.size
-  edit update = @updates.get_or_insert(id, Update {})
+  edit update = @at(id)
+  next = update.next
+  update = Update { folder, known_peak }
+  @vacant = next
+  id
+}
+
+// Drops an update that's been carried or detached.
+pub fn Backlog.close(edit self, id: UpdateId) {
+  @waiting -= 1
+  next = replace(edit @vacant, id)
+  @at(id).next = next
+}
+
+// Combines a difference with what a folder has pending.
+pub fn Backlog.add(edit self, id: UpdateId, difference: Usage) {
+  edit update = @at(id)
   update.difference = update.difference.plus(difference)
-  @updates.size > size_before
 }
 
-pub fn Backlog.attach(edit self, id: FolderId, parent: FolderId) {
-  edit siblings = @updates[parent].children
-  position = siblings.size
-  siblings.push(id)
-  @updates[id].position = position
+pub fn Backlog.attach(edit self, id: UpdateId, parent: UpdateId) {
+  next = replace(edit @at(parent).first_child, id)
+  @at(next).previous = id
+  edit update = @at(id)
+  update.parent = parent
+  update.previous = end
+  update.next = next
 }
 
-// Takes a folder out of its parent's list, if it's waiting. What's waiting inside it stays with it.
-pub fn Backlog.detach(edit self, id: FolderId, parent: FolderId) {
-  position = @updates.get(id)?.position else return
-  edit siblings = @updates[parent].children
-  siblings.swap_remove(position)
-  if siblings.get(position) is some(shifted) { @updates[shifted].position = position }
+// Takes an update out of its parent's list. What's waiting inside it stays with it.
+pub fn Backlog.detach(edit self, id: UpdateId) {
+  Update { parent, previous, next, .. } = @at(id)
+  if previous == end { @at(parent).first_child = next } else { @at(previous).next = next }
+  @at(next).previous = previous
 }
 
-// Drops a folder that's been detached and is empty.
-pub fn Backlog.forget(edit self, id: FolderId) { @updates.swap_remove(id) }
+// Records that a folder has a new parent, whose ranking has nothing for it yet.
+pub fn Backlog.forget_peak(edit self, id: UpdateId) { @at(id).known_peak = no_file }
 
-// The folders at or below `top` that have children waiting, each after its parent.
-pub fn Backlog.parents_under(self, top: FolderId) -> List<FolderId> {
-  var parents = List<FolderId>(), done = 0
-  if @has_children(top) { parents.push(top) }
-  while done < parents.size {
-    for child in @updates[parents[done]].children {
-      if @has_children(child) { parents.push(child) }
-    }
-
+// Lists the updates below `top`, each after its parent, and returns how many there are.
+pub fn Backlog.list_under(self, top: UpdateId, edit order: List<UpdateId>) -> Int {
+  // Each link is stored before it's known to lead anywhere, since a branch would be mispredicted.
+  order.grow_to(@waiting + 1, end)
+  order[0] = @at(top).first_child
+  var count = Int(order[0] != end), done = 0
+  while done < count {
+    update = @at(order[done])
+    order[count] = update.next
+    count += Int(update.next != end)
+    order[count] = update.first_child
+    count += Int(update.first_child != end)
     done += 1
   }
 
-  parents
+  count
 }
 
-fn Backlog.has_children(self, id: FolderId) -> Bool {
-  @updates.get(id) is some(update) and not update.children.is_empty()
-}
-
-// Merges the differences of a folder's children into its own, and returns those children and their
-// sum. They mustn't have children waiting themselves.
-pub fn Backlog.merge_children(edit self, id: FolderId) -> (List<FolderId>, Usage) {
-  children = replace(edit @updates[id].children, [])
-  var sum = Usage {}
-  for child in children {
-    update = @updates.swap_remove(child) else panic("a child that's listed is waiting")
-    sum = sum.plus(update.difference)
-  }
-
-  _ = @add(id, sum)
-  (children, sum)
+// Passes a folder's difference to its parent, and returns the update as it was. Its children have
+// to be carried and closed first.
+pub fn Backlog.carry(edit self, id: UpdateId) -> Update {
+  carried = @at(id)
+  @add(carried.parent, carried.difference)
+  edit update = @at(id)
+  update.difference = Usage {}
+  update.first_child = end
+  carried
 }

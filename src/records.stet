@@ -13,7 +13,6 @@ pub fn Traffic.since(self, earlier: Traffic) -> Traffic {
   Traffic { reads: @reads - earlier.reads, writes: @writes - earlier.writes }
 }
 
-// The records are private to this module, so no other code can reach one without being counted.
 pub type Table<T: Owned> { records: List<T?>, vacant: List<u32>, pub readonly traffic: Traffic }
   claim every number in @vacant { number < @records.size and @records[number] is none }
   claim every later in 0..@vacant.size {
@@ -54,6 +53,14 @@ pub fn Table.write(edit self, number: u32) -> edit T {
   @traffic.writes += 1
   @records[number] else panic("a record was written after it was removed")
 }
+
+// Reaches a record without counting it. That's for what a real volume would keep in memory, or for
+// a caller that counts its own visits.
+pub fn Table.uncounted(self, number: u32) -> edit T {
+  @records[number] else panic("a record was used after it was removed")
+}
+
+pub fn Table.add_traffic(edit self, traffic: Traffic) { @traffic = @traffic.plus(traffic) }
 
 pub fn Table.remove(edit self, number: u32) -> T {
   @traffic.writes += 1

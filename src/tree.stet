@@ -2,13 +2,13 @@
 //
 // A change is applied to the folder that it happens in, and that folder then waits in the backlog
 // to be carried. These hold between calls:
-// - A folder's total is that of its own files, plus each child's total less what's pending there.
+// - A folder's exact total is its stored one, plus the differences pending at it and below it.
 // - A child that isn't waiting has nothing pending, and its parent's ranking has its peak.
 // - The parent of a waiting folder is waiting too, unless it's the root.
 // So the backlog leads from any folder to all that's pending below it, and to nothing else.
 
-import ./backlog { Backlog }
-import ./ranking { Peak, Ranked, Ranking, no_file }
+import ./backlog { Backlog, Update, UpdateId }
+import ./ranking { Peak, Ranking, no_file }
 import ./records { Table, Traffic }
 import ./usage { Usage }
 
@@ -28,7 +28,9 @@ pub data Folder {
   place: Place?,                      // Only the root has none.
   entries: Map<Text, Entry> = Map(),  // An entry's position here is its slot in the ranking.
   ranking: Ranking = Ranking.new(),
-  total: Usage = Usage {},
+  bytes: Int = 0,
+  files: Int = 0,
+  update: UpdateId = backlog.end,
 }
 
 fn Folder.place_in_parent(self) -> Place { @place else panic("the root has no parent") }
@@ -44,7 +46,8 @@ pub fn Folder.last_entry(self) -> (u32, Entry)? {
   (u32(@entries.size - 1), @entries.value_at(@entries.size - 1))
 }
 
-pub type Tree { folders: Table<Folder>, backlog: Backlog }
+// `order` is scratch space for `settle`.
+pub type Tree { folders: Table<Folder>, backlog: Backlog, order: List<UpdateId> = [] }
 
 pub fn Tree.new() -> Tree {
   var folders = Table<Folder>.new()
@@ -56,7 +59,7 @@ pub fn Tree.traffic(self) -> Traffic { @folders.traffic }
 
 pub fn Tree.record_count(self) -> Int { @folders.count() }
 
-pub fn Tree.waiting_count(self) -> Int { @backlog.waiting_count() }
+pub fn Tree.waiting_count(self) -> Int { @backlog.waiting }
 
 // Reads a folder's record. Its totals are exact only if nothing in it is waiting.
 pub fn Tree.read<R: Owned>(edit self, id: FolderId, pick: fn(Folder) -> R) -> R {
@@ -64,6 +67,8 @@ pub fn Tree.read<R: Owned>(edit self, id: FolderId, pick: fn(Folder) -> R) -> R 
 }
 
 fn Tree.write(edit self, id: FolderId) -> edit Folder { @folders.write(u32(id)) }
+
+fn Tree.uncounted(self, id: FolderId) -> edit Folder { @folders.uncounted(u32(id)) }
 
 // The place that the next entry of a folder will get.
 pub fn Tree.next_place(edit self, id: FolderId) -> Place {
@@ -99,8 +104,11 @@ pub fn Tree.remove_entry(edit self, place: Place) -> Entry? {
 
 // Deletes the record of an empty folder, whose name is about to be removed.
 pub fn Tree.remove_folder(edit self, id: FolderId) {
+  // Its last files' removal may still be pending, and has to reach its parent.
+  update = @uncounted(id).update
+  if update != backlog.end { _ = @carry(update) }
   _ = @leave_parent(id)
-  @backlog.forget(id)
+  if update != backlog.end { @backlog.close(update) }
   _ = @folders.remove(u32(id))
 }
 
@@ -108,8 +116,10 @@ pub fn Tree.remove_folder(edit self, id: FolderId) {
 pub fn Tree.move_folder(edit self, id: FolderId, place: Place) {
   given = @leave_parent(id)
   @relocate(id, place)
-  _ = @backlog.add(id, given)
+  if not @is_in_backlog(id) { @open_update(id) }
+  @backlog.forget_peak(@uncounted(id).update)
   @mark_trail(id)
+  @backlog.add(@uncounted(place.folder).update, given)
 }
 
 // Whether `inner` is `outer`, or is somewhere inside it.
@@ -127,28 +137,45 @@ pub fn Tree.relocate(edit self, id: FolderId, place: Place) { @write(id).place =
 
 // Takes back all that a folder has given its parent, and returns it.
 fn Tree.leave_parent(edit self, id: FolderId) -> Usage {
-  (place, total) = @read(id, folder => (folder.place_in_parent(), folder.total))
-  given = total.minus(@backlog.pending(id))
-  @backlog.detach(id, place.folder)
+  (place, given, update) = @read(id, folder => {
+    (folder.place_in_parent(), Usage { bytes: folder.bytes, files: folder.files }, folder.update)
+  })
+
+  if update != backlog.end { @backlog.detach(update) }
   @charge(place, Usage {}.minus(given), no_file)
   given
 }
 
 // Changes what's charged to an entry. Only its own folder's record is written.
 pub fn Tree.charge(edit self, place: Place, difference: Usage, peak: Peak) {
+  if not @is_in_backlog(place.folder) {
+    @open_update(place.folder)
+    @mark_trail(place.folder)
+  }
+
   edit folder = @write(place.folder)
-  folder.total = folder.total.plus(difference)
   folder.ranking.set(place.slot, peak)
-  if @backlog.add(place.folder, difference) { @mark_trail(place.folder) }
+  update = folder.update
+  @backlog.add(update, difference)
+}
+
+fn Tree.is_in_backlog(self, id: FolderId) -> Bool {
+  @uncounted(id).update != backlog.end or id == root
+}
+
+fn Tree.open_update(edit self, id: FolderId) {
+  edit folder = @folders.uncounted(u32(id))
+  folder.update = @backlog.open(id, folder.ranking.peak())
 }
 
 // Joins a folder in the backlog to the nearest one above it that's already there.
 fn Tree.mark_trail(edit self, changed: FolderId) {
   var id = changed, is_loose = true
   while is_loose {
-    parent = @read(id, folder => folder.place_in_parent().folder)
-    is_loose = @backlog.add(parent, Usage {})
-    @backlog.attach(id, parent)
+    (parent, update) = @read(id, folder => (folder.place_in_parent().folder, folder.update))
+    is_loose = not @is_in_backlog(parent)
+    if is_loose { @open_update(parent) }
+    @backlog.attach(update, @uncounted(parent).update)
     id = parent
   }
 }
@@ -156,15 +183,29 @@ fn Tree.mark_trail(edit self, changed: FolderId) {
 // Carries all that's pending below a folder up to it, so that its record is exact. Children go
 // before their parents, so each record is written once, however much has changed under it.
 pub fn Tree.settle(edit self, top: FolderId) {
-  for id in reverse @backlog.parents_under(top) {
-    (children, difference) = @backlog.merge_children(id)
-    peaks = children.map(child => @read(child, Folder.as_ranked))
-    edit folder = @write(id)
-    folder.total = folder.total.plus(difference)
-    for ranked in peaks { folder.ranking.set(ranked.slot, ranked.peak) }
+  if not @is_in_backlog(top) { return }
+
+  top_update = @uncounted(top).update
+  count = @backlog.list_under(top_update, edit @order)
+  for at in reverse 0..count {
+    carried = @carry(@order[at])
+    @backlog.close(@order[at])
+    @uncounted(carried.folder).update = backlog.end
+    (place, peak) = @read(carried.folder, child => (child.place_in_parent(), child.ranking.peak()))
+    if peak != carried.known_peak { @uncounted(place.folder).ranking.set(place.slot, peak) }
   }
+
+  _ = @carry(top_update)
 }
 
-fn Folder.as_ranked(self) -> Ranked {
-  Ranked { peak: @ranking.peak(), slot: @place_in_parent().slot }
+// Adds a pending difference to its folder's total, and leaves it pending at the parent.
+fn Tree.carry(edit self, update: UpdateId) -> Update {
+  carried = @backlog.carry(update)
+  edit folder = @uncounted(carried.folder)
+  folder.bytes = Int(folder.bytes + carried.difference.bytes)
+  folder.files += carried.difference.files
+
+  // A change to the folder's own files was counted as a write when it was made.
+  @folders.add_traffic(Traffic { writes: Int(carried.first_child != backlog.end) })
+  carried
 }

@@ -6,7 +6,10 @@ fn Tree.add_file(edit self, folder: FolderId, name: Str, size: Peak) {
 
 // What a folder's record says, without settling it.
 fn Tree.stored(edit self, id: FolderId) -> (Usage, Int) {
-  @read(id, folder => (folder.total, Int(folder.ranking.peak())))
+  @read(
+    id,
+    folder => (Usage { bytes: folder.bytes, files: folder.files }, Int(folder.ranking.peak())),
+  )
 }
 
 test "differences are combined until they're carried" {
@@ -15,7 +18,8 @@ test "differences are combined until they're carried" {
   ann = tree.add_folder(home, "ann")
   tree.add_file(ann, "essay", 5)
   tree.add_file(ann, "photo", 70)
-  expect tree.backlog.pending(ann) == Usage { bytes: 75, files: 2 }
+  var pending = copy tree.backlog
+  expect pending.carry(tree.uncounted(ann).update).difference == Usage { bytes: 75, files: 2 }
   expect tree.stored(home) == (Usage {}, no_file)
 
   tree.settle(root)
