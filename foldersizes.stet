@@ -5,13 +5,13 @@
 
 pub module
 
-import ./src/files { Files }
+import ./src/files { File, Files }
 import ./src/listing
 import ./src/lookup
 import ./src/names
 import ./src/records
 import ./src/search
-import ./src/tree { Entry, FileId, Folder, Tree, root }
+import ./src/tree { Entry, Folder, Place, Tree, root }
 
 pub type ByteCount = files.ByteCount
 pub type Error = lookup.Error
@@ -48,10 +48,10 @@ pub fn Volume.write(edit self, path: Str, size: ByteCount) fails Error {
       @files.create(edit @tree, vacancy.folder, vacancy.name, size)
     }
     :found(found) => {
-      id = @files.named_by(found.entry) else fail Error { reason: :not_a_file, path }
-      growth = size - @files.size(id)
+      file = @file_at(found, path)
+      growth = size - @files.size(@tree, file.place)
       if not @files.has_room(growth) { fail Error { reason: :too_large, path } }
-      @files.resize(edit @tree, id, size)
+      @files.resize(edit @tree, file, growth, size)
     }
   }
 
@@ -60,9 +60,9 @@ pub fn Volume.write(edit self, path: Str, size: ByteCount) fails Error {
 
 // Gives a file another name, as a hard link does. The file stays charged to its oldest name.
 pub fn Volume.link(edit self, path: Str, new_path: Str) fails Error {
-  id = @find_file(path)
+  file = @find_file(path)
   vacancy = lookup.find_vacancy(edit @tree, new_path)
-  @files.add_link(edit @tree, id, vacancy.folder, vacancy.name)
+  @files.add_link(edit @tree, file, vacancy.folder, vacancy.name)
 }
 
 // Moves or renames a file or a folder to a path that's free. A folder's totals shift whole, so the
@@ -100,18 +100,27 @@ pub fn Volume.remove_all(edit self, path: Str) fails Error {
 
 // The size of a file, whether or not it's charged to this name.
 pub fn Volume.file_size(edit self, path: Str) -> ByteCount fails Error {
-  id = @find_file(path)
-  @files.size(id)
+  file = @find_file(path)
+  @files.size(@tree, file.place)
 }
 
 // All the names of a file, oldest first. It's charged to the first.
 pub fn Volume.paths(edit self, path: Str) -> List<Text> fails Error {
-  id = @find_file(path)
-  @files.places(id).map(place => lookup.path_of(edit @tree, place))
+  file = @find_file(path)
+  @files.places(file).map(place => lookup.path_of(edit @tree, place))
 }
 
-fn Volume.find_file(edit self, path: Str) -> FileId {
-  @files.named_by(lookup.find(edit @tree, path).entry) else fail Error { reason: :not_a_file, path }
+fn Volume.find_file(edit self, path: Str) -> File {
+  found = lookup.find(edit @tree, path)
+  @file_at(found, path)
+}
+
+fn Volume.file_at(edit self, found: lookup.Found, path: Str) -> File {
+  if found.place is some(place) and @files.named_by(place, found.entry) is some(file) {
+    return file
+  }
+
+  fail Error { reason: :not_a_file, path }
 }
 
 // Returns a folder's exact totals. It opens only the branches of it that have updates pending.
@@ -126,16 +135,17 @@ pub fn Volume.totals(edit self, path: Str) -> Totals fails Error {
 pub fn Volume.list(edit self, path: Str) -> List<Listed> fails Error {
   id = lookup.find_folder(edit @tree, path)
   @tree.settle(id)
-  var entries = @tree.read(id, folder => folder.entries.entry_list())
-  entries.sort_by(entry => entry.key[..])
-  entries.map(entry => @describe(entry.key, entry.value))
+  names = @tree.read(id, folder => folder.entries.entry_list())
+  var slots = List.filled_by(names.size, slot => u32(slot))
+  slots.sort_by(slot => names[slot].key[..])
+  slots.map(slot => @describe(Place { folder: id, slot }, names[slot].key, names[slot].value))
 }
 
-fn Volume.describe(edit self, name: Str, entry: Entry) -> Listed {
+fn Volume.describe(edit self, place: Place, name: Str, entry: Entry) -> Listed {
   match entry {
     :folder(id) => Listed { name, kind: :folder, totals: @tree.read(id, stored_totals) }
-    :file(id) => {
-      size = @files.size(id)
+    :file | :shared(_) => {
+      size = @files.size(@tree, place)
       Listed { name, kind: :file, totals: Totals { bytes: size, files: 1, largest: size } }
     }
     :link(_) => Listed { name, kind: :link, totals: Totals { bytes: 0, files: 0, largest: none } }

@@ -1,7 +1,8 @@
-// The files' records, and the charges that they make to the tree.
+// The files, and the charges that they make to the tree.
 //
-// Exactly one entry in the tree is `:file(id)`, and it carries the charge. It's the file's oldest
-// name, and any others are links.
+// A file's size is the peak of the one entry that carries its charge, which is its oldest name. For
+// most files that entry is all there is. One that's given a second name becomes `:shared`, with a
+// record here that leads from its links to its charge. Either way a file counts as one record.
 
 import ./links { Links }
 import ./ranking { no_file }
@@ -11,96 +12,131 @@ import ./tree { Entry, FileId, FolderId, LinkId, Place, Tree }
 
 pub type ByteCount = Int where it >= 0
 
-type File { size: ByteCount, charged_to: Place, oldest_link: LinkId? = none }
+type Shared { charged_to: Place, oldest_link: LinkId? = none }
 
-// `bytes` is the sum of all the files' sizes, and is never behind.
-pub type Files { files: Table<File>, links: Links, bytes: ByteCount }
+// A file, by the name that it's charged to.
+pub data File { place: Place, id: FileId? }
 
-pub fn Files.new() -> Files { Files { files: Table.new(), links: Links.new(), bytes: 0 } }
+pub type Files {
+  shared: Table<Shared>,  // Its traffic includes that of the files that aren't shared.
+  links: Links,
+  count: Int = 0,
+  bytes: ByteCount = 0,  // The sum of all the files' sizes, which is never behind.
+}
 
-pub fn Files.traffic(self) -> Traffic { @files.traffic.plus(@links.traffic()) }
+pub fn Files.new() -> Files { Files { shared: Table.new(), links: Links.new() } }
 
-pub fn Files.record_count(self) -> Int { @files.count() + @links.record_count() }
+pub fn Files.traffic(self) -> Traffic { @shared.traffic.plus(@links.traffic()) }
+
+pub fn Files.record_count(self) -> Int { @count + @links.record_count() }
+
+fn Files.count_read(edit self) { @shared.add_traffic(Traffic { reads: 1 }) }
+
+fn Files.count_write(edit self) { @shared.add_traffic(Traffic { writes: 1 }) }
 
 // The file that an entry is a name of, unless it's a folder.
-pub fn Files.named_by(edit self, entry: Entry) -> FileId? {
+pub fn Files.named_by(edit self, place: Place, entry: Entry) -> File? {
   match entry {
     :folder(_) => none
-    :file(id) => id
-    :link(id) => @links.read(id).file
+    :file => File { place, id: none }
+    :shared(id) => File { place, id }
+    :link(link) => {
+      id = @links.read(link).file
+      File { place: @shared.uncounted(u32(id)).charged_to, id }
+    }
   }
 }
 
-pub fn Files.size(edit self, id: FileId) -> ByteCount { @files.read(u32(id), file => file.size) }
+pub fn Files.size(edit self, tree: Tree, place: Place) -> ByteCount {
+  @count_read()
+  tree.peak_at(place)
+}
+
+fn Files.oldest_link(edit self, file: File) -> LinkId? {
+  @count_read()
+  @shared.uncounted(u32(try file.id)).oldest_link
+}
 
 // The places of all a file's names, oldest first.
-pub fn Files.places(edit self, id: FileId) -> List<Place> {
-  file = @files.read(u32(id), record => record)
-  [file.charged_to] + @links.places(file.oldest_link)
+pub fn Files.places(edit self, file: File) -> List<Place> {
+  oldest = @oldest_link(file)
+  [file.place] + @links.places(oldest)
 }
 
 // Whether the volume's total would still fit in an Int, and so every folder's would.
 pub fn Files.has_room(self, growth: Int) -> Bool { growth <= Int.max_value() - @bytes }
 
 pub fn Files.create(edit self, edit tree: Tree, folder: FolderId, name: Str, size: ByteCount) {
-  file = File { size, charged_to: tree.next_place(folder) }
-  tree.add_entry(folder, name, :file(FileId(@files.add(file))))
+  place = tree.next_place(folder)
+  tree.add_entry(folder, name, :file)
+  @count_write()
+  @count += 1
   @bytes += size
-  file.charge(edit tree)
+  charge(edit tree, place, size)
 }
 
-pub fn Files.resize(edit self, edit tree: Tree, id: FileId, size: ByteCount) {
-  edit file = @files.write(u32(id))
-  growth = size - replace(edit file.size, size)
+pub fn Files.resize(edit self, edit tree: Tree, file: File, growth: Int, size: ByteCount) {
+  @count_write()
   @bytes += growth
-  tree.charge(file.charged_to, Usage { bytes: growth }, size)
+  tree.charge(file.place, Usage { bytes: growth }, size)
 }
 
-pub fn Files.add_link(edit self, edit tree: Tree, id: FileId, folder: FolderId, name: Str) {
-  edit file = @files.write(u32(id))
-  link = @links.add(id, tree.next_place(folder), file.oldest_link)
-  if file.oldest_link is none { file.oldest_link = link }
+pub fn Files.add_link(edit self, edit tree: Tree, file: File, folder: FolderId, name: Str) {
+  id = if file.id is some(known) {
+    @count_write()
+    known
+  } else {
+    added = FileId(@shared.add(Shared { charged_to: file.place }))
+    tree.mark_shared(file.place, added)
+    added
+  }
+
+  edit record = @shared.uncounted(u32(id))
+  link = @links.add(id, tree.next_place(folder), record.oldest_link)
+  if record.oldest_link is none { record.oldest_link = link }
   tree.add_entry(folder, name, :link(link))
 }
 
 // Deletes the record of a link, and returns the place of its name.
 pub fn Files.remove_link(edit self, id: LinkId) -> Place {
-  edit file = @files.write(u32(@links.read(id).file))
-  @links.remove(id, edit file.oldest_link).place
+  edit record = @shared.write(u32(@links.read(id).file))
+  @links.remove(id, edit record.oldest_link).place
 }
 
 pub fn Files.relocate_link(edit self, id: LinkId, place: Place) { @links.relocate(id, place) }
 
 // Takes the charge off a name that's about to be removed. It goes to the file's next oldest name,
 // and if there's none, the file is deleted.
-pub fn Files.release(edit self, edit tree: Tree, id: FileId) {
-  if @files.read(u32(id), file => file.oldest_link) is some(heir) {
+pub fn Files.release(edit self, edit tree: Tree, file: File) {
+  if @oldest_link(file) is some(heir) and file.id is some(id) {
     place = @remove_link(heir)
-    tree.set_entry(place, :file(id))
-    @move_charge(edit tree, id, place)
+    tree.set_entry(place, :shared(id))
+    @move_charge(edit tree, file, place)
   } else {
-    file = @files.remove(u32(id))
-    @bytes -= file.size
-    file.refund(edit tree)
+    if file.id is some(id) { _ = @shared.remove(u32(id)) } else { @count_write() }
+    @count -= 1
+    @bytes -= refund(edit tree, file.place)
   }
 }
 
-pub fn Files.move_charge(edit self, edit tree: Tree, id: FileId, place: Place) {
-  edit file = @files.write(u32(id))
-  file.refund(edit tree)
-  file.charged_to = place
-  file.charge(edit tree)
+pub fn Files.move_charge(edit self, edit tree: Tree, file: File, place: Place) {
+  @relocate(file.id, place)
+  size = refund(edit tree, file.place)
+  charge(edit tree, place, size)
 }
 
-// Records that a file's name has shifted to another slot of the same folder.
-pub fn Files.relocate(edit self, id: FileId, place: Place) {
-  @files.write(u32(id)).charged_to = place
+// Records that the name that a file is charged to is in another place.
+pub fn Files.relocate(edit self, id: FileId?, place: Place) {
+  if id is some(known) { @shared.write(u32(known)).charged_to = place } else { @count_write() }
 }
 
-fn File.charge(self, edit tree: Tree) {
-  tree.charge(@charged_to, Usage { bytes: @size, files: 1 }, @size)
+fn charge(edit tree: Tree, place: Place, size: ByteCount) {
+  tree.charge(place, Usage { bytes: size, files: 1 }, size)
 }
 
-fn File.refund(self, edit tree: Tree) {
-  tree.charge(@charged_to, Usage { bytes: -@size, files: -1 }, no_file)
+// Returns the size that was charged.
+fn refund(edit tree: Tree, place: Place) -> ByteCount {
+  size = tree.peak_at(place)
+  tree.charge(place, Usage { bytes: -size, files: -1 }, no_file)
+  size
 }

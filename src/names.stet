@@ -1,6 +1,6 @@
 // Changes to names, which have to keep the folders' and the files' records in step.
 
-import ./files { Files }
+import ./files { File, Files }
 import ./lookup { Vacancy }
 import ./tree { Entry, FolderId, Place, Tree }
 
@@ -8,7 +8,8 @@ import ./tree { Entry, FolderId, Place, Tree }
 pub fn remove(edit tree: Tree, edit files: Files, place: Place, entry: Entry) {
   match entry {
     :folder(id) => tree.remove_folder(id)
-    :file(id) => files.release(edit tree, id)
+    :file => files.release(edit tree, File { place, id: none })
+    :shared(id) => files.release(edit tree, File { place, id })
     :link(id) => _ = files.remove_link(id)
   }
 
@@ -38,7 +39,8 @@ pub fn move(edit tree: Tree, edit files: Files, source: Place, entry: Entry, to:
   tree.add_entry(to.folder, to.name, entry)
   match entry {
     :folder(id) => tree.move_folder(id, place)
-    :file(id) => files.move_charge(edit tree, id, place)
+    :file => files.move_charge(edit tree, File { place: source, id: none }, place)
+    :shared(id) => files.move_charge(edit tree, File { place: source, id }, place)
     :link(id) => files.relocate_link(id, place)
   }
 
@@ -51,7 +53,8 @@ fn vacate(edit tree: Tree, edit files: Files, place: Place) {
   shifted = tree.remove_entry(place) else return
   match shifted {
     :folder(id) => tree.relocate(id, place)
-    :file(id) => files.relocate(id, place)
+    :file => files.relocate(none, place)
+    :shared(id) => files.relocate(id, place)
     :link(id) => files.relocate_link(id, place)
   }
 }

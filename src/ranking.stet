@@ -34,6 +34,12 @@ pub fn Ranking.peak(self) -> Peak {
   @heap.first()?.peak else no_file
 }
 
+pub fn Ranking.get(self, slot: u32) -> Peak {
+  claim result == @peak_of(slot)
+
+  @heap[@ranks[slot]].peak
+}
+
 // The entry at a rank. The highest is at 0, and the two below rank r are at 2r + 1 and 2r + 2.
 pub fn Ranking.at(self, rank: Int) -> Ranked? {
   claim (result is not none) == (0 <= rank < @slot_count())

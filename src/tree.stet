@@ -19,7 +19,8 @@ pub type LinkId = distinct u32
 pub const root = FolderId(0)
 
 // What a name in a folder stands for. A link is a name of a file that's charged to another name.
-pub type Entry = folder(FolderId) | file(FileId) | link(LinkId)
+// A shared file is one that has, or once had, a link.
+pub type Entry = file | folder(FolderId) | shared(FileId) | link(LinkId)
 
 // Where a name is kept.
 pub data Place { folder: FolderId, slot: u32 }
@@ -91,6 +92,13 @@ pub fn Tree.add_folder(edit self, parent: FolderId, name: Str) -> FolderId {
 
 pub fn Tree.set_entry(edit self, place: Place, entry: Entry) {
   @write(place.folder).entries.value_at(place.slot) = entry
+}
+
+// These two reach a file's record, which is kept in its entry, so `Files` counts them.
+pub fn Tree.peak_at(self, place: Place) -> Peak { @uncounted(place.folder).ranking.get(place.slot) }
+
+pub fn Tree.mark_shared(edit self, place: Place, id: FileId) {
+  @uncounted(place.folder).entries.value_at(place.slot) = :shared(id)
 }
 
 // Removes a name that has nothing charged to it. If the folder's last entry shifts into its slot,

@@ -1,6 +1,6 @@
 fn Tree.add_file(edit self, folder: FolderId, name: Str, size: Peak) {
   place = @next_place(folder)
-  @add_entry(folder, name, :file(FileId(0)))
+  @add_entry(folder, name, :file)
   @charge(place, Usage { bytes: size, files: 1 }, size)
 }
 
