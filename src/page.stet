@@ -1,0 +1,285 @@
+// Up to 64 entries of a folder, packed into one block of bytes:
+//
+//     header | a tag for each entry | a cell for each entry ->   free   <- names
+//
+// A tag is one byte of a name's hash, and a lookup compares all the tags at once. A cell has an
+// entry's kind and peak, and says where its name is. A name is followed by the number of the record
+// that it stands for, if there is one. So an ordinary file takes nine bytes, besides its name.
+
+import hint
+import masks
+import ./ranking { Peak, no_file }
+import ./spelling { Name }
+import ./tree { Entry, FileId, FolderId, LinkId }
+
+pub const capacity = 64
+
+// A page that's empty has no block.
+pub type Page { block: List<u8> }
+
+// The header's fields, by their offsets.
+const count_at = 0
+const tag_room_at = 1  // How many tags fit before the cells.
+const is_roomy_at = 2  // Whether the cells are roomy ones, and not packed.
+const has_gaps_at = 3  // Whether a name that's gone has left unused bytes among the others.
+const names_size_at = 4
+const tags_at = 12
+
+// `offset` is how far before the end of the block the name starts.
+type Cell { peak: Peak, kind: Kind, name_size: Size, offset: Size }
+
+type Kind = Int where 0 <= it <= 3
+
+const file_kind = 0
+const number_size = 4
+
+// A packed cell has 38 bits for its peak, then 2, 8 and 16 for the other fields. If one entry needs
+// more, as a file of 256 GiB or a name of 256 bytes does, its whole page has roomy cells.
+const packed_size = 8
+const roomy_size = 25
+const max_packed_peak = (1 << 38) - 2
+const max_packed_name = 255
+const peak_shift = 26
+
+pub fn Page.new() -> Page { Page { block: [] } }
+
+pub inline fn Page.count(self) -> u8 { @block.get(count_at) else 0 }
+
+inline fn Page.is_roomy(self) -> Bool { @block[is_roomy_at] != 0 }
+
+inline fn Page.names_size(self) -> Size { Size(@block.load_le64(names_size_at)) }
+
+inline fn Page.cells_at(self) -> Size { tags_at + Int(@block[tag_room_at]) }
+
+inline fn cell_size(is_roomy: Bool) -> Size {
+  if is_roomy { roomy_size } else { packed_size }
+}
+
+inline fn Page.cell(self, slot: u8) -> Cell {
+  if @is_roomy() { return @roomy_cell(slot) }
+
+  bits = @block.load_le64(@cells_at() + Int(slot) * packed_size)
+  Cell {
+    peak: Int(bits >> peak_shift) + no_file,
+    kind: Int((bits >> 24) & 3),
+    name_size: Int((bits >> 16) & 0xff),
+    offset: Int(bits & 0xffff),
+  }
+}
+
+inline fn Page.set_cell(edit self, slot: u8, cell: Cell) {
+  if @is_roomy() { return @set_roomy_cell(slot, cell) }
+
+  bits = (u64(cell.peak - no_file) << peak_shift)
+    | u64((cell.kind << 24) | (Int(u8(cell.name_size)) << 16) | Int(u16(cell.offset)))
+  @block.store_le64(@cells_at() + Int(slot) * packed_size, bits)
+}
+
+fn Page.roomy_cell(self, slot: u8) -> Cell {
+  hint.no_inline()
+  at = @cells_at() + Int(slot) * roomy_size
+  Cell {
+    peak: Int.wrap(@block.load_le64(at)),
+    kind: @block[at + 8],
+    name_size: Size(@block.load_le64(at + 9)),
+    offset: Size(@block.load_le64(at + 17)),
+  }
+}
+
+fn Page.set_roomy_cell(edit self, slot: u8, cell: Cell) {
+  hint.no_inline()
+  at = @cells_at() + Int(slot) * roomy_size
+  @block.store_le64(at, u64.wrap(cell.peak))  // In two's complement, for `no_file`.
+  @block[at + 8] = u8(cell.kind)
+  @block.store_le64(at + 9, u64(cell.name_size))
+  @block.store_le64(at + 17, u64(cell.offset))
+}
+
+// The bytes that a name takes, with its record's number.
+inline fn Cell.stored_size(self) -> Int { @name_size + number_size * Int(@kind != file_kind) }
+
+pub inline fn Page.peak_of(self, slot: u8) -> Peak { @cell(slot).peak }
+
+pub inline fn Page.name(self, slot: u8) -> [u8] {
+  cell = @cell(slot)
+  @block[@block.size - cell.offset..][..cell.name_size]
+}
+
+pub inline fn Page.entry(self, slot: u8) -> Entry {
+  cell = @cell(slot)
+  if cell.kind == file_kind { return :file }
+
+  number = @block.load_le32(@block.size - cell.offset + cell.name_size)
+  match cell.kind {
+    1 => :folder(FolderId(number))
+    2 => :shared(FileId(number))
+    else => :link(LinkId(number))
+  }
+}
+
+inline fn kind_and_number(entry: Entry) -> (Kind, u32) {
+  match entry {
+    :file => (file_kind, 0)
+    :folder(id) => (1, u32(id))
+    :shared(id) => (2, u32(id))
+    :link(id) => (3, u32(id))
+  }
+}
+
+inline fn tag_of(name: Name) -> u8 { u8.wrap(name.hash) }
+
+// A mask with a bit for each slot that's in use.
+pub inline fn Page.slots(self) -> u64 {
+  if @block.is_empty() { 0 } else { u64.max_value() >> (capacity - Int(@count())) }
+}
+
+pub inline fn Page.find(self, name: Name) -> u8? {
+  if @block.is_empty() { return none }
+
+  tags = @block[tags_at..tags_at + capacity]
+  tag = tag_of(name)
+  var matches = @slots() & masks.bitmask_x64(slot => tags[slot] == tag)
+  while matches != 0 {
+    slot = u8(masks.first_set_bit(matches))
+    if spelling.is_same(@name(slot), name.bytes) { return slot }
+    matches = masks.clear_first_set_bit(matches)
+  }
+
+  none
+}
+
+// The highest peak of any slot.
+pub fn Page.peak(self) -> Peak {
+  var highest: Peak = no_file
+  for slot in 0..@count() { highest = max(highest, @peak_of(u8(slot))) }
+  highest
+}
+
+// Of a mask of slots, returns the one with the highest peak, and the highest peak of the others.
+pub fn Page.best_of(self, slots: u64) -> (u8, Peak) {
+  var left = slots, best: u8 = 0, highest: Peak = no_file, second: Peak = no_file
+  while left != 0 {
+    slot = u8(masks.first_set_bit(left))
+    peak = @peak_of(slot)
+    best = if peak > highest { slot } else { best }
+    second = max(second, min(highest, peak))
+    highest = max(highest, peak)
+    left = masks.clear_first_set_bit(left)
+  }
+
+  (best, second)
+}
+
+// Returns the peak that the slot had.
+pub inline fn Page.set_peak(edit self, slot: u8, peak: Peak) -> Peak {
+  if peak > max_packed_peak and not @is_roomy() { self = @repacked(0, is_roomy: true) }
+  cell = @cell(slot)
+  @set_cell(slot, Cell { ..cell, peak })
+  cell.peak
+}
+
+// Replaces the entry in a slot, or adds one in the slot after the last.
+pub fn Page.put(edit self, slot: u8, name: Name, entry: Entry, peak: Peak) {
+  require slot <= @count() and slot < capacity
+
+  (kind, number) = kind_and_number(entry)
+  var cell = Cell { peak, kind, name_size: name.bytes.size, offset: 0 }
+  needs_roomy = peak > max_packed_peak or cell.name_size > max_packed_name
+  if not @has_room(cell.stored_size(), needs_roomy) { @make_room(cell.stored_size(), needs_roomy) }
+
+  cell.offset = @names_size() + cell.stored_size()
+  if slot == @count() { @block[count_at] += 1 } else { @block[has_gaps_at] = 1 }
+  @set_cell(slot, cell)
+  @block.store_le64(names_size_at, u64(cell.offset))
+  @block[tags_at + Int(slot)] = tag_of(name)
+  edit stored = @block[@block.size - cell.offset..]
+  spelling.copy_bytes(edit stored[..cell.name_size], name.bytes)
+  if kind != file_kind { stored.store_le32(cell.name_size, number) }
+}
+
+// Removes an entry, and gives its slot to the last one.
+pub fn Page.swap_remove(edit self, slot: u8) {
+  require slot < @count()
+
+  last = @count() - 1
+  if last == 0 {
+    @block = []
+    return
+  }
+
+  @set_cell(slot, @cell(last))
+  @block[tags_at + Int(slot)] = @block[tags_at + Int(last)]
+  @block[count_at] = last
+  @block[has_gaps_at] = 1
+}
+
+// Whether the block can take another entry, whose name needs `extra` bytes.
+inline fn Page.has_room(self, extra: Size, needs_roomy: Bool) -> Bool {
+  not @block.is_empty()
+    and @count() < @block[tag_room_at]
+    and (not needs_roomy or @is_roomy())
+    and @cells_at() + (Int(@count()) + 1) * cell_size(@is_roomy()) + @names_size() + extra
+      <= @block.size
+}
+
+fn Page.make_room(edit self, extra: Size, needs_roomy: Bool) {
+  hint.no_inline()
+  self = if @block.is_empty() {
+    Page.blank(0, extra, needs_roomy)
+  } else if needs_roomy or @is_roomy() or @block[has_gaps_at] != 0 {
+    @repacked(extra, needs_roomy or @is_roomy())
+  } else {
+    @enlarged(extra)
+  }
+}
+
+// A page whose `count` entries are still to be written, with room for at least one more.
+fn Page.blank(count: u8, names_size: Size, is_roomy: Bool) -> Page {
+  cells = Int(count) + 1
+  needed = tags_at + cells * (1 + cell_size(is_roomy)) + names_size
+  var block = List.filled(block_size(needed), u8(0))
+
+  // The spare bytes get tags enough for short names.
+  block[tag_room_at] = u8(min(cells + (block.size - needed) / 16, capacity + 1))
+  block[count_at] = count
+  block[is_roomy_at] = u8(Int(is_roomy))
+  Page { block }
+}
+
+// The allocator cuts 4 KB into equal blocks, so it would round up any size between these. Even the
+// first is long enough for a lookup to load all 64 tags.
+const block_sizes = [96, 160, 224, 288, 368, 448, 576, 672, 816, 1024, 1360, 2048]
+
+fn block_size(needed: Size) -> Int {
+  block_sizes.get(block_sizes.sum(size => Int(size < needed))) else (needed + needed / 4)
+}
+
+// A copy of a packed page, with room for another entry.
+fn Page.enlarged(self, extra: Size) -> Page {
+  (count, names_size) = (Int(@count()), @names_size())
+  var page = Page.blank(@count(), names_size + extra, is_roomy: false)
+  cells = @block[@cells_at()..][..count * packed_size]
+  cells_at = page.cells_at()
+  page.block[names_size_at..tags_at + count].copy_from(@block[names_size_at..tags_at + count])
+  page.block[cells_at..][..cells.size].copy_from(cells)
+  page.block.last_items(names_size).copy_from(@block.last_items(names_size))
+  page
+}
+
+// A copy that has no gaps, with room for another entry.
+fn Page.repacked(self, extra: Size, is_roomy: Bool) -> Page {
+  var in_use = 0, offset = 0
+  for slot in 0..@count() { in_use += @cell(u8(slot)).stored_size() }
+  var page = Page.blank(@count(), in_use + extra, is_roomy)
+  for slot in 0..Int(@count()) {
+    cell = @cell(u8(slot))
+    stored = @block[@block.size - cell.offset..][..cell.stored_size()]
+    offset += stored.size
+    spelling.copy_bytes(edit page.block[page.block.size - offset..][..stored.size], stored)
+    page.set_cell(u8(slot), Cell { ..cell, offset })
+    page.block[tags_at + slot] = @block[tags_at + slot]
+  }
+
+  page.block.store_le64(names_size_at, u64(offset))
+  page
+}
