@@ -105,6 +105,8 @@ pub inline fn Page.name(self, slot: u8) -> [u8] {
   @block[@block.size - cell.offset..][..cell.name_size]
 }
 
+pub inline fn Page.text(self, slot: u8) -> Str { @name(slot).utf8() else panic("a name is text") }
+
 pub inline fn Page.entry(self, slot: u8) -> Entry {
   cell = @cell(slot)
   if cell.kind == file_kind { return :file }
@@ -155,6 +157,11 @@ pub fn Page.peak(self) -> Peak {
   highest
 }
 
+// The same, given what it was until one slot's peak went from `before` to `after`.
+pub inline fn Page.peak_after_change(self, highest: Peak, before: Peak, after: Peak) -> Peak {
+  if (before == highest) & (after < before) { @peak() } else { max(highest, after) }
+}
+
 // Of a mask of slots, returns the one with the highest peak, and the highest peak of the others.
 pub fn Page.best_of(self, slots: u64) -> (u8, Peak) {
   var left = slots, best: u8 = 0, highest: Peak = no_file, second: Peak = no_file
@@ -195,6 +202,11 @@ pub fn Page.put(edit self, slot: u8, name: Name, entry: Entry, peak: Peak) {
   edit stored = @block[@block.size - cell.offset..]
   spelling.copy_bytes(edit stored[..cell.name_size], name.bytes)
   if kind != file_kind { stored.store_le32(cell.name_size, number) }
+}
+
+pub fn Page.set_entry(edit self, slot: u8, entry: Entry) {
+  name = copy @name(slot)
+  @put(slot, Name(name), entry, @peak_of(slot))
 }
 
 // Removes an entry, and gives its slot to the last one.

@@ -1,0 +1,193 @@
+// A folder's entries: each one's name, what it stands for and its peak. They're numbered by slots,
+// which have no gaps.
+//
+// Most folders fit in one page. A wider one also has an index of its names, and ranks its pages.
+
+import hint
+import ./index { Index }
+import ./page { Page, capacity }
+import ./ranking { Peak, Ranked, Ranking, no_file }
+import ./spelling { Name }
+import ./tree { Entry }
+
+// `peak` is the highest of any entry.
+pub type Directory { pages: Pages, pub readonly peak: Peak }
+
+type Pages = narrow(Page) | wide(Box<Wide>)
+
+// Every page but the last is full, and none is empty.
+type Wide { pages: List<Page>, count: Size, index: Index, ranking: Ranking }
+
+inline fn page_number(slot: u32) -> u32 { slot / capacity }
+
+inline fn in_page(slot: u32) -> u8 { u8(slot % capacity) }
+
+pub fn Directory.new() -> Directory { Directory { pages: :narrow(Page.new()), peak: no_file } }
+
+pub inline fn Directory.count(self) -> Size {
+  match @pages {
+    :narrow(page) => page.count()
+    :wide(wide) => wide.count
+  }
+}
+
+pub inline fn Directory.page(self, number: u32) -> read Page {
+  match @pages {
+    :narrow(page) => page
+    :wide(wide) => wide.pages[number]
+  }
+}
+
+// The page at a rank, as in `Ranking.at`.
+pub inline fn Directory.ranked_page(self, rank: Int) -> Ranked? {
+  match @pages {
+    :narrow(_) => if rank == 0 { Ranked { peak: @peak, slot: 0 } } else { none }
+    :wide(wide) => wide.ranking.at(rank)
+  }
+}
+
+pub inline fn Directory.name(self, slot: u32) -> Str {
+  @page(page_number(slot)).text(in_page(slot))
+}
+
+pub inline fn Directory.entry(self, slot: u32) -> Entry {
+  @page(page_number(slot)).entry(in_page(slot))
+}
+
+pub inline fn Directory.peak_of(self, slot: u32) -> Peak {
+  @page(page_number(slot)).peak_of(in_page(slot))
+}
+
+pub inline fn Directory.find(self, name: Name) -> u32? {
+  match @pages {
+    :narrow(page) => u32(try page.find(name))
+    :wide(wide) => wide.index.find(name, slot => spelling.is_same(wide.name(slot), name.bytes))
+  }
+}
+
+// Adds a name that the folder doesn't have yet, in the slot after the last.
+pub inline fn Directory.push(edit self, name: Name, entry: Entry, peak: Peak) {
+  if @pages is :narrow(page) and page.count() == capacity { @widen() }
+  match edit @pages {
+    :narrow(page) => page.put(page.count(), name, entry, peak)
+    :wide(wide) => wide.push(name, entry, peak)
+  }
+
+  @peak = max(@peak, peak)
+}
+
+fn Directory.widen(edit self) {
+  hint.no_inline()
+  var ranking = Ranking.new()
+  ranking.push(@peak)
+  pages: List<Page> = [@page(0)]
+  index = index_of(pages, 2 * capacity)
+  @pages = :wide(Box.of(Wide { pages, count: capacity, index, ranking }))
+}
+
+pub inline fn Directory.set_peak(edit self, slot: u32, peak: Peak) {
+  match edit @pages {
+    :narrow(page) => {
+      before = page.set_peak(u8(slot), peak)
+      @peak = page.peak_after_change(@peak, before, peak)
+    }
+    :wide(wide) => {
+      before = wide.pages[page_number(slot)].set_peak(in_page(slot), peak)
+      wide.rerank(page_number(slot), before, peak)
+      @peak = wide.ranking.peak()
+    }
+  }
+}
+
+pub fn Directory.set_entry(edit self, slot: u32, entry: Entry) {
+  match edit @pages {
+    :narrow(page) => page.set_entry(u8(slot), entry)
+    :wide(wide) => wide.pages[page_number(slot)].set_entry(in_page(slot), entry)
+  }
+}
+
+// Removes an entry, and gives its slot to the last one.
+pub fn Directory.swap_remove(edit self, slot: u32) {
+  removed = @peak_of(slot)
+  match edit @pages {
+    :narrow(page) => {
+      page.swap_remove(u8(slot))
+      @peak = page.peak_after_change(@peak, removed, no_file)
+    }
+    :wide(wide) => {
+      wide.swap_remove(slot, removed)
+      @peak = wide.ranking.peak()
+
+      // Waiting until half of the page is free keeps a folder from changing back and forth.
+      if wide.count == capacity / 2 { @pages = :narrow(wide.pages.remove(0)) }
+    }
+  }
+}
+
+inline fn Wide.name(self, slot: u32) -> [u8] { @pages[page_number(slot)].name(in_page(slot)) }
+
+fn index_of(pages: [Page], slots: Size) -> Index {
+  hint.no_inline()
+  var index = Index.new(slots)
+  for number, page in pages {
+    for at in 0..Int(page.count()) {
+      index.add(Name(page.name(u8(at))), u32(number * capacity + at))
+    }
+  }
+
+  index
+}
+
+fn Wide.push(edit self, name: Name, entry: Entry, peak: Peak) {
+  slot = u32.of(@count) else panic("a folder holds at most 2^32 names")
+  if @count == @index.capacity() { @index = index_of(@pages, @count + 1) }
+  if in_page(slot) == 0 {
+    @pages.push(Page.new())
+    @ranking.push(no_file)
+  }
+
+  number = page_number(slot)
+  @pages[number].put(in_page(slot), name, entry, peak)
+  if peak > @ranking.get(number) { @ranking.set(number, peak) }
+  @index.add(name, slot)
+  @count += 1
+}
+
+fn Wide.swap_remove(edit self, slot: u32, removed: Peak) {
+  last = u32(@count - 1)
+  (number, last_number) = (page_number(slot), page_number(last))
+  shifted = @pages[last_number].peak_of(in_page(last))
+  @index.remove(Name(@pages[number].name(in_page(slot))), slot)
+  if slot != last {
+    name = Name(@pages[last_number].name(in_page(last)))
+    @index.remove(name, last)
+    @index.add(name, slot)
+  }
+
+  if number == last_number {
+    @pages[number].swap_remove(in_page(slot))
+    @rerank(number, removed, no_file)
+  } else {
+    @pages.edit_two(number, last_number, (to, from) => {
+      to.put(in_page(slot), Name(from.name(in_page(last))), from.entry(in_page(last)), shifted)
+      from.swap_remove(in_page(last))
+    })
+
+    @rerank(number, removed, shifted)
+    @rerank(last_number, shifted, no_file)
+  }
+
+  @count -= 1
+  if in_page(last) == 0 {
+    @pages.pop()
+    @ranking.swap_remove(last_number)
+  }
+}
+
+// Mends the ranking after one of a page's peaks has changed.
+fn Wide.rerank(edit self, number: u32, before: Peak, after: Peak) {
+  highest = @ranking.get(number)
+  if max(before, after) >= highest {
+    @ranking.set(number, @pages[number].peak_after_change(highest, before, after))
+  }
+}

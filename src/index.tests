@@ -1,0 +1,13 @@
+test "names are still found and removed when all their hashes are the same" {
+  names = List.filled_by(100, slot => "{slot}")
+  var index = Index.new(names.size)
+  for slot, name in names { index.add(Name { bytes: name, hash: 7 }, u32(slot)) }
+  for slot in 0..names.size by 2 {
+    index.remove(Name { bytes: names[slot], hash: 7 }, u32(slot))
+  }
+
+  for slot, name in names {
+    found = index.find(Name { bytes: name, hash: 7 }, at => names[at] == name)
+    expect if slot % 2 == 0 { found is none } else { found == u32(slot) }
+  }
+}
