@@ -10,7 +10,7 @@ import ./src/listing
 import ./src/lookup
 import ./src/names
 import ./src/records
-import ./src/search
+import ./src/search { Search }
 import ./src/tree { Entry, Folder, Place, Tree, root }
 
 pub type ByteCount = files.ByteCount
@@ -27,11 +27,11 @@ pub type Traffic = records.Traffic
 pub type BatchSize = Int where it >= 1
 
 // Questions take `edit self` too, since they count their reads and carry what's pending.
-pub type Volume { tree: Tree, files: Files, batch_size: BatchSize }
+pub type Volume { tree: Tree, files: Files, search: Search, batch_size: BatchSize }
 
 // Makes an empty volume. A larger batch saves writes, and leaves more for a question to carry.
 pub fn Volume.new(batch_size: BatchSize = 1024) -> Volume {
-  Volume { tree: Tree.new(), files: Files.new(), batch_size }
+  Volume { tree: Tree.new(), files: Files.new(), search: Search.new(), batch_size }
 }
 
 // Makes an empty folder inside one that exists.
@@ -82,7 +82,7 @@ pub fn Volume.move(edit self, path: Str, new_path: Str) fails Error {
 // moves to its next oldest, and with its last name the file itself goes.
 pub fn Volume.remove(edit self, path: Str) fails Error {
   (place, entry) = lookup.find_name(edit @tree, path)
-  if entry is :folder(id) and not @tree.read(id, folder => folder.entries.is_empty()) {
+  if entry is :folder(id) and @tree.read(id, folder => folder.entries.count() > 0) {
     fail Error { reason: :not_empty, path }
   }
 
@@ -135,10 +135,15 @@ pub fn Volume.totals(edit self, path: Str) -> Totals fails Error {
 pub fn Volume.list(edit self, path: Str) -> List<Listed> fails Error {
   id = lookup.find_folder(edit @tree, path)
   @tree.settle(id)
-  names = @tree.read(id, folder => folder.entries.entry_list())
+  names = @tree.read(id, folder => {
+    List.filled_by(folder.entries.count(), slot => {
+      (copy folder.entries.name(u32(slot)), folder.entries.entry(u32(slot)))
+    })
+  })
+
   var slots = List.filled_by(names.size, slot => u32(slot))
-  slots.sort_by(slot => names[slot].key[..])
-  slots.map(slot => @describe(Place { folder: id, slot }, names[slot].key, names[slot].value))
+  slots.sort_by(slot => names[slot].0[..])
+  slots.map(slot => @describe(Place { folder: id, slot }, names[slot].0, names[slot].1))
 }
 
 fn Volume.describe(edit self, place: Place, name: Str, entry: Entry) -> Listed {
@@ -153,7 +158,7 @@ fn Volume.describe(edit self, place: Place, name: Str, entry: Entry) -> Listed {
 }
 
 fn stored_totals(folder: Folder) -> Totals {
-  Totals { bytes: folder.bytes, files: folder.files, largest: ByteCount.of(folder.ranking.peak()) }
+  Totals { bytes: folder.bytes, files: folder.files, largest: ByteCount.of(folder.entries.peak) }
 }
 
 // Compares two listings of a folder, and returns the names that gained bytes, most first. A name
@@ -167,7 +172,7 @@ pub fn Volume.biggest(edit self, path: Str, count: Int) -> List<SizedFile> fails
   require count >= 0
 
   id = lookup.find_folder(edit @tree, path)
-  search.biggest(edit @tree, id, count)
+  @search.biggest(edit @tree, id, path, count)
 }
 
 // Carries every pending update to the root. Answers are exact without it, but it makes the next

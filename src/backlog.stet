@@ -15,7 +15,7 @@ pub const end = UpdateId(0)
 
 pub data Update {
   folder: FolderId,
-  known_peak: Peak,  // What the parent's ranking has for this folder.
+  known_peak: Peak,  // What the folder's entry in its parent has.
   difference: Usage = Usage {},
   parent: UpdateId = end,
   first_child: UpdateId = end,
@@ -77,7 +77,7 @@ pub fn Backlog.detach(edit self, id: UpdateId) {
   @at(next).previous = previous
 }
 
-// Records that a folder has a new parent, whose ranking has nothing for it yet.
+// Records that a folder has a new entry, which has no peak yet.
 pub fn Backlog.forget_peak(edit self, id: UpdateId) { @at(id).known_peak = no_file }
 
 // Lists the updates below `top`, each after its parent, and returns how many there are.

@@ -94,7 +94,7 @@ pub fn path_of(edit tree: Tree, place: Place) -> Text {
   var names = List<Text>(), next: Place? = place
   while next is some(at) {
     (name, above) =
-      tree.read(at.folder, folder => (copy folder.entries.key_at(at.slot), folder.place))
+      tree.read(at.folder, folder => (copy folder.entries.name(at.slot), folder.place))
     names.push(name)
     next = above
   }

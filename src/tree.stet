@@ -3,13 +3,15 @@
 // A change is applied to the folder that it happens in, and that folder then waits in the backlog
 // to be carried. These hold between calls:
 // - A folder's exact total is its stored one, plus the differences pending at it and below it.
-// - A child that isn't waiting has nothing pending, and its parent's ranking has its peak.
+// - A child that isn't waiting has nothing pending, and its entry in its parent has its peak.
 // - The parent of a waiting folder is waiting too, unless it's the root.
 // So the backlog leads from any folder to all that's pending below it, and to nothing else.
 
 import ./backlog { Backlog, Update, UpdateId }
-import ./ranking { Peak, Ranking, no_file }
+import ./directory { Directory }
+import ./ranking { Peak, no_file }
 import ./records { Table, Traffic }
+import ./spelling { Name }
 import ./usage { Usage }
 
 pub type FolderId = distinct u32
@@ -26,9 +28,8 @@ pub type Entry = file | folder(FolderId) | shared(FileId) | link(LinkId)
 pub data Place { folder: FolderId, slot: u32 }
 
 pub data Folder {
-  place: Place?,                      // Only the root has none.
-  entries: Map<Text, Entry> = Map(),  // An entry's position here is its slot in the ranking.
-  ranking: Ranking = Ranking.new(),
+  place: Place?,  // Only the root has none.
+  entries: Directory = Directory.new(),
   bytes: Int = 0,
   files: Int = 0,
   update: UpdateId = backlog.end,
@@ -38,13 +39,13 @@ fn Folder.place_in_parent(self) -> Place { @place else panic("the root has no pa
 
 // Returns a name's slot, and what it stands for.
 pub fn Folder.find(self, name: Str) -> (u32, Entry)? {
-  slot = try @entries.position(name)
-  (u32(slot), @entries.value_at(slot))
+  slot = try @entries.find(Name(name))
+  (slot, @entries.entry(slot))
 }
 
 pub fn Folder.last_entry(self) -> (u32, Entry)? {
-  if @entries.is_empty() { return none }
-  (u32(@entries.size - 1), @entries.value_at(@entries.size - 1))
+  slot = try u32.of(@entries.count() - 1)
+  (slot, @entries.entry(slot))
 }
 
 // `order` is scratch space for `settle`.
@@ -71,16 +72,17 @@ fn Tree.write(edit self, id: FolderId) -> edit Folder { @folders.write(u32(id)) 
 
 fn Tree.uncounted(self, id: FolderId) -> edit Folder { @folders.uncounted(u32(id)) }
 
+// Counts the folders that following or spelling out a path would read, one for each of its names.
+pub fn Tree.count_path(edit self, names: Int) { @folders.add_traffic(Traffic { reads: names }) }
+
 // The place that the next entry of a folder will get.
 pub fn Tree.next_place(edit self, id: FolderId) -> Place {
-  Place { folder: id, slot: @read(id, folder => u32(folder.entries.size)) }
+  Place { folder: id, slot: @read(id, folder => u32(folder.entries.count())) }
 }
 
 // Adds a name that the folder doesn't have yet, with nothing charged to it.
 pub fn Tree.add_entry(edit self, id: FolderId, name: Str, entry: Entry) {
-  edit folder = @write(id)
-  if folder.entries.put(name, entry) is not none { panic("a name was added twice") }
-  folder.ranking.push(no_file)
+  @write(id).entries.push(Name(name), entry, no_file)
 }
 
 pub fn Tree.add_folder(edit self, parent: FolderId, name: Str) -> FolderId {
@@ -91,23 +93,24 @@ pub fn Tree.add_folder(edit self, parent: FolderId, name: Str) -> FolderId {
 }
 
 pub fn Tree.set_entry(edit self, place: Place, entry: Entry) {
-  @write(place.folder).entries.value_at(place.slot) = entry
+  @write(place.folder).entries.set_entry(place.slot, entry)
 }
 
 // These two reach a file's record, which is kept in its entry, so `Files` counts them.
-pub fn Tree.peak_at(self, place: Place) -> Peak { @uncounted(place.folder).ranking.get(place.slot) }
+pub fn Tree.peak_at(self, place: Place) -> Peak {
+  @uncounted(place.folder).entries.peak_of(place.slot)
+}
 
 pub fn Tree.mark_shared(edit self, place: Place, id: FileId) {
-  @uncounted(place.folder).entries.value_at(place.slot) = :shared(id)
+  @uncounted(place.folder).entries.set_entry(place.slot, :shared(id))
 }
 
 // Removes a name that has nothing charged to it. If the folder's last entry shifts into its slot,
 // this returns that entry.
 pub fn Tree.remove_entry(edit self, place: Place) -> Entry? {
   edit folder = @write(place.folder)
-  folder.entries.swap_remove(folder.entries.key_at(place.slot))
-  folder.ranking.swap_remove(place.slot)
-  if place.slot < folder.entries.size { folder.entries.value_at(place.slot) } else { none }
+  folder.entries.swap_remove(place.slot)
+  if place.slot < folder.entries.count() { folder.entries.entry(place.slot) } else { none }
 }
 
 // Deletes the record of an empty folder, whose name is about to be removed.
@@ -162,7 +165,7 @@ pub fn Tree.charge(edit self, place: Place, difference: Usage, peak: Peak) {
   }
 
   edit folder = @write(place.folder)
-  folder.ranking.set(place.slot, peak)
+  folder.entries.set_peak(place.slot, peak)
   update = folder.update
   @backlog.add(update, difference)
 }
@@ -173,7 +176,7 @@ fn Tree.is_in_backlog(self, id: FolderId) -> Bool {
 
 fn Tree.open_update(edit self, id: FolderId) {
   edit folder = @folders.uncounted(u32(id))
-  folder.update = @backlog.open(id, folder.ranking.peak())
+  folder.update = @backlog.open(id, folder.entries.peak)
 }
 
 // Joins a folder in the backlog to the nearest one above it that's already there.
@@ -199,8 +202,8 @@ pub fn Tree.settle(edit self, top: FolderId) {
     carried = @carry(@order[at])
     @backlog.close(@order[at])
     @uncounted(carried.folder).update = backlog.end
-    (place, peak) = @read(carried.folder, child => (child.place_in_parent(), child.ranking.peak()))
-    if peak != carried.known_peak { @uncounted(place.folder).ranking.set(place.slot, peak) }
+    (place, peak) = @read(carried.folder, child => (child.place_in_parent(), child.entries.peak))
+    if peak != carried.known_peak { @uncounted(place.folder).entries.set_peak(place.slot, peak) }
   }
 
   _ = @carry(top_update)

@@ -8,7 +8,7 @@ fn Tree.add_file(edit self, folder: FolderId, name: Str, size: Peak) {
 fn Tree.stored(edit self, id: FolderId) -> (Usage, Int) {
   @read(
     id,
-    folder => (Usage { bytes: folder.bytes, files: folder.files }, Int(folder.ranking.peak())),
+    folder => (Usage { bytes: folder.bytes, files: folder.files }, Int(folder.entries.peak)),
   )
 }
 
