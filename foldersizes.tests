@@ -188,3 +188,31 @@ test "any text is either refused as a name or kept exactly" (name: Text) {
     expect volume.biggest("/", 1) == [SizedFile { path: "/{name}", size: 1 }]
   }
 }
+
+test "a path that was just used leads nowhere once its folder has moved or gone" {
+  var volume = school()
+  expect volume.file_size("/home/ann/art/film") == 900
+  if each(true, false) { volume.move("/home/ann", "/ann") } else { volume.remove_all("/home/ann") }
+  expect volume.write("/home/ann/art/film", 1) fails Error { reason: :missing, .. }
+  for path in ["/other", "/home/ann", "/home/ann/art"] { volume.make_folder(path) }
+  volume.write("/home/ann/art/film", 1)
+  expect volume.totals("/home/ann/art") == Totals { bytes: 1, files: 1, largest: 1 }
+}
+
+test "a bad path is refused as that, and reads nothing, whatever else is wrong with it" {
+  var volume = school()
+  before = volume.traffic()
+  path = each(
+    "",
+    "x",
+    "xhome/x",
+    "//x",
+    "/home//x",
+    "/home/./x",
+    "/nowhere/../x",
+    "/home/bo/song/./x",
+    "/home/bo/",
+  )
+  expect volume.write(path, 1) fails Error { reason: :bad_path, .. }
+  expect volume.traffic() == before
+}

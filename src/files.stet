@@ -7,6 +7,7 @@
 import ./links { Links }
 import ./ranking { no_file }
 import ./records { Table, Traffic }
+import ./spelling { Name }
 import ./usage { Usage }
 import ./tree { Entry, FileId, FolderId, LinkId, Place, Tree }
 
@@ -66,7 +67,7 @@ pub fn Files.places(edit self, file: File) -> List<Place> {
 // Whether the volume's total would still fit in an Int, and so every folder's would.
 pub fn Files.has_room(self, growth: Int) -> Bool { growth <= Int.max_value() - @bytes }
 
-pub fn Files.create(edit self, edit tree: Tree, folder: FolderId, name: Str, size: ByteCount) {
+pub fn Files.create(edit self, edit tree: Tree, folder: FolderId, name: Name, size: ByteCount) {
   place = tree.next_place(folder)
   tree.add_entry(folder, name, :file)
   @count_write()
@@ -81,7 +82,7 @@ pub fn Files.resize(edit self, edit tree: Tree, file: File, growth: Int, size: B
   tree.charge(file.place, Usage { bytes: growth }, size)
 }
 
-pub fn Files.add_link(edit self, edit tree: Tree, file: File, folder: FolderId, name: Str) {
+pub fn Files.add_link(edit self, edit tree: Tree, file: File, folder: FolderId, name: Name) {
   id = if file.id is some(known) {
     @count_write()
     known

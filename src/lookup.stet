@@ -1,5 +1,8 @@
 // Follows paths through the tree, and says why one is refused.
 
+import hint
+import ./recent { Reached }
+import ./spelling { Name }
 import ./tree { Entry, FolderId, Place, Tree, root }
 
 pub type Reason =
@@ -35,7 +38,7 @@ Error is Shown {
 pub data Found { entry: Entry, place: Place? }
 
 // A name that a folder doesn't have.
-pub data Vacancy { folder: FolderId, name: Str }
+pub data Vacancy { folder: FolderId, name: Name }
 
 pub type Target = found(Found) | vacant(Vacancy)
 
@@ -43,28 +46,55 @@ pub type Target = found(Found) | vacant(Vacancy)
 // that's empty or a dot, and the whole volume for two dots.
 fn is_path(path: Str) -> Bool {
   names = path.strip_prefix("/") else return false
-  names.is_empty() or names.split('/').all(name => name != "" and name != "." and name != "..")
+  names.is_empty() or names.split('/').all(name => is_name(name))
 }
 
-// Reads one folder for each name in the path. Only the last name may be missing.
-pub fn follow(edit tree: Tree, path: Str) -> Target {
-  if not is_path(path) { fail Error { reason: :bad_path, path } }
+inline fn is_name(name: [u8]) -> Bool { name.size > 2 or name.any(byte => byte != '.') }
 
-  var found = Found { entry: :folder(root), place: none }
-  var rest = if path == "/" { none } else { path.strip_prefix("/") }
-  while rest is some(names) {
-    (name, after) = names.cut('/')
-    :folder(id) = found.entry else fail Error { reason: :not_a_folder, path }
-    (slot, entry) = tree.read(id, folder => folder.find(name)) else {
-      if after is not none { fail Error { reason: :missing, path } }
-      return :vacant(Vacancy { folder: id, name })
-    }
-
-    found = Found { entry, place: Place { folder: id, slot } }
-    rest = after
+// Counts one read for each name in the path, even if it's remembered. Only the last name may be
+// missing.
+pub inline fn follow(edit tree: Tree, path: Str) -> Target {
+  slash = spelling.last_slash(path) else fail Error { reason: :bad_path, path }
+  last = path.bytes[slash + 1..]
+  if not is_name(last) {
+    if path != "/" { fail Error { reason: :bad_path, path } }
+    return :found(Found { entry: :folder(root), place: none })
   }
 
-  :found(found)
+  (above, name) = (Name(path.bytes[..slash]), Name(last))
+  Reached { folder, depth } = (tree.recent.get(above) else walk(edit tree, above, path))
+  tree.count_path(depth + 1)
+  (slot, entry) = tree.find(folder, name) else return :vacant(Vacancy { folder, name })
+  :found(Found { entry, place: Place { folder, slot } })
+}
+
+// Follows `above`, which is all of a path but its last name, and remembers where it led.
+fn walk(edit tree: Tree, above: Name, path: Str) -> Reached {
+  hint.no_inline()
+  if not path.starts_with("/") { fail Error { reason: :bad_path, path } }
+
+  var reached = Reached { folder: root, depth: 0 }, at = 0
+  if spelling.last_slash(above.bytes) is some(slash)
+      and tree.recent.get(Name(above.bytes[..slash])) is some(parent) {
+    (reached, at) = (parent, slash)
+  }
+
+  while at < above.bytes.size {
+    (name, _) = above.bytes[at + 1..].cut('/')
+    found = tree.find(reached.folder, Name(name))
+    some((_, :folder(folder))) = found else {
+      // No folder has a bad name, so a path needs checking only when it leads nowhere.
+      if not is_path(path) { fail Error { reason: :bad_path, path } }
+      tree.count_path(reached.depth + 1)
+      fail Error { reason: if found is none { :missing } else { :not_a_folder }, path }
+    }
+
+    reached = Reached { folder, depth: reached.depth + 1 }
+    at += 1 + name.size
+  }
+
+  tree.remember(above, reached)
+  reached
 }
 
 pub fn find(edit tree: Tree, path: Str) -> Found {

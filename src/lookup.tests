@@ -12,8 +12,8 @@ test is_path {
 
 test "a path is followed with one read for each name" {
   var tree = Tree.new()
-  home = tree.add_folder(root, "home")
-  ann = tree.add_folder(home, "ann")
+  home = tree.add_folder(root, Name("home"))
+  ann = tree.add_folder(home, Name("ann"))
   before = tree.traffic()
   expect find_folder(edit tree, "/home/ann") == ann
   expect tree.traffic().since(before).reads == 2
@@ -23,9 +23,9 @@ test "a path is followed with one read for each name" {
 
 test "a new name needs a folder that doesn't have it yet" {
   var tree = Tree.new()
-  home = tree.add_folder(root, "home")
-  expect find_vacancy(edit tree, "/home/ann") == Vacancy { folder: home, name: "ann" }
-  expect find_vacancy(edit tree, "/etc") == Vacancy { folder: root, name: "etc" }
+  home = tree.add_folder(root, Name("home"))
+  expect find_vacancy(edit tree, "/home/ann") == Vacancy { folder: home, name: Name("ann") }
+  expect find_vacancy(edit tree, "/etc") == Vacancy { folder: root, name: Name("etc") }
   expect find_vacancy(edit tree, each("/", "/home")) fails Error { reason: :exists, .. }
   expect find_vacancy(edit tree, "/etc/hosts") fails Error { reason: :missing, .. }
 }

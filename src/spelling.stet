@@ -3,7 +3,9 @@
 // Names vary in length from one call to the next, so a loop over their bytes would usually be
 // mispredicted. These take any name of 8 to 32 bytes as four words, which overlap if it's short.
 
-// A name, with its hash.
+import masks
+
+// A name or a path, with its hash.
 pub data Name { bytes: [u8], hash: u64 }
 
 pub inline fn Name.new(bytes: [u8]) -> Name { Name { bytes, hash: hash(bytes) } }
@@ -35,15 +37,21 @@ pub inline fn hash(bytes: [u8]) -> u64 {
 
 pub inline fn is_same(a: [u8], b: [u8]) -> Bool {
   if a.size != b.size { return false }
-  if not (8 <= a.size <= 32) { return a == b }
+  if a.size < 8 { return a == b }
 
   last = a.size - 8
-  (second, third) = (min(8, last), min(16, last))
-  differences = (a.load_le64(0) ^ b.load_le64(0))
-    | (a.load_le64(second) ^ b.load_le64(second))
-    | (a.load_le64(third) ^ b.load_le64(third))
-    | (a.load_le64(last) ^ b.load_le64(last))
-  differences == 0
+  var at: Size = 0
+  loop {
+    var differences: u64 = 0
+    for word in 0..4 {
+      start = min(at + 8 * word, last)
+      differences |= a.load_le64(start) ^ b.load_le64(start)
+    }
+
+    if differences != 0 { return false }
+    if at + 24 >= last { return true }
+    at += 32
+  }
 }
 
 pub inline fn copy_bytes(edit to: [u8], from: [u8]) {
@@ -57,4 +65,17 @@ pub inline fn copy_bytes(edit to: [u8], from: [u8]) {
   to.store_le64(second, from.load_le64(second))
   to.store_le64(third, from.load_le64(third))
   to.store_le64(last, from.load_le64(last))
+}
+
+pub inline fn last_slash(path: [u8]) -> Size? {
+  if path.size < 16 { return path.find_last('/') }
+
+  var found = -1
+  for block in 1..=3 {
+    start = max(path.size - 16 * block, 0)
+    slashes = masks.bitmask_x16(at => path[start + at] == '/')
+    found = max(found, if slashes == 0 { -1 } else { start + slashes.bit_width() - 1 })
+  }
+
+  if found >= 0 { found } else { path.find_last('/') }
 }

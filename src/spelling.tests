@@ -11,3 +11,14 @@ test "every byte of a name is copied, compared and hashed, whatever its length" 
     }
   }
 }
+
+test "the last slash is found wherever it is" {
+  for size in 0..=80 {
+    var path = List.filled(size, u8('a'))
+    expect last_slash(path) is none
+    for at in 0..size {
+      path[at] = '/'
+      expect last_slash(path) == at
+    }
+  }
+}

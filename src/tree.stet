@@ -10,6 +10,7 @@
 import ./backlog { Backlog, Update, UpdateId }
 import ./directory { Directory }
 import ./ranking { Peak, no_file }
+import ./recent { Reached, Recent }
 import ./records { Table, Traffic }
 import ./spelling { Name }
 import ./usage { Usage }
@@ -38,8 +39,8 @@ pub data Folder {
 fn Folder.place_in_parent(self) -> Place { @place else panic("the root has no parent") }
 
 // Returns a name's slot, and what it stands for.
-pub fn Folder.find(self, name: Str) -> (u32, Entry)? {
-  slot = try @entries.find(Name(name))
+pub inline fn Folder.find(self, name: Name) -> (u32, Entry)? {
+  slot = try @entries.find(name)
   (slot, @entries.entry(slot))
 }
 
@@ -49,12 +50,17 @@ pub fn Folder.last_entry(self) -> (u32, Entry)? {
 }
 
 // `order` is scratch space for `settle`.
-pub type Tree { folders: Table<Folder>, backlog: Backlog, order: List<UpdateId> = [] }
+pub type Tree {
+  folders: Table<Folder>,
+  backlog: Backlog,
+  pub readonly recent: Recent,
+  order: List<UpdateId> = [],
+}
 
 pub fn Tree.new() -> Tree {
   var folders = Table<Folder>.new()
   _ = folders.add(Folder { place: none })
-  Tree { folders, backlog: Backlog.new() }
+  Tree { folders, backlog: Backlog.new(), recent: Recent.new() }
 }
 
 pub fn Tree.traffic(self) -> Traffic { @folders.traffic }
@@ -75,17 +81,26 @@ fn Tree.uncounted(self, id: FolderId) -> edit Folder { @folders.uncounted(u32(id
 // Counts the folders that following or spelling out a path would read, one for each of its names.
 pub fn Tree.count_path(edit self, names: Int) { @folders.add_traffic(Traffic { reads: names }) }
 
+// Looks for a name in a folder. The caller counts this, with `count_path`.
+pub inline fn Tree.find(self, id: FolderId, name: Name) -> (u32, Entry)? {
+  @uncounted(id).find(name)
+}
+
+pub fn Tree.remember(edit self, path: Name, reached: Reached) {
+  @recent.remember(path, reached, @folders.count())
+}
+
 // The place that the next entry of a folder will get.
 pub fn Tree.next_place(edit self, id: FolderId) -> Place {
   Place { folder: id, slot: @read(id, folder => u32(folder.entries.count())) }
 }
 
 // Adds a name that the folder doesn't have yet, with nothing charged to it.
-pub fn Tree.add_entry(edit self, id: FolderId, name: Str, entry: Entry) {
-  @write(id).entries.push(Name(name), entry, no_file)
+pub fn Tree.add_entry(edit self, id: FolderId, name: Name, entry: Entry) {
+  @write(id).entries.push(name, entry, no_file)
 }
 
-pub fn Tree.add_folder(edit self, parent: FolderId, name: Str) -> FolderId {
+pub fn Tree.add_folder(edit self, parent: FolderId, name: Name) -> FolderId {
   place = @next_place(parent)
   id = FolderId(@folders.add(Folder { place }))
   @add_entry(parent, name, :folder(id))
@@ -152,6 +167,7 @@ fn Tree.leave_parent(edit self, id: FolderId) -> Usage {
     (folder.place_in_parent(), Usage { bytes: folder.bytes, files: folder.files }, folder.update)
   })
 
+  @recent.forget_all()
   if update != backlog.end { @backlog.detach(update) }
   @charge(place, Usage {}.minus(given), no_file)
   given

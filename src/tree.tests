@@ -1,6 +1,6 @@
 fn Tree.add_file(edit self, folder: FolderId, name: Str, size: Peak) {
   place = @next_place(folder)
-  @add_entry(folder, name, :file)
+  @add_entry(folder, Name(name), :file)
   @charge(place, Usage { bytes: size, files: 1 }, size)
 }
 
@@ -14,8 +14,8 @@ fn Tree.stored(edit self, id: FolderId) -> (Usage, Int) {
 
 test "differences are combined until they're carried" {
   var tree = Tree.new()
-  home = tree.add_folder(root, "home")
-  ann = tree.add_folder(home, "ann")
+  home = tree.add_folder(root, Name("home"))
+  ann = tree.add_folder(home, Name("ann"))
   tree.add_file(ann, "essay", 5)
   tree.add_file(ann, "photo", 70)
   var pending = copy tree.backlog
@@ -29,10 +29,10 @@ test "differences are combined until they're carried" {
 
 test "settling a folder leaves other branches, and the folders above it, pending" {
   var tree = Tree.new()
-  staff = tree.add_folder(root, "staff")
-  pupils = tree.add_folder(root, "pupils")
-  ann = tree.add_folder(staff, "ann")
-  bo = tree.add_folder(pupils, "bo")
+  staff = tree.add_folder(root, Name("staff"))
+  pupils = tree.add_folder(root, Name("pupils"))
+  ann = tree.add_folder(staff, Name("ann"))
+  bo = tree.add_folder(pupils, Name("bo"))
   tree.add_file(ann, "marks", 5)
   tree.add_file(bo, "game", 70)
 
