@@ -38,6 +38,10 @@ pub inline fn Directory.page(self, number: u32) -> read Page {
   }
 }
 
+pub inline fn Directory.prefetch(self) {
+  if @pages is :narrow(page) { page.prefetch() }
+}
+
 // The page at a rank, as in `Ranking.at`.
 pub inline fn Directory.ranked_page(self, rank: Int) -> Ranked? {
   match @pages {

@@ -64,6 +64,7 @@ pub inline fn follow(edit tree: Tree, path: Str) -> Target {
   (above, name) = (Name(path.bytes[..slash]), Name(last))
   Reached { folder, depth } = (tree.recent.get(above) else walk(edit tree, above, path))
   tree.count_path(depth + 1)
+  tree.prefetch(folder)
   (slot, entry) = tree.find(folder, name) else return :vacant(Vacancy { folder, name })
   :found(Found { entry, place: Place { folder, slot } })
 }

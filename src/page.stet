@@ -45,6 +45,12 @@ pub fn Page.new() -> Page { Page { block: [] } }
 
 pub inline fn Page.count(self) -> u8 { @block.get(count_at) else 0 }
 
+// Starts loading the whole of a small block, so that its tags, cell and name aren't waited for in
+// turn.
+pub inline fn Page.prefetch(self) {
+  for line in 0..7 { @block.prefetch(min(64 * line, @block.size - 1)) }
+}
+
 inline fn Page.is_roomy(self) -> Bool { @block[is_roomy_at] != 0 }
 
 inline fn Page.names_size(self) -> Size { Size(@block.load_le64(names_size_at)) }

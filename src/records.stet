@@ -60,6 +60,11 @@ pub fn Table.uncounted(self, number: u32) -> edit T {
   @records[number] else panic("a record was used after it was removed")
 }
 
+// The same, for a guess, which may not be the number of any record.
+pub fn Table.guess(self, number: Int) -> read T? { try @records.get(number) }
+
+pub fn Table.prefetch(self, number: Int) { @records.prefetch(number) }
+
 pub fn Table.add_traffic(edit self, traffic: Traffic) { @traffic = @traffic.plus(traffic) }
 
 pub fn Table.remove(edit self, number: u32) -> T {

@@ -9,6 +9,7 @@
 
 import ./backlog { Backlog, Update, UpdateId }
 import ./directory { Directory }
+import ./prefetch
 import ./ranking { Peak, no_file }
 import ./recent { Reached, Recent }
 import ./records { Table, Traffic }
@@ -85,6 +86,8 @@ pub fn Tree.count_path(edit self, names: Int) { @folders.add_traffic(Traffic { r
 pub inline fn Tree.find(self, id: FolderId, name: Name) -> (u32, Entry)? {
   @uncounted(id).find(name)
 }
+
+pub inline fn Tree.prefetch(self, id: FolderId) { prefetch.around(@folders, id) }
 
 pub fn Tree.remember(edit self, path: Name, reached: Reached) {
   @recent.remember(path, reached, @folders.count())
