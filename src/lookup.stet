@@ -127,7 +127,7 @@ pub fn path_of(edit tree: Tree, place: Place) -> Text {
     (name, above) =
       tree.read(at.folder, folder => (copy folder.entries.name(at.slot), folder.place))
     names.push(name)
-    next = above
+    next = if at.folder == root { none } else { above }
   }
 
   names.reverse()

@@ -4,18 +4,19 @@
 // for memory in turn. These are only hints, so a wrong guess changes no answer.
 
 import ./backlog
+import ./recent { Recent }
 import ./records { Table }
 import ./tree { Folder, FolderId, root }
 
 const max_files = 256
 const max_folders = 16
 
-pub inline fn around(folders: Table<Folder>, id: FolderId) {
+pub inline fn around(folders: Table<Folder>, recent: Recent, id: FolderId) {
   // A folder that's waiting was used a moment ago.
-  if folders.uncounted(u32(id)).update == backlog.end { branch_of(folders, id) }
+  if folders.uncounted(u32(id)).update == backlog.end { branch_of(folders, recent, id) }
 }
 
-fn branch_of(folders: Table<Folder>, id: FolderId) {
+fn branch_of(folders: Table<Folder>, recent: Recent, id: FolderId) {
   folders.uncounted(u32(id)).entries.prefetch()
   for distance in -max_folders / 2..=max_folders / 2 { folders.prefetch(Int(u32(id)) + distance) }
   top = Int(u32(idle_top(folders, id) else return))
@@ -23,8 +24,9 @@ fn branch_of(folders: Table<Folder>, id: FolderId) {
   // A branch that was made all at once has the records that come right after its top's.
   for number in top..top + max_folders {
     folder = folders.guess(number) else return
-    if number != top and u32(folder.place?.folder else root) < top { return }
+    if number != top and u32(folder.place.folder) < top { return }
     folder.entries.prefetch()
+    recent.prefetch(folder.trace)
   }
 }
 
@@ -32,7 +34,8 @@ fn branch_of(folders: Table<Folder>, id: FolderId) {
 fn idle_top(folders: Table<Folder>, id: FolderId) -> FolderId? {
   var top = id
   for _ in 0..max_folders {
-    above = try folders.uncounted(u32(top)).place?.folder
+    if top == root { break }
+    above = folders.uncounted(u32(top)).place.folder
     parent = folders.uncounted(u32(above))
     if parent.files > max_files { return top }
     if parent.update != backlog.end { return none }

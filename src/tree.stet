@@ -11,7 +11,7 @@ import ./backlog { Backlog, Update, UpdateId }
 import ./directory { Directory }
 import ./prefetch
 import ./ranking { Peak, no_file }
-import ./recent { Reached, Recent }
+import ./recent { Reached, Recent, Trace }
 import ./records { Table, Traffic }
 import ./spelling { Name }
 import ./usage { Usage }
@@ -30,14 +30,15 @@ pub type Entry = file | folder(FolderId) | shared(FileId) | link(LinkId)
 pub data Place { folder: FolderId, slot: u32 }
 
 pub data Folder {
-  place: Place?,  // Only the root has none.
+  place: Place,  // The root has no name, and is its own parent.
   entries: Directory = Directory.new(),
   bytes: Int = 0,
   files: Int = 0,
-  update: UpdateId = backlog.end,
-}
 
-fn Folder.place_in_parent(self) -> Place { @place else panic("the root has no parent") }
+  // These two lead to what's in memory, and wouldn't be in a real record.
+  update: UpdateId = backlog.end,
+  trace: Trace = recent.no_trace,
+}
 
 // Returns a name's slot, and what it stands for.
 pub inline fn Folder.find(self, name: Name) -> (u32, Entry)? {
@@ -60,7 +61,7 @@ pub type Tree {
 
 pub fn Tree.new() -> Tree {
   var folders = Table<Folder>.new()
-  _ = folders.add(Folder { place: none })
+  _ = folders.add(Folder { place: Place { folder: root, slot: 0 } })
   Tree { folders, backlog: Backlog.new(), recent: Recent.new() }
 }
 
@@ -87,10 +88,11 @@ pub inline fn Tree.find(self, id: FolderId, name: Name) -> (u32, Entry)? {
   @uncounted(id).find(name)
 }
 
-pub inline fn Tree.prefetch(self, id: FolderId) { prefetch.around(@folders, id) }
+pub inline fn Tree.prefetch(self, id: FolderId) { prefetch.around(@folders, @recent, id) }
 
 pub fn Tree.remember(edit self, path: Name, reached: Reached) {
-  @recent.remember(path, reached, @folders.count())
+  trace = @recent.remember(path, reached, @folders.count())
+  @uncounted(reached.folder).trace = trace
 }
 
 // The place that the next entry of a folder will get.
@@ -155,7 +157,9 @@ pub fn Tree.move_folder(edit self, id: FolderId, place: Place) {
 pub fn Tree.is_within(edit self, inner: FolderId, outer: FolderId) -> Bool {
   var id = inner
   while id != outer {
-    id = @read(id, folder => folder.place?.folder) else return false
+    parent = @read(id, folder => folder.place.folder)
+    if id == root { return false }
+    id = parent
   }
 
   true
@@ -167,7 +171,7 @@ pub fn Tree.relocate(edit self, id: FolderId, place: Place) { @write(id).place =
 // Takes back all that a folder has given its parent, and returns it.
 fn Tree.leave_parent(edit self, id: FolderId) -> Usage {
   (place, given, update) = @read(id, folder => {
-    (folder.place_in_parent(), Usage { bytes: folder.bytes, files: folder.files }, folder.update)
+    (folder.place, Usage { bytes: folder.bytes, files: folder.files }, folder.update)
   })
 
   @recent.forget_all()
@@ -202,7 +206,7 @@ fn Tree.open_update(edit self, id: FolderId) {
 fn Tree.mark_trail(edit self, changed: FolderId) {
   var id = changed, is_loose = true
   while is_loose {
-    (parent, update) = @read(id, folder => (folder.place_in_parent().folder, folder.update))
+    (parent, update) = @read(id, folder => (folder.place.folder, folder.update))
     is_loose = not @is_in_backlog(parent)
     if is_loose { @open_update(parent) }
     @backlog.attach(update, @uncounted(parent).update)
@@ -221,7 +225,7 @@ pub fn Tree.settle(edit self, top: FolderId) {
     carried = @carry(@order[at])
     @backlog.close(@order[at])
     @uncounted(carried.folder).update = backlog.end
-    (place, peak) = @read(carried.folder, child => (child.place_in_parent(), child.entries.peak))
+    (place, peak) = @read(carried.folder, child => (child.place, child.entries.peak))
     if peak != carried.known_peak { @uncounted(place.folder).entries.set_peak(place.slot, peak) }
   }
 
