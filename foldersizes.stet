@@ -11,7 +11,7 @@ import ./src/lookup
 import ./src/names
 import ./src/records
 import ./src/search { Search }
-import ./src/tree { Entry, Folder, Place, Tree, root }
+import ./src/tree { Entry, Folder, Named, Place, Tree, root }
 
 pub type ByteCount = files.ByteCount
 pub type Error = lookup.Error
@@ -49,9 +49,9 @@ pub fn Volume.write(edit self, path: Str, size: ByteCount) fails Error {
     }
     :found(found) => {
       file = @file_at(found, path)
-      growth = size - @files.size(@tree, file.place)
+      growth = size - @files.read_size(file)
       if not @files.has_room(growth) { fail Error { reason: :too_large, path } }
-      @files.resize(edit @tree, file, growth, size)
+      @files.resize(edit @tree, file, size)
     }
   }
 
@@ -68,40 +68,40 @@ pub fn Volume.link(edit self, path: Str, new_path: Str) fails Error {
 // Moves or renames a file or a folder to a path that's free. A folder's totals shift whole, so the
 // cost doesn't depend on what's in it.
 pub fn Volume.move(edit self, path: Str, new_path: Str) fails Error {
-  (place, entry) = lookup.find_name(edit @tree, path)
+  name = lookup.find_name(edit @tree, path)
   vacancy = lookup.find_vacancy(edit @tree, new_path)
-  if entry is :folder(id) and @tree.is_within(vacancy.folder, id) {
+  if name.entry is :folder(id) and @tree.is_within(vacancy.folder, id) {
     fail Error { reason: :inside_itself, path: new_path }
   }
 
-  names.move(edit @tree, edit @files, place, entry, vacancy)
+  names.move(edit @tree, edit @files, name, vacancy)
   @flush_if_due()
 }
 
 // Removes an empty folder, or one name of a file. If the file was charged to that name, the charge
 // moves to its next oldest, and with its last name the file itself goes.
 pub fn Volume.remove(edit self, path: Str) fails Error {
-  (place, entry) = lookup.find_name(edit @tree, path)
-  if entry is :folder(id) and @tree.read(id, folder => folder.entries.count() > 0) {
+  name = lookup.find_name(edit @tree, path)
+  if name.entry is :folder(id) and @tree.read(id, folder => folder.entries.count() > 0) {
     fail Error { reason: :not_empty, path }
   }
 
-  names.remove(edit @tree, edit @files, place, entry)
+  names.remove(edit @tree, edit @files, name)
   @flush_if_due()
 }
 
 // Like `remove`, but a folder goes with all that's in it.
 pub fn Volume.remove_all(edit self, path: Str) fails Error {
-  (place, entry) = lookup.find_name(edit @tree, path)
-  if entry is :folder(id) { names.empty_folder(edit @tree, edit @files, id) }
-  names.remove(edit @tree, edit @files, place, entry)
+  name = lookup.find_name(edit @tree, path)
+  if name.entry is :folder(id) { names.empty_folder(edit @tree, edit @files, id) }
+  names.remove(edit @tree, edit @files, name)
   @flush_if_due()
 }
 
 // The size of a file, whether or not it's charged to this name.
 pub fn Volume.file_size(edit self, path: Str) -> ByteCount fails Error {
   file = @find_file(path)
-  @files.size(@tree, file.place)
+  @files.read_size(file)
 }
 
 // All the names of a file, oldest first. It's charged to the first.
@@ -115,12 +115,8 @@ fn Volume.find_file(edit self, path: Str) -> File {
   @file_at(found, path)
 }
 
-fn Volume.file_at(edit self, found: lookup.Found, path: Str) -> File {
-  if found.place is some(place) and @files.named_by(place, found.entry) is some(file) {
-    return file
-  }
-
-  fail Error { reason: :not_a_file, path }
+inline fn Volume.file_at(edit self, name: Named, path: Str) -> File {
+  @files.named_by(@tree, name) else fail Error { reason: :not_a_file, path }
 }
 
 // Returns a folder's exact totals. It opens only the branches of it that have updates pending.
@@ -150,7 +146,7 @@ fn Volume.describe(edit self, place: Place, name: Str, entry: Entry) -> Listed {
   match entry {
     :folder(id) => Listed { name, kind: :folder, totals: @tree.read(id, stored_totals) }
     :file | :shared(_) => {
-      size = @files.size(@tree, place)
+      size = @files.read_size(File { place, size: @tree.peak_at(place), id: none })
       Listed { name, kind: :file, totals: Totals { bytes: size, files: 1, largest: size } }
     }
     :link(_) => Listed { name, kind: :link, totals: Totals { bytes: 0, files: 0, largest: none } }

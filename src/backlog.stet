@@ -77,9 +77,6 @@ pub fn Backlog.detach(edit self, id: UpdateId) {
   @at(next).previous = previous
 }
 
-// Records that a folder has a new entry, which has no peak yet.
-pub fn Backlog.forget_peak(edit self, id: UpdateId) { @at(id).known_peak = no_file }
-
 // Lists the updates below `top`, each after its parent, and returns how many there are.
 pub fn Backlog.list_under(self, top: UpdateId, edit order: List<UpdateId>) -> Int {
   // Each link is stored before it's known to lead anywhere, since a branch would be mispredicted.

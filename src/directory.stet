@@ -5,7 +5,7 @@
 
 import hint
 import ./index { Index }
-import ./page { Page, capacity }
+import ./page { Held, Page, capacity }
 import ./ranking { Peak, Ranked, Ranking, no_file }
 import ./spelling { Name }
 import ./tree { Entry }
@@ -62,10 +62,10 @@ pub inline fn Directory.peak_of(self, slot: u32) -> Peak {
   @page(page_number(slot)).peak_of(in_page(slot))
 }
 
-pub inline fn Directory.find(self, name: Name) -> u32? {
+pub inline fn Directory.find(self, name: Name) -> Held? {
   match @pages {
-    :narrow(page) => u32(try page.find(name))
-    :wide(wide) => wide.index.find(name, slot => spelling.is_same(wide.name(slot), name.bytes))
+    :narrow(page) => page.find(name)
+    :wide(wide) => wide.find(name)
   }
 }
 
@@ -128,7 +128,11 @@ pub fn Directory.swap_remove(edit self, slot: u32) {
   }
 }
 
-inline fn Wide.name(self, slot: u32) -> [u8] { @pages[page_number(slot)].name(in_page(slot)) }
+fn Wide.find(self, name: Name) -> Held? {
+  @index.find(name, slot => {
+    @pages[page_number(slot)].find_at(in_page(slot), name).map(held => Held { ..held, slot })
+  })
+}
 
 fn index_of(pages: [Page], slots: Size) -> Index {
   hint.no_inline()

@@ -1,26 +1,27 @@
 import random
 import ./tree { LinkId }
 
-type Held { name: Text, entry: Entry, peak: Peak }
+type Kept { name: Text, entry: Entry, peak: Peak }
 
-fn expect_same(directory: Directory, plain: [Held]) {
+fn expect_same(directory: Directory, plain: [Kept]) {
   expect directory.count() == plain.size
-  for at, held in plain {
+  for at, kept in plain {
     slot = u32(at)
-    expect directory.find(Name(held.name)) == slot and directory.name(slot) == held.name
-    expect directory.entry(slot) == held.entry and directory.peak_of(slot) == held.peak
+    expect directory.find(Name(kept.name)) == Held { slot, entry: kept.entry, peak: kept.peak }
+    expect directory.name(slot) == kept.name
+    expect directory.entry(slot) == kept.entry and directory.peak_of(slot) == kept.peak
   }
 
   for rank in 0..plain.size.ceil_div(capacity) {
     ranked = directory.ranked_page(rank) else panic("each page has a rank")
     on_page = plain[ranked.slot * capacity..].first_items(capacity)
-    expect ranked.peak == on_page.map(held => held.peak).max()
+    expect ranked.peak == on_page.map(kept => kept.peak).max()
   }
 }
 
 test "it agrees with a plain list, as it grows to several pages and shrinks again" (seed: u64) {
   set_time_limit(120s)
-  var rng = random.new(seed), directory = Directory.new(), plain = List<Held>()
+  var rng = random.new(seed), directory = Directory.new(), plain = List<Kept>()
   max_peak = [3, 1000, 1 << 39][rng.below(3)]
   for serial in 0..1100 {
     peak = rng.between(no_file, max_peak)
@@ -29,7 +30,7 @@ test "it agrees with a plain list, as it grows to several pages and shrinks agai
     if plain.is_empty() or roll < (if is_growing { 6 } else { 1 }) {
       name = "{serial}".pad_start(rng.below(40))
       directory.push(Name(name), :file, peak)
-      plain.push(Held { name, entry: :file, peak })
+      plain.push(Kept { name, entry: :file, peak })
     } else {
       slot = u32(rng.below(plain.size))
       if roll < 7 {
@@ -44,7 +45,7 @@ test "it agrees with a plain list, as it grows to several pages and shrinks agai
       }
     }
 
-    expect directory.peak == (plain.max_by(held => held.peak)?.peak else no_file)
+    expect directory.peak == (plain.max_by(kept => kept.peak)?.peak else no_file)
     if serial % 100 == 99 { expect_same(directory, plain) }
   }
 }

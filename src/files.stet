@@ -9,14 +9,14 @@ import ./ranking { no_file }
 import ./records { Table, Traffic }
 import ./spelling { Name }
 import ./usage { Usage }
-import ./tree { Entry, FileId, FolderId, LinkId, Place, Tree }
+import ./tree { FileId, FolderId, LinkId, Named, Place, Tree }
 
 pub type ByteCount = Int where it >= 0
 
 type Shared { charged_to: Place, oldest_link: LinkId? = none }
 
 // A file, by the name that it's charged to.
-pub data File { place: Place, id: FileId? }
+pub data File { place: Place, size: ByteCount, id: FileId? }
 
 pub type Files {
   shared: Table<Shared>,  // Its traffic includes that of the files that aren't shared.
@@ -36,21 +36,24 @@ fn Files.count_read(edit self) { @shared.add_traffic(Traffic { reads: 1 }) }
 fn Files.count_write(edit self) { @shared.add_traffic(Traffic { writes: 1 }) }
 
 // The file that an entry is a name of, unless it's a folder.
-pub fn Files.named_by(edit self, place: Place, entry: Entry) -> File? {
-  match entry {
+pub inline fn Files.named_by(edit self, tree: Tree, name: Named) -> File? {
+  match name.entry {
+    :file => File { place: name.place, size: name.peak, id: none }
+    :shared(id) => File { place: name.place, size: name.peak, id }
+    :link(link) => @linked_by(tree, link)
     :folder(_) => none
-    :file => File { place, id: none }
-    :shared(id) => File { place, id }
-    :link(link) => {
-      id = @links.read(link).file
-      File { place: @shared.uncounted(u32(id)).charged_to, id }
-    }
   }
 }
 
-pub fn Files.size(edit self, tree: Tree, place: Place) -> ByteCount {
+fn Files.linked_by(edit self, tree: Tree, link: LinkId) -> File {
+  id = @links.read(link).file
+  place = @shared.uncounted(u32(id)).charged_to
+  File { place, size: tree.peak_at(place), id }
+}
+
+pub fn Files.read_size(edit self, file: File) -> ByteCount {
   @count_read()
-  tree.peak_at(place)
+  file.size
 }
 
 fn Files.oldest_link(edit self, file: File) -> LinkId? {
@@ -67,19 +70,27 @@ pub fn Files.places(edit self, file: File) -> List<Place> {
 // Whether the volume's total would still fit in an Int, and so every folder's would.
 pub fn Files.has_room(self, growth: Int) -> Bool { growth <= Int.max_value() - @bytes }
 
-pub fn Files.create(edit self, edit tree: Tree, folder: FolderId, name: Name, size: ByteCount) {
-  place = tree.next_place(folder)
-  tree.add_entry(folder, name, :file)
-  @count_write()
+pub inline fn Files.create(
+  edit self,
+  edit tree: Tree,
+  folder: FolderId,
+  name: Name,
+  size: ByteCount,
+) {
+  // The read is of the folder, to choose the file's place.
+  @shared.add_traffic(Traffic { reads: 1, writes: 1 })
   @count += 1
   @bytes += size
-  charge(edit tree, place, size)
+  tree.charge(folder, Usage { bytes: size, files: 1 })
+  tree.add_entry(folder, name, :file, size)
 }
 
-pub fn Files.resize(edit self, edit tree: Tree, file: File, growth: Int, size: ByteCount) {
+pub inline fn Files.resize(edit self, edit tree: Tree, file: File, size: ByteCount) {
+  growth = size - file.size
   @count_write()
   @bytes += growth
-  tree.charge(file.place, Usage { bytes: growth }, size)
+  tree.charge(file.place.folder, Usage { bytes: growth })
+  tree.set_peak(file.place, size)
 }
 
 pub fn Files.add_link(edit self, edit tree: Tree, file: File, folder: FolderId, name: Name) {
@@ -95,7 +106,7 @@ pub fn Files.add_link(edit self, edit tree: Tree, file: File, folder: FolderId, 
   edit record = @shared.uncounted(u32(id))
   link = @links.add(id, tree.next_place(folder), record.oldest_link)
   if record.oldest_link is none { record.oldest_link = link }
-  tree.add_entry(folder, name, :link(link))
+  tree.add_entry(folder, name, :link(link), no_file)
 }
 
 // Deletes the record of a link, and returns the place of its name.
@@ -113,17 +124,20 @@ pub fn Files.release(edit self, edit tree: Tree, file: File) {
     place = @remove_link(heir)
     tree.set_entry(place, :shared(id))
     @move_charge(edit tree, file, place)
+    tree.set_peak(place, file.size)
   } else {
     if file.id is some(id) { _ = @shared.remove(u32(id)) } else { @count_write() }
     @count -= 1
-    @bytes -= refund(edit tree, file.place)
+    @bytes -= file.size
+    file.refund(edit tree)
   }
 }
 
+// The caller then gives the entry at `place` the file's size as its peak.
 pub fn Files.move_charge(edit self, edit tree: Tree, file: File, place: Place) {
   @relocate(file.id, place)
-  size = refund(edit tree, file.place)
-  charge(edit tree, place, size)
+  file.refund(edit tree)
+  tree.charge(place.folder, Usage { bytes: file.size, files: 1 })
 }
 
 // Records that the name that a file is charged to is in another place.
@@ -131,13 +145,6 @@ pub fn Files.relocate(edit self, id: FileId?, place: Place) {
   if id is some(known) { @shared.write(u32(known)).charged_to = place } else { @count_write() }
 }
 
-fn charge(edit tree: Tree, place: Place, size: ByteCount) {
-  tree.charge(place, Usage { bytes: size, files: 1 }, size)
-}
-
-// Returns the size that was charged.
-fn refund(edit tree: Tree, place: Place) -> ByteCount {
-  size = tree.peak_at(place)
-  tree.charge(place, Usage { bytes: -size, files: -1 }, no_file)
-  size
+fn File.refund(self, edit tree: Tree) {
+  tree.charge(@place.folder, Usage { bytes: -@size, files: -1 })
 }

@@ -36,19 +36,19 @@ inline fn Index.lane_for(self, name: Name, slot: u32) -> u32 {
 
 inline fn used(bucket: Bucket) -> Int { bucket[lanes] % overflowed }
 
-// `is_at` says whether the name is the one in a slot.
-pub inline fn Index.find(self, name: Name, is_at: fn(u32) -> Bool) -> u32? {
+// `find_at` returns what's in a slot, if that has the name.
+pub inline fn Index.find<T: Plain>(self, name: Name, find_at: fn(u32) -> T?) -> T? {
   bucket = @buckets[@bucket_of(name)]
   (mask, wanted) = (@slot_mask(), @lane_for(name, 0))
   var matches = u64(masks.bitmask_x16(lane => (bucket[lane] & ~mask) == wanted))
   matches &= (u64(1) << used(bucket)) - 1
   while matches != 0 {
     slot = bucket[masks.first_set_bit(matches)] & mask
-    if is_at(slot) { return slot }
+    if find_at(slot) is some(found) { return found }
     matches = masks.clear_first_set_bit(matches)
   }
 
-  if bucket[lanes] >= overflowed { @find_in_overflow(name.bytes) } else { none }
+  if bucket[lanes] >= overflowed { find_at(try @find_in_overflow(name.bytes)) } else { none }
 }
 
 fn Index.find_in_overflow(self, name: [u8]) -> u32? {

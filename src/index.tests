@@ -7,7 +7,12 @@ test "names are still found and removed when all their hashes are the same" {
   }
 
   for slot, name in names {
-    found = index.find(Name { bytes: name, hash: 7 }, at => names[at] == name)
+    found = index.find(Name { bytes: name, hash: 7 }, at => if names[at] == name {
+      some(at)
+    } else {
+      none
+    })
+
     expect if slot % 2 == 0 { found is none } else { found == u32(slot) }
   }
 }

@@ -1,9 +1,10 @@
 // Follows paths through the tree, and says why one is refused.
 
 import hint
+import ./ranking { no_file }
 import ./recent { Reached }
 import ./spelling { Name }
-import ./tree { Entry, FolderId, Place, Tree, root }
+import ./tree { FolderId, Named, Place, Tree, root, root_place }
 
 pub type Reason =
   | bad_path
@@ -34,13 +35,10 @@ Error is Shown {
   }
 }
 
-// Only the root has no place.
-pub data Found { entry: Entry, place: Place? }
-
 // A name that a folder doesn't have.
 pub data Vacancy { folder: FolderId, name: Name }
 
-pub type Target = found(Found) | vacant(Vacancy)
+pub type Target = found(Named) | vacant(Vacancy)
 
 // Each path has one spelling. Otherwise "/home/{user}" would mean all of /home for a user's name
 // that's empty or a dot, and the whole volume for two dots.
@@ -58,15 +56,18 @@ pub inline fn follow(edit tree: Tree, path: Str) -> Target {
   last = path.bytes[slash + 1..]
   if not is_name(last) {
     if path != "/" { fail Error { reason: :bad_path, path } }
-    return :found(Found { entry: :folder(root), place: none })
+    return :found(Named { place: root_place, entry: :folder(root), peak: no_file })
   }
 
   (above, name) = (Name(path.bytes[..slash]), Name(last))
   Reached { folder, depth } = (tree.recent.get(above) else walk(edit tree, above, path))
   tree.count_path(depth + 1)
   tree.prefetch(folder)
-  (slot, entry) = tree.find(folder, name) else return :vacant(Vacancy { folder, name })
-  :found(Found { entry, place: Place { folder, slot } })
+  if tree.find(folder, name) is some(found) {
+    :found(found)
+  } else {
+    :vacant(Vacancy { folder, name })
+  }
 }
 
 // Follows `above`, which is all of a path but its last name, and remembers where it led.
@@ -83,13 +84,14 @@ fn walk(edit tree: Tree, above: Name, path: Str) -> Reached {
   while at < above.bytes.size {
     (name, _) = above.bytes[at + 1..].cut('/')
     found = tree.find(reached.folder, Name(name))
-    some((_, :folder(folder))) = found else {
+    some(:folder(folder)) = found?.entry else {
       // No folder has a bad name, so a path needs checking only when it leads nowhere.
       if not is_path(path) { fail Error { reason: :bad_path, path } }
       tree.count_path(reached.depth + 1)
       fail Error { reason: if found is none { :missing } else { :not_a_folder }, path }
     }
 
+    tree.prefetch(folder)
     reached = Reached { folder, depth: reached.depth + 1 }
     at += 1 + name.size
   }
@@ -98,21 +100,26 @@ fn walk(edit tree: Tree, above: Name, path: Str) -> Reached {
   reached
 }
 
-pub fn find(edit tree: Tree, path: Str) -> Found {
+pub fn find(edit tree: Tree, path: Str) -> Named {
   :found(found) = follow(edit tree, path) else fail Error { reason: :missing, path }
   found
 }
 
 pub fn find_folder(edit tree: Tree, path: Str) -> FolderId {
+  if tree.recent.get(Name(path)) is some(reached) {
+    tree.count_path(reached.depth)
+    return reached.folder
+  }
+
   :folder(id) = find(edit tree, path).entry else fail Error { reason: :not_a_folder, path }
   id
 }
 
 // Finds a name that's kept in some folder, as all are but the root's.
-pub fn find_name(edit tree: Tree, path: Str) -> (Place, Entry) {
+pub fn find_name(edit tree: Tree, path: Str) -> Named {
   found = find(edit tree, path)
-  place = found.place else fail Error { reason: :is_root, path }
-  (place, found.entry)
+  if found.entry == :folder(root) { fail Error { reason: :is_root, path } }
+  found
 }
 
 pub fn find_vacancy(edit tree: Tree, path: Str) -> Vacancy {

@@ -17,6 +17,9 @@ pub const capacity = 64
 // A page that's empty has no block.
 pub type Page { block: List<u8> }
 
+// An entry, with its slot and its peak.
+pub data Held { slot: u32, entry: Entry, peak: Peak }
+
 // The header's fields, by their offsets.
 const count_at = 0
 const tag_room_at = 1  // How many tags fit before the cells.
@@ -106,15 +109,17 @@ inline fn Cell.stored_size(self) -> Int { @name_size + number_size * Int(@kind !
 
 pub inline fn Page.peak_of(self, slot: u8) -> Peak { @cell(slot).peak }
 
-pub inline fn Page.name(self, slot: u8) -> [u8] {
-  cell = @cell(slot)
+inline fn Page.name_in(self, cell: Cell) -> [u8] {
   @block[@block.size - cell.offset..][..cell.name_size]
 }
 
+pub inline fn Page.name(self, slot: u8) -> [u8] { @name_in(@cell(slot)) }
+
 pub inline fn Page.text(self, slot: u8) -> Str { @name(slot).utf8() else panic("a name is text") }
 
-pub inline fn Page.entry(self, slot: u8) -> Entry {
-  cell = @cell(slot)
+pub inline fn Page.entry(self, slot: u8) -> Entry { @entry_in(@cell(slot)) }
+
+inline fn Page.entry_in(self, cell: Cell) -> Entry {
   if cell.kind == file_kind { return :file }
 
   number = @block.load_le32(@block.size - cell.offset + cell.name_size)
@@ -141,15 +146,21 @@ pub inline fn Page.slots(self) -> u64 {
   if @block.is_empty() { 0 } else { u64.max_value() >> (capacity - Int(@count())) }
 }
 
-pub inline fn Page.find(self, name: Name) -> u8? {
+// What a slot holds, if it has this name.
+pub inline fn Page.find_at(self, slot: u8, name: Name) -> Held? {
+  cell = @cell(slot)
+  if not spelling.is_same(@name_in(cell), name.bytes) { return none }
+  Held { slot, entry: @entry_in(cell), peak: cell.peak }
+}
+
+pub inline fn Page.find(self, name: Name) -> Held? {
   if @block.is_empty() { return none }
 
   tags = @block[tags_at..tags_at + capacity]
   tag = tag_of(name)
   var matches = @slots() & masks.bitmask_x64(slot => tags[slot] == tag)
   while matches != 0 {
-    slot = u8(masks.first_set_bit(matches))
-    if spelling.is_same(@name(slot), name.bytes) { return slot }
+    if @find_at(u8(masks.first_set_bit(matches)), name) is some(held) { return held }
     matches = masks.clear_first_set_bit(matches)
   }
 
@@ -185,9 +196,19 @@ pub fn Page.best_of(self, slots: u64) -> (u8, Peak) {
 
 // Returns the peak that the slot had.
 pub inline fn Page.set_peak(edit self, slot: u8, peak: Peak) -> Peak {
-  if peak > max_packed_peak and not @is_roomy() { self = @repacked(0, is_roomy: true) }
-  cell = @cell(slot)
-  @set_cell(slot, Cell { ..cell, peak })
+  if peak > max_packed_peak or @is_roomy() { return @set_roomy_peak(slot, peak) }
+
+  at = @cells_at() + Int(slot) * packed_size
+  bits = @block.load_le64(at)
+  @block.store_le64(at, (u64(peak - no_file) << peak_shift) | (bits % (1 << peak_shift)))
+  Int(bits >> peak_shift) + no_file
+}
+
+fn Page.set_roomy_peak(edit self, slot: u8, peak: Peak) -> Peak {
+  hint.no_inline()
+  if not @is_roomy() { self = @repacked(0, is_roomy: true) }
+  cell = @roomy_cell(slot)
+  @set_roomy_cell(slot, Cell { ..cell, peak })
   cell.peak
 }
 

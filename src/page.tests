@@ -1,6 +1,6 @@
 import random { Rng }
 
-type Held { name: Text, entry: Entry, peak: Peak }
+type Kept { name: Text, entry: Entry, peak: Peak }
 
 // With `is_odd`, some are just below, at or far past what a packed cell can hold.
 fn any_peak(edit rng: Rng, is_odd: Bool) -> Peak {
@@ -8,7 +8,7 @@ fn any_peak(edit rng: Rng, is_odd: Bool) -> Peak {
   if is_odd and rng.below(30) == 0 { odd[rng.below(3)] } else { rng.between(no_file, 20) }
 }
 
-fn any_held(edit rng: Rng, serial: Int, is_odd: Bool) -> Held {
+fn any_kept(edit rng: Rng, serial: Int, is_odd: Bool) -> Kept {
   odd = [max_packed_name, max_packed_name + 1, 70_000]
   size = if is_odd and rng.below(60) == 0 { odd[rng.below(3)] } else { rng.below(40) }
   number = u32.wrap(rng.next())
@@ -19,18 +19,19 @@ fn any_held(edit rng: Rng, serial: Int, is_odd: Bool) -> Held {
     :link(LinkId(number)),
   ]
   name = "{serial}".pad_start(size)
-  Held { name, entry: entries[rng.below(4)], peak: any_peak(edit rng, is_odd) }
+  Kept { name, entry: entries[rng.below(4)], peak: any_peak(edit rng, is_odd) }
 }
 
-fn expect_same(page: Page, plain: [Held]) {
+fn expect_same(page: Page, plain: [Kept]) {
   expect page.count() == plain.size
-  for at, held in plain {
+  for at, kept in plain {
     slot = u8(at)
-    expect page.find(Name(held.name)) == slot and page.name(slot) == held.name.bytes
-    expect page.entry(slot) == held.entry and page.peak_of(slot) == held.peak
+    expect page.find(Name(kept.name)) == Held { slot, entry: kept.entry, peak: kept.peak }
+    expect page.name(slot) == kept.name.bytes
+    expect page.entry(slot) == kept.entry and page.peak_of(slot) == kept.peak
   }
 
-  peaks = plain.map(held => held.peak).sorted().reversed() + [no_file, no_file]
+  peaks = plain.map(kept => kept.peak).sorted().reversed() + [no_file, no_file]
   expect page.peak() == peaks[0]
   if peaks[0] != no_file {
     (best, second) = page.best_of(page.slots())
@@ -39,23 +40,23 @@ fn expect_same(page: Page, plain: [Held]) {
 }
 
 test "it agrees with a plain list of entries" (seed: u64, is_odd: Bool) {
-  var rng = random.new(seed), page = Page.new(), plain = List<Held>()
+  var rng = random.new(seed), page = Page.new(), plain = List<Kept>()
   for serial in 0..200 {
-    held = any_held(edit rng, serial, is_odd)
-    expect page.find(Name(held.name)) is none
+    kept = any_kept(edit rng, serial, is_odd)
+    expect page.find(Name(kept.name)) is none
     if plain.is_empty() or (plain.size < capacity and rng.below(5) < 3) {
-      page.put(u8(plain.size), Name(held.name), held.entry, held.peak)
-      plain.push(held)
+      page.put(u8(plain.size), Name(kept.name), kept.entry, kept.peak)
+      plain.push(kept)
       continue
     }
 
     slot = u8(rng.below(plain.size))
     match rng.below(3) {
       0 => {
-        page.put(slot, Name(held.name), held.entry, held.peak)
-        plain[slot] = held
+        page.put(slot, Name(kept.name), kept.entry, kept.peak)
+        plain[slot] = kept
       }
-      1 => expect page.set_peak(slot, held.peak) == replace(edit plain[slot].peak, held.peak)
+      1 => expect page.set_peak(slot, kept.peak) == replace(edit plain[slot].peak, kept.peak)
       else => {
         page.swap_remove(slot)
         expect page.find(Name(plain.swap_remove(slot).name)) is none

@@ -7,6 +7,7 @@
 // - The parent of a waiting folder is waiting too, unless it's the root.
 // So the backlog leads from any folder to all that's pending below it, and to nothing else.
 
+import hint
 import ./backlog { Backlog, Update, UpdateId }
 import ./directory { Directory }
 import ./prefetch
@@ -29,8 +30,14 @@ pub type Entry = file | folder(FolderId) | shared(FileId) | link(LinkId)
 // Where a name is kept.
 pub data Place { folder: FolderId, slot: u32 }
 
+// A name that exists. Its peak is its file's size, if that's charged to it.
+pub data Named { place: Place, entry: Entry, peak: Peak }
+
+// The root has no name, and is its own parent.
+pub const root_place = Place { folder: root, slot: 0 }
+
 pub data Folder {
-  place: Place,  // The root has no name, and is its own parent.
+  place: Place,
   entries: Directory = Directory.new(),
   bytes: Int = 0,
   files: Int = 0,
@@ -38,17 +45,6 @@ pub data Folder {
   // These two lead to what's in memory, and wouldn't be in a real record.
   update: UpdateId = backlog.end,
   trace: Trace = recent.no_trace,
-}
-
-// Returns a name's slot, and what it stands for.
-pub inline fn Folder.find(self, name: Name) -> (u32, Entry)? {
-  slot = try @entries.find(name)
-  (slot, @entries.entry(slot))
-}
-
-pub fn Folder.last_entry(self) -> (u32, Entry)? {
-  slot = try u32.of(@entries.count() - 1)
-  (slot, @entries.entry(slot))
 }
 
 // `order` is scratch space for `settle`.
@@ -61,7 +57,7 @@ pub type Tree {
 
 pub fn Tree.new() -> Tree {
   var folders = Table<Folder>.new()
-  _ = folders.add(Folder { place: Place { folder: root, slot: 0 } })
+  _ = folders.add(Folder { place: root_place })
   Tree { folders, backlog: Backlog.new(), recent: Recent.new() }
 }
 
@@ -84,8 +80,16 @@ fn Tree.uncounted(self, id: FolderId) -> edit Folder { @folders.uncounted(u32(id
 pub fn Tree.count_path(edit self, names: Int) { @folders.add_traffic(Traffic { reads: names }) }
 
 // Looks for a name in a folder. The caller counts this, with `count_path`.
-pub inline fn Tree.find(self, id: FolderId, name: Name) -> (u32, Entry)? {
-  @uncounted(id).find(name)
+pub inline fn Tree.find(self, id: FolderId, name: Name) -> Named? {
+  held = try @uncounted(id).entries.find(name)
+  Named { place: Place { folder: id, slot: held.slot }, entry: held.entry, peak: held.peak }
+}
+
+pub fn Tree.last_name(edit self, id: FolderId) -> Named? {
+  @read(id, folder => u32.of(folder.entries.count() - 1).map(slot => {
+    place = Place { folder: id, slot }
+    Named { place, entry: folder.entries.entry(slot), peak: folder.entries.peak_of(slot) }
+  }))
 }
 
 pub inline fn Tree.prefetch(self, id: FolderId) { prefetch.around(@folders, @recent, id) }
@@ -96,19 +100,19 @@ pub fn Tree.remember(edit self, path: Name, reached: Reached) {
 }
 
 // The place that the next entry of a folder will get.
-pub fn Tree.next_place(edit self, id: FolderId) -> Place {
+pub inline fn Tree.next_place(edit self, id: FolderId) -> Place {
   Place { folder: id, slot: @read(id, folder => u32(folder.entries.count())) }
 }
 
-// Adds a name that the folder doesn't have yet, with nothing charged to it.
-pub fn Tree.add_entry(edit self, id: FolderId, name: Name, entry: Entry) {
-  @write(id).entries.push(name, entry, no_file)
+// Adds a name that the folder doesn't have yet.
+pub inline fn Tree.add_entry(edit self, id: FolderId, name: Name, entry: Entry, peak: Peak) {
+  @write(id).entries.push(name, entry, peak)
 }
 
 pub fn Tree.add_folder(edit self, parent: FolderId, name: Name) -> FolderId {
   place = @next_place(parent)
   id = FolderId(@folders.add(Folder { place }))
-  @add_entry(parent, name, :folder(id))
+  @add_entry(parent, name, :folder(id), no_file)
   id
 }
 
@@ -116,17 +120,20 @@ pub fn Tree.set_entry(edit self, place: Place, entry: Entry) {
   @write(place.folder).entries.set_entry(place.slot, entry)
 }
 
-// These two reach a file's record, which is kept in its entry, so `Files` counts them.
+// These three reach a file's record, which is kept in its entry, so `Files` counts them.
 pub fn Tree.peak_at(self, place: Place) -> Peak {
   @uncounted(place.folder).entries.peak_of(place.slot)
+}
+
+pub inline fn Tree.set_peak(edit self, place: Place, peak: Peak) {
+  @uncounted(place.folder).entries.set_peak(place.slot, peak)
 }
 
 pub fn Tree.mark_shared(edit self, place: Place, id: FileId) {
   @uncounted(place.folder).entries.set_entry(place.slot, :shared(id))
 }
 
-// Removes a name that has nothing charged to it. If the folder's last entry shifts into its slot,
-// this returns that entry.
+// Removes a name. If the folder's last entry shifts into its slot, this returns that entry.
 pub fn Tree.remove_entry(edit self, place: Place) -> Entry? {
   edit folder = @write(place.folder)
   folder.entries.swap_remove(place.slot)
@@ -146,11 +153,10 @@ pub fn Tree.remove_folder(edit self, id: FolderId) {
 // Gives a folder a new parent. What's waiting inside it stays as it is, and goes along.
 pub fn Tree.move_folder(edit self, id: FolderId, place: Place) {
   given = @leave_parent(id)
-  @relocate(id, place)
+  @charge(place.folder, given)
+  @uncounted(id).place = place
   if not @is_in_backlog(id) { @open_update(id) }
-  @backlog.forget_peak(@uncounted(id).update)
   @mark_trail(id)
-  @backlog.add(@uncounted(place.folder).update, given)
 }
 
 // Whether `inner` is `outer`, or is somewhere inside it.
@@ -176,21 +182,23 @@ fn Tree.leave_parent(edit self, id: FolderId) -> Usage {
 
   @recent.forget_all()
   if update != backlog.end { @backlog.detach(update) }
-  @charge(place, Usage {}.minus(given), no_file)
+  @charge(place.folder, Usage {}.minus(given))
   given
 }
 
-// Changes what's charged to an entry. Only its own folder's record is written.
-pub fn Tree.charge(edit self, place: Place, difference: Usage, peak: Peak) {
-  if not @is_in_backlog(place.folder) {
-    @open_update(place.folder)
-    @mark_trail(place.folder)
-  }
-
-  edit folder = @write(place.folder)
-  folder.entries.set_peak(place.slot, peak)
-  update = folder.update
+// Changes what's charged to a folder, whose record is the only one written. This has to come before
+// any change to the peaks in it, since its update notes the peak that it started with.
+pub inline fn Tree.charge(edit self, id: FolderId, difference: Usage) {
+  var update = @write(id).update
+  if update == backlog.end and id != root { update = @start_waiting(id) }
   @backlog.add(update, difference)
+}
+
+fn Tree.start_waiting(edit self, id: FolderId) -> UpdateId {
+  hint.no_inline()
+  @open_update(id)
+  @mark_trail(id)
+  @uncounted(id).update
 }
 
 fn Tree.is_in_backlog(self, id: FolderId) -> Bool {
@@ -226,7 +234,7 @@ pub fn Tree.settle(edit self, top: FolderId) {
     @backlog.close(@order[at])
     @uncounted(carried.folder).update = backlog.end
     (place, peak) = @read(carried.folder, child => (child.place, child.entries.peak))
-    if peak != carried.known_peak { @uncounted(place.folder).entries.set_peak(place.slot, peak) }
+    if peak != carried.known_peak { @set_peak(place, peak) }
   }
 
   _ = @carry(top_update)

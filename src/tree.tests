@@ -1,7 +1,6 @@
 fn Tree.add_file(edit self, folder: FolderId, name: Str, size: Peak) {
-  place = @next_place(folder)
-  @add_entry(folder, Name(name), :file)
-  @charge(place, Usage { bytes: size, files: 1 }, size)
+  @charge(folder, Usage { bytes: size, files: 1 })
+  @add_entry(folder, Name(name), :file, size)
 }
 
 // What a folder's record says, without settling it.
