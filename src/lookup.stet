@@ -3,7 +3,7 @@
 import hint
 import ./ranking { no_file }
 import ./recent { Reached }
-import ./spelling { Name }
+import ./spelling { Name, Route }
 import ./tree { FolderId, Named, Place, Tree, root, root_place }
 
 pub type Reason =
@@ -59,7 +59,7 @@ pub inline fn follow(edit tree: Tree, path: Str) -> Target {
     return :found(Named { place: root_place, entry: :folder(root), peak: no_file })
   }
 
-  (above, name) = (Name(path.bytes[..slash]), Name(last))
+  (above, name) = (Route(path.bytes[..slash]), Name(last))
   Reached { folder, depth } = (tree.recent.get(above) else walk(edit tree, above, path))
   tree.count_path(depth + 1)
   tree.prefetch(folder)
@@ -71,13 +71,13 @@ pub inline fn follow(edit tree: Tree, path: Str) -> Target {
 }
 
 // Follows `above`, which is all of a path but its last name, and remembers where it led.
-fn walk(edit tree: Tree, above: Name, path: Str) -> Reached {
+fn walk(edit tree: Tree, above: Route, path: Str) -> Reached {
   hint.no_inline()
   if not path.starts_with("/") { fail Error { reason: :bad_path, path } }
 
   var reached = Reached { folder: root, depth: 0 }, at = 0
   if spelling.last_slash(above.bytes) is some(slash)
-      and tree.recent.get(Name(above.bytes[..slash])) is some(parent) {
+      and tree.recent.get(Route(above.bytes[..slash])) is some(parent) {
     (reached, at) = (parent, slash)
   }
 
@@ -106,7 +106,7 @@ pub fn find(edit tree: Tree, path: Str) -> Named {
 }
 
 pub fn find_folder(edit tree: Tree, path: Str) -> FolderId {
-  if tree.recent.get(Name(path)) is some(reached) {
+  if tree.recent.get(Route(path)) is some(reached) {
     tree.count_path(reached.depth)
     return reached.folder
   }

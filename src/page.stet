@@ -149,7 +149,7 @@ pub inline fn Page.slots(self) -> u64 {
 // What a slot holds, if it has this name.
 pub inline fn Page.find_at(self, slot: u8, name: Name) -> Held? {
   cell = @cell(slot)
-  if not spelling.is_same(@name_in(cell), name.bytes) { return none }
+  if not name.matches(@name_in(cell)) { return none }
   Held { slot, entry: @entry_in(cell), peak: cell.peak }
 }
 
@@ -227,7 +227,7 @@ pub fn Page.put(edit self, slot: u8, name: Name, entry: Entry, peak: Peak) {
   @block.store_le64(names_size_at, u64(cell.offset))
   @block[tags_at + Int(slot)] = tag_of(name)
   edit stored = @block[@block.size - cell.offset..]
-  spelling.copy_bytes(edit stored[..cell.name_size], name.bytes)
+  spelling.copy_name(edit stored[..cell.name_size], name.bytes)
   if kind != file_kind { stored.store_le32(cell.name_size, number) }
 }
 
@@ -314,7 +314,7 @@ fn Page.repacked(self, extra: Size, is_roomy: Bool) -> Page {
     cell = @cell(u8(slot))
     stored = @block[@block.size - cell.offset..][..cell.stored_size()]
     offset += stored.size
-    spelling.copy_bytes(edit page.block[page.block.size - offset..][..stored.size], stored)
+    spelling.copy_name(edit page.block[page.block.size - offset..][..stored.size], stored)
     page.set_cell(u8(slot), Cell { ..cell, offset })
     page.block[tags_at + slot] = @block[tags_at + slot]
   }

@@ -1,6 +1,6 @@
 // Remembers which folders recent paths led to, so that most calls look up only their last name.
 
-import ./spelling { Name }
+import ./spelling { Route }
 import ./tree { FolderId, root }
 
 // A folder, and the number of names in its path.
@@ -34,7 +34,7 @@ const lines_per_bucket = 8
 
 pub fn Recent.new() -> Recent { Recent { buckets: [], log: [] } }
 
-inline fn Recent.bucket_of(self, path: Name) -> Int { Int(path.hash >> 32) & (@buckets.size - 1) }
+inline fn Recent.bucket_of(self, path: Route) -> Int { Int(path.hash >> 32) & (@buckets.size - 1) }
 
 // A header without its last byte, which is the depth. No text has the byte 0xff, so a line that's
 // in the middle of a long path can't be taken for one.
@@ -42,7 +42,7 @@ inline fn header_of(folder: FolderId, size: u16) -> u64 {
   0xff | (u64(size) << 8) | (u64(u32(folder)) << 24)
 }
 
-pub inline fn Recent.get(self, path: Name) -> Reached? {
+pub inline fn Recent.get(self, path: Route) -> Reached? {
   bucket = @buckets.get(@bucket_of(path)) else return none
   var matches: u8 = 0
   for way in 0..8 {
@@ -56,12 +56,12 @@ pub inline fn Recent.get(self, path: Name) -> Reached? {
   size = try u16.of(path.bytes.size)
   logged = try @log.slice(start, start + header_size + size)
   if logged.load_le64(0) & ((1 << 56) - 1) != header_of(folder, size) { return none }
-  if not spelling.is_same(logged[header_size..], path.bytes) { return none }
+  if not path.matches(logged[header_size..]) { return none }
   Reached { folder, depth: logged[header_size - 1] }
 }
 
 // `folders` is how many the volume has. A path that's too long or deep for a header is left out.
-pub fn Recent.remember(edit self, path: Name, reached: Reached, folders: Size) -> Trace {
+pub fn Recent.remember(edit self, path: Route, reached: Reached, folders: Size) -> Trace {
   if folders < min_folders { return no_trace }
 
   size = u16.of(path.bytes.size) else return no_trace

@@ -1,81 +1,121 @@
-// Hashes, compares and copies the bytes of names.
+// Hashes, compares and copies the bytes of names and paths.
 //
-// Names vary in length from one call to the next, so a loop over their bytes would usually be
-// mispredicted. These take any name of 8 to 32 bytes as four words, which overlap if it's short.
+// Their lengths vary from one call to the next, so a loop over their bytes would usually be
+// mispredicted. Instead, any name of 8 to 32 bytes is taken as four words, and any path of 16 to 64
+// bytes as four rows of 16. The pieces overlap if it's short.
 
+import hint
 import masks
 
-// A name or a path, with its hash.
 pub data Name { bytes: [u8], hash: u64 }
 
-pub inline fn Name.new(bytes: [u8]) -> Name { Name { bytes, hash: hash(bytes) } }
+// The path of a folder. The root's is empty.
+pub data Route { bytes: [u8], hash: u64 }
 
-// Each has the byte 0xff, which no text does, so no name can cancel one and zero a product.
-const salts: [u64; 4] = [
-  0xa076_1d64_ff3d_642f, 0xe703_7eff_a0b4_28db, 0x8ebc_6af0_9cff_c6e3, 0x5899_ffcc_7537_4cc3,
-]
+pub inline fn Name.new(bytes: [u8]) -> Name { Name { bytes, hash: hash_name(bytes) } }
 
-inline fn mix(a: u64, b: u64) -> u64 { (a *% b) ^ a.mul_high(b) }
-
-pub inline fn hash(bytes: [u8]) -> u64 {
-  var sum = u64(bytes.size), at: Size = 0
-  if bytes.size < 8 {
-    return mix(mix(bytes.load_le64_padded() ^ salts[0], salts[1]) ^ sum, salts[2])
-  }
-
-  last = bytes.size - 8
-  loop {
-    a = bytes.load_le64(min(at, last)) ^ salts[0]
-    b = bytes.load_le64(min(at + 8, last)) ^ salts[1]
-    c = bytes.load_le64(min(at + 16, last)) ^ salts[2]
-    d = bytes.load_le64(min(at + 24, last)) ^ salts[3]
-    sum = mix(mix(a, b) ^ mix(c, d) ^ sum, salts[0])
-    if at + 24 >= last { return sum }
-    at += 32
-  }
+pub inline fn Route.new(bytes: [u8]) -> Route {
+  Route { bytes, hash: if bytes.size >= 16 { hash_rows(bytes) } else { hash_name(bytes) } }
 }
 
-pub inline fn is_same(a: [u8], b: [u8]) -> Bool {
-  if a.size != b.size { return false }
-  if a.size < 8 { return a == b }
+pub inline fn Name.matches(self, other: [u8]) -> Bool {
+  if other.size != @bytes.size { return false }
+  if not is_four_words(other) { return is_same(@bytes, other) }
 
-  last = a.size - 8
-  var at: Size = 0
-  loop {
-    var differences: u64 = 0
-    for word in 0..4 {
-      start = min(at + 8 * word, last)
-      differences |= a.load_le64(start) ^ b.load_le64(start)
-    }
-
-    if differences != 0 { return false }
-    if at + 24 >= last { return true }
-    at += 32
-  }
+  var differences: u64 = 0
+  each_word(other.size, at => differences |= @bytes.load_le64(at) ^ other.load_le64(at))
+  differences == 0
 }
 
-pub inline fn copy_bytes(edit to: [u8], from: [u8]) {
+pub inline fn Route.matches(self, other: [u8]) -> Bool {
+  if other.size != @bytes.size { return false }
+  if not (16 <= other.size <= 64) { return is_same(@bytes, other) }
+
+  var same = u16.max_value()
+  each_row(other.size, at => same &= masks.bitmask_x16(k => @bytes[at + k] == other[at + k]))
+  same == u16.max_value()
+}
+
+pub inline fn copy_name(edit to: [u8], from: [u8]) {
   require to.size == from.size
 
-  if not (8 <= from.size <= 32) { return to.copy_from(from) }
-
-  last = from.size - 8
-  (second, third) = (min(8, last), min(16, last))
-  to.store_le64(0, from.load_le64(0))
-  to.store_le64(second, from.load_le64(second))
-  to.store_le64(third, from.load_le64(third))
-  to.store_le64(last, from.load_le64(last))
+  if not is_four_words(from) { return to.copy_from(from) }
+  each_word(from.size, at => to.store_le64(at, from.load_le64(at)))
 }
 
 pub inline fn last_slash(path: [u8]) -> Size? {
-  if path.size < 16 { return path.find_last('/') }
-
-  var found = -1
-  for block in 1..=3 {
-    start = max(path.size - 16 * block, 0)
-    slashes = masks.bitmask_x16(at => path[start + at] == '/')
-    found = max(found, if slashes == 0 { -1 } else { start + slashes.bit_width() - 1 })
+  if path.size >= 16 {
+    tail = path.last_items(48)
+    (middle, last) = (min(16, tail.size - 16), tail.size - 16)
+    slashes =
+      slashes_at(tail, 0) | (slashes_at(tail, middle) << middle) | (slashes_at(tail, last) << last)
+    if slashes != 0 { return path.size - tail.size + slashes.bit_width() - 1 }
   }
 
-  if found >= 0 { found } else { path.find_last('/') }
+  path.find_last('/')
+}
+
+inline fn slashes_at(bytes: [u8], at: Size) -> u64 { masks.bitmask_x16(k => bytes[at + k] == '/') }
+
+inline fn is_four_words(name: [u8]) -> Bool { 8 <= name.size <= 32 }
+
+inline fn each_word(size: Size, visit: fn(Int)) {
+  visit(0)
+  visit(min(8, size - 8))
+  visit(min(16, size - 8))
+  visit(size - 8)
+}
+
+inline fn each_row(size: Size, visit: fn(Int)) {
+  visit(0)
+  visit(min(16, size - 16))
+  visit(min(32, size - 16))
+  visit(size - 16)
+}
+
+fn is_same(a: [u8], b: [u8]) -> Bool {
+  hint.no_inline()
+  a == b
+}
+
+// These hashes are quick, and easy to collide on purpose, so each table has to bound what a
+// collision costs.
+const salt: u64 = 0x9e37_79b9_7f4a_7c15
+
+inline fn absorb(sum: u64, word: u64) -> u64 { sum.rotate_left(27) +% word }
+
+inline fn scramble(sum: u64) -> u64 { (sum *% salt) ^ sum.mul_high(salt) }
+
+inline fn hash_name(bytes: [u8]) -> u64 {
+  if not is_four_words(bytes) { return hash_odd_name(bytes) }
+
+  var sum = u64(bytes.size)
+  each_word(bytes.size, at => sum = absorb(sum, bytes.load_le64(at)))
+  scramble(sum)
+}
+
+fn hash_odd_name(bytes: [u8]) -> u64 {
+  hint.no_inline()
+  if bytes.size >= 16 { hash_rows(bytes) } else { scramble(bytes.load_le64_padded()) }
+}
+
+inline fn hash_rows(bytes: [u8]) -> u64 {
+  require bytes.size >= 16
+
+  var sum = u64(bytes.size), rest = bytes
+  while rest.size > 64 {
+    sum = hash_block(sum, rest[..64])
+    rest = rest[64..]
+  }
+
+  hash_block(sum, bytes.last_items(64))
+}
+
+inline fn hash_block(earlier: u64, block: [u8]) -> u64 {
+  var sum = earlier
+  each_row(
+    block.size,
+    at => sum = absorb(absorb(sum, block.load_le64(at)), block.load_le64(at + 8)),
+  )
+  scramble(sum)
 }

@@ -2,11 +2,14 @@ test "every byte of a name is copied, compared and hashed, whatever its length" 
   for size in 0..=130 {
     name = List.filled_by(size, at => u8(at + 1))
     var other = List.filled(size, u8(0))
-    copy_bytes(edit other, name)
-    expect other == name and is_same(other, name) and not is_same(name + [0], name)
+    copy_name(edit other, name)
+    expect other == name
+    expect Name(name).matches(other) and not Name(name).matches(name + [0])
+    expect Route(name).matches(other) and not Route(name).matches(name + [0])
     for at in 0..size {
       other[at] = 0
-      expect not is_same(other, name) and hash(other) != hash(name)
+      expect not Name(name).matches(other) and Name(other).hash != Name(name).hash
+      expect not Route(name).matches(other) and Route(other).hash != Route(name).hash
       other[at] = name[at]
     }
   }

@@ -14,7 +14,7 @@ import ./prefetch
 import ./ranking { Peak, no_file }
 import ./recent { Reached, Recent, Trace }
 import ./records { Table, Traffic }
-import ./spelling { Name }
+import ./spelling { Name, Route }
 import ./usage { Usage }
 
 pub type FolderId = distinct u32
@@ -94,7 +94,7 @@ pub fn Tree.last_name(edit self, id: FolderId) -> Named? {
 
 pub inline fn Tree.prefetch(self, id: FolderId) { prefetch.around(@folders, @recent, id) }
 
-pub fn Tree.remember(edit self, path: Name, reached: Reached) {
+pub fn Tree.remember(edit self, path: Route, reached: Reached) {
   trace = @recent.remember(path, reached, @folders.count())
   @uncounted(reached.folder).trace = trace
 }
