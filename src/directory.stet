@@ -73,7 +73,7 @@ pub inline fn Directory.find(self, name: Name) -> Held? {
 pub inline fn Directory.push(edit self, name: Name, entry: Entry, peak: Peak) {
   if @pages is :narrow(page) and page.count() == capacity { @widen() }
   match edit @pages {
-    :narrow(page) => page.put(page.count(), name, entry, peak)
+    :narrow(page) => page.push(name, entry, peak)
     :wide(wide) => wide.push(name, entry, peak)
   }
 
@@ -155,7 +155,7 @@ fn Wide.push(edit self, name: Name, entry: Entry, peak: Peak) {
   }
 
   number = page_number(slot)
-  @pages[number].put(in_page(slot), name, entry, peak)
+  @pages[number].push(name, entry, peak)
   if peak > @ranking.get(number) { @ranking.set(number, peak) }
   @index.add(name, slot)
   @count += 1

@@ -79,9 +79,12 @@ inline fn Page.cell(self, slot: u8) -> Cell {
 inline fn Page.set_cell(edit self, slot: u8, cell: Cell) {
   if @is_roomy() { return @set_roomy_cell(slot, cell) }
 
-  bits = (u64(cell.peak - no_file) << peak_shift)
-    | u64((cell.kind << 24) | (Int(u8(cell.name_size)) << 16) | Int(u16(cell.offset)))
-  @block.store_le64(@cells_at() + Int(slot) * packed_size, bits)
+  @block.store_le64(@cells_at() + Int(slot) * packed_size, cell.packed())
+}
+
+inline fn Cell.packed(self) -> u64 {
+  low_bits = (@kind << 24) | (Int(u8(@name_size)) << 16) | Int(u16(@offset))
+  (u64(@peak - no_file) << peak_shift) | u64(low_bits)
 }
 
 fn Page.roomy_cell(self, slot: u8) -> Cell {
@@ -212,14 +215,37 @@ fn Page.set_roomy_peak(edit self, slot: u8, peak: Peak) -> Peak {
   cell.peak
 }
 
+// Adds an entry in the slot after the last. It's `put`, with a short cut for an ordinary file.
+pub inline fn Page.push(edit self, name: Name, entry: Entry, peak: Peak) {
+  (slot, name_size) = (@count(), name.bytes.size)
+  if @block.size >= tags_at and entry is :file and not needs_roomy(name, peak) and not @is_roomy() {
+    cell = Cell { peak, kind: file_kind, name_size, offset: @names_size() + name_size }
+    (cell_at, name_at) = (@cells_at() + Int(slot) * packed_size, @block.size - cell.offset)
+    if (slot < @block[tag_room_at]) & (cell_at + packed_size <= name_at) {
+      edit block = @block[..]
+      block[count_at] = slot + 1
+      block.store_le64(names_size_at, u64(cell.offset))
+      block[tags_at + Int(slot)] = tag_of(name)
+      block.store_le64(cell_at, cell.packed())
+      return spelling.copy_name(edit block[name_at..name_at + name_size], name.bytes)
+    }
+  }
+
+  @put(slot, name, entry, peak)
+}
+
+inline fn needs_roomy(name: Name, peak: Peak) -> Bool {
+  peak > max_packed_peak or name.bytes.size > max_packed_name
+}
+
 // Replaces the entry in a slot, or adds one in the slot after the last.
 pub fn Page.put(edit self, slot: u8, name: Name, entry: Entry, peak: Peak) {
   require slot <= @count() and slot < capacity
 
   (kind, number) = kind_and_number(entry)
   var cell = Cell { peak, kind, name_size: name.bytes.size, offset: 0 }
-  needs_roomy = peak > max_packed_peak or cell.name_size > max_packed_name
-  if not @has_room(cell.stored_size(), needs_roomy) { @make_room(cell.stored_size(), needs_roomy) }
+  wants_roomy = needs_roomy(name, peak)
+  if not @has_room(cell.stored_size(), wants_roomy) { @make_room(cell.stored_size(), wants_roomy) }
 
   cell.offset = @names_size() + cell.stored_size()
   if slot == @count() { @block[count_at] += 1 } else { @block[has_gaps_at] = 1 }
@@ -253,20 +279,20 @@ pub fn Page.swap_remove(edit self, slot: u8) {
 }
 
 // Whether the block can take another entry, whose name needs `extra` bytes.
-inline fn Page.has_room(self, extra: Size, needs_roomy: Bool) -> Bool {
+inline fn Page.has_room(self, extra: Size, wants_roomy: Bool) -> Bool {
   not @block.is_empty()
     and @count() < @block[tag_room_at]
-    and (not needs_roomy or @is_roomy())
+    and (not wants_roomy or @is_roomy())
     and @cells_at() + (Int(@count()) + 1) * cell_size(@is_roomy()) + @names_size() + extra
       <= @block.size
 }
 
-fn Page.make_room(edit self, extra: Size, needs_roomy: Bool) {
+fn Page.make_room(edit self, extra: Size, wants_roomy: Bool) {
   hint.no_inline()
   self = if @block.is_empty() {
-    Page.blank(0, extra, needs_roomy)
-  } else if needs_roomy or @is_roomy() or @block[has_gaps_at] != 0 {
-    @repacked(extra, needs_roomy or @is_roomy())
+    Page.blank(0, extra, wants_roomy)
+  } else if wants_roomy or @is_roomy() or @block[has_gaps_at] != 0 {
+    @repacked(extra, wants_roomy or @is_roomy())
   } else {
     @enlarged(extra)
   }

@@ -45,7 +45,7 @@ test "it agrees with a plain list of entries" (seed: u64, is_odd: Bool) {
     kept = any_kept(edit rng, serial, is_odd)
     expect page.find(Name(kept.name)) is none
     if plain.is_empty() or (plain.size < capacity and rng.below(5) < 3) {
-      page.put(u8(plain.size), Name(kept.name), kept.entry, kept.peak)
+      page.push(Name(kept.name), kept.entry, kept.peak)
       plain.push(kept)
       continue
     }

@@ -3,6 +3,7 @@
 // Calls tend to come in bursts in one home, and each folder that they reach would otherwise wait
 // for memory in turn. These are only hints, so a wrong guess changes no answer.
 
+import hint
 import ./backlog
 import ./recent { Recent }
 import ./records { Table }
@@ -11,22 +12,31 @@ import ./tree { Folder, FolderId, root }
 const max_files = 256
 const max_folders = 16
 
-pub inline fn around(folders: Table<Folder>, recent: Recent, id: FolderId) {
+// The numbers of the records that were prefetched last.
+pub type Prefetcher { start: Int = 0, end: Int = 0 }
+
+pub fn Prefetcher.new() -> Prefetcher { Prefetcher {} }
+
+pub inline fn Prefetcher.around(edit self, folders: Table<Folder>, recent: Recent, id: FolderId) {
   // A folder that's waiting was used a moment ago.
-  if folders.uncounted(u32(id)).update == backlog.end { branch_of(folders, recent, id) }
+  if not (@start <= u32(id) < @end) and folders.uncounted(u32(id)).update == backlog.end {
+    @branch_of(folders, recent, id)
+  }
 }
 
-fn branch_of(folders: Table<Folder>, recent: Recent, id: FolderId) {
-  folders.uncounted(u32(id)).entries.prefetch()
+fn Prefetcher.branch_of(edit self, folders: Table<Folder>, recent: Recent, id: FolderId) {
+  hint.no_inline()
   for distance in -max_folders / 2..=max_folders / 2 { folders.prefetch(Int(u32(id)) + distance) }
-  top = Int(u32(idle_top(folders, id) else return))
+  folders.uncounted(u32(id)).entries.prefetch()
+  @start = u32(idle_top(folders, id) else return)
+  @end = @start
 
   // A branch that was made all at once has the records that come right after its top's.
-  for number in top..top + max_folders {
-    folder = folders.guess(number) else return
-    if number != top and u32(folder.place.folder) < top { return }
+  while @end < @start + max_folders and folders.guess(@end) is some(folder) {
+    if @end != @start and u32(folder.place.folder) < @start { return }
     folder.entries.prefetch()
     recent.prefetch(folder.trace)
+    @end += 1
   }
 }
 

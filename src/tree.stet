@@ -10,7 +10,7 @@
 import hint
 import ./backlog { Backlog, Update, UpdateId }
 import ./directory { Directory }
-import ./prefetch
+import ./prefetch { Prefetcher }
 import ./ranking { Peak, no_file }
 import ./recent { Reached, Recent, Trace }
 import ./records { Table, Traffic }
@@ -52,6 +52,7 @@ pub type Tree {
   folders: Table<Folder>,
   backlog: Backlog,
   pub readonly recent: Recent,
+  prefetcher: Prefetcher = Prefetcher.new(),
   order: List<UpdateId> = [],
 }
 
@@ -92,7 +93,7 @@ pub fn Tree.last_name(edit self, id: FolderId) -> Named? {
   }))
 }
 
-pub inline fn Tree.prefetch(self, id: FolderId) { prefetch.around(@folders, @recent, id) }
+pub inline fn Tree.prefetch(edit self, id: FolderId) { @prefetcher.around(@folders, @recent, id) }
 
 pub fn Tree.remember(edit self, path: Route, reached: Reached) {
   trace = @recent.remember(path, reached, @folders.count())
