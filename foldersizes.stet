@@ -11,7 +11,7 @@ import ./src/lookup
 import ./src/names
 import ./src/records
 import ./src/search { Search }
-import ./src/tree { Entry, Folder, Named, Place, Tree, root }
+import ./src/tree { Named, Tree, root }
 
 pub type ByteCount = files.ByteCount
 pub type Error = lookup.Error
@@ -123,7 +123,7 @@ inline fn Volume.file_at(edit self, name: Named, path: Str) -> File {
 pub fn Volume.totals(edit self, path: Str) -> Totals fails Error {
   id = lookup.find_folder(edit @tree, path)
   @tree.settle(id)
-  @tree.read(id, stored_totals)
+  @tree.read(id, listing.stored_totals)
 }
 
 // Returns each name in a folder with its exact totals, in order of name. Once pending updates are
@@ -131,30 +131,9 @@ pub fn Volume.totals(edit self, path: Str) -> Totals fails Error {
 pub fn Volume.list(edit self, path: Str) -> List<Listed> fails Error {
   id = lookup.find_folder(edit @tree, path)
   @tree.settle(id)
-  names = @tree.read(id, folder => {
-    List.filled_by(folder.entries.count(), slot => {
-      (copy folder.entries.name(u32(slot)), folder.entries.entry(u32(slot)))
-    })
-  })
-
-  var slots = List.filled_by(names.size, slot => u32(slot))
-  slots.sort_by(slot => names[slot].0[..])
-  slots.map(slot => @describe(Place { folder: id, slot }, names[slot].0, names[slot].1))
-}
-
-fn Volume.describe(edit self, place: Place, name: Str, entry: Entry) -> Listed {
-  match entry {
-    :folder(id) => Listed { name, kind: :folder, totals: @tree.read(id, stored_totals) }
-    :file | :shared(_) => {
-      size = @files.read_size(File { place, size: @tree.peak_at(place), id: none })
-      Listed { name, kind: :file, totals: Totals { bytes: size, files: 1, largest: size } }
-    }
-    :link(_) => Listed { name, kind: :link, totals: Totals { bytes: 0, files: 0, largest: none } }
-  }
-}
-
-fn stored_totals(folder: Folder) -> Totals {
-  Totals { bytes: folder.bytes, files: folder.files, largest: ByteCount.of(folder.entries.peak) }
+  listed = @tree.describe(id, listing.describe)
+  @files.count_reads(listed.count(name => name.kind == :file))
+  listed
 }
 
 // Compares two listings of a folder, and returns the names that gained bytes, most first. A name

@@ -16,7 +16,14 @@ pub type Directory { pages: Pages, pub readonly peak: Peak }
 type Pages = narrow(Page) | wide(Box<Wide>)
 
 // Every page but the last is full, and none is empty.
-type Wide { pages: List<Page>, count: Size, index: Index, ranking: Ranking }
+type Wide {
+  pages: List<Page>,
+  count: Size,
+  index: Index,
+  ranking: Ranking,
+  order: List<u32> = [],      // The slots in order of name, as of the last listing.
+  unchanged: List<u64> = [],  // For each page, a bit for each slot that's kept its name since then.
+}
 
 inline fn page_number(slot: u32) -> u32 { slot / capacity }
 
@@ -128,6 +135,55 @@ pub fn Directory.swap_remove(edit self, slot: u32) {
   }
 }
 
+// The slots, in order of name.
+pub fn Directory.sorted_slots(edit self) -> List<u32> {
+  match edit @pages {
+    :narrow(page) => {
+      List.filled_by(page.count(), slot => u32(slot)).sorted_by(slot => page.name(u8(slot)))
+    }
+    :wide(wide) => {
+      wide.mend_order()
+      wide.order
+    }
+  }
+}
+
+// Sorts only the names that are new since the last listing, and merges them into the others.
+fn Wide.mend_order(edit self) {
+  // Merging a name in costs much more than sorting it, so it's only for a few.
+  if @unchanged.sum(bits => bits.count_ones()) < @count - @count / 16 { @unchanged.clear() }
+
+  var fresh = List<u32>(), merged = List<u32>()
+  for slot in 0..@count {
+    if not @is_unchanged(u32(slot)) { fresh.push(u32(slot)) }
+  }
+
+  fresh.sort_by(slot => @name(slot))
+  kept = @order.filter(slot => @is_unchanged(slot))
+  var rest = kept[..]
+  merged.reserve_exact(@count)
+  for slot in fresh {
+    earlier = rest.partition_point(other => @name(other).less(@name(slot)))
+    merged.extend(rest[..earlier])
+    merged.push(slot)
+    rest = rest[earlier..]
+  }
+
+  merged.extend(rest)
+  @order = merged
+  @unchanged = @pages.map(page => page.slots())
+}
+
+inline fn Wide.name(self, slot: u32) -> [u8] { @pages[page_number(slot)].name(in_page(slot)) }
+
+inline fn Wide.is_unchanged(self, slot: u32) -> Bool {
+  @unchanged.get(page_number(slot)) is some(bits) and (bits >> in_page(slot)) & 1 != 0
+}
+
+fn Wide.mark_changed(edit self, slot: u32) {
+  if edit @unchanged.get(page_number(slot)) is some(bits) { bits &= ~(u64(1) << in_page(slot)) }
+}
+
 fn Wide.find(self, name: Name) -> Held? {
   @index.find(name, slot => {
     @pages[page_number(slot)].find_at(in_page(slot), name).map(held => Held { ..held, slot })
@@ -185,6 +241,8 @@ fn Wide.swap_remove(edit self, slot: u32, removed: Peak) {
     @rerank(last_number, shifted, no_file)
   }
 
+  @mark_changed(slot)
+  @mark_changed(last)
   @count -= 1
   if in_page(last) == 0 {
     @pages.pop()

@@ -46,6 +46,11 @@ test "it agrees with a plain list, as it grows to several pages and shrinks agai
     }
 
     expect directory.peak == (plain.max_by(kept => kept.peak)?.peak else no_file)
+    if rng.below(50) == 0 {
+      names = directory.sorted_slots().map(slot => plain[slot].name)
+      expect names == plain.map(kept => kept.name).sorted()
+    }
+
     if serial % 100 == 99 { expect_same(directory, plain) }
   }
 }

@@ -31,7 +31,7 @@ pub fn Files.traffic(self) -> Traffic { @shared.traffic.plus(@links.traffic()) }
 
 pub fn Files.record_count(self) -> Int { @count + @links.record_count() }
 
-fn Files.count_read(edit self) { @shared.add_traffic(Traffic { reads: 1 }) }
+pub fn Files.count_reads(edit self, reads: Int) { @shared.add_traffic(Traffic { reads }) }
 
 fn Files.count_write(edit self) { @shared.add_traffic(Traffic { writes: 1 }) }
 
@@ -52,12 +52,12 @@ fn Files.linked_by(edit self, tree: Tree, link: LinkId) -> File {
 }
 
 pub fn Files.read_size(edit self, file: File) -> ByteCount {
-  @count_read()
+  @count_reads(1)
   file.size
 }
 
 fn Files.oldest_link(edit self, file: File) -> LinkId? {
-  @count_read()
+  @count_reads(1)
   @shared.uncounted(u32(try file.id)).oldest_link
 }
 

@@ -95,6 +95,30 @@ pub fn Tree.last_name(edit self, id: FolderId) -> Named? {
 
 pub inline fn Tree.prefetch(edit self, id: FolderId) { @prefetcher.around(@folders, @recent, id) }
 
+// Describes each name in a folder, in order of name, given its entry and its peak. A subfolder's
+// record is read and passed too.
+pub fn Tree.describe<R: Owned>(
+  edit self,
+  id: FolderId,
+  describe: fn(Str, Entry, Peak, read Folder?) -> R,
+) -> List<R> {
+  slots = @uncounted(id).entries.sorted_slots()
+  entries = @uncounted(id).entries
+  targets = List.filled_by(slots.size, slot => entries.entry(u32(slot)))
+  described = List.filled_by(slots.size, at => {
+    if slots.get(at + 16) is some(soon) and targets[soon] is :folder(child) {
+      @folders.prefetch(u32(child))
+    }
+
+    slot = slots[at]
+    record: read Folder? = if targets[slot] is :folder(child) { @uncounted(child) } else { none }
+    describe(entries.name(slot), targets[slot], entries.peak_of(slot), record)
+  })
+
+  @folders.add_traffic(Traffic { reads: 1 + targets.count(entry => entry is :folder(_)) })
+  described
+}
+
 pub fn Tree.remember(edit self, path: Route, reached: Reached) {
   trace = @recent.remember(path, reached, @folders.count())
   @uncounted(reached.folder).trace = trace
