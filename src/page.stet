@@ -64,12 +64,16 @@ inline fn cell_size(is_roomy: Bool) -> Size {
   if is_roomy { roomy_size } else { packed_size }
 }
 
+inline fn Page.packed_cells(self) -> [u8] { @block[@cells_at()..][..Int(@count()) * packed_size] }
+
+inline fn packed_peak(bits: u64) -> Peak { Int(bits >> peak_shift) + no_file }
+
 inline fn Page.cell(self, slot: u8) -> Cell {
   if @is_roomy() { return @roomy_cell(slot) }
 
   bits = @block.load_le64(@cells_at() + Int(slot) * packed_size)
   Cell {
-    peak: Int(bits >> peak_shift) + no_file,
+    peak: packed_peak(bits),
     kind: Int((bits >> 24) & 3),
     name_size: Int((bits >> 16) & 0xff),
     offset: Int(bits & 0xffff),
@@ -172,9 +176,16 @@ pub inline fn Page.find(self, name: Name) -> Held? {
 
 // The highest peak of any slot.
 pub fn Page.peak(self) -> Peak {
-  var highest: Peak = no_file
-  for slot in 0..@count() { highest = max(highest, @peak_of(u8(slot))) }
-  highest
+  if @block.is_empty() { return no_file }
+  if @is_roomy() { return @peak_of(@best_of(@slots()).0) }
+
+  cells = @packed_cells()
+  var highest: u64 = 0
+  for slot in 0..cells.size / packed_size {
+    highest = max(highest, cells.load_le64(slot * packed_size))
+  }
+
+  packed_peak(highest)
 }
 
 // The same, given what it was until one slot's peak went from `before` to `after`.
@@ -183,11 +194,18 @@ pub inline fn Page.peak_after_change(self, highest: Peak, before: Peak, after: P
 }
 
 // Of a mask of slots, returns the one with the highest peak, and the highest peak of the others.
-pub fn Page.best_of(self, slots: u64) -> (u8, Peak) {
+pub inline fn Page.best_of(self, slots: u64) -> (u8, Peak) {
+  if @is_roomy() { return best_by(slots, slot => @roomy_cell(slot).peak) }
+
+  cells = @packed_cells()
+  best_by(slots, slot => packed_peak(cells.load_le64(Int(slot) * packed_size)))
+}
+
+inline fn best_by(slots: u64, peak_of: fn(u8) -> Peak) -> (u8, Peak) {
   var left = slots, best: u8 = 0, highest: Peak = no_file, second: Peak = no_file
   while left != 0 {
     slot = u8(masks.first_set_bit(left))
-    peak = @peak_of(slot)
+    peak = peak_of(slot)
     best = if peak > highest { slot } else { best }
     second = max(second, min(highest, peak))
     highest = max(highest, peak)
@@ -204,7 +222,7 @@ pub inline fn Page.set_peak(edit self, slot: u8, peak: Peak) -> Peak {
   at = @cells_at() + Int(slot) * packed_size
   bits = @block.load_le64(at)
   @block.store_le64(at, (u64(peak - no_file) << peak_shift) | (bits % (1 << peak_shift)))
-  Int(bits >> peak_shift) + no_file
+  packed_peak(bits)
 }
 
 fn Page.set_roomy_peak(edit self, slot: u8, peak: Peak) -> Peak {
@@ -323,7 +341,7 @@ fn block_size(needed: Size) -> Int {
 fn Page.enlarged(self, extra: Size) -> Page {
   (count, names_size) = (Int(@count()), @names_size())
   var page = Page.blank(@count(), names_size + extra, is_roomy: false)
-  cells = @block[@cells_at()..][..count * packed_size]
+  cells = @packed_cells()
   cells_at = page.cells_at()
   page.block[names_size_at..tags_at + count].copy_from(@block[names_size_at..tags_at + count])
   page.block[cells_at..][..cells.size].copy_from(cells)

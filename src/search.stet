@@ -68,6 +68,7 @@ fn Search.descend(edit self, edit tree: Tree, start: Lead, file: Int) {
 
       ranked = folder.entries.ranked_page(lead.rank) else panic("a lead has a page")
       held = folder.entries.page(ranked.slot)
+      if lead.taken == 0 { held.prefetch() }
       (slot, runner_up) = held.best_of(held.slots() & ~lead.taken)
       @add_lead(Lead { ..lead, peak: runner_up, taken: lead.taken | (u64(1) << slot) })
       @path.push('/')
