@@ -32,6 +32,8 @@ pub fn Backlog.new() -> Backlog {
 
 fn Backlog.at(self, id: UpdateId) -> edit Update { @updates[u32(id)] }
 
+pub fn Backlog.folder_of(self, id: UpdateId) -> FolderId { @at(id).folder }
+
 // Starts an update for a folder that wasn't waiting. It then has to be attached to its parent's.
 pub fn Backlog.open(edit self, folder: FolderId, known_peak: Peak) -> UpdateId {
   @waiting += 1

@@ -1,7 +1,8 @@
 // A folder's entries: each one's name, what it stands for and its peak. They're numbered by slots,
 // which have no gaps.
 //
-// Most folders fit in one page. A wider one also has an index of its names, and ranks its pages.
+// Most folders fit in one page. A wider one ranks its pages, and if it has more than a few, it
+// also has an index of its names.
 
 import hint
 import ./index { Index }
@@ -19,11 +20,14 @@ type Pages = narrow(Page) | wide(Box<Wide>)
 type Wide {
   pages: List<Page>,
   count: Size,
-  index: Index,
+  index: Box<Index>? = none,
   ranking: Ranking,
   order: List<u32> = [],      // The slots in order of name, as of the last listing.
   unchanged: List<u64> = [],  // For each page, a bit for each slot that's kept its name since then.
 }
+
+// Up to this many names, looking in each page is as quick as keeping an index.
+const max_unindexed = 4 * capacity
 
 inline fn page_number(slot: u32) -> u32 { slot / capacity }
 
@@ -92,8 +96,7 @@ fn Directory.widen(edit self) {
   var ranking = Ranking.new()
   ranking.push(@peak)
   pages: List<Page> = [@page(0)]
-  index = index_of(pages, 2 * capacity)
-  @pages = :wide(Box.of(Wide { pages, count: capacity, index, ranking }))
+  @pages = :wide(Box.of(Wide { pages, count: capacity, ranking }))
 }
 
 pub inline fn Directory.set_peak(edit self, slot: u32, peak: Peak) {
@@ -185,9 +188,19 @@ fn Wide.mark_changed(edit self, slot: u32) {
 }
 
 fn Wide.find(self, name: Name) -> Held? {
-  @index.find(name, slot => {
-    @pages[page_number(slot)].find_at(in_page(slot), name).map(held => Held { ..held, slot })
-  })
+  if @index is some(index) {
+    return index.find(name, slot => {
+      @pages[page_number(slot)].find_at(in_page(slot), name).map(held => Held { ..held, slot })
+    })
+  }
+
+  for number, page in @pages {
+    if page.find(name) is some(held) {
+      return Held { ..held, slot: u32(number * capacity) + held.slot }
+    }
+  }
+
+  none
 }
 
 fn index_of(pages: [Page], slots: Size) -> Index {
@@ -204,7 +217,10 @@ fn index_of(pages: [Page], slots: Size) -> Index {
 
 fn Wide.push(edit self, name: Name, entry: Entry, peak: Peak) {
   slot = u32.of(@count) else panic("a folder holds at most 2^32 names")
-  if @count == @index.capacity() { @index = index_of(@pages, @count + 1) }
+  if @count == (@index?.capacity() else max_unindexed) {
+    @index = Box.of(index_of(@pages, @count + 1))
+  }
+
   if in_page(slot) == 0 {
     @pages.push(Page.new())
     @ranking.push(no_file)
@@ -213,7 +229,7 @@ fn Wide.push(edit self, name: Name, entry: Entry, peak: Peak) {
   number = page_number(slot)
   @pages[number].push(name, entry, peak)
   if peak > @ranking.get(number) { @ranking.set(number, peak) }
-  @index.add(name, slot)
+  if edit @index is some(index) { index.add(name, slot) }
   @count += 1
 }
 
@@ -221,11 +237,13 @@ fn Wide.swap_remove(edit self, slot: u32, removed: Peak) {
   last = u32(@count - 1)
   (number, last_number) = (page_number(slot), page_number(last))
   shifted = @pages[last_number].peak_of(in_page(last))
-  @index.remove(Name(@pages[number].name(in_page(slot))), slot)
-  if slot != last {
-    name = Name(@pages[last_number].name(in_page(last)))
-    @index.remove(name, last)
-    @index.add(name, slot)
+  if edit @index is some(index) {
+    index.remove(Name(@pages[number].name(in_page(slot))), slot)
+    if slot != last {
+      name = Name(@pages[last_number].name(in_page(last)))
+      index.remove(name, last)
+      index.add(name, slot)
+    }
   }
 
   if number == last_number {

@@ -23,9 +23,9 @@ test "it agrees with a plain list, as it grows to several pages and shrinks agai
   set_time_limit(120s)
   var rng = random.new(seed), directory = Directory.new(), plain = List<Kept>()
   max_peak = [3, 1000, 1 << 39][rng.below(3)]
-  for serial in 0..1100 {
+  for serial in 0..2200 {
     peak = rng.between(no_file, max_peak)
-    is_growing = not (400 <= serial < 900)
+    is_growing = not (850 <= serial < 1850)
     roll = rng.below(10)
     if plain.is_empty() or roll < (if is_growing { 6 } else { 1 }) {
       name = "{serial}".pad_start(rng.below(40))
@@ -51,6 +51,6 @@ test "it agrees with a plain list, as it grows to several pages and shrinks agai
       expect names == plain.map(kept => kept.name).sorted()
     }
 
-    if serial % 100 == 99 { expect_same(directory, plain) }
+    if serial % 200 == 199 { expect_same(directory, plain) }
   }
 }

@@ -320,7 +320,7 @@ fn Page.make_room(edit self, extra: Size, wants_roomy: Bool) {
 fn Page.blank(count: u8, names_size: Size, is_roomy: Bool) -> Page {
   cells = Int(count) + 1
   needed = tags_at + cells * (1 + cell_size(is_roomy)) + names_size
-  var block = List.filled(block_size(needed), u8(0))
+  var block = List.filled(block_size(needed, cells), u8(0))
 
   // The spare bytes get tags enough for short names.
   block[tag_room_at] = u8(min(cells + (block.size - needed) / 16, capacity + 1))
@@ -333,8 +333,11 @@ fn Page.blank(count: u8, names_size: Size, is_roomy: Bool) -> Page {
 // first is long enough for a lookup to load all 64 tags.
 const block_sizes = [96, 160, 224, 288, 368, 448, 576, 672, 816, 1024, 1360, 2048]
 
-fn block_size(needed: Size) -> Int {
-  block_sizes.get(block_sizes.sum(size => Int(size < needed))) else (needed + needed / 4)
+fn block_size(needed: Size, entries: Size) -> Int {
+  if block_sizes.get(block_sizes.sum(size => Int(size < needed))) is some(size) { return size }
+
+  // The fuller a page is, the less it has left to grow.
+  (needed + needed * max(capacity - entries, 1) / capacity).round_up(128)
 }
 
 // A copy of a packed page, with room for another entry.

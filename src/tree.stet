@@ -255,6 +255,7 @@ pub fn Tree.settle(edit self, top: FolderId) {
   top_update = @uncounted(top).update
   count = @backlog.list_under(top_update, edit @order)
   for at in reverse 0..count {
+    @folders.prefetch(u32(@backlog.folder_of(@order[max(at - 8, 0)])))
     carried = @carry(@order[at])
     @backlog.close(@order[at])
     @uncounted(carried.folder).update = backlog.end
