@@ -201,6 +201,7 @@ test "a path that was just used leads nowhere once its folder has moved or gone"
 
 test "a bad path is refused as that, and reads nothing, whatever else is wrong with it" {
   var volume = school()
+  volume.write("/notice", 1)  // Now the root is among the recent paths too.
   before = volume.traffic()
   path = each(
     "",
@@ -214,5 +215,6 @@ test "a bad path is refused as that, and reads nothing, whatever else is wrong w
     "/home/bo/",
   )
   expect volume.write(path, 1) fails Error { reason: :bad_path, .. }
+  expect volume.totals(path) fails Error { reason: :bad_path, .. }
   expect volume.traffic() == before
 }

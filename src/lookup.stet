@@ -106,7 +106,8 @@ pub fn find(edit tree: Tree, path: Str) -> Named {
 }
 
 pub fn find_folder(edit tree: Tree, path: Str) -> FolderId {
-  if tree.recent.get(Route(path)) is some(reached) {
+  // The root's route is empty, but its path can't be.
+  if not path.is_empty() and tree.recent.get(Route(path)) is some(reached) {
     tree.count_path(reached.depth)
     return reached.folder
   }

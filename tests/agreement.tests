@@ -113,6 +113,13 @@ fn expect_same_files(volume: Volume, model: Plain) {
   }
 }
 
+fn expect_same_volume(volume: Volume, model: Plain) {
+  expect_same_files(volume, model)
+  for name in model.names {
+    if name.file is none { expect_same_folder(volume, model, name.path) }
+  }
+}
+
 test "every answer equals a full walk, whatever is pending" (seed: u64) {
   var rng = random.new(seed)
   batch_size = [1, 4, 1024, 1024][rng.below(4)]
@@ -122,10 +129,7 @@ test "every answer equals a full walk, whatever is pending" (seed: u64) {
     expect run_real(edit volume, step) == run_plain(edit model, step)
     expect volume.pending() < batch_size
     expect volume.record_count() == model.names.size
-    expect_same_files(volume, model)
-    for name in model.names {
-      if name.file is none { expect_same_folder(volume, model, name.path) }
-    }
+    expect_same_volume(volume, model)
   }
 
   volume.flush()
@@ -140,10 +144,27 @@ test "a long history on a larger volume ends with the same answers" (seed: u64) 
     expect run_real(edit volume, step) == run_plain(edit model, step)
   }
 
-  expect_same_files(volume, model)
-  for name in model.names {
-    if name.file is none { expect_same_folder(volume, model, name.path) }
+  expect_same_volume(volume, model)
+}
+
+test "so does a history in a folder of several pages, with an index or without" {
+  set_time_limit(120s)
+  var rng = random.new(each(0..3)), volume = Volume.new(), model = Plain {}
+  width = each(70, 400)
+  for turn in 0..width + 500 {
+    step = if turn >= width {
+      random_step(edit rng, model)
+    } else if turn % 10 == 0 {
+      Step.make_folder("/folder {turn}")
+    } else {
+      Step.write("/file {turn}", rng.below(1000))
+    }
+
+    expect run_real(edit volume, step) == run_plain(edit model, step)
+    if turn % 100 == 0 { expect volume.list("/") == model.list("/") }
   }
+
+  expect_same_volume(volume, model)
 }
 
 fn step_of(call: Call) -> Step {
@@ -173,8 +194,5 @@ test "a small district's month ends with the same answers" {
     expect run_real(edit volume, step) is none and run_plain(edit model, step) is none
   }
 
-  expect_same_files(volume, model)
-  for name in model.names {
-    if name.file is none { expect_same_folder(volume, model, name.path) }
-  }
+  expect_same_volume(volume, model)
 }
