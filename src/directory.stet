@@ -106,7 +106,9 @@ pub inline fn Directory.set_peak(edit self, slot: u32, peak: Peak) {
       @peak = page.peak_after_change(@peak, before, peak)
     }
     :wide(wide) => {
-      before = wide.pages[page_number(slot)].set_peak(in_page(slot), peak)
+      edit page = wide.pages[page_number(slot)]
+      page.prefetch_cell(in_page(slot))
+      before = page.set_peak(in_page(slot), peak)
       wide.rerank(page_number(slot), before, peak)
       @peak = wide.ranking.peak()
     }
@@ -190,7 +192,9 @@ fn Wide.mark_changed(edit self, slot: u32) {
 fn Wide.find(self, name: Name) -> Held? {
   if @index is some(index) {
     return index.find(name, slot => {
-      @pages[page_number(slot)].find_at(in_page(slot), name).map(held => Held { ..held, slot })
+      page = @pages[page_number(slot)]
+      page.prefetch_cell(in_page(slot))
+      page.find_at(in_page(slot), name).map(held => Held { ..held, slot })
     })
   }
 

@@ -54,6 +54,11 @@ pub inline fn Page.prefetch(self) {
   for line in 0..7 { @block.prefetch(min(64 * line, @block.size - 1)) }
 }
 
+// Starts loading a cell from where a full page would have it, without waiting for the header.
+pub inline fn Page.prefetch_cell(self, slot: u8) {
+  @block.prefetch(tags_at + capacity + 1 + Int(slot) * packed_size)
+}
+
 inline fn Page.is_roomy(self) -> Bool { @block[is_roomy_at] != 0 }
 
 inline fn Page.names_size(self) -> Size { Size(@block.load_le64(names_size_at)) }
@@ -320,7 +325,7 @@ fn Page.make_room(edit self, extra: Size, wants_roomy: Bool) {
 fn Page.blank(count: u8, names_size: Size, is_roomy: Bool) -> Page {
   cells = Int(count) + 1
   needed = tags_at + cells * (1 + cell_size(is_roomy)) + names_size
-  var block = List.filled(block_size(needed, cells), u8(0))
+  var block = List.filled(block_size(needed, cells, is_roomy), u8(0))
 
   // The spare bytes get tags enough for short names.
   block[tag_room_at] = u8(min(cells + (block.size - needed) / 16, capacity + 1))
@@ -333,11 +338,14 @@ fn Page.blank(count: u8, names_size: Size, is_roomy: Bool) -> Page {
 // first is long enough for a lookup to load all 64 tags.
 const block_sizes = [96, 160, 224, 288, 368, 448, 576, 672, 816, 1024, 1360, 2048]
 
-fn block_size(needed: Size, entries: Size) -> Int {
+fn block_size(needed: Size, entries: Size, is_roomy: Bool) -> Int {
   if block_sizes.get(block_sizes.sum(size => Int(size < needed))) is some(size) { return size }
 
-  // The fuller a page is, the less it has left to grow.
-  (needed + needed * max(capacity - entries, 1) / capacity).round_up(128)
+  // It doubles, but not past what a full page would need. Even a full page takes in the entries
+  // that shift to it, and one with long names costs more to repack, so that keeps more room for
+  // them.
+  spare_entries = min(entries, max(capacity - entries, if is_roomy { 8 } else { 1 }))
+  (needed + needed / entries * spare_entries).round_up(128)
 }
 
 // A copy of a packed page, with room for another entry.

@@ -104,7 +104,7 @@ inline fn hash_rows(bytes: [u8]) -> u64 {
 
   var sum = u64(bytes.size), rest = bytes
   while rest.size > 64 {
-    sum = hash_block(sum, rest[..64])
+    sum = absorb(sum, hash_block(u64(rest.size), rest[..64]))
     rest = rest[64..]
   }
 
