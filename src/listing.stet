@@ -30,27 +30,37 @@ pub inline fn describe(name: Str, entry: Entry, peak: Peak, record: read Folder?
 
 pub fn growth(before: [Listed], after: [Listed]) -> List<Growth> {
   // No name that grew is missed.
-  tested claim every now in after {
+  claim every now in after {
     if now.totals.bytes > 0
         and every was in before { was.name != now.name or was.totals.bytes < now.totals.bytes } {
       any gain in result { gain.name == now.name }
     }
   }
 
-  tested claim every gain in result { gain.bytes > 0 }
-  tested claim every at in 1..result.size { result[at - 1].bytes >= result[at].bytes }
+  claim every gain in result { gain.bytes > 0 }
+  claim every at in 1..result.size { result[at - 1].bytes >= result[at].bytes }
 
-  var grown = if is_in_order(before) {
-    gains_by_merging(before, after)
-  } else {
-    gains_by_hashing(before, after)
+  // A listing is in order of name unless the caller has changed it, and only then is a map needed.
+  is_searchable = is_in_order(before)
+  unordered = if is_searchable { before[..0] } else { before }
+  earlier = Map.of(unordered, listed => (listed.name[..], listed.totals.bytes))
+  var grown = List<Growth>(), next: Size = 0
+  for listed in after {
+    var bytes: Int = listed.totals.bytes
+    if not is_searchable {
+      bytes -= earlier.get(listed.name) else 0
+    } else if find(before, listed.name, guess: next) is some(at) {
+      bytes -= before[at].totals.bytes
+      next = at + 1
+    }
+
+    if bytes > 0 { grown.push(Growth { name: listed.name, bytes }) }
   }
 
   grown.sort_by_int(gain => -gain.bytes)
   grown
 }
 
-// A listing is in order of name, unless the caller has changed it.
 fn is_in_order(listing: [Listed]) -> Bool {
   for at in 1..listing.size {
     if listing[at - 1].name >= listing[at].name { return false }
@@ -59,36 +69,12 @@ fn is_in_order(listing: [Listed]) -> Bool {
   true
 }
 
-fn gains_by_merging(before: [Listed], after: [Listed]) -> List<Growth> {
-  var grown = List<Growth>(), next: Size = 0
-  for listed in after {
-    var bytes: Int = listed.totals.bytes
-    if find(before, listed.name, guess: next) is some(at) {
-      bytes -= before[at].totals.bytes
-      next = at + 1
-    }
-
-    if bytes > 0 { grown.push(Growth { name: listed.name, bytes }) }
-  }
-
-  grown
-}
-
 // The position of a name in a listing that's in order.
 fn find(listing: [Listed], name: Str, guess: Size) -> Size? {
+  claim if result is some(found) { found < listing.size and listing[found].name == name }
+
   if guess < listing.size and listing[guess].name == name { return guess }
 
   at = listing.partition_point(listed => listed.name < name)
   if at < listing.size and listing[at].name == name { at } else { none }
-}
-
-fn gains_by_hashing(before: [Listed], after: [Listed]) -> List<Growth> {
-  earlier = Map.of(before, listed => (listed.name[..], listed.totals.bytes))
-  var grown = List<Growth>()
-  for listed in after {
-    bytes = listed.totals.bytes - (earlier.get(listed.name) else 0)
-    if bytes > 0 { grown.push(Growth { name: listed.name, bytes }) }
-  }
-
-  grown
 }
