@@ -4,7 +4,6 @@
 // Most folders fit in one page. A wider one ranks its pages, and if it has more than a few, it
 // also has an index of its names.
 
-import hint
 import ./index { Index }
 import ./page { Held, Page, capacity }
 import ./ranking { Peak, Ranked, Ranking, no_file }
@@ -92,7 +91,6 @@ pub inline fn Directory.push(edit self, name: Name, entry: Entry, peak: Peak) {
 }
 
 fn Directory.widen(edit self) {
-  hint.no_inline()
   var ranking = Ranking.new()
   ranking.push(@peak)
   pages: List<Page> = [@page(0)]
@@ -208,7 +206,6 @@ fn Wide.find(self, name: Name) -> Held? {
 }
 
 fn index_of(pages: [Page], slots: Size) -> Index {
-  hint.no_inline()
   var index = Index.new(slots)
   for number, page in pages {
     for at in 0..Int(page.count()) {

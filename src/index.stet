@@ -1,7 +1,6 @@
 // Finds a name's slot in a folder that has several pages. It's a hash table of four bytes a name,
 // whose buckets are one cache line each. The names themselves stay in the pages.
 
-import hint
 import masks
 import ./spelling { Name }
 
@@ -51,10 +50,7 @@ pub inline fn Index.find<T: Plain>(self, name: Name, find_at: fn(u32) -> T?) -> 
   if bucket[lanes] >= overflowed { find_at(try @find_in_overflow(name.bytes)) } else { none }
 }
 
-fn Index.find_in_overflow(self, name: [u8]) -> u32? {
-  hint.no_inline()
-  @overflow.get(name)
-}
+fn Index.find_in_overflow(self, name: [u8]) -> u32? { @overflow.get(name) }
 
 pub fn Index.add(edit self, name: Name, slot: u32) {
   require slot < @capacity()

@@ -1,6 +1,5 @@
 // Follows paths through the tree, and says why one is refused.
 
-import hint
 import ./ranking { no_file }
 import ./recent { Reached }
 import ./spelling { Name, Route }
@@ -72,7 +71,6 @@ pub inline fn follow(edit tree: Tree, path: Str) -> Target {
 
 // Follows `above`, which is all of a path but its last name, and remembers where it led.
 fn walk(edit tree: Tree, above: Route, path: Str) -> Reached {
-  hint.no_inline()
   if not path.starts_with("/") { fail Error { reason: :bad_path, path } }
 
   var reached = Reached { folder: root, depth: 0 }, at = 0

@@ -6,7 +6,6 @@
 // entry's kind and peak, and says where its name is. A name is followed by the number of the record
 // that it stands for, if there is one. So an ordinary file takes nine bytes, besides its name.
 
-import hint
 import masks
 import ./ranking { Peak, no_file }
 import ./spelling { Name }
@@ -97,7 +96,6 @@ inline fn Cell.packed(self) -> u64 {
 }
 
 fn Page.roomy_cell(self, slot: u8) -> Cell {
-  hint.no_inline()
   at = @cells_at() + Int(slot) * roomy_size
   Cell {
     peak: Int.wrap(@block.load_le64(at)),
@@ -108,7 +106,6 @@ fn Page.roomy_cell(self, slot: u8) -> Cell {
 }
 
 fn Page.set_roomy_cell(edit self, slot: u8, cell: Cell) {
-  hint.no_inline()
   at = @cells_at() + Int(slot) * roomy_size
   @block.store_le64(at, u64.wrap(cell.peak))  // In two's complement, for `no_file`.
   @block[at + 8] = u8(cell.kind)
@@ -231,7 +228,6 @@ pub inline fn Page.set_peak(edit self, slot: u8, peak: Peak) -> Peak {
 }
 
 fn Page.set_roomy_peak(edit self, slot: u8, peak: Peak) -> Peak {
-  hint.no_inline()
   if not @is_roomy() { self = @repacked(0, is_roomy: true) }
   cell = @roomy_cell(slot)
   @set_roomy_cell(slot, Cell { ..cell, peak })
@@ -311,7 +307,6 @@ inline fn Page.has_room(self, extra: Size, wants_roomy: Bool) -> Bool {
 }
 
 fn Page.make_room(edit self, extra: Size, wants_roomy: Bool) {
-  hint.no_inline()
   self = if @block.is_empty() {
     Page.blank(0, extra, wants_roomy)
   } else if wants_roomy or @is_roomy() or @block[has_gaps_at] != 0 {

@@ -3,7 +3,6 @@
 // Calls tend to come in bursts in one home, and each folder that they reach would otherwise wait
 // for memory in turn. These are only hints, so a wrong guess changes no answer.
 
-import hint
 import ./backlog
 import ./recent { Recent }
 import ./records { Table }
@@ -25,7 +24,6 @@ pub inline fn Prefetcher.around(edit self, folders: Table<Folder>, recent: Recen
 }
 
 fn Prefetcher.branch_of(edit self, folders: Table<Folder>, recent: Recent, id: FolderId) {
-  hint.no_inline()
   for distance in -max_folders / 2..=max_folders / 2 { folders.prefetch(Int(u32(id)) + distance) }
   folders.uncounted(u32(id)).entries.prefetch()
   @start = u32(idle_top(folders, id) else return)

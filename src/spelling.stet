@@ -4,7 +4,6 @@
 // mispredicted. Instead, any name of 8 to 32 bytes is taken as four words, and any path of 16 to 64
 // bytes as four rows of 16. The pieces overlap if it's short.
 
-import hint
 import masks
 
 pub data Name { bytes: [u8], hash: u64 }
@@ -73,10 +72,7 @@ inline fn each_row(size: Size, visit: fn(Int)) {
   visit(size - 16)
 }
 
-fn is_same(a: [u8], b: [u8]) -> Bool {
-  hint.no_inline()
-  a == b
-}
+fn is_same(a: [u8], b: [u8]) -> Bool { a == b }
 
 // These hashes are quick, and easy to collide on purpose, so each table has to bound what a
 // collision costs.
@@ -95,7 +91,6 @@ inline fn hash_name(bytes: [u8]) -> u64 {
 }
 
 fn hash_odd_name(bytes: [u8]) -> u64 {
-  hint.no_inline()
   if bytes.size >= 16 { hash_rows(bytes) } else { scramble(bytes.load_le64_padded()) }
 }
 

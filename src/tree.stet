@@ -7,7 +7,6 @@
 // - The parent of a waiting folder is waiting too, unless it's the root.
 // So the backlog leads from any folder to all that's pending below it, and to nothing else.
 
-import hint
 import ./backlog { Backlog, Update, UpdateId }
 import ./directory { Directory }
 import ./prefetch { Prefetcher }
@@ -220,7 +219,6 @@ pub inline fn Tree.charge(edit self, id: FolderId, difference: Usage) {
 }
 
 fn Tree.start_waiting(edit self, id: FolderId) -> UpdateId {
-  hint.no_inline()
   @open_update(id)
   @mark_trail(id)
   @uncounted(id).update
