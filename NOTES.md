@@ -3,6 +3,7 @@
 ## Open questions
 - The spec doesn't say which name a file is charged to. It's the oldest name that the file still has, so making a link to someone's file never takes the charge off their folder.
 - The spec doesn't say how much of a volume to simulate. It's tables of records in memory that count their reads and writes. Files have sizes and no contents, and nothing is saved.
+- The spec doesn't say whether the count of reads should fall when the package gets quicker in memory. It doesn't: `traffic` counts what a volume with no cache and a record for each file would do.
 
 ## Rules that must always hold
 1. A folder's bytes, file count and largest file are what I'd get by walking all of it, even with updates pending.
@@ -20,4 +21,4 @@
 - `growth` matches by name, so a home that was renamed between two listings looks new.
 - Names are compared byte for byte, and have no limit on their length or depth.
 - A write is refused if it would take the volume past 2^63 - 1 bytes.
-- Records have 32-bit numbers, so more than 2^32 folders, files, links or names in one folder is a panic, as running out of memory is.
+- Records have 32-bit numbers, so more than 2^32 folders, files with links, links or names in one folder is a panic, as running out of memory is.

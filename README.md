@@ -44,31 +44,48 @@ A path is `/` or looks like `/home/ann`, with no name that's empty, `.` or `..`.
 ## How it works
 A write changes the file's record and its folder's, and leaves a difference in the backlog (src/backlog.stet), where it's combined with others. A batch carries differences upward, children first, and writes each folder once (src/tree.stet). A question first carries just what's pending under the folder that it asks about.
 
-Each folder also keeps its entries in a heap, by the largest file in each (src/ranking.stet). That finds the runner-up when the largest file shrinks, and leads the search straight to each big file (src/search.stet).
+A folder's names are packed into pages of up to 64 (src/page.stet), each name beside the size of the largest file under it, and a folder of several pages keeps them in a heap (src/ranking.stet). That finds the runner-up when the largest file shrinks, and leads the search straight to each big file (src/search.stet).
+
+The volume remembers where recent paths led (src/recent.stet), so most calls look up only their last name. Moving or removing a folder forgets them all.
 
 ## What it costs
-test/district.stet makes 50,000 homes with 5,000,000 files, in about 850 MB of memory. To repeat the run, use `stet build test/district.stet -o tmp/district && tmp/district`.
+test/month.stet runs a school district's month. To repeat it, use `stet build test/month.stet -o tmp/month && tmp/month`. These times are from a shared machine, and vary by a third or more.
+
+| Job | Before tuning | Now |
+|-|-:|-:|
+| Filling 50,000 homes with about 5 million files | 1.9 s | 0.8 s |
+| 5 million changes | 4.5 s | 1.2 s |
+| A home's totals and 10 biggest files, 50,000 times | 0.41 s | 0.15 s |
+| Listing the homes and seeing which grew, 20 times | 0.35 s | 0.10 s |
+| The rest of each day's end | 0.07 s | 0.06 s |
+| In all | 7.2 s | 2.3 s |
+| Peak memory, of which the caller has about 130 MB | 1,071 MB | 392 MB |
+
+bench/shapes.stet times other kinds of volume, which tuning helped less or not at all. Three got slower: a tiny volume and files of terabytes by up to 15%, and a branch 200 deep that's renamed after every write by 40%.
+
+test/district.stet counts the records that each job touches, on 50,000 homes with 5,000,000 files.
 
 | Job | Records read | Records written | Time |
 |-|-:|-:|-:|
 | A full walk, for comparison | 5,250,003 | | |
-| The volume's total, with nothing pending | 1 | 0 | 0.002 ms |
-| The same, with 687 folders pending | 688 | 345 | 0.1 ms |
-| The 100 biggest files | 702 | 0 | 0.2 ms |
-| Which homes grew | 50,602 | 301 | 10 ms |
-| Moving the folder of all the homes | 9 | 5 | 0.004 ms |
-| A million writes to random files | 8,990,164 | 2,998,333 | 2.3 s |
+| The volume's total, with nothing pending | 1 | 0 | 0.001 ms |
+| The same, with 687 folders pending | 688 | 345 | 0.02 ms |
+| The 100 biggest files | 702 | 0 | 0.1 ms |
+| Which homes grew | 50,602 | 301 | 4 ms |
+| Moving the folder of all the homes | 9 | 5 | 0.005 ms |
+| A million writes to random files | 8,990,164 | 2,998,333 | 0.7 s |
 
-A record is a folder, a file or a link. A folder's index of names and its heap count as part of its record, however large they are. The backlog is in memory, and isn't counted.
+A record is a folder, a file or a link. A folder's index of names and its heap count as part of its record, however large they are. The backlog is in memory, and isn't counted. The counts are those of a volume with no cache: a path costs a read for each name even if it's remembered, and a file counts as a record though it's stored in its folder's page.
 
 ## What's proved, and what's tested
 Proved, for calls that return:
-- Within one folder, the ranking puts first the largest of the sizes that it was given, and adding, changing or removing an entry loses none of the others.
-- Storing a record never overwrites one that's in use.
+- In a folder of several pages, the ranking puts first the page that it was told has the largest file, and adding, changing or removing a page loses none of the others. Finding the largest file within a page, which is all that a folder of up to 64 names has, is only tested.
+- Storing the record of a folder, a link or a file with links never overwrites one that's in use. Storing a name and a size in a page is only tested.
 - `growth` misses no name that gained bytes, and lists the largest gain first. The amounts are only tested.
 
 Only tested:
 - Totals equal a full walk with updates pending, each file is charged to one name, the search skips no larger file, moves lose nothing, and a refusal changes nothing. Random histories are compared after every step with a plain volume that walks everything (tests/agreement.tests), and the district run checks its answers too.
-- Calls open only the branches that matter (tests/cost.tests).
+- Calls open only the branches that matter (tests/cost.tests), going by the package's own counts.
+- The month gives the same totals, sizes and growth as it did before tuning, and its changes count the same reads and writes.
 
 Checked at run time: a negative size or count, or a batch size below 1, is the caller's mistake, and panics.

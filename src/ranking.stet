@@ -1,4 +1,4 @@
-// Ranks a folder's entries by the largest file in each.
+// Ranks a wide folder's pages by the largest file in each.
 //
 // A sum can be mended by a difference, but a maximum can't: when the largest file shrinks, the
 // runner-up has to be found. This binary max-heap finds it in a logarithmic number of steps, where
@@ -10,7 +10,7 @@ pub type Peak = Int where it >= no_file
 // Ranks below an empty file, so a search never opens a branch that has no files.
 pub const no_file = -1
 
-// A slot is an entry's position in its folder.
+// Here, a slot is a page's number.
 pub data Ranked { peak: Peak, slot: u32 }
 
 // A rank is a position in `heap`, and `ranks` has the rank of each slot.
@@ -76,7 +76,7 @@ pub fn Ranking.set(edit self, slot: u32, peak: Peak) {
   }
 }
 
-// Removes a slot and gives its number to the last one, as a Map does with its entries.
+// Removes a slot and gives its number to the last one.
 pub fn Ranking.swap_remove(edit self, slot: u32) {
   require slot < @ranks.size
   claim @slot_count() == (old self).slot_count() - 1

@@ -1,7 +1,7 @@
 // The simulated medium: tables of numbered records, which count each read and write.
 
-// How many records have been read and written. Nothing is cached, so a record that's read twice
-// counts twice. Changing a record in place counts as one write.
+// How many records have been read and written. It counts as a volume with no cache would, so a
+// record that's read twice counts twice. Changing a record in place counts as one write.
 pub data Traffic { reads: Int = 0, writes: Int = 0 }
 
 pub fn Traffic.plus(self, other: Traffic) -> Traffic {

@@ -35,6 +35,7 @@ pub data Named { place: Place, entry: Entry, peak: Peak }
 // The root has no name, and is its own parent.
 pub const root_place = Place { folder: root, slot: 0 }
 
+// It's 64 bytes, which is one cache line.
 pub data Folder {
   place: Place,
   entries: Directory = Directory.new(),
