@@ -44,6 +44,20 @@ test "a refusal names its path and its reason" {
   expect "{Error { reason: :missing, path: "/etc" }}" == `"/etc": no such file or folder`
 }
 
+test "a call with two paths names the one that's at fault, in full" {
+  var volume = school()
+  (path, new_path, error) = each(
+    ("/home", "/home/bo/home", Error { reason: :inside_itself, path: "/home/bo/home" }),
+    ("/home/cy/art", "/art", Error { reason: :missing, path: "/home/cy/art" }),
+    ("/home/ann", "/home/cy/ann", Error { reason: :missing, path: "/home/cy/ann" }),
+    ("/home/ann", "/home/bo", Error { reason: :exists, path: "/home/bo" }),
+    ("/home/bo/song/a/b", "/b", Error { reason: :not_a_folder, path: "/home/bo/song/a/b" }),
+    ("/home/ann", "/home/bo/song/a/b", Error { reason: :not_a_folder, path: "/home/bo/song/a/b" }),
+    ("/", "/all", Error { reason: :is_root, path: "/" }),
+  )
+  expect volume.move(path, new_path) fails refusal and refusal == error
+}
+
 test "the volume fills to the largest Int and no further" {
   var volume = school()
   volume.write("/home/bo/song", Int.max_value() - 910)

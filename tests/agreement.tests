@@ -1,6 +1,6 @@
 // Runs random histories on a real volume and a plain one, which have to agree after every step.
 
-import foldersizes { Error, Reason, Volume }
+import foldersizes { Error, Volume }
 import random { Rng }
 import /bench/load { Call, District, Scale }
 import ./plain { Plain }
@@ -15,10 +15,15 @@ type Step =
   | ask(Text)
   | flush
 
-// Usually a name of the kind that's asked for, and sometimes any name, so that steps get refused.
+// Usually a name of the kind that's asked for. So that steps get refused, it's sometimes any name,
+// or a path that leads past one.
 fn pick(edit rng: Rng, model: Plain, wanted: fn(plain.Name) -> Bool) -> Text {
   names = if rng.below(10) == 0 { model.names } else { model.names.filter(wanted) }
-  rng.choice(names)?.path else "/"
+  path = rng.choice(names)?.path else "/"
+  if rng.below(30) > 0 { return path }
+
+  endings: List<Text> = ["/", "/.", "/../0", "/gone", "/gone/0", "/0/1"]
+  path + endings[rng.below(endings.size)]
 }
 
 // Many sizes tie, some are zero, and a few fill the volume.
@@ -49,8 +54,8 @@ fn random_step(edit rng: Rng, model: Plain) -> Step {
   }
 }
 
-// These two return the reason that a step was refused, if it was.
-fn run_real(edit volume: Volume, step: Step) -> Reason? {
+// These two return the refusal, if the step got one.
+fn run_real(edit volume: Volume, step: Step) -> Error? {
   {
     match step {
       :make_folder(path) => volume.make_folder(path)
@@ -63,13 +68,13 @@ fn run_real(edit volume: Volume, step: Step) -> Reason? {
       :flush => volume.flush()
     }
   } catch error {
-    return error.reason
+    return error
   }
 
   none
 }
 
-fn run_plain(edit model: Plain, step: Step) -> Reason? {
+fn run_plain(edit model: Plain, step: Step) -> Error? {
   {
     match step {
       :make_folder(path) => model.make_folder(path)
@@ -81,8 +86,8 @@ fn run_plain(edit model: Plain, step: Step) -> Reason? {
       :ask(path) => _ = model.totals(path)
       :flush => {}
     }
-  } catch reason {
-    return reason
+  } catch error {
+    return error
   }
 
   none

@@ -1,7 +1,7 @@
 // A plain volume, written from the spec: a list of whole paths that every question walks in full.
 // It shares the package's types for answers, and none of its code.
 
-import foldersizes { Listed, Reason, SizedFile, Totals }
+import foldersizes { Error, Listed, SizedFile, Totals }
 
 // `file` is a position in `sizes`, or none for a folder.
 pub data Name { path: Text, file: Int? }
@@ -18,29 +18,38 @@ fn parent_of(path: Str) -> Str {
   if parent == "" { "/" } else { parent }
 }
 
-fn Plain.find(self, path: Str) -> Name {
-  if @names.any(name => name.file is not none and is_inside(path, name.path)) {
-    fail Reason.not_a_folder
-  }
-
-  @names.first_where(name => name.path == path) else fail Reason.missing
+fn is_well_spelled(path: Str) -> Bool {
+  names = path.strip_prefix("/") else return false
+  path == "/" or names.split('/').all(name => name is not "" | "." | "..")
 }
 
-fn Plain.has(self, path: Str) -> Bool { @names.any(name => name.path == path) }
+// The name at a path, if there is one. Whatever is above it has to be a folder.
+fn Plain.look_up(self, path: Str) -> Name? {
+  if not is_well_spelled(path) { fail Error { reason: :bad_path, path } }
+  if @names.any(name => name.file is not none and is_inside(path, name.path)) {
+    fail Error { reason: :not_a_folder, path }
+  }
 
-fn Plain.file(self, path: Str) -> Int { @find(path).file else fail Reason.not_a_file }
+  if not @names.any(name => name.path == parent_of(path)) { fail Error { reason: :missing, path } }
+  @names.first_where(name => name.path == path)
+}
+
+fn Plain.find(self, path: Str) -> Name { @look_up(path) else fail Error { reason: :missing, path } }
+
+pub fn Plain.file(self, path: Str) -> Int {
+  @find(path).file else fail Error { reason: :not_a_file, path }
+}
 
 fn Plain.check_folder(self, path: Str) {
-  if @find(path).file is not none { fail Reason.not_a_folder }
+  if @find(path).file is not none { fail Error { reason: :not_a_folder, path } }
 }
 
 fn Plain.check_vacant(self, path: Str) {
-  if @has(path) { fail Reason.exists }
-  @check_folder(parent_of(path))
+  if @look_up(path) is not none { fail Error { reason: :exists, path } }
 }
 
-fn Plain.check_room(self, growth: Int) {
-  if @totals("/").bytes.checked_add(growth) is none { fail Reason.too_large }
+fn Plain.check_room(self, path: Str, growth: Int) {
+  if @totals("/").bytes.checked_add(growth) is none { fail Error { reason: :too_large, path } }
 }
 
 // The size that's charged to a name, if it's the oldest name of a file.
@@ -55,13 +64,12 @@ pub fn Plain.make_folder(edit self, path: Str) {
 }
 
 pub fn Plain.write(edit self, path: Str, size: Int) {
-  if @has(path) {
+  if @look_up(path) is not none {
     file = @file(path)
-    @check_room(size - @sizes[file])
+    @check_room(path, size - @sizes[file])
     @sizes[file] = size
   } else {
-    @check_vacant(path)
-    @check_room(size)
+    @check_room(path, size)
     @names.push(Name { path, file: @sizes.size })
     @sizes.push(size)
   }
@@ -74,9 +82,9 @@ pub fn Plain.link(edit self, path: Str, new_path: Str) {
 }
 
 pub fn Plain.move(edit self, path: Str, new_path: Str) {
-  if @find(path).path == "/" { fail Reason.is_root }
+  if @find(path).path == "/" { fail Error { reason: :is_root, path } }
   @check_vacant(new_path)
-  if is_inside(new_path, path) { fail Reason.inside_itself }
+  if is_inside(new_path, path) { fail Error { reason: :inside_itself, path: new_path } }
   for edit name in @names {
     if name.path == path or is_inside(name.path, path) {
       name.path = new_path + name.path.trim_prefix(path)
@@ -85,12 +93,15 @@ pub fn Plain.move(edit self, path: Str, new_path: Str) {
 }
 
 pub fn Plain.remove(edit self, path: Str) {
-  if path != "/" and @names.any(name => is_inside(name.path, path)) { fail Reason.not_empty }
+  if @find(path).path != "/" and @names.any(name => is_inside(name.path, path)) {
+    fail Error { reason: :not_empty, path }
+  }
+
   @remove_all(path)
 }
 
 pub fn Plain.remove_all(edit self, path: Str) {
-  if @find(path).path == "/" { fail Reason.is_root }
+  if @find(path).path == "/" { fail Error { reason: :is_root, path } }
   @names.retain(name => name.path != path and not is_inside(name.path, path))
 }
 
@@ -108,6 +119,7 @@ pub fn Plain.walk(self, path: Str) -> List<SizedFile> {
 pub fn Plain.totals(self, path: Str) -> Totals { add_up(@walk(path).map(file => file.size)) }
 
 pub fn Plain.list(self, path: Str) -> List<Listed> {
+  @check_folder(path)
   children = @names.filter(name => name.path != "/" and parent_of(name.path) == path)
   children.sorted_by(child => child.path[..]).map(child => {
     name = child.path.trim_prefix(path).trim_prefix("/")
