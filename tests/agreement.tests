@@ -12,7 +12,10 @@ type Step =
   | move(Text, Text)
   | remove(Text)
   | remove_all(Text)
-  | ask(Text)
+  | totals(Text)
+  | list(Text)
+  | biggest(Text, Int)
+  | paths(Text)
   | flush
 
 // Usually a name of the kind that's asked for. So that steps get refused, it's sometimes any name,
@@ -39,9 +42,10 @@ fn random_step(edit rng: Rng, model: Plain) -> Step {
   folder = pick(edit rng, model, name => name.file is none)
   file = pick(edit rng, model, name => name.file is not none)
   fresh = "{folder.trim_suffix("/")}/{rng.below(12)}"
-  match rng.below(40) {
+  match rng.below(43) {
     0 => :flush
-    1..=4 => :ask(folder)
+    1..=2 => :totals(folder)
+    3..=4 => :list(folder)
     5..=10 => :make_folder(fresh)
     11..=17 => :write(fresh, random_size(edit rng))
     18..=20 => :remove(file)
@@ -50,6 +54,8 @@ fn random_step(edit rng: Rng, model: Plain) -> Step {
     23..=25 => :move(file, fresh)
     26..=29 => :move(pick(edit rng, model, name => name.file is none), fresh)
     30..=34 => :link(file, fresh)
+    35..=36 => :biggest(folder, rng.below(4))
+    37 => :paths(file)
     else => :write(file, random_size(edit rng))
   }
 }
@@ -64,7 +70,10 @@ fn run_real(edit volume: Volume, step: Step) -> Error? {
       :move(path, new_path) => volume.move(path, new_path)
       :remove(path) => volume.remove(path)
       :remove_all(path) => volume.remove_all(path)
-      :ask(path) => _ = volume.totals(path)
+      :totals(path) => _ = volume.totals(path)
+      :list(path) => _ = volume.list(path)
+      :biggest(path, count) => _ = volume.biggest(path, count)
+      :paths(path) => _ = volume.paths(path)
       :flush => volume.flush()
     }
   } catch error {
@@ -83,7 +92,8 @@ fn run_plain(edit model: Plain, step: Step) -> Error? {
       :move(path, new_path) => model.move(path, new_path)
       :remove(path) => model.remove(path)
       :remove_all(path) => model.remove_all(path)
-      :ask(path) => _ = model.totals(path)
+      :totals(path) | :list(path) | :biggest(path, _) => _ = model.totals(path)
+      :paths(path) => _ = model.file(path)
       :flush => {}
     }
   } catch error {
@@ -94,16 +104,21 @@ fn run_plain(edit model: Plain, step: Step) -> Error? {
 }
 
 // Each question goes to a copy, or it would carry the updates that the next should find pending.
+// It may carry only what's under its folder, so all three leave the same number waiting.
 fn expect_same_folder(volume: Volume, model: Plain, path: Str) {
   var asked = copy volume
   expect asked.totals(path) == model.totals(path)
+  waiting = asked.pending()
+  expect volume.pending() - waiting <= model.count_folders_in(path)
+
   asked = copy volume
-  expect asked.list(path) == model.list(path)
+  expect asked.list(path) == model.list(path) and asked.pending() == waiting
 
   walked = model.walk(path).sorted_by(file => -file.size)
   for count in [3, walked.size + 1] {
     asked = copy volume
     found = asked.biggest(path, count)
+    expect asked.pending() == waiting
     expect found.map(file => file.size) == walked.first_items(count).map(file => file.size)
     expect found.all(file => walked.has(file)) and Set.of(found).size == found.size
   }
@@ -131,7 +146,10 @@ test "every answer equals a full walk, whatever is pending" (seed: u64) {
   var volume = Volume.new(batch_size), model = Plain {}
   for _ in 0..120 {
     step = random_step(edit rng, model)
-    expect run_real(edit volume, step) == run_plain(edit model, step)
+    waiting = volume.pending()
+    refusal = run_real(edit volume, step)
+    expect refusal == run_plain(edit model, step)
+    if refusal is not none { expect volume.pending() == waiting }
     expect volume.pending() < batch_size
     expect volume.record_count() == model.names.size
     expect_same_volume(volume, model)

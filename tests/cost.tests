@@ -27,12 +27,31 @@ test "with nothing pending, the volume's total reads only the root" {
   expect cost(edit volume, asked => _ = asked.totals("/")) == Traffic { reads: 1 }
 }
 
-test "a total doesn't touch what's pending in other branches" {
-  homes = each(5, 300)
+type Question = totals | list | biggest
+
+fn ask(edit volume: Volume, question: Question, path: Str) {
+  match question {
+    :totals => _ = volume.totals(path)
+    :list => _ = volume.list(path)
+    :biggest => _ = volume.biggest(path, 3)
+  }
+}
+
+test "no question touches what's pending in other branches" {
+  (homes, question) = (each(5, 300), each(Question.all))
   var volume = district(homes)
-  quiet = cost(edit volume, asked => _ = asked.totals("/home/0"))
+  is_changed = each(true, false)
+  if is_changed { volume.write("/home/0/work/0", 7) }
+  var quiet = copy volume
   for home in 1..homes { volume.write("/home/{home}/work/0", 7) }
-  expect cost(edit volume, asked => _ = asked.totals("/home/0")) == quiet
+
+  expected = cost(edit quiet, asked => ask(edit asked, question, "/home/0"))
+  expect cost(edit volume, asked => ask(edit asked, question, "/home/0")) == expected
+
+  // Each of the other homes still waits with its subfolder. So does /home, and /home/0 if it has
+  // news for /home.
+  expect volume.pending() == 2 * (homes - 1) + 1 + Int(is_changed)
+  expect volume.totals("/").files == 10 * homes and volume.pending() == 0
 }
 
 test "any number of writes to a folder are carried as one difference, along one branch" {

@@ -109,6 +109,10 @@ pub fn Plain.paths(self, file: Int) -> List<Text> {
   @names.filter(name => name.file == file).map(name => name.path)
 }
 
+pub fn Plain.count_folders_in(self, path: Str) -> Int {
+  @names.count(name => name.file is none and is_inside(name.path, path))
+}
+
 // Every file that's charged under a folder.
 pub fn Plain.walk(self, path: Str) -> List<SizedFile> {
   @check_folder(path)
