@@ -1,0 +1,76 @@
+// Checks that a call's work doesn't grow with the rest of the volume, going by the clock and not by
+// the package's own counts, which can't see a record that's reached uncounted.
+//
+// Each call is timed on a small district and on one that's 500 times as large. A call that did
+// anything for each home would take hundreds of times as long there. The fastest of many tries is
+// compared, so a busy machine doesn't matter.
+
+import foldersizes { Volume }
+
+const few_homes = 100
+const many_homes = 50_000
+const max_slowdown = 10
+
+const tries = 15
+const calls_per_try = 200
+
+type Job =
+  | total_of_the_volume
+  | total_of_all_homes
+  | biggest_of_all_homes
+  | total_of_one_home
+  | list_of_one_home
+  | biggest_of_one_home
+  | names_of_a_file
+  | move_of_all_homes
+
+// A question about one home has to pass over the others' updates, so it gets them all pending.
+fn district(homes: Int, job: Job) -> Volume {
+  var volume = Volume.new(batch_size: Int.max_value())
+  volume.make_folder("/home")
+  for home in 0..homes {
+    volume.make_folder("/home/{home}")
+    volume.make_folder("/home/{home}/work")
+    for file in 0..4 { volume.write("/home/{home}/work/{file}", 100) }
+  }
+
+  if job is :total_of_the_volume | :total_of_all_homes | :biggest_of_all_homes { volume.flush() }
+  volume
+}
+
+// Each call follows a write, so that it has something to carry.
+fn run(edit volume: Volume, job: Job, size: Int) {
+  volume.write("/home/7/work/0", size)
+  match job {
+    :total_of_the_volume => _ = volume.totals("/")
+    :total_of_all_homes => _ = volume.totals("/home")
+    :biggest_of_all_homes => _ = volume.biggest("/home", 5)
+    :total_of_one_home => _ = volume.totals("/home/7")
+    :list_of_one_home => _ = volume.list("/home/7")
+    :biggest_of_one_home => _ = volume.biggest("/home/7", 5)
+    :names_of_a_file => _ = volume.paths("/home/7/work/0")
+    :move_of_all_homes => {
+      volume.move("/home", "/old")
+      volume.move("/old", "/home")
+    }
+  }
+}
+
+fn fastest_try(homes: Int, job: Job) -> Duration {
+  var volume = district(homes, job), fastest = 1h
+  for _ in 0..tries {
+    start = Clock.monotonic()
+    for call in 0..calls_per_try { run(edit volume, job, call) }
+    fastest = min(fastest, Clock.monotonic() - start)
+  }
+
+  fastest
+}
+
+fn main() {
+  for job in Job.all {
+    (small, large) = (fastest_try(few_homes, job), fastest_try(many_homes, job))
+    Console.print("{job.name}: {small} with {few_homes} homes, {large} with {many_homes}")
+    if large > small * max_slowdown { panic("a call's work grows with the volume") }
+  }
+}
