@@ -19,6 +19,7 @@
 - Only files can have several names. Folders take no bytes, and aren't counted as files.
 - Files of equal size come out of the search in no particular order, and any of them may take the last place.
 - `growth` matches by name, so a home that was renamed between two listings looks new.
+- Names that grew by the same amount come out of `growth` in the order that the later listing has them, which is by name unless the caller has reordered it. If a caller puts a name in the earlier listing twice, the later one counts.
 - Names are compared byte for byte, and have no limit on their length or depth.
 - A write is refused if it would take the volume past 2^63 - 1 bytes.
 - Records have 32-bit numbers, so more than 2^32 folders, files with links, links or names in one folder is a panic, as running out of memory is.

@@ -37,15 +37,26 @@ pub fn growth(before: [Listed], after: [Listed]) -> List<Growth> {
     }
   }
 
-  claim every gain in result { gain.bytes > 0 }
+  // Each name that's returned did grow, by just that much.
+  claim every gain in result {
+    gain.bytes > 0 and any now in after {
+      now.name == gain.name and now.totals.bytes == bytes_of(before, now.name) + gain.bytes
+    }
+  }
+
+  // Each comes once. The largest gain is first, and ties are in the order that `after` has them.
+  claim is_permutation(result, gains(before, after))
+  claim keeps_ties(result, gains(before, after), (a, b) => -a.bytes < -b.bytes)
   claim every at in 1..result.size { result[at - 1].bytes >= result[at].bytes }
 
   // A listing is in order of name unless the caller has changed it, and only then is a map needed.
   is_searchable = is_in_order(before)
   unordered = if is_searchable { before[..0] } else { before }
-  earlier = Map.of(unordered, listed => (listed.name[..], listed.totals.bytes))
+  earlier = bytes_by_name(unordered)
   var grown = List<Growth>(), next: Size = 0
-  for listed in after {
+  for done, listed in after {
+    invariant grown == gains(before, after[..done])
+
     var bytes: Int = listed.totals.bytes
     if not is_searchable {
       bytes -= earlier.get(listed.name) else 0
@@ -54,6 +65,7 @@ pub fn growth(before: [Listed], after: [Listed]) -> List<Growth> {
       next = at + 1
     }
 
+    prove bytes == listed.totals.bytes - bytes_of(before, listed.name)
     if bytes > 0 { grown.push(Growth { name: listed.name, bytes }) }
   }
 
@@ -61,7 +73,54 @@ pub fn growth(before: [Listed], after: [Listed]) -> List<Growth> {
   grown
 }
 
+fn bytes_by_name(listing: [Listed]) -> Map<Str, Int> {
+  claim every listed: Listed {
+    (result.get(listed.name) else 0) == bytes_of(listing, listed.name)
+  }
+
+  var bytes = Map<Str, Int>()
+  for done, listed in listing {
+    invariant every other: Listed {
+      (bytes.get(other.name) else 0) == bytes_of(listing[..done], other.name)
+    }
+
+    bytes[listed.name] = listed.totals.bytes
+  }
+
+  bytes
+}
+
+// What a listing has for a name. If a caller has put the name in twice, the later one counts.
+spec fn bytes_of(listing: [Listed], name: Str) -> Int {
+  claim result == 0
+    or any listed in listing { listed.name == name and listed.totals.bytes == result }
+  claim every at, listed in listing {
+    if listed.name == name and every later in at + 1..listing.size { listing[later].name != name } {
+      result == listed.totals.bytes
+    }
+  }
+
+  last = listing.last() else return 0
+  if last.name == name { last.totals.bytes } else { bytes_of(listing[..listing.size - 1], name) }
+}
+
+// The names that gained bytes, in the order of `after`.
+spec fn gains(before: [Listed], after: [Listed]) -> [Growth] {
+  last = after.last() else return []
+  earlier = gains(before, after[..after.size - 1])
+  bytes = last.totals.bytes - bytes_of(before, last.name)
+  if bytes > 0 { earlier + [Growth { name: last.name, bytes }] } else { earlier }
+}
+
+spec fn is_sorted(listing: [Listed]) -> Bool {
+  every later in 0..listing.size {
+    every earlier in 0..later { listing[earlier].name < listing[later].name }
+  }
+}
+
 fn is_in_order(listing: [Listed]) -> Bool {
+  claim if result { is_sorted(listing) }
+
   for at in 1..listing.size {
     if listing[at - 1].name >= listing[at].name { return false }
   }
@@ -72,6 +131,9 @@ fn is_in_order(listing: [Listed]) -> Bool {
 // The position of a name in a listing that's in order.
 fn find(listing: [Listed], name: Str, guess: Size) -> Size? {
   claim if result is some(found) { found < listing.size and listing[found].name == name }
+  claim if result is none and is_sorted(listing) {
+    every listed in listing { listed.name != name }
+  }
 
   if guess < listing.size and listing[guess].name == name { return guess }
 
