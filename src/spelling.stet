@@ -37,6 +37,7 @@ pub inline fn Route.matches(self, other: [u8]) -> Bool {
 
 pub inline fn copy_name(edit to: [u8], from: [u8]) {
   require to.size == from.size
+  claim to == from
 
   if not is_four_words(from) { return to.copy_from(from) }
   each_word(from.size, at => to.store_le64(at, from.load_le64(at)))
