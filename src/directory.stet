@@ -5,13 +5,23 @@
 // also has an index of its names.
 
 import ./index { Index }
-import ./page { Held, Page, capacity }
+import ./page { Held, Item, Page, capacity, is_nearly_peak, is_peak }
 import ./ranking { Peak, Ranked, Ranking, no_file }
 import ./spelling { Name }
 import ./tree { Entry }
 
-// `peak` is the highest of any entry.
-pub type Directory { pages: Pages, pub readonly peak: Peak }
+// `items` is what the pages stand for, by slot.
+pub type Directory {
+  pages: Pages,
+  pub readonly peak: Peak,
+  pub readonly items: ProofOnly<List<Item>> = proof_only([]),
+}
+  // `peak` is the highest of any entry.
+  claim is_peak(@items, @peak)
+  claim match @pages {
+    :narrow(page) => page.is_valid() and page.items == @items
+    :wide(wide) => wide.holds(@items)
+  }
 
 type Pages = narrow(Page) | wide(Box<Wide>)
 
@@ -25,6 +35,35 @@ type Wide {
   unchanged: List<u64> = [],  // For each page, a bit for each slot that's kept its name since then.
 }
 
+spec fn Wide.holds(self, items: [Item]) -> Bool {
+  @count == items.size
+    and @pages.size == page_count(items)
+    and @ranking.slot_count() == @pages.size
+    and every number, page in @pages {
+      page.is_valid()
+        and page.items == on_page(items, number)
+        and is_peak(page.items, @ranking.peak_of(number))
+    }
+}
+
+pub spec fn page_count(items: [Item]) -> Int { (items.size + capacity - 1) / capacity }
+
+pub spec fn on_page(items: [Item], number: Int) -> [Item] {
+  require 0 <= number < page_count(items)
+
+  items[number * capacity..min((number + 1) * capacity, items.size)]
+}
+
+// The highest of the pages' peaks is the highest of any entry.
+proof fn top_of_ranking(wide: Wide, items: [Item]) {
+  require wide.holds(items)
+  claim is_peak(items, wide.ranking.peak())
+
+  prove every slot, item in items { item.peak <= wide.ranking.peak() } by {
+    prove wide.pages[slot / capacity].items[slot % capacity] == item
+  }
+}
+
 // Up to this many names, looking in each page is as quick as keeping an index.
 const max_unindexed = 4 * capacity
 
@@ -32,9 +71,15 @@ inline fn page_number(slot: u32) -> u32 { slot / capacity }
 
 inline fn in_page(slot: u32) -> u8 { u8(slot % capacity) }
 
-pub fn Directory.new() -> Directory { Directory { pages: :narrow(Page.new()), peak: no_file } }
+pub fn Directory.new() -> Directory {
+  claim result.items.is_empty()
+
+  Directory { pages: :narrow(Page.new()), peak: no_file }
+}
 
 pub inline fn Directory.count(self) -> Size {
+  claim result == @items.size
+
   match @pages {
     :narrow(page) => page.count()
     :wide(wide) => wide.count
@@ -42,6 +87,10 @@ pub inline fn Directory.count(self) -> Size {
 }
 
 pub inline fn Directory.page(self, number: u32) -> read Page {
+  claim if number < page_count(@items) {
+    result.is_valid() and result.items == on_page(@items, number)
+  }
+
   match @pages {
     :narrow(page) => page
     :wide(wide) => wide.pages[number]
@@ -65,32 +114,45 @@ pub inline fn Directory.name(self, slot: u32) -> Str {
 }
 
 pub inline fn Directory.entry(self, slot: u32) -> Entry {
+  claim if slot < @items.size { result == @items[slot].entry }
+
   @page(page_number(slot)).entry(in_page(slot))
 }
 
 pub inline fn Directory.peak_of(self, slot: u32) -> Peak {
+  claim if slot < @items.size { result == @items[slot].peak }
+
   @page(page_number(slot)).peak_of(in_page(slot))
 }
 
 pub inline fn Directory.find(self, name: Name) -> Held? {
+  claim if result is some(held) { held.is_in(@items) }
+
   match @pages {
     :narrow(page) => page.find(name)
-    :wide(wide) => wide.find(name)
+    :wide(wide) => wide.find(name, @items)
   }
 }
 
 // Adds a name that the folder doesn't have yet, in the slot after the last.
 pub inline fn Directory.push(edit self, name: Name, entry: Entry, peak: Peak) {
+  // No entry is overwritten.
+  claim @items == old @items + [Item { name: name.bytes, entry, peak }]
+
   if @pages is :narrow(page) and page.count() == capacity { @widen() }
   match edit @pages {
     :narrow(page) => page.push(name, entry, peak)
-    :wide(wide) => wide.push(name, entry, peak)
+    :wide(wide) => wide.push(name, entry, peak, @items)
   }
 
   @peak = max(@peak, peak)
+  @items = proof_only(@items + [Item { name: name.bytes, entry, peak }])
 }
 
 fn Directory.widen(edit self) {
+  proved require @items.size == capacity and @pages is :narrow(_)
+  claim @items == old @items and @pages is :wide(_)
+
   var ranking = Ranking.new()
   ranking.push(@peak)
   pages: List<Page> = [@page(0)]
@@ -98,6 +160,10 @@ fn Directory.widen(edit self) {
 }
 
 pub inline fn Directory.set_peak(edit self, slot: u32, peak: Peak) {
+  require slot < @count()
+  claim @items == (old @items).with_item_at(slot, Item { ..(old @items)[slot], peak })
+
+  @items = proof_only(@items.with_item_at(slot, Item { ..@items[slot], peak }))
   match edit @pages {
     :narrow(page) => {
       before = page.set_peak(u8(slot), peak)
@@ -109,11 +175,17 @@ pub inline fn Directory.set_peak(edit self, slot: u32, peak: Peak) {
       before = page.set_peak(in_page(slot), peak)
       wide.rerank(page_number(slot), before, peak)
       @peak = wide.ranking.peak()
+      proof top_of_ranking(wide, @items)
     }
   }
 }
 
 pub fn Directory.set_entry(edit self, slot: u32, entry: Entry) {
+  require slot < @count()
+  claim @items == (old @items).with_item_at(slot, Item { ..(old @items)[slot], entry })
+  claim @peak == old @peak
+
+  @items = proof_only(@items.with_item_at(slot, Item { ..@items[slot], entry }))
   match edit @pages {
     :narrow(page) => page.set_entry(u8(slot), entry)
     :wide(wide) => wide.pages[page_number(slot)].set_entry(in_page(slot), entry)
@@ -122,15 +194,20 @@ pub fn Directory.set_entry(edit self, slot: u32, entry: Entry) {
 
 // Removes an entry, and gives its slot to the last one.
 pub fn Directory.swap_remove(edit self, slot: u32) {
+  require slot < @count()
+  claim @items == (old @items).swap_removed(slot)
+
   removed = @peak_of(slot)
+  items = replace(edit @items, proof_only(@items.swap_removed(slot)))
   match edit @pages {
     :narrow(page) => {
       page.swap_remove(u8(slot))
       @peak = page.peak_after_change(@peak, removed, no_file)
     }
     :wide(wide) => {
-      wide.swap_remove(slot, removed)
+      wide.swap_remove(slot, removed, items)
       @peak = wide.ranking.peak()
+      proof top_of_ranking(wide, @items)
 
       // Waiting until half of the page is free keeps a folder from changing back and forth.
       if wide.count == capacity / 2 { @pages = :narrow(wide.pages.remove(0)) }
@@ -140,6 +217,8 @@ pub fn Directory.swap_remove(edit self, slot: u32) {
 
 // The slots, in order of name.
 pub fn Directory.sorted_slots(edit self) -> List<u32> {
+  claim @items == old @items and @peak == old @peak
+
   match edit @pages {
     :narrow(page) => {
       List.filled_by(page.count(), slot => u32(slot)).sorted_by(slot => page.name(u8(slot)))
@@ -187,11 +266,15 @@ fn Wide.mark_changed(edit self, slot: u32) {
   if edit @unchanged.get(page_number(slot)) is some(bits) { bits &= ~(u64(1) << in_page(slot)) }
 }
 
-fn Wide.find(self, name: Name) -> Held? {
+fn Wide.find(self, name: Name, items: ProofOnly<List<Item>>) -> Held? {
+  proved require @holds(items)
+  claim if result is some(held) { held.is_in(items) }
+
   if @index is some(index) {
     return index.find(name, slot => {
       page = @pages[page_number(slot)]
       page.prefetch_cell(in_page(slot))
+      if slot >= @count { panic("the index has a slot that's gone") }
       page.find_at(in_page(slot), name).map(held => Held { ..held, slot })
     })
   }
@@ -216,7 +299,10 @@ fn index_of(pages: [Page], slots: Size) -> Index {
   index
 }
 
-fn Wide.push(edit self, name: Name, entry: Entry, peak: Peak) {
+fn Wide.push(edit self, name: Name, entry: Entry, peak: Peak, items: ProofOnly<List<Item>>) {
+  proved require @holds(items)
+  claim @holds(items + [Item { name: name.bytes, entry, peak }])
+
   slot = u32.of(@count) else panic("a folder holds at most 2^32 names")
   if @count == (@index?.capacity() else max_unindexed) {
     @index = Box.of(index_of(@pages, @count + 1))
@@ -234,7 +320,10 @@ fn Wide.push(edit self, name: Name, entry: Entry, peak: Peak) {
   @count += 1
 }
 
-fn Wide.swap_remove(edit self, slot: u32, removed: Peak) {
+fn Wide.swap_remove(edit self, slot: u32, removed: Peak, items: ProofOnly<List<Item>>) {
+  proved require @holds(items) and slot < items.size and removed == items[slot].peak
+  claim @holds(items.swap_removed(slot))
+
   last = u32(@count - 1)
   (number, last_number) = (page_number(slot), page_number(last))
   shifted = @pages[last_number].peak_of(in_page(last))
@@ -271,6 +360,17 @@ fn Wide.swap_remove(edit self, slot: u32, removed: Peak) {
 
 // Mends the ranking after one of a page's peaks has changed.
 fn Wide.rerank(edit self, number: u32, before: Peak, after: Peak) {
+  proved require number < @pages.size
+    and number < @ranking.slot_count()
+    and @pages[number].is_valid()
+  proved require is_nearly_peak(@pages[number].items, @ranking.peak_of(number), before, after)
+  claim identical(self, Wide { ..old self, ranking: @ranking })
+  claim @ranking.slot_count() == (old @ranking).slot_count()
+  claim is_peak(@pages[number].items, @ranking.peak_of(number))
+  claim every other in 0..@ranking.slot_count() {
+    other == number or @ranking.peak_of(other) == (old @ranking).peak_of(other)
+  }
+
   highest = @ranking.get(number)
   if max(before, after) >= highest {
     @ranking.set(number, @pages[number].peak_after_change(highest, before, after))
