@@ -5,11 +5,9 @@
 // record here that leads from its links to its charge. Either way a file counts as one record.
 
 import ./links { Links }
-import ./ranking { no_file }
 import ./records { Table, Traffic }
 import ./spelling { Name }
-import ./usage { Usage }
-import ./tree { FileId, FolderId, LinkId, Named, Place, Tree }
+import ./tree { Entry, FileId, FolderId, LinkId, Named, Place, Tree }
 
 pub type ByteCount = Int where it >= 0
 
@@ -81,16 +79,13 @@ pub inline fn Files.create(
   @shared.add_traffic(Traffic { reads: 1, writes: 1 })
   @count += 1
   @bytes += size
-  tree.charge(folder, Usage { bytes: size, files: 1 })
-  tree.add_entry(folder, name, :file, size)
+  tree.add_file(folder, name, :file, size)
 }
 
 pub inline fn Files.resize(edit self, edit tree: Tree, file: File, size: ByteCount) {
-  growth = size - file.size
   @count_write()
-  @bytes += growth
-  tree.charge(file.place.folder, Usage { bytes: growth })
-  tree.set_peak(file.place, size)
+  @bytes += size - file.size
+  tree.resize_file(file.place, file.size, size)
 }
 
 pub fn Files.add_link(edit self, edit tree: Tree, file: File, folder: FolderId, name: Name) {
@@ -106,7 +101,7 @@ pub fn Files.add_link(edit self, edit tree: Tree, file: File, folder: FolderId, 
   edit record = @shared.uncounted(u32(id))
   link = @links.add(id, tree.next_place(folder), record.oldest_link)
   if record.oldest_link is none { record.oldest_link = link }
-  tree.add_entry(folder, name, :link(link), no_file)
+  tree.add_link(folder, name, link)
 }
 
 // Deletes the record of a link, and returns the place of its name.
@@ -115,36 +110,26 @@ pub fn Files.remove_link(edit self, id: LinkId) -> Place {
   @links.remove(id, edit record.oldest_link).place
 }
 
-pub fn Files.relocate_link(edit self, id: LinkId, place: Place) { @links.relocate(id, place) }
-
-// Takes the charge off a name that's about to be removed. It goes to the file's next oldest name,
-// and if there's none, the file is deleted.
+// Lets go of the name that a file is charged to, which is about to be removed. The charge goes to
+// the file's next oldest name, and if there's none, the file is deleted.
 pub fn Files.release(edit self, edit tree: Tree, file: File) {
   if @oldest_link(file) is some(heir) and file.id is some(id) {
     place = @remove_link(heir)
-    tree.set_entry(place, :shared(id))
-    @move_charge(edit tree, file, place)
-    tree.set_peak(place, file.size)
+    @relocate(:shared(id), place)
+    tree.charge_link(place, id, file.size)
   } else {
     if file.id is some(id) { _ = @shared.remove(u32(id)) } else { @count_write() }
     @count -= 1
     @bytes -= file.size
-    file.refund(edit tree)
   }
 }
 
-// The caller then gives the entry at `place` the file's size as its peak.
-pub fn Files.move_charge(edit self, edit tree: Tree, file: File, place: Place) {
-  @relocate(file.id, place)
-  file.refund(edit tree)
-  tree.charge(place.folder, Usage { bytes: file.size, files: 1 })
-}
-
-// Records that the name that a file is charged to is in another place.
-pub fn Files.relocate(edit self, id: FileId?, place: Place) {
-  if id is some(known) { @shared.write(u32(known)).charged_to = place } else { @count_write() }
-}
-
-fn File.refund(self, edit tree: Tree) {
-  tree.charge(@place.folder, Usage { bytes: -@size, files: -1 })
+// Records that a name is in another place. The tree does that for a folder's.
+pub fn Files.relocate(edit self, entry: Entry, place: Place) {
+  match entry {
+    :folder(_) => {}
+    :file => @count_write()
+    :shared(id) => @shared.write(u32(id)).charged_to = place
+    :link(id) => @links.relocate(id, place)
+  }
 }

@@ -2,19 +2,19 @@
 
 import ./files { File, Files }
 import ./lookup { Vacancy }
-import ./tree { FolderId, Named, Place, Tree }
+import ./tree { FolderId, Named, Tree }
 
 // Removes the name of a file or of an empty folder.
 pub fn remove(edit tree: Tree, edit files: Files, name: Named) {
   Named { place, entry, peak } = name
   match entry {
-    :folder(id) => tree.remove_folder(id)
+    :folder(_) => {}
     :file => files.release(edit tree, File { place, size: peak, id: none })
     :shared(id) => files.release(edit tree, File { place, size: peak, id })
     :link(id) => _ = files.remove_link(id)
   }
 
-  vacate(edit tree, edit files, place)
+  if tree.remove_name(name) is some(shifted) { files.relocate(shifted, place) }
 }
 
 // Removes all that's in a folder. It's a loop, so that no tree is too deep for the stack.
@@ -36,28 +36,7 @@ pub fn empty_folder(edit tree: Tree, edit files: Files, top: FolderId) {
 }
 
 pub fn move(edit tree: Tree, edit files: Files, name: Named, to: Vacancy) {
-  Named { place: source, entry, peak } = name
   place = tree.next_place(to.folder)
-  match entry {
-    :folder(id) => tree.move_folder(id, place)
-    :file => files.move_charge(edit tree, File { place: source, size: peak, id: none }, place)
-    :shared(id) => files.move_charge(edit tree, File { place: source, size: peak, id }, place)
-    :link(id) => files.relocate_link(id, place)
-  }
-
-  tree.add_entry(to.folder, to.name, entry, peak)
-
-  // This comes last, since a rename within one folder shifts the new name into the old slot.
-  vacate(edit tree, edit files, source)
-}
-
-// Frees a slot, and tells the record of the entry that fills it.
-fn vacate(edit tree: Tree, edit files: Files, place: Place) {
-  shifted = tree.remove_entry(place) else return
-  match shifted {
-    :folder(id) => tree.relocate(id, place)
-    :file => files.relocate(none, place)
-    :shared(id) => files.relocate(id, place)
-    :link(id) => files.relocate_link(id, place)
-  }
+  files.relocate(name.entry, place)
+  if tree.move_name(name, place, to.name) is some(shifted) { files.relocate(shifted, name.place) }
 }

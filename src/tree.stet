@@ -129,11 +129,7 @@ pub inline fn Tree.next_place(edit self, id: FolderId) -> Place {
   Place { folder: id, slot: @read(id, folder => u32(folder.entries.count())) }
 }
 
-// Adds a name that the folder doesn't have yet.
-pub inline fn Tree.add_entry(edit self, id: FolderId, name: Name, entry: Entry, peak: Peak) {
-  @write(id).entries.push(name, entry, peak)
-}
-
+// These three add a name that the folder doesn't have yet.
 pub fn Tree.add_folder(edit self, parent: FolderId, name: Name) -> FolderId {
   place = @next_place(parent)
   id = FolderId(@folders.add(Folder { place }))
@@ -141,32 +137,84 @@ pub fn Tree.add_folder(edit self, parent: FolderId, name: Name) -> FolderId {
   id
 }
 
-pub fn Tree.set_entry(edit self, place: Place, entry: Entry) {
-  @write(place.folder).entries.set_entry(place.slot, entry)
+pub inline fn Tree.add_file(edit self, id: FolderId, name: Name, entry: Entry, size: Int) {
+  @charge(id, Usage { bytes: size, files: 1 })
+  @add_entry(id, name, entry, size)
 }
 
-// These three reach a file's record, which is kept in its entry, so `Files` counts them.
+pub fn Tree.add_link(edit self, id: FolderId, name: Name, link: LinkId) {
+  @add_entry(id, name, :link(link), no_file)
+}
+
+inline fn Tree.add_entry(edit self, id: FolderId, name: Name, entry: Entry, peak: Peak) {
+  @write(id).entries.push(name, entry, peak)
+}
+
+// These three reach a file's record, which is kept in its entry, so `Files` counts that.
 pub fn Tree.peak_at(self, place: Place) -> Peak {
   @uncounted(place.folder).entries.peak_of(place.slot)
 }
 
-pub inline fn Tree.set_peak(edit self, place: Place, peak: Peak) {
-  @uncounted(place.folder).entries.set_peak(place.slot, peak)
+pub inline fn Tree.resize_file(edit self, place: Place, before: Int, size: Int) {
+  @charge(place.folder, Usage { bytes: size - before })
+  @set_peak(place, size)
 }
 
 pub fn Tree.mark_shared(edit self, place: Place, id: FileId) {
   @uncounted(place.folder).entries.set_entry(place.slot, :shared(id))
 }
 
-// Removes a name. If the folder's last entry shifts into its slot, this returns that entry.
-pub fn Tree.remove_entry(edit self, place: Place) -> Entry? {
+// Turns a link into the name that its file is charged to.
+pub fn Tree.charge_link(edit self, place: Place, id: FileId, size: Int) {
+  @charge(place.folder, Usage { bytes: size, files: 1 })
+  @write(place.folder).entries.set_entry(place.slot, :shared(id))
+  @set_peak(place, size)
+}
+
+inline fn Tree.set_peak(edit self, place: Place, peak: Peak) {
+  @uncounted(place.folder).entries.set_peak(place.slot, peak)
+}
+
+// Removes the name of a file or of an empty folder, with its charge. If the folder's last entry
+// shifts into its slot, this returns that entry.
+pub fn Tree.remove_name(edit self, name: Named) -> Entry? {
+  match name.entry {
+    :folder(id) => @remove_folder(id)
+    :file | :shared(_) => @charge(name.place.folder, Usage { bytes: -name.peak, files: -1 })
+    :link(_) => {}
+  }
+
+  @remove_entry(name.place)
+}
+
+// Gives an entry a new name, at a folder's `next_place`, and returns what `remove_name` would. The
+// old name goes last, so a rename within one folder shifts the new name into the old slot.
+pub fn Tree.move_name(edit self, name: Named, to: Place, new_name: Name) -> Entry? {
+  match name.entry {
+    :folder(id) => {
+      @move_folder(id, to)
+      @add_entry(to.folder, new_name, name.entry, name.peak)
+      return @remove_entry(name.place)
+    }
+    :file | :shared(_) => @add_file(to.folder, new_name, name.entry, name.peak)
+    :link(id) => @add_link(to.folder, new_name, id)
+  }
+
+  @remove_name(name)
+}
+
+fn Tree.remove_entry(edit self, place: Place) -> Entry? {
   edit folder = @write(place.folder)
   folder.entries.swap_remove(place.slot)
-  if place.slot < folder.entries.count() { folder.entries.entry(place.slot) } else { none }
+  if place.slot == folder.entries.count() { return none }
+
+  shifted = folder.entries.entry(place.slot)
+  if shifted is :folder(id) { @write(id).place = place }
+  shifted
 }
 
 // Deletes the record of an empty folder, whose name is about to be removed.
-pub fn Tree.remove_folder(edit self, id: FolderId) {
+fn Tree.remove_folder(edit self, id: FolderId) {
   // Its last files' removal may still be pending, and has to reach its parent.
   update = @uncounted(id).update
   if update != backlog.end { _ = @carry(update) }
@@ -176,7 +224,7 @@ pub fn Tree.remove_folder(edit self, id: FolderId) {
 }
 
 // Gives a folder a new parent. What's waiting inside it stays as it is, and goes along.
-pub fn Tree.move_folder(edit self, id: FolderId, place: Place) {
+fn Tree.move_folder(edit self, id: FolderId, place: Place) {
   given = @leave_parent(id)
   @charge(place.folder, given)
   @uncounted(id).place = place
@@ -196,9 +244,6 @@ pub fn Tree.is_within(edit self, inner: FolderId, outer: FolderId) -> Bool {
   true
 }
 
-// Records that a folder's name is in another place.
-pub fn Tree.relocate(edit self, id: FolderId, place: Place) { @write(id).place = place }
-
 // Takes back all that a folder has given its parent, and returns it.
 fn Tree.leave_parent(edit self, id: FolderId) -> Usage {
   (place, given, update) = @read(id, folder => {
@@ -213,7 +258,7 @@ fn Tree.leave_parent(edit self, id: FolderId) -> Usage {
 
 // Changes what's charged to a folder, whose record is the only one written. This has to come before
 // any change to the peaks in it, since its update notes the peak that it started with.
-pub inline fn Tree.charge(edit self, id: FolderId, difference: Usage) {
+inline fn Tree.charge(edit self, id: FolderId, difference: Usage) {
   var update = @write(id).update
   if update == backlog.end and id != root { update = @start_waiting(id) }
   @backlog.add(update, difference)

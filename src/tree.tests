@@ -1,8 +1,3 @@
-fn Tree.add_file(edit self, folder: FolderId, name: Str, size: Peak) {
-  @charge(folder, Usage { bytes: size, files: 1 })
-  @add_entry(folder, Name(name), :file, size)
-}
-
 // What a folder's record says, without settling it.
 fn Tree.stored(edit self, id: FolderId) -> (Usage, Int) {
   @read(
@@ -15,8 +10,8 @@ test "differences are combined until they're carried" {
   var tree = Tree.new()
   home = tree.add_folder(root, Name("home"))
   ann = tree.add_folder(home, Name("ann"))
-  tree.add_file(ann, "essay", 5)
-  tree.add_file(ann, "photo", 70)
+  tree.add_file(ann, Name("essay"), :file, 5)
+  tree.add_file(ann, Name("photo"), :file, 70)
   var pending = copy tree.backlog
   expect pending.carry(tree.uncounted(ann).update).difference == Usage { bytes: 75, files: 2 }
   expect tree.stored(home) == (Usage {}, no_file)
@@ -32,8 +27,8 @@ test "settling a folder leaves other branches, and the folders above it, pending
   pupils = tree.add_folder(root, Name("pupils"))
   ann = tree.add_folder(staff, Name("ann"))
   bo = tree.add_folder(pupils, Name("bo"))
-  tree.add_file(ann, "marks", 5)
-  tree.add_file(bo, "game", 70)
+  tree.add_file(ann, Name("marks"), :file, 5)
+  tree.add_file(bo, Name("game"), :file, 70)
 
   tree.settle(staff)
   expect tree.stored(staff) == (Usage { bytes: 5, files: 1 }, 5)
