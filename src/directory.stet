@@ -18,6 +18,7 @@ pub type Directory {
 }
   // `peak` is the highest of any entry.
   claim is_peak(@items, @peak)
+  claim @items.size <= 1 << 32
   claim match @pages {
     :narrow(page) => page.is_valid() and page.items == @items
     :wide(wide) => wide.holds(@items)
@@ -36,7 +37,7 @@ type Wide {
 }
 
 spec fn Wide.holds(self, items: [Item]) -> Bool {
-  @count == items.size
+  @count == items.size <= 1 << 32
     and @pages.size == page_count(items)
     and @ranking.slot_count() == @pages.size
     and every number, page in @pages {
@@ -138,6 +139,7 @@ pub inline fn Directory.find(self, name: Name) -> Held? {
 pub inline fn Directory.push(edit self, name: Name, entry: Entry, peak: Peak) {
   // No entry is overwritten.
   claim @items == old @items + [Item { name: name.bytes, entry, peak }]
+  claim @peak == max(old @peak, peak)
 
   if @pages is :narrow(page) and page.count() == capacity { @widen() }
   match edit @pages {
@@ -196,6 +198,7 @@ pub fn Directory.set_entry(edit self, slot: u32, entry: Entry) {
 pub fn Directory.swap_remove(edit self, slot: u32) {
   require slot < @count()
   claim @items == (old @items).swap_removed(slot)
+  claim if (old @items)[slot].peak == no_file { @peak == old @peak }
 
   removed = @peak_of(slot)
   items = replace(edit @items, proof_only(@items.swap_removed(slot)))

@@ -21,6 +21,8 @@ pub type Table<T: Owned> { records: List<T?>, vacant: List<u32>, pub readonly tr
 
 pub fn Table.new() -> Table<T> { Table { records: [], vacant: [], traffic: Traffic {} } }
 
+pub spec fn Table.all(self) -> [T?] { @records }
+
 // How many records are in use.
 pub fn Table.count(self) -> Int { @records.size - @vacant.size }
 
