@@ -6,12 +6,14 @@
 pub module
 
 import ./src/files { File, Files }
+import ./src/ledger
 import ./src/listing
 import ./src/lookup
 import ./src/names
 import ./src/records
 import ./src/search { Search }
-import ./src/tree { Named, Tree, root }
+import ./src/tree { FolderId, Named, Tree, root }
+import ./src/walk
 
 pub type ByteCount = files.ByteCount
 pub type Error = lookup.Error
@@ -28,6 +30,15 @@ pub type BatchSize = Int where it >= 1
 
 // Questions take `edit self` too, since they count their reads and carry what's pending.
 pub type Volume { tree: Tree, files: Files, search: Search, batch_size: BatchSize }
+  // The tree keeps the rules in src/model.stet, and each file is charged to exactly one name.
+  claim files.is_sound(@tree.model(), @files.ledger())
+
+  // A call that's refused changes nothing but the count of reads.
+  claim every pub method {
+    if fails {
+      @tree.model() == (old @tree).model() and @files.ledger() == (old @files).ledger()
+    }
+  }
 
 // Makes an empty volume. A larger batch saves writes, and leaves more for a question to carry.
 pub fn Volume.new(batch_size: BatchSize = 1024) -> Volume {
@@ -111,6 +122,9 @@ pub fn Volume.paths(edit self, path: Str) -> List<Text> fails Error {
 }
 
 fn Volume.find_file(edit self, path: Str) -> File {
+  claim @tree.model() == (old @tree).model() and @files.ledger() == (old @files).ledger()
+  claim if succeeds { result.is_in(@tree.model()) }
+
   found = lookup.find(edit @tree, path)
   @file_at(found, path)
 }
@@ -121,8 +135,17 @@ inline fn Volume.file_at(edit self, name: Named, path: Str) -> File {
 
 // Returns a folder's exact totals. It opens only the branches of it that have updates pending.
 pub fn Volume.totals(edit self, path: Str) -> Totals fails Error {
+  spec before = (old @tree).model()
+
+  // They're what a full walk would find, whatever was pending.
+  claim if succeeds {
+    any lookup.find_folder(_, asked) returned id {
+      asked == path and listing.are_totals(result, walk.walk(before, u32(id)))
+    }
+  }
+
   id = lookup.find_folder(edit @tree, path)
-  @tree.settle(id)
+  @settle(id)
   @tree.read(id, listing.stored_totals)
 }
 
@@ -130,7 +153,7 @@ pub fn Volume.totals(edit self, path: Str) -> Totals fails Error {
 // carried, it reads at most one record for each.
 pub fn Volume.list(edit self, path: Str) -> List<Listed> fails Error {
   id = lookup.find_folder(edit @tree, path)
-  @tree.settle(id)
+  @settle(id)
   listed = @tree.describe(id, listing.describe)
   @files.count_reads(listed.count(name => name.kind == :file))
   listed
@@ -147,12 +170,30 @@ pub fn Volume.biggest(edit self, path: Str, count: Int) -> List<SizedFile> fails
   require count >= 0
 
   id = lookup.find_folder(edit @tree, path)
+  @settle(id)
   @search.biggest(edit @tree, id, path, count)
 }
 
 // Carries every pending update to the root. Answers are exact without it, but it makes the next
 // question cheaper, so it suits an idle moment.
-pub fn Volume.flush(edit self) { @tree.settle(root) }
+pub fn Volume.flush(edit self) { @settle(root) }
+
+fn Volume.settle(edit self, id: FolderId) {
+  spec before = (old @tree).model()
+
+  claim @tree.model().is_settled(u32(id)) and @tree.model().has_same_names(before)
+  claim @tree.model().only_carries_below(before, u32(id))
+    and @files.ledger() == (old @files).ledger()
+  claim walk.is_exact(@tree.model().node(u32(id)), walk.walk(before, u32(id)))
+
+  @tree.settle(id)
+  proof {
+    ledger.same_entries(@files.ledger(), before, @tree.model())
+    tree.directories_are_sound(@tree)
+    walk.settled_is_exact(@tree.model(), u32(id))
+    walk.same_walk(@tree.model(), before, u32(id), before.count(id))
+  }
+}
 
 fn Volume.flush_if_due(edit self) {
   if @pending() >= @batch_size { @flush() }

@@ -4,17 +4,27 @@
 // most files that entry is all there is. One that's given a second name becomes `:shared`, with a
 // record here that leads from its links to its charge. Either way a file counts as one record.
 
+import ./ledger { Ledger, Shared }
 import ./links { Links }
+import ./model { Model }
+import ./page { Item }
+import ./ranking { no_file }
 import ./records { Table, Traffic }
 import ./spelling { Name }
 import ./tree { Entry, FileId, FolderId, LinkId, Named, Place, Tree }
 
 pub type ByteCount = Int where it >= 0
 
-type Shared { charged_to: Place, oldest_link: LinkId? = none }
-
 // A file, by the name that it's charged to.
 pub data File { place: Place, size: ByteCount, id: FileId? }
+
+pub spec fn File.entry(self) -> Entry {
+  if @id is some(id) { :shared(id) } else { :file }
+}
+
+pub spec fn File.is_in(self, model: Model) -> Bool {
+  model.has(Named { place: @place, entry: @entry(), peak: @size })
+}
 
 pub type Files {
   shared: Table<Shared>,  // Its traffic includes that of the files that aren't shared.
@@ -23,7 +33,18 @@ pub type Files {
   bytes: ByteCount = 0,  // The sum of all the files' sizes, which is never behind.
 }
 
-pub fn Files.new() -> Files { Files { shared: Table.new(), links: Links.new() } }
+pub spec fn Files.ledger(self) -> Ledger { Ledger { shared: @shared.all(), ties: @links.ties() } }
+
+// The tree keeps its rules, and these records agree with its names.
+pub spec fn is_sound(model: Model, ledger: Ledger) -> Bool {
+  model.is_valid() and ledger.agrees(model)
+}
+
+pub fn Files.new() -> Files {
+  claim result.ledger() == Ledger { shared: [], ties: [] }
+
+  Files { shared: Table.new(), links: Links.new() }
+}
 
 pub fn Files.traffic(self) -> Traffic { @shared.traffic.plus(@links.traffic()) }
 
@@ -35,6 +56,13 @@ fn Files.count_write(edit self) { @shared.add_traffic(Traffic { writes: 1 }) }
 
 // The file that an entry is a name of, unless it's a folder.
 pub inline fn Files.named_by(edit self, tree: Tree, name: Named) -> File? {
+  claim @ledger() == (old self).ledger()
+  claim if result is some(file) and tree.model().has(name) and @ledger().agrees(tree.model()) {
+    file.is_in(tree.model())
+  }
+
+  claim (result is none) == (name.entry is :folder(_))
+
   match name.entry {
     :file => File { place: name.place, size: name.peak, id: none }
     :shared(id) => File { place: name.place, size: name.peak, id }
@@ -44,6 +72,10 @@ pub inline fn Files.named_by(edit self, tree: Tree, name: Named) -> File? {
 }
 
 fn Files.linked_by(edit self, tree: Tree, link: LinkId) -> File {
+  claim @ledger() == (old self).ledger()
+  claim result.id == @ledger().tie(link)?.file
+  claim if @ledger().agrees(tree.model()) { result.is_in(tree.model()) }
+
   id = @links.read(link).file
   place = @shared.uncounted(u32(id)).charged_to
   File { place, size: tree.peak_at(place), id }
@@ -55,12 +87,21 @@ pub fn Files.read_size(edit self, file: File) -> ByteCount {
 }
 
 fn Files.oldest_link(edit self, file: File) -> LinkId? {
+  claim @ledger() == (old self).ledger()
+  claim if file.id is some(id) {
+    @ledger().record(id) is some(record) and result == record.oldest_link
+  } else {
+    result is none
+  }
+
   @count_reads(1)
   @shared.uncounted(u32(try file.id)).oldest_link
 }
 
 // The places of all a file's names, oldest first.
 pub fn Files.places(edit self, file: File) -> List<Place> {
+  claim @ledger() == (old self).ledger()
+
   oldest = @oldest_link(file)
   [file.place] + @links.places(oldest)
 }
@@ -75,6 +116,12 @@ pub inline fn Files.create(
   name: Name,
   size: ByteCount,
 ) {
+  spec before = (old tree).model()
+
+  proved require is_sound(before, @ledger())
+  claim is_sound(tree.model(), @ledger())
+  claim tree.model().adds(before, folder, Item { name: name.bytes, entry: :file, peak: size })
+
   // The read is of the folder, to choose the file's place.
   @shared.add_traffic(Traffic { reads: 1, writes: 1 })
   @count += 1
@@ -83,29 +130,67 @@ pub inline fn Files.create(
 }
 
 pub inline fn Files.resize(edit self, edit tree: Tree, file: File, size: ByteCount) {
+  spec before = (old tree).model()
+
+  proved require is_sound(before, @ledger()) and file.is_in(before)
+  claim is_sound(tree.model(), @ledger())
+    and tree.model().alters(before, file.place, file.entry(), size)
+
   @count_write()
   @bytes += size - file.size
   tree.resize_file(file.place, file.size, size)
+  proof ledger.same_entries(@ledger(), before, tree.model())
 }
 
 pub fn Files.add_link(edit self, edit tree: Tree, file: File, folder: FolderId, name: Name) {
+  spec before = (old tree).model()
+
+  proved require is_sound(before, @ledger()) and file.is_in(before)
+  claim is_sound(tree.model(), @ledger())
+
+  // The charge stays where it is, and the new name is the file's newest link.
+  claim tree.model().at(file.place) is some(charged)
+    and charged.peak == file.size
+    and charged.entry is :shared(id)
+    and tree.model().item(u32(folder), before.count(folder)).entry is :link(link)
+    and @ledger().is_newest(id, link)
+
   id = if file.id is some(known) {
     @count_write()
     known
   } else {
     added = FileId(@shared.add(Shared { charged_to: file.place }))
     tree.mark_shared(file.place, added)
+    proof ledger.sharing(
+      (old self).ledger(),
+      @ledger(),
+      before,
+      tree.model(),
+      file.place,
+      added,
+      file.size,
+    )
     added
   }
 
+  spec (marked, recorded) = (tree.model(), @ledger())
+  prove is_sound(marked, recorded) and marked.entry_at(file.place) == :shared(id)
+  place = tree.next_place(folder)
   edit record = @shared.uncounted(u32(id))
-  link = @links.add(id, tree.next_place(folder), record.oldest_link)
+  link = @links.add(id, place, record.oldest_link)
   if record.oldest_link is none { record.oldest_link = link }
   tree.add_link(folder, name, link)
+  spec item = Item { name: name.bytes, entry: :link(link), peak: no_file }
+  proof ledger.linking(recorded, @ledger(), marked, tree.model(), id, link, place, item)
 }
 
 // Deletes the record of a link, and returns the place of its name.
 pub fn Files.remove_link(edit self, id: LinkId) -> Place {
+  spec before = (old self).ledger()
+
+  proved require before.has_right_rings()
+  claim @ledger().unlinks(before, id) and before.tie(id)?.place == result
+
   edit record = @shared.write(u32(@links.read(id).file))
   @links.remove(id, edit record.oldest_link).place
 }
@@ -113,10 +198,36 @@ pub fn Files.remove_link(edit self, id: LinkId) -> Place {
 // Lets go of the name that a file is charged to, which is about to be removed. The charge goes to
 // the file's next oldest name, and if there's none, the file is deleted.
 pub fn Files.release(edit self, edit tree: Tree, file: File) {
+  spec before = (old tree).model()
+  spec records = (old self).ledger()
+
+  proved require is_sound(before, records) and file.is_in(before)
+  claim tree.model().is_valid()
+    and @ledger().agrees_but(tree.model(), file.place)
+    and file.is_in(tree.model())
+  claim if records.heir_of(file.entry()) is some(heir) {
+    tree.model().alters(before, heir, file.entry(), file.size)
+  } else {
+    tree.model() == before
+  }
+
   if @oldest_link(file) is some(heir) and file.id is some(id) {
     place = @remove_link(heir)
+    spec unlinked = @ledger()
     @relocate(:shared(id), place)
     tree.charge_link(place, id, file.size)
+    proof ledger.inheriting(
+      records,
+      unlinked,
+      @ledger(),
+      before,
+      tree.model(),
+      id,
+      heir,
+      file.place,
+      place,
+      file.size,
+    )
   } else {
     if file.id is some(id) { _ = @shared.remove(u32(id)) } else { @count_write() }
     @count -= 1
@@ -126,6 +237,8 @@ pub fn Files.release(edit self, edit tree: Tree, file: File) {
 
 // Records that a name is in another place. The tree does that for a folder's.
 pub fn Files.relocate(edit self, entry: Entry, place: Place) {
+  claim @ledger().relocates((old self).ledger(), entry, place)
+
   match entry {
     :folder(_) => {}
     :file => @count_write()

@@ -1,11 +1,17 @@
 // What a folder's listing holds, and how two listings compare.
 
 import ./files { ByteCount }
-import ./ranking { Peak }
+import ./ranking { Peak, no_file }
 import ./tree { Entry, Folder }
+import ./walk { Met }
 
 // All that's charged to a name and to the names inside it. With no files, there's no largest.
 pub data Totals { bytes: ByteCount, files: Int, largest: ByteCount? }
+
+// These are the totals of exactly these files.
+pub spec fn are_totals(totals: Totals, files: [Met]) -> Bool {
+  walk.adds_up(files, totals.bytes, totals.files, totals.largest else no_file)
+}
 
 // A link is a name of a file that's charged to another name, so its totals are zero.
 pub type Kind = folder | file | link

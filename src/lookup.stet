@@ -51,6 +51,11 @@ inline fn is_name(name: [u8]) -> Bool { name.size > 2 or name.any(byte => byte !
 // Counts one read for each name in the path, even if it's remembered. Only the last name may be
 // missing.
 pub inline fn follow(edit tree: Tree, path: Str) -> Target {
+  claim tree.model() == (old tree).model()
+  claim if succeeds and result is :found(found) {
+    found.entry == :folder(root) or tree.model().has(found)
+  }
+
   slash = spelling.last_slash(path) else fail Error { reason: :bad_path, path }
   last = path.bytes[slash + 1..]
   if not is_name(last) {
@@ -71,6 +76,8 @@ pub inline fn follow(edit tree: Tree, path: Str) -> Target {
 
 // Follows `above`, which is all of a path but its last name, and remembers where it led.
 fn walk(edit tree: Tree, above: Route, path: Str) -> Reached {
+  claim tree.model() == (old tree).model()
+
   if not path.starts_with("/") { fail Error { reason: :bad_path, path } }
 
   var reached = Reached { folder: root, depth: 0 }, at = 0
@@ -80,6 +87,8 @@ fn walk(edit tree: Tree, above: Route, path: Str) -> Reached {
   }
 
   while at < above.bytes.size {
+    invariant tree.model() == (old tree).model()
+
     (name, _) = above.bytes[at + 1..].cut('/')
     found = tree.find(reached.folder, Name(name))
     some(:folder(folder)) = found?.entry else {
@@ -99,11 +108,16 @@ fn walk(edit tree: Tree, above: Route, path: Str) -> Reached {
 }
 
 pub fn find(edit tree: Tree, path: Str) -> Named {
+  claim tree.model() == (old tree).model()
+  claim if succeeds { result.entry == :folder(root) or tree.model().has(result) }
+
   :found(found) = follow(edit tree, path) else fail Error { reason: :missing, path }
   found
 }
 
 pub fn find_folder(edit tree: Tree, path: Str) -> FolderId {
+  claim tree.model() == (old tree).model()
+
   // The root's route is empty, but its path can't be.
   if not path.is_empty() and tree.recent.get(Route(path)) is some(reached) {
     tree.count_path(reached.depth)
@@ -116,18 +130,25 @@ pub fn find_folder(edit tree: Tree, path: Str) -> FolderId {
 
 // Finds a name that's kept in some folder, as all are but the root's.
 pub fn find_name(edit tree: Tree, path: Str) -> Named {
+  claim tree.model() == (old tree).model()
+  claim if succeeds { tree.model().has(result) }
+
   found = find(edit tree, path)
   if found.entry == :folder(root) { fail Error { reason: :is_root, path } }
   found
 }
 
 pub fn find_vacancy(edit tree: Tree, path: Str) -> Vacancy {
+  claim tree.model() == (old tree).model()
+
   :vacant(vacancy) = follow(edit tree, path) else fail Error { reason: :exists, path }
   vacancy
 }
 
 // Spells out the path of a name, by reading each folder above it.
 pub fn path_of(edit tree: Tree, place: Place) -> Text {
+  claim tree.model() == (old tree).model()
+
   var names = List<Text>(), next: Place? = place
   while next is some(at) {
     (name, above) =

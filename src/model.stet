@@ -441,6 +441,13 @@ pub spec fn Model.is_next(self, place: Place) -> Bool {
   @is_live(u32(place.folder)) and place.slot == @count(place.folder)
 }
 
+pub spec fn Model.is_last(self, place: Place) -> Bool { place.slot == @count(place.folder) - 1 }
+
+pub spec fn Model.with_entry(self, place: Place, entry: Entry, peak: Int) -> Model {
+  id = u32(place.folder)
+  @with_item(id, place.slot, Item { ..@item(id, place.slot), entry, peak }, @node(id).peak)
+}
+
 // These four say which names a change leaves. Each leaves every other name as it was.
 pub spec fn Model.adds(self, before: Model, folder: FolderId, item: Item) -> Bool {
   (every other: FolderId { @count(other) == before.count(other) + Int(other == folder) })
@@ -461,16 +468,19 @@ pub spec fn Model.alters(self, before: Model, changed: Place, entry: Entry, peak
 
 pub spec fn Model.removes(self, before: Model, gone: Place) -> Bool {
   last = before.count(gone.folder) - 1
-  every place: Place {
-    @at(place)
-      == if place.folder == gone.folder and place.slot == last {
-        none
-      } else if place == gone {
-        some(before.item(u32(gone.folder), last))
-      } else {
-        before.at(place)
-      }
-  }
+  (every folder: FolderId {
+    @count(folder) == before.count(folder) - Int(folder == gone.folder)
+  })
+    and every place: Place {
+      @at(place)
+        == if place.folder == gone.folder and place.slot == last {
+          none
+        } else if place == gone {
+          some(before.item(u32(gone.folder), last))
+        } else {
+          before.at(place)
+        }
+    }
 }
 
 pub spec fn Model.moves(self, before: Model, from: Place, to: Place, item: Item) -> Bool {
@@ -493,6 +503,18 @@ pub spec fn Model.moves(self, before: Model, from: Place, to: Place, item: Item)
         before.at(place)
       }
   }
+}
+
+// Removing a folder's last name shifts nothing, so the other folders stay where they are.
+pub spec fn Model.keeps_folders(self, before: Model, gone: Place) -> Bool {
+  (every folder: FolderId {
+    folder == gone.folder or @count(folder) == before.count(folder)
+  })
+    and (not before.is_last(gone) or every place: Place {
+      place == gone
+        or before.entry_at(place) is not some(:folder(_))
+        or @entry_at(place) == before.entry_at(place)
+    })
 }
 
 pub spec fn Model.entry_at(self, place: Place) -> Entry? { @at(place)?.entry }

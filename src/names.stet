@@ -1,11 +1,30 @@
 // Changes to names, which have to keep the folders' and the files' records in step.
 
-import ./files { File, Files }
+import ./files { File, Files, is_sound }
+import ./ledger
 import ./lookup { Vacancy }
-import ./tree { FolderId, Named, Tree }
+import ./model { Model }
+import ./page { Item }
+import ./tree { FolderId, Named, Place, Tree, directories_are_sound }
 
 // Removes the name of a file or of an empty folder.
 pub fn remove(edit tree: Tree, edit files: Files, name: Named) {
+  spec before = (old tree).model()
+  spec records = (old files).ledger()
+
+  proved require is_sound(before, records) and before.can_remove(name)
+  claim is_sound(tree.model(), files.ledger())
+
+  // Only this name goes. If a file with links was charged to it, the oldest of those gets the
+  // charge.
+  claim if records.heir_of(name.entry) is some(heir) {
+    tree.model().removes(before.with_entry(heir, name.entry, name.peak), name.place)
+  } else {
+    tree.model().removes(before, name.place)
+  }
+
+  claim tree.model().keeps_folders(before, name.place)
+
   Named { place, entry, peak } = name
   match entry {
     :folder(_) => {}
@@ -14,13 +33,33 @@ pub fn remove(edit tree: Tree, edit files: Files, name: Named) {
     :link(id) => _ = files.remove_link(id)
   }
 
+  spec (named, released) = (tree.model(), files.ledger())
+  prove released.agrees_but(named, place)
+  proof directories_are_sound(tree)
   if tree.remove_name(name) is some(shifted) { files.relocate(shifted, place) }
+  proof ledger.vacating(released, files.ledger(), named, tree.model(), place)
+  proof if records.heir_of(entry) is some(heir) {
+    model.altering_then_removing(before, named, tree.model(), heir, entry, peak, place)
+  }
 }
 
 // Removes all that's in a folder. It's a loop, so that no tree is too deep for the stack.
 pub fn empty_folder(edit tree: Tree, edit files: Files, top: FolderId) {
+  spec before = (old tree).model()
+
+  proved require is_sound(before, files.ledger())
+  claim is_sound(tree.model(), files.ledger()) and tree.model().count(top) == 0
+  claim every place: Place {
+    before.entry_at(place) != :folder(top) or tree.model().entry_at(place) == :folder(top)
+  }
+
   var entered = List<Named>(), id = top
   loop {
+    invariant is_sound(tree.model(), files.ledger()) and is_trail(tree.model(), top, entered, id)
+    invariant every place: Place {
+      before.entry_at(place) != :folder(top) or tree.model().entry_at(place) == :folder(top)
+    }
+
     if tree.last_name(id) is some(name) {
       entered.push(name)
       if name.entry is :folder(child) {
@@ -30,13 +69,54 @@ pub fn empty_folder(edit tree: Tree, edit files: Files, top: FolderId) {
     }
 
     leaf = entered.pop() else return
+    spec start = tree.model()
+    prove is_trail(start, top, entered, leaf.place.folder)
+      and start.can_remove(leaf)
+      and start.is_last(leaf.place)
+    prove leaf.entry != :folder(top)
+      and every name in entered { name.place.folder != leaf.place.folder }
     remove(edit tree, edit files, leaf)
     id = leaf.place.folder
   }
 }
 
+// `entered` leads from `top` down to `bottom`, by the last name in each folder.
+spec fn is_trail(model: Model, top: FolderId, entered: [Named], bottom: FolderId) -> Bool {
+  (entered.first()?.place.folder else bottom) == top and every at, name in entered {
+    name.entry == :folder(entered.get(at + 1)?.place.folder else bottom)
+      and model.entry_at(name.place) == name.entry
+      and model.is_last(name.place)
+  }
+}
+
 pub fn move(edit tree: Tree, edit files: Files, name: Named, to: Vacancy) {
+  spec before = (old tree).model()
+  spec item = Item { name: to.name.bytes, entry: name.entry, peak: name.peak }
+
+  proved require is_sound(before, files.ledger()) and before.has(name)
+  proved require if name.entry is :folder(id) { not before.is_within(u32(to.folder), u32(id)) }
+  claim is_sound(tree.model(), files.ledger())
+
+  // Only this name moves, with all that's under it.
+  claim any place: Place {
+    place.folder == to.folder
+      and before.is_next(place)
+      and tree.model().moves(before, name.place, place, item)
+  }
+
   place = tree.next_place(to.folder)
   files.relocate(name.entry, place)
+  spec moved = files.ledger()
+  proof directories_are_sound(tree)
   if tree.move_name(name, place, to.name) is some(shifted) { files.relocate(shifted, name.place) }
+  proof ledger.moving(
+    (old files).ledger(),
+    moved,
+    files.ledger(),
+    before,
+    tree.model(),
+    name.place,
+    place,
+    item,
+  )
 }

@@ -22,6 +22,7 @@ pub type Search { leads: Heap<Lead> = Heap(), opened: List<Opened> = [], path: T
 
 pub fn Search.new() -> Search { Search {} }
 
+// The folder has to be settled.
 pub fn Search.biggest(
   edit self,
   edit tree: Tree,
@@ -29,7 +30,9 @@ pub fn Search.biggest(
   top_path: Str,
   count: Int,
 ) -> List<SizedFile> {
-  tree.settle(top)
+  claim tree.model() == (old tree).model()
+
+  spec settled = tree.model()
   var found = List<SizedFile>()
   (peak, files) = tree.read(top, folder => (folder.entries.peak, folder.files))
   wanted = min(count, files)
@@ -41,6 +44,8 @@ pub fn Search.biggest(
   @opened.push(Opened { id: top, depth: start.count("/"), file: 0, path_size: start.size })
   @leads.push(Lead { peak, opened: 0, rank: 0 }, is_higher)
   while found.size < wanted {
+    invariant tree.model() == settled
+
     lead = @leads.pop(is_higher) else panic("each file is under some lead")
     opened = @opened[lead.opened]
     @path.clear()
@@ -56,6 +61,8 @@ pub fn Search.biggest(
 // the runners-up that it passes as new leads. So it opens only the folders on that file's path,
 // even when sizes tie.
 fn Search.descend(edit self, edit tree: Tree, start: Lead, file: Int) {
+  claim tree.model() == (old tree).model()
+
   var lead = start, opened = @opened[start.opened]
   loop {
     entry = tree.read(opened.id, folder => {

@@ -17,6 +17,7 @@ import ./recent { Reached, Recent, Trace }
 import ./records { Table, Traffic }
 import ./spelling { Name, Route }
 import ./usage { Usage }
+import ./walk { has_true_peaks }
 
 pub type FolderId = distinct u32
 pub type FileId = distinct u32
@@ -68,6 +69,11 @@ pub spec fn Tree.model(self) -> Model {
     slips: @backlog.slips(),
     heights: @heights.of,
   }
+}
+
+// What each folder's `Directory` sees to.
+pub proof fn directories_are_sound(tree: Tree) {
+  claim has_true_peaks(tree.model()) and every id: FolderId { tree.model().count(id) <= 1 << 32 }
 }
 
 spec fn nodes_of(records: [Folder?]) -> [Node] {
@@ -161,6 +167,8 @@ pub fn Tree.describe<R: Owned>(
   id: FolderId,
   describe: fn(Str, Entry, Peak, read Folder?) -> R,
 ) -> List<R> {
+  claim @model() == (old self).model()
+
   slots = @uncounted(id).entries.sorted_slots()
   entries = @uncounted(id).entries
   targets = List.filled_by(slots.size, slot => entries.entry(u32(slot)))

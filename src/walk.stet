@@ -1,6 +1,6 @@
 // A full walk, which is what every answer has to agree with. None of this is built.
 
-import ./model { Model, entry_is_sound, load, load_with_last }
+import ./model { Model, Node, entry_is_sound, load, load_with_last }
 import ./page { is_peak }
 import ./ranking { no_file }
 
@@ -44,6 +44,10 @@ pub spec fn adds_up(files: [Met], bytes: Int, count: Int, peak: Int) -> Bool {
   bytes == files.sum(file => file.size) and count == files.size and is_largest(files, peak)
 }
 
+pub spec fn is_exact(node: Node, files: [Met]) -> Bool {
+  adds_up(files, node.bytes, node.files, node.peak)
+}
+
 pub spec fn is_largest(files: [Met], peak: Int) -> Bool {
   (every file in files { 0 <= file.size <= peak })
     and (peak == no_file or any file in files { file.size == peak })
@@ -61,7 +65,7 @@ pub proof fn settled_is_exact(model: Model, id: Int) {
   require model.is_valid(), has_true_peaks(model), model.is_settled(id)
   decreases (max(model.height(id), 0), node.items.size + 1)
 
-  claim adds_up(walk(model, id), node.bytes, node.files, node.peak)
+  claim is_exact(node, walk(model, id))
 
   part_is_exact(model, id, node.items.size)
   prove node.items[..node.items.size] == node.items

@@ -642,3 +642,23 @@ pub proof fn adding_then_removing(
   last = Place { folder: from.folder, slot: u32(added.count(from.folder) - 1) }
   prove added.at(last) == if from.folder == to.folder { some(item) } else { before.at(last) }
 }
+
+pub proof fn altering_then_removing(
+  before: Model,
+  altered: Model,
+  after: Model,
+  changed: Place,
+  entry: Entry,
+  peak: Int,
+  gone: Place,
+) {
+  require altered.alters(before, changed, entry, peak), after.removes(altered, gone)
+  require before.at(gone) is not none, before.count(gone.folder) <= 1 << 32
+  claim after.removes(before.with_entry(changed, entry, peak), gone)
+
+  same = before.with_entry(changed, entry, peak)
+  prove every folder: FolderId { same.count(folder) == altered.count(folder) }
+  prove every place: Place { same.at(place) == altered.at(place) }
+  last = Place { folder: gone.folder, slot: u32(before.count(gone.folder) - 1) }
+  prove same.at(last) == altered.at(last)
+}
