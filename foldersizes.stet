@@ -167,7 +167,16 @@ pub fn growth(before: [Listed], after: [Listed]) -> List<Growth> { listing.growt
 // if there are fewer. Files of equal size come in no particular order. Once pending updates are
 // carried, it opens only the folders on the paths that it returns.
 pub fn Volume.biggest(edit self, path: Str, count: Int) -> List<SizedFile> fails Error {
+  spec before = (old @tree).model()
+
   require count >= 0
+
+  // They're different files of a full walk, and none that's left out is larger than any of them.
+  claim if succeeds {
+    any lookup.find_folder(_, asked) returned id {
+      asked == path and search.are_biggest(result, @search.met, walk.walk(before, u32(id)), count)
+    }
+  }
 
   id = lookup.find_folder(edit @tree, path)
   @settle(id)
@@ -184,6 +193,7 @@ fn Volume.settle(edit self, id: FolderId) {
   claim @tree.model().is_settled(u32(id)) and @tree.model().has_same_names(before)
   claim @tree.model().only_carries_below(before, u32(id))
     and @files.ledger() == (old @files).ledger()
+  claim walk.walk(@tree.model(), u32(id)) == walk.walk(before, u32(id))
   claim walk.is_exact(@tree.model().node(u32(id)), walk.walk(before, u32(id)))
 
   @tree.settle(id)

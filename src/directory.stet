@@ -6,7 +6,7 @@
 
 import ./index { Index }
 import ./page { Held, Item, Page, capacity, is_nearly_peak, is_peak }
-import ./ranking { Peak, Ranked, Ranking, no_file }
+import ./ranking { Chart, Peak, Ranked, Ranking, no_file }
 import ./spelling { Name }
 import ./tree { Entry }
 
@@ -53,6 +53,30 @@ pub spec fn on_page(items: [Item], number: Int) -> [Item] {
   require 0 <= number < page_count(items)
 
   items[number * capacity..min((number + 1) * capacity, items.size)]
+}
+
+// A narrow folder is ranked as one page, even if that's empty.
+pub spec fn Directory.chart(self) -> Chart {
+  claim is_chart_of(result, @items) and result.peak_at(0) == @peak by {
+    if @pages is :wide(wide) {
+      top_of_ranking(wide, @items)
+      prove wide.ranking.peak() == wide.ranking.chart().peak_at(0)
+    }
+  }
+
+  match @pages {
+    :narrow(_) => Chart { heap: [Ranked { peak: @peak, slot: 0 }], ranks: [0] }
+    :wide(wide) => wide.ranking.chart()
+  }
+}
+
+// Each page is ranked by its highest entry.
+pub spec fn is_chart_of(chart: Chart, items: [Item]) -> Bool {
+  chart.is_valid()
+    and (items.is_empty()
+      or (chart.ranks.size == page_count(items) and every number, rank in chart.ranks {
+        is_peak(on_page(items, number), chart.peak_at(rank))
+      }))
 }
 
 // The highest of the pages' peaks is the highest of any entry.
@@ -104,6 +128,8 @@ pub inline fn Directory.prefetch(self) {
 
 // The page at a rank, as in `Ranking.at`.
 pub inline fn Directory.ranked_page(self, rank: Int) -> Ranked? {
+  claim result == @chart().heap.get(rank)
+
   match @pages {
     :narrow(_) => if rank == 0 { Ranked { peak: @peak, slot: 0 } } else { none }
     :wide(wide) => wide.ranking.at(rank)

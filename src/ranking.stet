@@ -44,6 +44,7 @@ pub fn Ranking.get(self, slot: u32) -> Peak {
 pub fn Ranking.at(self, rank: Int) -> Ranked? {
   claim (result is not none) == (0 <= rank < @slot_count())
   claim if result is some(ranked) { ranked.peak == @peak_of(ranked.slot) }
+  claim result == @chart().heap.get(rank)
 
   @heap.get(rank)
 }
@@ -155,6 +156,46 @@ fn swap_ranks(edit heap: [Ranked], edit ranks: [u32], a: Size, b: Size) {
 pub spec fn Ranking.slot_count(self) -> Int { @ranks.size }
 
 pub spec fn Ranking.peak_of(self, slot: Int) -> Int { @heap[@ranks[slot]].peak }
+
+// A ranking, as the search's proof sees it.
+pub spec data Chart { heap: List<Ranked>, ranks: List<u32> }
+
+pub spec fn Ranking.chart(self) -> Chart { Chart { heap: @heap, ranks: @ranks } }
+
+pub spec fn Chart.is_valid(self) -> Bool { is_indexed(@heap, @ranks) and is_ordered(@heap) }
+
+pub spec fn Chart.peak_at(self, rank: Int) -> Int { @heap.get(rank)?.peak else no_file }
+
+// Whether `rank` is `top`, or hangs from it.
+pub spec fn is_under(rank: Int, top: Int) -> Bool {
+  decreases max(rank, 0)
+  claim if result { rank >= top }
+
+  rank == top or (rank > max(top, 0) and is_under(above(rank), top))
+}
+
+pub proof fn all_are_under_the_top(rank: Int) {
+  require rank >= 0
+  claim is_under(rank, 0)
+}
+
+// Any other rank that hangs from `top` does so from just one of the two below it.
+pub proof fn under_one_side(rank: Int, top: Int) {
+  require top >= 0
+  decreases max(rank, 0)
+  claim Int(is_under(rank, top))
+    == Int(rank == top) + Int(is_under(rank, 2 * top + 1)) + Int(is_under(rank, 2 * top + 2))
+
+  if rank > 0 { under_one_side(above(rank), top) }
+}
+
+pub proof fn under_is_no_higher(chart: Chart, rank: Int, top: Int) {
+  require chart.is_valid(), top >= 0
+  decreases max(rank, 0)
+  claim if is_under(rank, top) { chart.peak_at(rank) <= chart.peak_at(top) }
+
+  if rank > 0 { under_is_no_higher(chart, above(rank), top) }
+}
 
 // Each slot is in the heap exactly once, where `ranks` says that it is.
 spec fn is_indexed(heap: [Ranked], ranks: [u32]) -> Bool {

@@ -71,6 +71,8 @@ pub spec fn Tree.model(self) -> Model {
   }
 }
 
+pub spec fn Tree.records(self) -> [Folder?] { @folders.all() }
+
 // What each folder's `Directory` sees to.
 pub proof fn directories_are_sound(tree: Tree) {
   claim has_true_peaks(tree.model()) and every id: FolderId { tree.model().count(id) <= 1 << 32 }

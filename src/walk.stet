@@ -1,6 +1,6 @@
 // A full walk, which is what every answer has to agree with. None of this is built.
 
-import ./model { Model, Node, entry_is_sound, load, load_with_last }
+import ./model { Model, Node, entry_is_sound, is_charged, load, load_with_last }
 import ./page { is_peak }
 import ./ranking { no_file }
 
@@ -130,4 +130,20 @@ pub proof fn same_walk(model: Model, before: Model, id: Int, count: Int) {
       same_walk(model, before, u32(child), model.node(u32(child)).items.size)
     }
   }
+}
+
+// A walk meets each file that's charged to a folder, and all that a walk of a subfolder would.
+pub proof fn walk_meets(model: Model, id: Int, count: Int, slot: Int) {
+  (item, files) = (model.item(id, slot), walk_first(model, id, count))
+
+  require model.is_shaped(), 0 <= slot < count
+  decreases count
+
+  claim if is_charged(item.entry) { files.has(Met { folder: id, slot, size: item.peak }) }
+  claim if item.entry is :folder(child) {
+    every file in walk(model, u32(child)) { files.has(file) }
+  }
+
+  walk_skips_no_folder(model, id, slot)
+  if slot < count - 1 { walk_meets(model, id, count - 1, slot) }
 }
