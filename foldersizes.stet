@@ -152,10 +152,24 @@ pub fn Volume.totals(edit self, path: Str) -> Totals fails Error {
 // Returns each name in a folder with its exact totals, in order of name. Once pending updates are
 // carried, it reads at most one record for each.
 pub fn Volume.list(edit self, path: Str) -> List<Listed> fails Error {
+  spec before = (old @tree).model()
+
+  // Each row has what a full walk would find under its name.
+  claim if succeeds {
+    any lookup.find_folder(_, asked) returned id {
+      asked == path and every row in result { listing.is_exact(row, before, u32(id)) }
+    }
+  }
+
   id = lookup.find_folder(edit @tree, path)
   @settle(id)
-  listed = @tree.describe(id, listing.describe)
+  listed = @tree.describe(id)
   @files.count_reads(listed.count(name => name.kind == :file))
+  proof tree.directories_are_sound(@tree)
+  prove every row in listed { listing.is_exact(row, before, u32(id)) } by {
+    listing.stored_is_exact(row, @tree.model(), before, u32(id))
+  }
+
   listed
 }
 

@@ -137,6 +137,8 @@ pub inline fn Directory.ranked_page(self, rank: Int) -> Ranked? {
 }
 
 pub inline fn Directory.name(self, slot: u32) -> Str {
+  claim if slot < @items.size { result.bytes == @items[slot].name }
+
   @page(page_number(slot)).text(in_page(slot))
 }
 

@@ -1,6 +1,8 @@
 // What a folder's listing holds, and how two listings compare.
 
 import ./files { ByteCount }
+import ./model { Model, entry_is_sound }
+import ./page { Item }
 import ./ranking { Peak, no_file }
 import ./tree { Entry, Folder }
 import ./walk { Met }
@@ -31,6 +33,49 @@ pub inline fn describe(name: Str, entry: Entry, peak: Peak, record: read Folder?
     Listed { name, kind: :link, totals: Totals { bytes: 0, files: 0, largest: none } }
   } else {
     Listed { name, kind: :file, totals: Totals { bytes: peak, files: 1, largest: peak } }
+  }
+}
+
+// A row has an entry's name and kind, and the totals that are stored for it.
+pub spec fn is_stored(listed: Listed, model: Model, item: Item) -> Bool {
+  (bytes, files, peak) =
+    (listed.totals.bytes, listed.totals.files, listed.totals.largest else no_file)
+  listed.name.bytes == item.name and match item.entry {
+    :folder(id) => {
+      node = model.node(u32(id))
+      listed.kind == :folder and bytes == node.bytes and files == node.files and peak == node.peak
+    }
+    :link(_) => listed.kind == :link and bytes == 0 and files == 0 and peak == no_file
+    :file | :shared(_) =>
+      listed.kind == :file and bytes == item.peak and files == 1 and peak == item.peak
+  }
+}
+
+// A row is for some name in a folder, and has the totals of all that a walk would find under it.
+pub spec fn is_exact(listed: Listed, model: Model, id: Int) -> Bool {
+  any slot, item in model.node(id).items {
+    listed.name.bytes == item.name and are_totals(listed.totals, walk.walk_entry(model, id, slot))
+  }
+}
+
+pub proof fn stored_is_exact(listed: Listed, model: Model, before: Model, id: Int) {
+  require model.is_valid(),
+    walk.has_true_peaks(model),
+    model.is_settled(id),
+    model.has_same_names(before)
+  require any item in model.node(id).items { is_stored(listed, model, item) }
+  claim is_exact(listed, before, id)
+
+  if model.node(id).items.find_where(item => is_stored(listed, model, item)) is some(slot) {
+    entry_is_sound(model, id, slot)
+    if model.item(id, slot).entry is :folder(child) {
+      walk.child_is_settled(model, id, slot)
+      walk.settled_is_exact(model, u32(child))
+      walk.same_walk(model, before, u32(child), model.count(child))
+    }
+
+    prove listed.name.bytes == before.node(id).items[slot].name
+    prove are_totals(listed.totals, walk.walk_entry(before, id, slot))
   }
 }
 

@@ -9,6 +9,7 @@
 
 import ./backlog { Backlog, Update, UpdateId }
 import ./directory { Directory }
+import ./listing { Listed }
 import ./model { Model, Node, is_charged }
 import ./page { Item }
 import ./prefetch { Prefetcher }
@@ -162,27 +163,35 @@ pub fn Tree.last_name(edit self, id: FolderId) -> Named? {
 
 pub inline fn Tree.prefetch(edit self, id: FolderId) { @prefetcher.around(@folders, @recent, id) }
 
-// Describes each name in a folder, in order of name, given its entry and its peak. A subfolder's
-// record is read and passed too.
-pub fn Tree.describe<R: Owned>(
-  edit self,
-  id: FolderId,
-  describe: fn(Str, Entry, Peak, read Folder?) -> R,
-) -> List<R> {
+// Describes each name in a folder, in order of name. It reads each subfolder's record.
+pub fn Tree.describe(edit self, id: FolderId) -> List<Listed> {
   claim @model() == (old self).model()
+  claim every listed in result {
+    any item in @model().node(u32(id)).items { listing.is_stored(listed, @model(), item) }
+  }
 
   slots = @uncounted(id).entries.sorted_slots()
+  spec sorted = @model()
+  prove sorted == (old self).model()
   entries = @uncounted(id).entries
-  targets = List.filled_by(slots.size, slot => entries.entry(u32(slot)))
-  described = List.filled_by(slots.size, at => {
+  targets = List.filled_by(entries.count(), slot => entries.entry(u32(slot)))
+  prove every slot, item in entries.items { targets[slot] == item.entry }
+  var described = List<Listed>()
+  described.reserve_exact(slots.size)
+  for at, slot in slots {
+    invariant every listed in described {
+      any item in entries.items { listing.is_stored(listed, sorted, item) }
+    }
+
     if slots.get(at + 16) is some(soon) and targets[soon] is :folder(child) {
       @folders.prefetch(u32(child))
     }
 
-    slot = slots[at]
     record: read Folder? = if targets[slot] is :folder(child) { @uncounted(child) } else { none }
-    describe(entries.name(slot), targets[slot], entries.peak_of(slot), record)
-  })
+    listed = listing.describe(entries.name(slot), targets[slot], entries.peak_of(slot), record)
+    prove listing.is_stored(listed, sorted, entries.items[slot])
+    described.push(listed)
+  }
 
   @folders.add_traffic(Traffic { reads: 1 + targets.count(entry => entry is :folder(_)) })
   described

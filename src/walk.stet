@@ -32,6 +32,16 @@ pub spec fn walk_first(model: Model, id: Int, count: Int) -> [Met] {
   }
 }
 
+// Every file that's charged to one name, or under it.
+pub spec fn walk_entry(model: Model, id: Int, slot: Int) -> [Met] {
+  item = model.item(id, slot)
+  match item.entry {
+    :file | :shared(_) => [Met { folder: id, slot, size: item.peak }]
+    :link(_) => []
+    :folder(child) => walk(model, u32(child))
+  }
+}
+
 pub proof fn walk_skips_no_folder(model: Model, id: Int, slot: Int) {
   require model.is_shaped()
   claim if model.item(id, slot).entry is :folder(child) {
