@@ -12,7 +12,7 @@ import ./src/lookup
 import ./src/names
 import ./src/records
 import ./src/search { Search }
-import ./src/tree { FolderId, Named, Tree, root }
+import ./src/tree { FolderId, Named, Place, Tree, root }
 import ./src/walk
 
 pub type ByteCount = files.ByteCount
@@ -47,30 +47,49 @@ pub fn Volume.new(batch_size: BatchSize = 1024) -> Volume {
 
 // Makes an empty folder inside one that exists.
 pub fn Volume.make_folder(edit self, path: Str) fails Error {
+  claim if fails error { error.path == path }
+
   vacancy = lookup.find_vacancy(edit @tree, path)
   _ = @tree.add_folder(vacancy.folder, vacancy.name)
 }
 
 // Sets the size of a file, through any of its names. It creates the file if it's missing.
 pub fn Volume.write(edit self, path: Str, size: ByteCount) fails Error {
+  spec before = (old @tree).model()
+
+  // It makes or resizes one file, and overwrites no other.
+  claim if succeeds {
+    any place: Place { @tree.model().writes(before, place, size) }
+  }
+
+  claim if fails error { error.path == path }
+
+  spec var place = tree.root_place
   match lookup.follow(edit @tree, path) {
     :vacant(vacancy) => {
       if not @files.has_room(size) { fail Error { reason: :too_large, path } }
       @files.create(edit @tree, vacancy.folder, vacancy.name, size)
+      proof tree.directories_are_sound(@tree)
+      spec place = Place { folder: vacancy.folder, slot: u32(before.count(vacancy.folder)) }
     }
     :found(found) => {
       file = @file_at(found, path)
       growth = size - @files.read_size(file)
       if not @files.has_room(growth) { fail Error { reason: :too_large, path } }
       @files.resize(edit @tree, file, size)
+      spec place = file.place
     }
   }
 
+  prove @tree.model().writes(before, place, size)
   @flush_if_due()
+  prove @tree.model().writes(before, place, size)
 }
 
 // Gives a file another name, as a hard link does. The file stays charged to its oldest name.
 pub fn Volume.link(edit self, path: Str, new_path: Str) fails Error {
+  claim if fails error { error.path == path or error.path == new_path }
+
   file = @find_file(path)
   vacancy = lookup.find_vacancy(edit @tree, new_path)
   @files.add_link(edit @tree, file, vacancy.folder, vacancy.name)
@@ -79,6 +98,8 @@ pub fn Volume.link(edit self, path: Str, new_path: Str) fails Error {
 // Moves or renames a file or a folder to a path that's free. A folder's totals shift whole, so the
 // cost doesn't depend on what's in it.
 pub fn Volume.move(edit self, path: Str, new_path: Str) fails Error {
+  claim if fails error { error.path == path or error.path == new_path }
+
   name = lookup.find_name(edit @tree, path)
   vacancy = lookup.find_vacancy(edit @tree, new_path)
   if name.entry is :folder(id) and @tree.is_within(vacancy.folder, id) {
@@ -92,6 +113,8 @@ pub fn Volume.move(edit self, path: Str, new_path: Str) fails Error {
 // Removes an empty folder, or one name of a file. If the file was charged to that name, the charge
 // moves to its next oldest, and with its last name the file itself goes.
 pub fn Volume.remove(edit self, path: Str) fails Error {
+  claim if fails error { error.path == path }
+
   name = lookup.find_name(edit @tree, path)
   if name.entry is :folder(id) and @tree.read(id, folder => folder.entries.count() > 0) {
     fail Error { reason: :not_empty, path }
@@ -103,6 +126,8 @@ pub fn Volume.remove(edit self, path: Str) fails Error {
 
 // Like `remove`, but a folder goes with all that's in it.
 pub fn Volume.remove_all(edit self, path: Str) fails Error {
+  claim if fails error { error.path == path }
+
   name = lookup.find_name(edit @tree, path)
   if name.entry is :folder(id) { names.empty_folder(edit @tree, edit @files, id) }
   names.remove(edit @tree, edit @files, name)
@@ -111,12 +136,16 @@ pub fn Volume.remove_all(edit self, path: Str) fails Error {
 
 // The size of a file, whether or not it's charged to this name.
 pub fn Volume.file_size(edit self, path: Str) -> ByteCount fails Error {
+  claim if fails error { error.path == path }
+
   file = @find_file(path)
   @files.read_size(file)
 }
 
 // All the names of a file, oldest first. It's charged to the first.
 pub fn Volume.paths(edit self, path: Str) -> List<Text> fails Error {
+  claim if fails error { error.path == path }
+
   file = @find_file(path)
   @files.places(file).map(place => lookup.path_of(edit @tree, place))
 }
@@ -124,6 +153,7 @@ pub fn Volume.paths(edit self, path: Str) -> List<Text> fails Error {
 fn Volume.find_file(edit self, path: Str) -> File {
   claim @tree.model() == (old @tree).model() and @files.ledger() == (old @files).ledger()
   claim if succeeds { result.is_in(@tree.model()) }
+  claim if fails error { error.path == path }
 
   found = lookup.find(edit @tree, path)
   @file_at(found, path)
@@ -144,6 +174,12 @@ pub fn Volume.totals(edit self, path: Str) -> Totals fails Error {
     }
   }
 
+  claim every lookup.find_folder(_, _) returned id {
+    @tree.model().is_after_question(before, u32(id))
+  }
+
+  claim if fails error { error.path == path }
+
   id = lookup.find_folder(edit @tree, path)
   @settle(id)
   @tree.read(id, listing.stored_totals)
@@ -160,6 +196,12 @@ pub fn Volume.list(edit self, path: Str) -> List<Listed> fails Error {
       asked == path and every row in result { listing.is_exact(row, before, u32(id)) }
     }
   }
+
+  claim every lookup.find_folder(_, _) returned id {
+    @tree.model().is_after_question(before, u32(id))
+  }
+
+  claim if fails error { error.path == path }
 
   id = lookup.find_folder(edit @tree, path)
   @settle(id)
@@ -192,6 +234,12 @@ pub fn Volume.biggest(edit self, path: Str, count: Int) -> List<SizedFile> fails
     }
   }
 
+  claim every lookup.find_folder(_, _) returned id {
+    @tree.model().is_after_question(before, u32(id))
+  }
+
+  claim if fails error { error.path == path }
+
   id = lookup.find_folder(edit @tree, path)
   @settle(id)
   @search.biggest(edit @tree, id, path, count)
@@ -199,7 +247,11 @@ pub fn Volume.biggest(edit self, path: Str, count: Int) -> List<SizedFile> fails
 
 // Carries every pending update to the root. Answers are exact without it, but it makes the next
 // question cheaper, so it suits an idle moment.
-pub fn Volume.flush(edit self) { @settle(root) }
+pub fn Volume.flush(edit self) {
+  claim @tree.model().has_same_names((old @tree).model())
+
+  @settle(root)
+}
 
 fn Volume.settle(edit self, id: FolderId) {
   spec before = (old @tree).model()
@@ -220,6 +272,8 @@ fn Volume.settle(edit self, id: FolderId) {
 }
 
 fn Volume.flush_if_due(edit self) {
+  claim @tree.model().has_same_names((old @tree).model())
+
   if @pending() >= @batch_size { @flush() }
 }
 

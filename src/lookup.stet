@@ -52,6 +52,7 @@ inline fn is_name(name: [u8]) -> Bool { name.size > 2 or name.any(byte => byte !
 // missing.
 pub inline fn follow(edit tree: Tree, path: Str) -> Target {
   claim tree.model() == (old tree).model()
+  claim if fails error { error.path == path }
   claim if succeeds and result is :found(found) {
     found.entry == :folder(root) or tree.model().has(found)
   }
@@ -77,6 +78,7 @@ pub inline fn follow(edit tree: Tree, path: Str) -> Target {
 // Follows `above`, which is all of a path but its last name, and remembers where it led.
 fn walk(edit tree: Tree, above: Route, path: Str) -> Reached {
   claim tree.model() == (old tree).model()
+  claim if fails error { error.path == path }
 
   if not path.starts_with("/") { fail Error { reason: :bad_path, path } }
 
@@ -109,6 +111,7 @@ fn walk(edit tree: Tree, above: Route, path: Str) -> Reached {
 
 pub fn find(edit tree: Tree, path: Str) -> Named {
   claim tree.model() == (old tree).model()
+  claim if fails error { error.path == path }
   claim if succeeds { result.entry == :folder(root) or tree.model().has(result) }
 
   :found(found) = follow(edit tree, path) else fail Error { reason: :missing, path }
@@ -117,6 +120,7 @@ pub fn find(edit tree: Tree, path: Str) -> Named {
 
 pub fn find_folder(edit tree: Tree, path: Str) -> FolderId {
   claim tree.model() == (old tree).model()
+  claim if fails error { error.path == path }
 
   // The root's route is empty, but its path can't be.
   if not path.is_empty() and tree.recent.get(Route(path)) is some(reached) {
@@ -131,6 +135,7 @@ pub fn find_folder(edit tree: Tree, path: Str) -> FolderId {
 // Finds a name that's kept in some folder, as all are but the root's.
 pub fn find_name(edit tree: Tree, path: Str) -> Named {
   claim tree.model() == (old tree).model()
+  claim if fails error { error.path == path }
   claim if succeeds { tree.model().has(result) }
 
   found = find(edit tree, path)
@@ -140,6 +145,7 @@ pub fn find_name(edit tree: Tree, path: Str) -> Named {
 
 pub fn find_vacancy(edit tree: Tree, path: Str) -> Vacancy {
   claim tree.model() == (old tree).model()
+  claim if fails error { error.path == path }
 
   :vacant(vacancy) = follow(edit tree, path) else fail Error { reason: :exists, path }
   vacancy

@@ -400,6 +400,11 @@ pub spec fn Model.only_carries_below(self, before: Model, top: Int) -> Bool {
   }
 }
 
+// A question changes no name or size, and carries nothing that isn't under its folder.
+pub spec fn Model.is_after_question(self, before: Model, top: Int) -> Bool {
+  @has_same_names(before) and @only_carries_below(before, top)
+}
+
 // Part of the way through settling `top`, with `listed` still to carry.
 pub spec fn Model.is_settling(self, before: Model, top: Int, listed: [UpdateId]) -> Bool {
   opaque
@@ -503,6 +508,27 @@ pub spec fn Model.moves(self, before: Model, from: Place, to: Place, item: Item)
         before.at(place)
       }
   }
+}
+
+// One name has a file of this size, which it was charged for already unless it's new. Every other
+// name is as it was, and so is every other file's size.
+pub spec fn Model.writes(self, before: Model, written: Place, size: Int) -> Bool {
+  @at(written) is some(item)
+    and is_charged(item.entry)
+    and item.peak == size
+    and (before.at(written) is not some(was) or was == Item { ..item, peak: was.peak })
+    and every place: Place {
+      place == written or is_same_name(@at(place), before.at(place))
+    }
+}
+
+// A folder's entry may have another peak, since that's carried later.
+pub spec fn is_same_name(now: Item?, before: Item?) -> Bool {
+  item = now else return before is none
+  was = before else return false
+  item.name == was.name
+    and item.entry == was.entry
+    and (item.entry is :folder(_) or item.peak == was.peak)
 }
 
 // Removing a folder's last name shifts nothing, so the other folders stay where they are.
