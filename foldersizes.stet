@@ -207,7 +207,6 @@ pub fn Volume.list(edit self, path: Str) -> List<Listed> fails Error {
   @settle(id)
   listed = @tree.describe(id)
   @files.count_reads(listed.count(name => name.kind == :file))
-  proof tree.directories_are_sound(@tree)
   prove every row in listed { listing.is_exact(row, before, u32(id)) } by {
     listing.stored_is_exact(row, @tree.model(), before, u32(id))
   }
@@ -265,7 +264,6 @@ fn Volume.settle(edit self, id: FolderId) {
   @tree.settle(id)
   proof {
     ledger.same_entries(@files.ledger(), before, @tree.model())
-    tree.directories_are_sound(@tree)
     walk.settled_is_exact(@tree.model(), u32(id))
     walk.same_walk(@tree.model(), before, u32(id), before.count(id))
   }

@@ -196,6 +196,8 @@ pub fn Backlog.list_under(edit self, top: UpdateId, edit order: List<UpdateId>) 
   spec var listed: List<UpdateId> = with_link([], order[0])
   while done < count {
     invariant 0 <= done <= count and count <= order.size and order[..count] == listed
+
+    // Only one link leads to each update, so following each link once lists none twice.
     invariant is_partly_listed(@updates, @marks, top, listed, done)
 
     update = @updates[u32(order[done])]

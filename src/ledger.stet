@@ -163,8 +163,6 @@ pub proof fn sharing(
   require before.record(id) is none, after.record(id) == Shared { charged_to: place }
   require after.has_same_records(before, id), after.ties == before.ties
   claim after.agrees(now)
-
-  prove after.has_right_rings()
 }
 
 pub proof fn linking(
@@ -187,7 +185,6 @@ pub proof fn linking(
   require before.tie(link) is none, after.tie(link)?.place == place, after.is_newest(id, link)
   claim after.agrees(now)
 
-  prove before.has_right_rings()
   prove after.has_right_rings()
   prove every other: Place {
     now.entry_at(other) == if other == place { some(item.entry) } else { was.entry_at(other) }
@@ -220,15 +217,6 @@ pub proof fn inheriting(
   claim after.agrees_but(now, gone)
 
   relocating(unlinked, after, Entry.shared(id), heir)
-  prove was.entry_at(heir) == :link(link) and before.record(id)?.charged_to == gone
-  prove every place: Place {
-    now.entry_at(place) == if place == heir { some(Entry.shared(id)) } else { was.entry_at(place) }
-  }
-
-  prove every other: FileId {
-    after.record(other)?.charged_to
-      == if other == id { some(heir) } else { before.record(other)?.charged_to }
-  }
 
   prove every other: LinkId {
     after.tie(other) == if other == link { none } else { before.tie(other) }

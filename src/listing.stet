@@ -67,7 +67,6 @@ pub proof fn stored_is_exact(listed: Listed, model: Model, before: Model, id: In
   claim is_exact(listed, before, id)
 
   if model.node(id).items.find_where(item => is_stored(listed, model, item)) is some(slot) {
-    entry_is_sound(model, id, slot)
     if model.item(id, slot).entry is :folder(child) {
       walk.child_is_settled(model, id, slot)
       walk.settled_is_exact(model, u32(child))
@@ -75,7 +74,6 @@ pub proof fn stored_is_exact(listed: Listed, model: Model, before: Model, id: In
     }
 
     prove listed.name.bytes == before.node(id).items[slot].name
-    prove are_totals(listed.totals, walk.walk_entry(before, id, slot))
   }
 }
 
@@ -105,9 +103,7 @@ pub fn growth(before: [Listed], after: [Listed]) -> List<Growth> {
   unordered = if is_searchable { before[..0] } else { before }
   earlier = bytes_by_name(unordered)
   var grown = List<Growth>(), next: Size = 0
-  for done, listed in after {
-    invariant grown == gains(before, after[..done])
-
+  for listed in after {
     var bytes: Int = listed.totals.bytes
     if not is_searchable {
       bytes -= earlier.get(listed.name) else 0
@@ -116,7 +112,6 @@ pub fn growth(before: [Listed], after: [Listed]) -> List<Growth> {
       next = at + 1
     }
 
-    prove bytes == listed.totals.bytes - bytes_of(before, listed.name)
     if bytes > 0 { grown.push(Growth { name: listed.name, bytes }) }
   }
 
@@ -130,13 +125,7 @@ fn bytes_by_name(listing: [Listed]) -> Map<Str, Int> {
   }
 
   var bytes = Map<Str, Int>()
-  for done, listed in listing {
-    invariant every other: Listed {
-      (bytes.get(other.name) else 0) == bytes_of(listing[..done], other.name)
-    }
-
-    bytes[listed.name] = listed.totals.bytes
-  }
+  for listed in listing { bytes[listed.name] = listed.totals.bytes }
 
   bytes
 }

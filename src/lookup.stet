@@ -89,8 +89,6 @@ fn walk(edit tree: Tree, above: Route, path: Str) -> Reached {
   }
 
   while at < above.bytes.size {
-    invariant tree.model() == (old tree).model()
-
     (name, _) = above.bytes[at + 1..].cut('/')
     found = tree.find(reached.folder, Name(name))
     some(:folder(folder)) = found?.entry else {

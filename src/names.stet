@@ -35,7 +35,6 @@ pub fn remove(edit tree: Tree, edit files: Files, name: Named) {
 
   spec (named, released) = (tree.model(), files.ledger())
   prove released.agrees_but(named, place)
-  proof directories_are_sound(tree)
   if tree.remove_name(name) is some(shifted) { files.relocate(shifted, place) }
   proof ledger.vacating(released, files.ledger(), named, tree.model(), place)
   proof if records.heir_of(entry) is some(heir) {
@@ -56,9 +55,6 @@ pub fn empty_folder(edit tree: Tree, edit files: Files, top: FolderId) {
   var entered = List<Named>(), id = top
   loop {
     invariant is_sound(tree.model(), files.ledger()) and is_trail(tree.model(), top, entered, id)
-    invariant every place: Place {
-      before.entry_at(place) != :folder(top) or tree.model().entry_at(place) == :folder(top)
-    }
 
     if tree.last_name(id) is some(name) {
       entered.push(name)
@@ -107,7 +103,6 @@ pub fn move(edit tree: Tree, edit files: Files, name: Named, to: Vacancy) {
   place = tree.next_place(to.folder)
   files.relocate(name.entry, place)
   spec moved = files.ledger()
-  proof directories_are_sound(tree)
   if tree.move_name(name, place, to.name) is some(shifted) { files.relocate(shifted, name.place) }
   proof ledger.moving(
     (old files).ledger(),

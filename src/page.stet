@@ -256,10 +256,6 @@ pub fn Page.peak(self) -> Peak {
   for slot in 0..cells.size / packed_size {
     invariant if @is_valid() { is_peak(@items[..slot], unpacked(highest).peak) }
 
-    prove if @is_valid() {
-      unpacked(cells.load_le64(slot * packed_size)).peak == @items[slot].peak
-    }
-
     highest = max(highest, cells.load_le64(slot * packed_size))
   }
 
@@ -529,7 +525,6 @@ fn Page.enlarged(self, extra: Size) -> Page {
   page.block[cells_at..][..cells.size].copy_from(cells)
   page.block.last_items(names_size).copy_from(@block.last_items(names_size))
   page.items = @items
-  proof copying_a_page(self, page)
   page
 }
 
@@ -557,9 +552,7 @@ fn Page.repacked(self, extra: Size, is_roomy: Bool) -> Page {
     cell = @cell(u8(slot))
     stored = @block[@block.size - cell.offset..][..cell.stored_size()]
     offset += stored.size
-    prove offset == size_of_all(@items, slot + 1) <= in_use by {
-      sizes_grow(@items, slot + 1, @items.size)
-    }
+    prove offset == size_of_all(@items, slot + 1) <= in_use
 
     spelling.copy_name(edit page.block[page.block.size - offset..][..stored.size], stored)
     spec named = page.block
@@ -567,7 +560,6 @@ fn Page.repacked(self, extra: Size, is_roomy: Bool) -> Page {
     page.set_cell(u8(slot), Cell { ..cell, offset })
     page.block[tags_at + slot] = @block[tags_at + slot]
     prove has_same_header(page.block, blank)
-    prove fields_at(page.block, slot) == Cell { ..cell, offset }.fields()
     prove has_name(page.block, offset, @items[slot])
     prove every done in 0..slot { holds_within(page.block, done, @items[done], offset) } by {
       same_item(before, done, page.block, done, @items[done], offset - stored.size)

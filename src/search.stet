@@ -162,8 +162,6 @@ inline fn Search.take_best(
     @add_page(entries, lead, 2 * Int(lead.rank) + 2)
   }
 
-  spec with_pages = @leads.items()
-  prove is_permutation(with_pages, before + scene.below(lead))
   ranked = entries.ranked_page(lead.rank) else panic("a lead has a page")
   proof page_of_lead(scene, lead)
   held = entries.page(ranked.slot)

@@ -175,14 +175,9 @@ pub fn Tree.describe(edit self, id: FolderId) -> List<Listed> {
   prove sorted == (old self).model()
   entries = @uncounted(id).entries
   targets = List.filled_by(entries.count(), slot => entries.entry(u32(slot)))
-  prove every slot, item in entries.items { targets[slot] == item.entry }
   var described = List<Listed>()
   described.reserve_exact(slots.size)
   for at, slot in slots {
-    invariant every listed in described {
-      any item in entries.items { listing.is_stored(listed, sorted, item) }
-    }
-
     if slots.get(at + 16) is some(soon) and targets[soon] is :folder(child) {
       @folders.prefetch(u32(child))
     }
@@ -423,14 +418,16 @@ fn Tree.remove_folder(edit self, id: FolderId, place: ProofOnly<Place>) {
   proof model.emptied(before, u32(id))
   if update != backlog.end { _ = @carry(update) }
   spec carried = @model()
-  prove carried.is_valid()
-    and carried.pending(u32(id), :bytes) == 0
-    and carried.pending(u32(id), :files) == 0
   _ = @leave_parent(id)
   spec left = @model()
   proof model.dropping_a_folder(carried, left, place, id)
   if update != backlog.end { @backlog.close(update) }
   _ = @folders.remove(u32(id))
+
+  // A part at a time, since the whole takes a long search.
+  prove @model().nodes == left.dropped(u32(id)).nodes
+  prove @model().tickets == left.dropped(u32(id)).tickets
+  prove @model().slips == left.dropped(u32(id)).slips
   prove @model() == left.dropped(u32(id))
 }
 
@@ -467,7 +464,6 @@ pub fn Tree.is_within(edit self, inner: FolderId, outer: FolderId) -> Bool {
 
   var id = inner
   while id != outer {
-    invariant @model() == before
     invariant if before.has_parents() {
       before.is_within(u32(id), u32(outer)) == before.is_within(u32(inner), u32(outer))
     }
@@ -508,7 +504,6 @@ inline fn Tree.charge(edit self, id: FolderId, difference: Usage) {
   claim @model().is_after_charge(before, u32(id), difference.bytes, difference.files)
 
   var update = @write(id).update
-  prove @model() == before
   if update == backlog.end and id != root { update = @start_waiting(id) }
   spec waiting = @model()
   @backlog.add(update, difference)
@@ -603,7 +598,6 @@ pub fn Tree.settle(edit self, top: FolderId) {
   spec listed = @order[..count]
   proof model.starting_to_settle(before, @model(), u32(top), top_update, listed)
   for at in reverse 0..count {
-    invariant count <= @order.size and @order[..count] == listed
     invariant @model().is_settling(before, u32(top), listed[..at])
       and @model().ticket(u32(top)) == u32(top_update)
 

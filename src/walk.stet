@@ -78,8 +78,6 @@ pub proof fn settled_is_exact(model: Model, id: Int) {
   claim is_exact(node, walk(model, id))
 
   part_is_exact(model, id, node.items.size)
-  prove node.items[..node.items.size] == node.items
-  prove model.balances(id, :bytes) and model.balances(id, :files)
 }
 
 proof fn part_is_exact(model: Model, id: Int, count: Int) {
@@ -123,8 +121,6 @@ pub proof fn child_is_settled(model: Model, id: Int, slot: Int) {
   claim if item.entry is :folder(child) {
     model.is_settled(u32(child)) and item.peak == model.node(u32(child)).peak
   }
-
-  if item.entry is :folder(_) { entry_is_sound(model, id, slot) }
 }
 
 // Carrying updates changes nothing that a walk finds.
@@ -154,6 +150,5 @@ pub proof fn walk_meets(model: Model, id: Int, count: Int, slot: Int) {
     every file in walk(model, u32(child)) { files.has(file) }
   }
 
-  walk_skips_no_folder(model, id, slot)
   if slot < count - 1 { walk_meets(model, id, count - 1, slot) }
 }

@@ -56,10 +56,7 @@ pub proof fn charging(
   claim after.is_after_charge(before, id, bytes, files)
 
   prove waiting.is_after_charge(before, id, 0, 0)
-  prove after.is_tracked() by {
-    unfold after.is_tracked()
-    unfold waiting.is_tracked()
-  }
+  prove after.is_tracked()
 }
 
 pub proof fn going_up(model: Model, inner: Int, outer: Int) {
@@ -73,8 +70,6 @@ pub proof fn going_up(model: Model, inner: Int, outer: Int) {
 proof fn same_load(a: [Node], b: [Node], items: [Item], measure: Measure) {
   require every item in items { share(a, item, measure) == share(b, item, measure) }
   claim load(a, items, measure) == load(b, items, measure)
-
-  sum_same(items, item => share(a, item, measure), item => share(b, item, measure))
 }
 
 // No load changes if no folder's stored totals do.
@@ -87,7 +82,6 @@ proof fn same_loads(a: Model, b: Model, items: [Item]) {
   claim load(a.nodes, items, :files) == load(b.nodes, items, :files)
 
   same_load(a.nodes, b.nodes, items, :bytes)
-  same_load(a.nodes, b.nodes, items, :files)
 }
 
 pub proof fn load_with_last(nodes: [Node], items: [Item], item: Item) {
@@ -112,8 +106,6 @@ proof fn load_without(nodes: [Node], items: [Item], slot: Int) {
   claim every measure: Measure {
     load(nodes, items.swap_removed(slot), measure)
       == load(nodes, items, measure) - share(nodes, items[slot], measure)
-  } by {
-    sum_swapped_out(items, slot, item => share(nodes, item, measure))
   }
 }
 
@@ -214,7 +206,6 @@ pub proof fn appending(before: Model, charged: Model, after: Model, id: Int, ite
 
   claim after.is_valid()
 
-  load_with_last(before.nodes, before.node(id).items, item)
   editing(before, charged, id, items, peak)
 }
 
@@ -236,7 +227,6 @@ pub proof fn replacing(before: Model, charged: Model, after: Model, place: Place
 
   claim after.is_valid()
 
-  load_with_item(before.nodes, before.node(id).items, place.slot, item)
   editing(before, charged, id, before.node(id).items.with_item_at(place.slot, item), peak)
 }
 
@@ -287,7 +277,6 @@ pub proof fn vacating(before: Model, after: Model, place: Place) {
   staying_tracked(blanked, after)
   prove after.has_parents()
   prove after.has_right_entries()
-  prove after.is_at_rest()
   prove every other in 0..after.nodes.size { after.known_peak(other) == blanked.known_peak(other) }
   prove after.has_right_peaks()
   load_without(blanked.nodes, items, place.slot)
@@ -342,14 +331,7 @@ proof fn load_of_parent(before: Model, after: Model, id: Int, holder: Int, measu
     == load(before.nodes, items, measure)
       + if id != 0 and holder == before.node(id).parent { gained } else { 0 }
 
-  if id != 0 and holder == before.node(id).parent {
-    sum_differs_at(
-      items,
-      before.node(id).slot,
-      item => share(before.nodes, item, measure),
-      item => share(after.nodes, item, measure),
-    )
-  } else {
+  if id == 0 or holder != before.node(id).parent {
     same_load(before.nodes, after.nodes, items, measure)
   }
 }
@@ -386,7 +368,6 @@ pub proof fn emptied(before: Model, id: Int) {
   claim if before.is_waiting(id) { before.can_carry(id) and before.carried(id).is_valid() }
 
   if before.is_waiting(id) {
-    prove before.can_carry(id)
     carrying(before, id)
     prove before.carried(id).is_at_rest()
   }
@@ -410,8 +391,6 @@ pub proof fn dropping_a_folder(before: Model, left: Model, place: Place, folder:
   after = left.dropped(id).blanked(place)
   entry_is_sound(before, parent, place.slot)
   prove every node in before.nodes[1..] { not node.is_live or node.parent != id }
-  prove load(before.nodes, [], :bytes) == 0 and load(before.nodes, [], :files) == 0
-  prove before.balances(id, :bytes) and before.balances(id, :files)
   prove before.node(id).bytes == 0 and before.node(id).files == 0
   prove not left.is_waiting(id) or is_childless(left.slips, left.ticket(id))
   prove after.has_parents()
@@ -438,7 +417,6 @@ pub proof fn rehanging(before: Model, after: Model, id: Int, to: Place) {
   claim after.can_charge()
 
   prove after.has_parents()
-  prove after.is_tracked()
 }
 
 pub proof fn moving_a_folder(
@@ -490,7 +468,6 @@ proof fn listed_is_below(model: Model, top: Int, update: UpdateId, listed: [Upda
   }
 
   prove model.is_live(id) and id != 0 and model.is_joined(id)
-  prove model.is_within(model.node(id).parent, top)
 }
 
 pub proof fn starting_to_settle(
@@ -521,7 +498,6 @@ pub proof fn starting_to_settle(
   prove after.has_right_peaks()
 
   staying_balanced(before, after)
-  unfold after.is_settling(before, top, listed)
 }
 
 pub proof fn next_to_settle(model: Model, before: Model, top: Int, listed: [UpdateId]) {
@@ -532,8 +508,6 @@ pub proof fn next_to_settle(model: Model, before: Model, top: Int, listed: [Upda
 
   claim model.can_carry(id) and model.ticket(id) == u32(update) and u32(update) != 0 and id != top
   claim not model.slip(id).is_attached
-
-  unfold model.is_settling(before, top, listed)
 }
 
 // A folder that has nothing pending can stop waiting, once its parent has its peak.
@@ -579,11 +553,9 @@ pub proof fn settling_one(start: Model, before: Model, after: Model, top: Int, l
   unfold start.is_settling(before, top, listed)
   next_to_settle(start, before, top, listed)
   carrying(start, id)
-  prove start.item(node.parent, node.slot).peak == start.slip(id).known_peak
   closing(start.carried(id), after, id)
   prove after.has_same_names(before)
   prove after.only_carries_below(before, top)
-  unfold after.is_settling(before, top, listed[..listed.size - 1])
 }
 
 pub proof fn finishing_settling(model: Model, before: Model, top: Int) {
@@ -597,8 +569,6 @@ pub proof fn finishing_settling(model: Model, before: Model, top: Int) {
     and after.has_same_names(before)
     and after.only_carries_below(before, top)
 
-  unfold model.is_settling(before, top, [])
-  prove model.can_carry(top)
   carrying(model, top)
   prove after.is_at_rest()
 }

@@ -152,11 +152,6 @@ spec fn size_of_all(items: [Item], count: Int) -> Int {
   }
 }
 
-proof fn sizes_grow(items: [Item], count: Int, more: Int) {
-  require 0 <= count <= more <= items.size
-  claim size_of_all(items, count) <= size_of_all(items, more)
-}
-
 spec fn has_same_cell(a: [u8], i: Int, b: [u8], j: Int) -> Bool {
   has_roomy_cells(a) == has_roomy_cells(b)
     and 0 <= i
@@ -170,11 +165,6 @@ spec fn has_same_names(a: [u8], b: [u8], names_size: Int) -> Bool {
   0 <= names_size <= min(a.size, b.size) and a[a.size - names_size..] == b[b.size - names_size..]
 }
 
-proof fn same_fields(a: [u8], i: Int, b: [u8], j: Int) {
-  require has_same_cell(a, i, b, j)
-  claim fields_at(b, j) == fields_at(a, i)
-}
-
 proof fn same_name(a: [u8], b: [u8], names_size: Int, offset: Int, item: Item) {
   require has_same_names(a, b, names_size), offset <= names_size, has_name(a, offset, item)
   claim has_name(b, offset, item)
@@ -184,9 +174,6 @@ proof fn same_item(a: [u8], i: Int, b: [u8], j: Int, item: Item, names_size: Int
   require holds_within(a, i, item, names_size)
   require has_same_cell(a, i, b, j), has_same_names(a, b, names_size)
   claim holds_within(b, j, item, names_size)
-
-  same_fields(a, i, b, j)
-  same_name(a, b, names_size, fields_at(a, i).offset, item)
 }
 
 // Two blocks have the same names, and the same cells apart from one.
@@ -221,7 +208,6 @@ proof fn changing_a_peak(before: Page, after: Page, slot: Int, peak: Int) {
   names_size = names_size_of(before.block)
   prove has_layout(before.block)
     and holds_within(before.block, slot, before.items[slot], names_size)
-  prove has_same_header(after.block, before.block) and names_size_of(after.block) == names_size
   keeping_the_others(before, after.block, slot)
   same_name(
     before.block,
@@ -255,31 +241,5 @@ proof fn removing_an_item(before: Page, after: Page, slot: Int) {
   require fields_at(after.block, slot) == fields_at(before.block, after.items.size)
   claim after.is_valid()
 
-  (names_size, last) = (names_size_of(before.block), after.items.size)
-  prove has_layout(before.block)
-    and holds_within(before.block, last, before.items[last], names_size)
   keeping_the_others(before, after.block, slot)
-  same_name(
-    before.block,
-    after.block,
-    names_size,
-    fields_at(before.block, last).offset,
-    before.items[last],
-  )
-}
-
-proof fn copying_a_page(from: Page, to: Page) {
-  (a, b, count) = (from.block, to.block, from.items.size)
-
-  require from.is_valid(), has_layout(a), has_layout(b), to.items == from.items
-  require not has_roomy_cells(a), not has_roomy_cells(b)
-  require b[count_at] == count, a[count_at] == count, names_size_of(b) == names_size_of(a)
-  require a[cell_start(a, 0)..cell_start(a, count)] == b[cell_start(b, 0)..cell_start(b, count)]
-  require has_same_names(a, b, names_size_of(a))
-
-  claim to.is_valid()
-
-  prove every slot in 0..count { holds_within(b, slot, from.items[slot], names_size_of(a)) } by {
-    same_item(a, slot, b, slot, from.items[slot], names_size_of(a))
-  }
 }

@@ -56,7 +56,6 @@ proof fn scene_is_sound(tree: Tree, top: FolderId) {
 
   claim scene.is_sound() and walk.is_exact(node, walk.walk(tree.model(), u32(top)))
 
-  directories_are_sound(tree)
   walk.settled_is_exact(tree.model(), u32(top))
 }
 
@@ -191,10 +190,6 @@ proof fn slot_is_ranked(scene: Scene, id: Int, slot: Int, top: Int) {
     and chart.heap.size < 1 << 32
   claim if is_under(rank, top) { scene.item(id, slot).peak <= chart.peak_at(top) }
 
-  prove is_chart_of(chart, scene.items(id))
-    and scene.items(id).size <= 1 << 32
-    and scene.model.is_valid()
-  prove on_page(scene.items(id), slot / capacity)[slot % capacity] == scene.item(id, slot)
   ranking.under_is_no_higher(chart, rank, top)
 }
 
@@ -211,20 +206,10 @@ proof fn page_is_true(scene: Scene, lead: Lead) {
 
   claim scene.is_true(lead)
 
-  prove is_chart_of(chart, items)
   prove every slot, item in items {
     not scene.covers(lead, id, slot) or item.peak <= lead.peak
   } by {
     slot_is_ranked(scene, id, slot, lead.rank)
-  }
-
-  number = chart.heap[lead.rank].slot
-  prove chart.ranks[number] == lead.rank
-  if on_page(items, number).find_where(item => item.peak == lead.peak) is some(at) {
-    slot = number * capacity + at
-    prove items[slot].peak == lead.peak
-      and scene.rank_of(id, slot) == lead.rank
-      and scene.covers(lead, id, slot)
   }
 }
 
@@ -254,8 +239,6 @@ proof fn page_of_lead(scene: Scene, lead: Lead) {
   claim scene.chart(id).heap.get(lead.rank) is some(ranked)
     and ranked.slot < directory.page_count(scene.items(id))
   claim is_chart_of(scene.chart(id), scene.items(id)) and lead.peak != no_file
-
-  prove not scene.items(id).is_empty() and is_chart_of(scene.chart(id), scene.items(id))
 }
 
 // The best of what's left of a page has its lead's peak, and the rest make a true lead.
@@ -287,20 +270,6 @@ proof fn rest_of_page(scene: Scene, lead: Lead, number: Int, left: u64, best: u8
   }
 
   prove every other, item in items { other / capacity != number or page[other % capacity] == item }
-  prove every at, item in page {
-    other = number * capacity + at
-    other < items.size
-      and items[other] == item
-      and other / capacity == number
-      and other % capacity == at
-  }
-
-  prove any at, item in page { has_bit(left, at) and item.peak == lead.peak }
-  prove every at, item in page { not has_bit(left, at) or item.peak <= lead.peak } by {
-    prove scene.covers(lead, id, number * capacity + at) or not has_bit(left, at)
-  }
-
-  prove best < page.size and has_bit(left, best) and page[best].peak == lead.peak
 }
 
 spec fn is_split_page(
@@ -366,7 +335,6 @@ proof fn splitting(
 
   claim scene.splits(before, lead, after, taken)
 
-  page_of_lead(scene, lead)
   rest_of_page(scene, lead, number, left, best, rest)
   prove every other in scene.below(lead) { scene.is_true(other) and other.peak <= lead.peak } by {
     page_is_true(scene, other)
@@ -385,33 +353,13 @@ proof fn splitting(
     }
   } by {
     pages_below(scene, lead, id, slot)
-    same_cover(scene, after, before + scene.below(lead) + kept(rest), id, slot)
-    prove scene.cover(after, id, slot)
-      == scene.cover(before, id, slot)
-        + scene.cover(scene.below(lead), id, slot)
-        + scene.cover(kept(rest), id, slot)
   }
 }
 
 proof fn below_is_no_higher(scene: Scene, lead: Lead, other: Lead) {
-  id = u32(lead.folder)
-
   require scene.is_true(lead), scene.is_true(other), scene.below(lead).has(other)
 
   claim other.peak <= lead.peak
-
-  prove is_under(other.rank, lead.rank)
-    and other.rank != lead.rank
-    and lead.taken == 0
-    and other.folder == lead.folder
-  prove every slot in 0..scene.items(id).size {
-    scene.rank_of(id, slot) != other.rank or scene.covers(lead, id, slot)
-  }
-}
-
-proof fn same_cover(scene: Scene, a: [Lead], b: [Lead], id: Int, slot: Int) {
-  require is_permutation(a, b)
-  claim scene.cover(a, id, slot) == scene.cover(b, id, slot)
 }
 
 proof fn starting(scene: Scene, opened: [Opened], lead: Lead) {
@@ -425,27 +373,12 @@ proof fn starting(scene: Scene, opened: [Opened], lead: Lead) {
     lead.peak == scene.model.node(scene.top).peak
   claim lead.peak == no_file or is_searching(scene, opened, [], [lead])
 
-  if lead.peak != no_file {
-    whole_folder(scene, lead)
-    prove scene.model.is_valid() and scene.is_inside(scene.top)
-    prove every id, node in scene.model.nodes {
-      every slot in 0..node.items.size { scene.accounts_for(opened, [], [lead], id, slot) }
-    } by {
-      model.entry_is_sound(scene.model, id, slot)
-    }
-  }
+  if lead.peak != no_file { whole_folder(scene, lead) }
 }
 
 proof fn reordering(scene: Scene, opened: [Opened], met: [Met], before: [Lead], after: [Lead]) {
   require is_searching(scene, opened, met, before), is_permutation(after, before)
   claim is_searching(scene, opened, met, after)
-
-  unfold is_searching(scene, opened, met, before)
-  prove every id, node in scene.model.nodes {
-    every slot in 0..node.items.size { scene.accounts_for(opened, met, after, id, slot) }
-  } by {
-    same_cover(scene, after, before, id, slot)
-  }
 }
 
 proof fn last_lead_is_true(scene: Scene, opened: [Opened], met: [Met], leads: [Lead], lead: Lead) {
@@ -457,9 +390,6 @@ proof fn last_lead_is_true(scene: Scene, opened: [Opened], met: [Met], leads: [L
   claim every other in leads {
     scene.is_true(other) and opened.get(other.opened)?.id == other.folder
   }
-
-  unfold is_searching(scene, opened, met, leads + [lead])
-  prove (leads + [lead])[leads.size] == lead
 }
 
 proof fn reporting(
@@ -479,14 +409,10 @@ proof fn reporting(
     scene.item(file.folder, file.slot).entry is not :folder(_)
   claim is_searching(scene, opened, met + [file], after)
 
-  unfold is_searching(scene, opened, met, before + [lead])
-  last_lead_is_true(scene, opened, met, before, lead)
-  prove scene.model.is_valid()
   model.entry_is_sound(scene.model, file.folder, file.slot)
   prove every id, node in scene.model.nodes {
     every slot in 0..node.items.size { scene.accounts_for(opened, met + [file], after, id, slot) }
   } by {
-    prove scene.accounts_for(opened, met, before + [lead], id, slot)
     prove scene.cover(before + [lead], id, slot)
       == scene.cover(before, id, slot) + Int(scene.covers(lead, id, slot))
   }
@@ -517,9 +443,7 @@ proof fn opening(
 
   claim is_searching(scene, opened + [folder], met, after + [next])
 
-  unfold is_searching(scene, opened, met, before + [lead])
   last_lead_is_true(scene, opened, met, before, lead)
-  prove scene.model.is_valid()
   model.entry_is_sound(scene.model, parent, best)
   walk.child_is_settled(scene.model, parent, best)
   walk.walk_meets(scene.model, parent, scene.items(parent).size, best)
@@ -531,7 +455,6 @@ proof fn opening(
 
   // The lead covered its entry, so it hasn't been opened before.
   prove scene.accounts_for(opened, met, before + [lead], parent, best)
-  prove scene.cover(before + [lead], parent, best) == scene.cover(after, parent, best) + 1
   prove not is_open(opened, child)
   prove every id, node in scene.model.nodes {
     every slot in 0..node.items.size {
@@ -600,8 +523,6 @@ proof fn none_is_skipped(
     none_is_skipped(scene, opened, met, leads, bound, id, count - 1)
     entry_is_bounded(scene, opened, met, leads, bound, id, count - 1)
     if scene.item(id, count - 1).entry is :folder(child) {
-      prove scene.model.is_valid() and has_true_peaks(scene.model)
-      walk.walk_skips_no_folder(scene.model, id, count - 1)
       if is_open(opened, u32(child)) {
         none_is_skipped(scene, opened, met, leads, bound, u32(child), scene.items(u32(child)).size)
       } else {
@@ -624,10 +545,7 @@ proof fn finishing(scene: Scene, opened: [Opened], met: [Met], leads: [Lead]) {
     every file in files { met.has(file) or file.size <= reported.size }
   }
 
-  unfold is_searching(scene, opened, met, leads)
-  prove scene.model.is_valid()
   prove every file in met { files.has(file) and met.count_of(file) == 1 } by {
-    entry_is_bounded(scene, opened, met, leads, file.size, file.folder, file.slot)
     walk.walk_meets(scene.model, file.folder, scene.items(file.folder).size, file.slot)
   }
 
