@@ -3,7 +3,7 @@
 // Folders and updates go by their numbers. What no answer depends on is left out: the counts of
 // traffic, the remembered paths and the prefetching.
 
-part proofs/model
+part changes, proofs/model, proofs/steps
 
 import ./backlog { Slip, UpdateId, has_sound_parents, is_among, is_childless, is_distinct, is_used }
 import ./page { Item, is_peak }
@@ -126,6 +126,7 @@ pub spec fn Model.balances(self, id: Int, measure: Measure) -> Bool {
     or node.stored(measure) + @pending(id, measure) == load(@nodes, node.items, measure)
 }
 
+// What some entries add to their folder, going by the totals that subfolders have stored.
 pub spec fn load(nodes: [Node], items: [Item], measure: Measure) -> Int {
   opaque
 
@@ -160,8 +161,10 @@ pub spec fn Model.is_waiting(self, id: Int) -> Bool { @ticket(id) != 0 }
 
 pub spec fn Model.is_in_backlog(self, id: Int) -> Bool { id == 0 or @is_waiting(id) }
 
+// A loose folder is waiting, but its update isn't in its parent's list.
 pub spec fn Model.is_loose(self, id: Int) -> Bool { @is_waiting(id) and not @slip(id).is_attached }
 
+// The peak that a folder's parent should have for it.
 pub spec fn Model.known_peak(self, id: Int) -> Int {
   if @is_in_backlog(id) { @slip(id).known_peak } else { @node(id).peak }
 }
@@ -213,162 +216,6 @@ pub spec fn leads_up(nodes: [Node], heights: [Int], inner: Int, outer: Int) -> B
     and leads_up(nodes, heights, node.parent, outer)
 }
 
-// Only the backlog differs, and there only by folders that have started to wait.
-pub spec fn Model.only_marks(self, before: Model) -> Bool {
-  @nodes == before.nodes
-    and @heights == before.heights
-    and @is_tracked()
-    and @is_fresh()
-    and every id in 0..@nodes.size {
-      @known_peak(id) == before.known_peak(id)
-        and (@ticket(id) == before.ticket(id) or not before.is_waiting(id))
-    }
-}
-
-// What's pending is as it was, except that one folder has this much more.
-pub spec fn Model.has_more_pending(
-  self,
-  before: Model,
-  changed: Int,
-  bytes: Int,
-  files: Int,
-) -> Bool {
-  every id in 0..@nodes.size {
-    @pending(id, :bytes) == before.pending(id, :bytes) + (if id == changed { bytes } else { 0 })
-      and @pending(id, :files)
-        == before.pending(id, :files) + (if id == changed { files } else { 0 })
-  }
-}
-
-pub spec fn Model.has_same_pending(self, before: Model) -> Bool {
-  @has_more_pending(before, 0, 0, 0)
-}
-
-pub spec fn Model.has_same_loose(self, before: Model) -> Bool {
-  every id in 0..@nodes.size { @is_loose(id) == before.is_loose(id) }
-}
-
-pub spec fn Model.only_marks_above(self, before: Model, changed: Int) -> Bool {
-  every id in 0..@nodes.size {
-    @ticket(id) == before.ticket(id) or before.is_within(changed, id)
-  }
-}
-
-pub spec fn Model.can_charge(self) -> Bool { @has_parents() and @is_tracked() and @is_fresh() }
-
-// What `Tree.charge` does.
-pub spec fn Model.is_after_charge(self, before: Model, id: Int, bytes: Int, files: Int) -> Bool {
-  @only_marks(before)
-    and @has_same_loose(before)
-    and @only_marks_above(before, id)
-    and @has_more_pending(before, id, bytes, files)
-    and @is_live(id)
-    and @is_in_backlog(id)
-}
-
-pub spec fn Model.with_node(self, id: Int, node: Node) -> Model {
-  if 0 <= id < @nodes.size { Model { ..self, nodes: @nodes.with_item_at(id, node) } } else { self }
-}
-
-pub spec fn Model.with_items(self, id: Int, items: [Item], peak: Int) -> Model {
-  @with_node(id, Node { ..@node(id), items, peak })
-}
-
-pub spec fn Model.with_item(self, id: Int, slot: Int, item: Item, peak: Int) -> Model {
-  items = @node(id).items
-  if 0 <= slot < items.size { @with_items(id, items.with_item_at(slot, item), peak) } else { self }
-}
-
-// The model as it would be if an entry counted for nothing.
-pub spec fn Model.blanked(self, place: Place) -> Model {
-  @with_item(u32(place.folder), place.slot, blank(), @node(u32(place.folder)).peak)
-}
-
-pub spec fn Model.with_place(self, id: Int, place: Place) -> Model {
-  @with_node(id, Node { ..@node(id), parent: u32(place.folder), slot: place.slot })
-}
-
-// The model once an entry has gone, and its folder's last one has taken its slot.
-pub spec fn Model.without(self, place: Place, peak: Int) -> Model {
-  (id, items) = (u32(place.folder), @node(u32(place.folder)).items)
-  if place.slot >= items.size { return self }
-
-  shorter = @with_items(id, items.swap_removed(place.slot), peak)
-  if shorter.item(id, place.slot).entry is :folder(child) {
-    shorter.with_place(u32(child), place)
-  } else {
-    shorter
-  }
-}
-
-// The model once a folder's pending difference has been added to its record and passed on.
-pub spec fn Model.carried(self, id: Int) -> Model {
-  (node, slip) = (@node(id), @slip(id))
-  if not (0 <= @ticket(id) < @slips.size) { return self }
-
-  slips = backlog.with_more(@slips, slip.parent, slip.bytes, slip.files)
-    .with_item_at(@ticket(id), Slip { ..slip, bytes: 0, files: 0, is_stale: false })
-  Model {
-    ..@with_node(id, Node {
-      ..node,
-      bytes: node.bytes + slip.bytes,
-      files: node.files + slip.files,
-    }),
-    slips,
-  }
-}
-
-pub spec fn Model.folder_of(self, update: UpdateId) -> Int {
-  @slips.get(u32(update))?.folder else 0
-}
-
-pub spec fn Model.can_carry(self, id: Int) -> Bool {
-  is_used(@slips, @ticket(id))
-    and @is_live(id)
-    and @is_in_backlog(id)
-    and @slip(id).folder == id
-    and (id == 0 or @is_joined(id))
-    and is_childless(@slips, @ticket(id))
-}
-
-// The model once a folder's record has been removed.
-pub spec fn Model.dropped(self, id: Int) -> Model { @closed(id).with_node(id, Node {}) }
-
-// The model once a folder has stopped waiting.
-pub spec fn Model.closed(self, id: Int) -> Model {
-  if not (0 < @ticket(id) < @slips.size and 0 <= id < @tickets.size) { return self }
-
-  slips = @slips.with_item_at(@ticket(id), Slip { ..@slip(id), is_used: false })
-  Model { ..self, slips, tickets: @tickets.with_item_at(id, 0) }
-}
-
-// Heights for the same tree, with a new and empty folder.
-pub spec fn Model.heights_with_leaf(self, leaf: Int) -> [Int] {
-  opaque
-
-  claim result.size == max(@heights.size, leaf + 1)
-  claim every id, height in result {
-    height == if id == leaf { 0 } else { @height(id) + 1 }
-  }
-
-  range_list(0, max(@heights.size, leaf + 1))
-    .map(id => if id == leaf { 0 } else { @height(id) + 1 })
-}
-
-// Heights that let a branch hang from any folder that's outside it.
-pub spec fn Model.heights_above(self, branch: Int) -> [Int] {
-  opaque
-
-  claim result.size == @heights.size
-  claim every id, height in result { height == @height_above(branch, id) }
-
-  range_list(0, @heights.size).map(id => @height_above(branch, id))
-}
-
-pub spec fn Model.height_above(self, branch: Int, id: Int) -> Int {
-  if @is_within(id, branch) { @height(id) } else { @height(id) + @height(branch) + 1 }
-}
-
 // Nothing is pending at a folder or below it.
 pub spec fn Model.is_settled(self, id: Int) -> Bool {
   @is_live(id)
@@ -376,67 +223,6 @@ pub spec fn Model.is_settled(self, id: Int) -> Bool {
     and @pending(id, :files) == 0
     and every child, node in @nodes {
       not (node.is_live and node.parent == id and @is_waiting(child))
-    }
-}
-
-// Every folder has the same names, and every file the same size.
-pub spec fn Model.has_same_names(self, before: Model) -> Bool {
-  @heights == before.heights and @nodes.size == before.nodes.size and every id, node in @nodes {
-    was = before.nodes[id]
-    node.is_live == was.is_live
-      and node.items.size == was.items.size
-      and every slot, item in node.items {
-        item.name == was.items[slot].name
-          and item.entry == was.items[slot].entry
-          and (item.entry is :folder(_) or item.peak == was.items[slot].peak)
-      }
-  }
-}
-
-// The updates of folders that aren't below `top` are still waiting.
-pub spec fn Model.only_carries_below(self, before: Model, top: Int) -> Bool {
-  every id in 0..@nodes.size {
-    @ticket(id) == before.ticket(id) or (id != top and before.is_within(id, top))
-  }
-}
-
-// A question changes no name or size, and carries nothing that isn't under its folder.
-pub spec fn Model.is_after_question(self, before: Model, top: Int) -> Bool {
-  @has_same_names(before) and @only_carries_below(before, top)
-}
-
-// Part of the way through settling `top`, with `listed` still to carry.
-pub spec fn Model.is_settling(self, before: Model, top: Int, listed: [UpdateId]) -> Bool {
-  opaque
-
-  @is_shaped()
-    and @is_tracked()
-    and @has_right_peaks()
-    and @is_balanced()
-    and @has_same_names(before)
-    and @only_carries_below(before, top)
-    and @is_live(top)
-    and @is_in_backlog(top)
-    and is_distinct(listed)
-    and (every at, ticket in listed {
-      if is_used(@slips, u32(ticket)) {
-        slip = @slips[u32(ticket)]
-        u32(ticket) != 0
-          and not slip.is_attached
-          and @is_joined(slip.folder)
-          and slip.folder != top
-          and before.is_within(slip.folder, top)
-          and (slip.parent == @ticket(top)
-            or any earlier in 0..at { u32(listed[earlier]) == slip.parent })
-      } else {
-        false
-      }
-    })
-    and every ticket, slip in @slips {
-      if slip.is_used {
-        slip.is_stale == (ticket == @ticket(top) or is_among(listed, ticket))
-          and (ticket == 0 or slip.is_attached or is_among(listed, ticket))
-      }
     }
 }
 
@@ -448,149 +234,4 @@ pub spec fn Model.is_next(self, place: Place) -> Bool {
 
 pub spec fn Model.is_last(self, place: Place) -> Bool { place.slot == @count(place.folder) - 1 }
 
-pub spec fn Model.with_entry(self, place: Place, entry: Entry, peak: Int) -> Model {
-  id = u32(place.folder)
-  @with_item(id, place.slot, Item { ..@item(id, place.slot), entry, peak }, @node(id).peak)
-}
-
-// These four say which names a change leaves. Each leaves every other name as it was.
-pub spec fn Model.adds(self, before: Model, folder: FolderId, item: Item) -> Bool {
-  (every other: FolderId { @count(other) == before.count(other) + Int(other == folder) })
-    and every place: Place {
-      is_added = place.folder == folder and place.slot == before.count(folder)
-      @at(place) == if is_added { some(item) } else { before.at(place) }
-    }
-}
-
-pub spec fn Model.alters(self, before: Model, changed: Place, entry: Entry, peak: Int) -> Bool {
-  before.at(changed) is some(item)
-    and (every folder: FolderId { @count(folder) == before.count(folder) })
-    and every place: Place {
-      @at(place)
-        == if place == changed { some(Item { ..item, entry, peak }) } else { before.at(place) }
-    }
-}
-
-pub spec fn Model.removes(self, before: Model, gone: Place) -> Bool {
-  last = before.count(gone.folder) - 1
-  (every folder: FolderId {
-    @count(folder) == before.count(folder) - Int(folder == gone.folder)
-  })
-    and every place: Place {
-      @at(place)
-        == if place.folder == gone.folder and place.slot == last {
-          none
-        } else if place == gone {
-          some(before.item(u32(gone.folder), last))
-        } else {
-          before.at(place)
-        }
-    }
-}
-
-pub spec fn Model.moves(self, before: Model, from: Place, to: Place, item: Item) -> Bool {
-  if from.folder == to.folder {
-    return every place: Place {
-      @at(place) == if place == from { some(item) } else { before.at(place) }
-    }
-  }
-
-  last = before.count(from.folder) - 1
-  every place: Place {
-    @at(place)
-      == if place == to {
-        some(item)
-      } else if place.folder == from.folder and place.slot == last {
-        none
-      } else if place == from {
-        some(before.item(u32(from.folder), last))
-      } else {
-        before.at(place)
-      }
-  }
-}
-
-// One name has a file of this size, which it was charged for already unless it's new. Every other
-// name is as it was, and so is every other file's size.
-pub spec fn Model.writes(self, before: Model, written: Place, size: Int) -> Bool {
-  @at(written) is some(item)
-    and is_charged(item.entry)
-    and item.peak == size
-    and (before.at(written) is not some(was) or was == Item { ..item, peak: was.peak })
-    and every place: Place {
-      place == written or is_same_name(@at(place), before.at(place))
-    }
-}
-
-// A folder's entry may have another peak, since that's carried later.
-pub spec fn is_same_name(now: Item?, before: Item?) -> Bool {
-  item = now else return before is none
-  was = before else return false
-  item.name == was.name
-    and item.entry == was.entry
-    and (item.entry is :folder(_) or item.peak == was.peak)
-}
-
-// Removing a folder's last name shifts nothing, so the other folders stay where they are.
-pub spec fn Model.keeps_folders(self, before: Model, gone: Place) -> Bool {
-  (every folder: FolderId {
-    folder == gone.folder or @count(folder) == before.count(folder)
-  })
-    and (not before.is_last(gone) or every place: Place {
-      place == gone
-        or before.entry_at(place) is not some(:folder(_))
-        or @entry_at(place) == before.entry_at(place)
-    })
-}
-
 pub spec fn Model.entry_at(self, place: Place) -> Entry? { @at(place)?.entry }
-
-// A name can be removed if it exists, and has nothing inside it.
-pub spec fn Model.can_remove(self, name: Named) -> Bool {
-  @is_valid()
-    and if name.entry is :folder(id) {
-      @entry_at(name.place) == name.entry and @count(id) == 0
-    } else {
-      @has(name)
-    }
-}
-
-// An entry no longer counts, and taking it out will change no peak that its folder's parent knows.
-pub spec fn Model.can_vacate(self, place: Place) -> Bool {
-  @at(place) is some(item)
-    and @blanked(place).is_valid()
-    and (@is_in_backlog(u32(place.folder)) or item.peak == no_file)
-}
-
-pub spec fn Model.has_same_items(self, before: Model) -> Bool {
-  @nodes.size == before.nodes.size
-    and every id, node in @nodes { node.items == before.nodes[id].items }
-}
-
-// What `Tree.move_folder` does. The folder's totals have left one parent and reached the other.
-pub spec fn Model.is_after_move(self, before: Model, id: Int, to: Place) -> Bool {
-  node = before.node(id)
-  @nodes == before.with_place(id, to).nodes
-    and @can_charge()
-    and @is_at_rest()
-    and @is_in_backlog(node.parent)
-    and @is_in_backlog(u32(to.folder))
-    and every other in 0..@nodes.size {
-      gained = Int(other == u32(to.folder)) - Int(other == node.parent)
-      @known_peak(other) == before.known_peak(other)
-        and @pending(other, :bytes) == before.pending(other, :bytes) + gained * node.bytes
-        and @pending(other, :files) == before.pending(other, :files) + gained * node.files
-    }
-}
-
-// What `Tree.leave_parent` does.
-pub spec fn Model.is_after_leaving(self, before: Model, id: Int) -> Bool {
-  node = before.node(id)
-  @only_marks(before)
-    and @has_more_pending(before, node.parent, -node.bytes, -node.files)
-    and @is_in_backlog(node.parent)
-    and @ticket(id) == before.ticket(id)
-    and every other in 0..@nodes.size {
-      @is_loose(other) == (other == id and before.is_waiting(id))
-    }
-}

@@ -1,7 +1,7 @@
 // The folders' records, and the lazy carrying of their totals.
 //
 // A change is applied to the folder that it happens in, and that folder then waits in the backlog
-// to be carried. These hold between calls:
+// to be carried. These hold between calls, as `Model.is_valid` states exactly:
 // - A folder's exact total is its stored one, plus the differences pending at it and below it.
 // - A child that isn't waiting has nothing pending, and its entry in its parent has its peak.
 // - The parent of a waiting folder is waiting too, unless it's the root.
@@ -51,7 +51,7 @@ pub data Folder {
   trace: Trace = recent.no_trace,
 }
 
-// `order` is scratch space for `settle`.
+// `order` is scratch space for `settle`. Only proofs use `heights`, as in `Model`.
 pub type Tree {
   folders: Table<Folder>,
   backlog: Backlog,

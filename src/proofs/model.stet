@@ -252,6 +252,7 @@ pub proof fn blanking(before: Model, charged: Model, name: Named) {
   replacing(before, charged, charged.blanked(name.place), name.place, blank())
 }
 
+// A blank entry can go, if a folder that shifts into its slot is told so.
 pub proof fn vacating(before: Model, after: Model, place: Place) {
   id = u32(place.folder)
   blanked = before.blanked(place)
@@ -336,6 +337,7 @@ proof fn load_of_parent(before: Model, after: Model, id: Int, holder: Int, measu
   }
 }
 
+// What a folder's record gains is pending at its parent, so both still balance.
 proof fn carrying(before: Model, id: Int) {
   after = before.carried(id)
 
@@ -373,6 +375,7 @@ pub proof fn emptied(before: Model, id: Int) {
   }
 }
 
+// An empty folder with nothing pending has no totals, so its parent loses nothing with it.
 pub proof fn dropping_a_folder(before: Model, left: Model, place: Place, folder: FolderId) {
   (id, parent) = (u32(folder), u32(place.folder))
 
@@ -419,6 +422,7 @@ pub proof fn rehanging(before: Model, after: Model, id: Int, to: Place) {
   prove after.has_parents()
 }
 
+// Once the new entry is added, the old one is all that's left over.
 pub proof fn moving_a_folder(
   before: Model,
   moved: Model,
@@ -453,6 +457,7 @@ pub proof fn moving_a_folder(
   staying_balanced(before, after)
 }
 
+// The backlog mirrors the tree, so what it lists under a folder's update is inside that folder.
 proof fn listed_is_below(model: Model, top: Int, update: UpdateId, listed: [UpdateId], at: Int) {
   require model.is_valid(),
     model.is_live(top),
@@ -500,6 +505,7 @@ pub proof fn starting_to_settle(
   staying_balanced(before, after)
 }
 
+// The last one listed has no children left, since they came after it.
 pub proof fn next_to_settle(model: Model, before: Model, top: Int, listed: [UpdateId]) {
   update = listed[listed.size - 1]
   id = model.folder_of(update)

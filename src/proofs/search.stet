@@ -104,6 +104,7 @@ spec fn Scene.taken(self, opened: [Opened], met: [Met], id: Int, slot: Int) -> I
   }
 }
 
+// The entry for the top folder is left out, since that's open though no lead led to it.
 spec fn Scene.accounts_for(
   self,
   opened: [Opened],
@@ -123,6 +124,7 @@ spec fn Scene.is_inside(self, id: Int) -> Bool {
     and every file in walk.walk(@model, id) { walk.walk(@model, @top).has(file) }
 }
 
+// This holds each time that the search picks a lead.
 spec fn is_searching(scene: Scene, opened: [Opened], met: [Met], leads: [Lead]) -> Bool {
   opaque
 
