@@ -33,7 +33,7 @@ pub type Volume { tree: Tree, files: Files, search: Search, batch_size: BatchSiz
   // The tree keeps the rules in src/model.stet, and each file is charged to exactly one name.
   claim files.is_sound(@tree.model(), @files.ledger())
 
-  // A call that's refused changes nothing but the count of reads.
+  // A call that's refused changes nothing but the count of reads, and which paths are remembered.
   claim every pub method {
     if fails {
       @tree.model() == (old @tree).model() and @files.ledger() == (old @files).ledger()

@@ -33,7 +33,9 @@ pub type Files {
   bytes: ByteCount = 0,  // The sum of all the files' sizes, which is never behind.
 }
 
-pub spec fn Files.ledger(self) -> Ledger { Ledger { shared: @shared.all(), ties: @links.ties() } }
+pub spec fn Files.ledger(self) -> Ledger {
+  Ledger { shared: @shared.all(), ties: @links.ties(), count: @count, bytes: @bytes }
+}
 
 // The tree keeps its rules, and these records agree with its names.
 pub spec fn is_sound(model: Model, ledger: Ledger) -> Bool {
@@ -41,7 +43,7 @@ pub spec fn is_sound(model: Model, ledger: Ledger) -> Bool {
 }
 
 pub fn Files.new() -> Files {
-  claim result.ledger() == Ledger { shared: [], ties: [] }
+  claim result.ledger() == Ledger { shared: [], ties: [], count: 0, bytes: 0 }
 
   Files { shared: Table.new(), links: Links.new() }
 }

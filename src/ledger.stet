@@ -9,7 +9,7 @@ import ./tree { Entry, FileId, FolderId, LinkId, Place }
 // The record of a file that has, or once had, a link.
 pub data Shared { charged_to: Place, oldest_link: LinkId? = none }
 
-pub spec data Ledger { shared: List<Shared?>, ties: List<Tie?> }
+pub spec data Ledger { shared: List<Shared?>, ties: List<Tie?>, count: Int, bytes: Int }
 
 pub spec fn Ledger.record(self, id: FileId) -> Shared? { try @shared.get(u32(id)) }
 
