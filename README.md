@@ -90,7 +90,7 @@ Proved:
 - **`totals`, `list` and `biggest` change no name or size,** and any folder that was waiting, and isn't below the one asked about, is still waiting.
 - **`growth` returns just the names that gained bytes,** with the exact amounts, largest gain first, and ties in the later listing's order.
 
-To review these, read the claims in foldersizes.stet, the walk in src/walk.stet, and the rules that hold between calls in src/model.stet and src/ledger.stet. What's in src/proofs/ only serves the prover.
+To review these, read the claims in foldersizes.stet, the walk in src/walk.stet, and the rules that hold between calls in src/model.stet and src/ledger.stet. What's in src/proofs/ only serves the prover. A program that adds the package goes through many of these proofs again in its first `stet prove`, which takes about a minute. slow/as_a_dependency.sh checks that they pass there, so run it after you change one.
 
 How the rest is tested:
 - Random histories, which include questions and bad paths, are compared after every step with a plain volume that walks everything (tests/agreement.tests). A refusal has to match in its reason and its path. tests/wide.tests searches a folder of 8,320 names, and the district run checks its answers too.

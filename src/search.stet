@@ -124,7 +124,7 @@ fn Search.descend(edit self, edit tree: Tree, start: Lead, file: Int, scene: Pro
 
     spec (leads, was_opened) = (@leads.items(), @opened)
     proof last_lead_is_true(scene, @opened, @met, leads, lead)
-    (entry, slot) = tree.read(opened.id, folder => @take_best(folder.entries, lead, scene))
+    (entry, slot) = @take_best(tree.read_entries(opened.id), lead, scene)
     depth = opened.depth + 1
     :folder(id) = entry else {
       spec reported = Met { folder: u32(lead.folder), slot, size: lead.peak }

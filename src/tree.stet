@@ -133,6 +133,12 @@ pub fn Tree.read<R: Owned>(edit self, id: FolderId, pick: fn(Folder) -> R) -> R 
   @folders.read(u32(id), pick)
 }
 
+// Reads a folder's record, and lends its entries.
+pub fn Tree.read_entries(edit self, id: FolderId) -> edit Directory {
+  @folders.add_traffic(Traffic { reads: 1 })
+  @uncounted(id).entries
+}
+
 fn Tree.write(edit self, id: FolderId) -> edit Folder { @folders.write(u32(id)) }
 
 fn Tree.uncounted(self, id: FolderId) -> edit Folder { @folders.uncounted(u32(id)) }

@@ -122,6 +122,19 @@ spec fn is_partly_listed(
   listed: [UpdateId],
   done: Int,
 ) -> Bool {
+  is_led_to(updates, marks, top, listed, done)
+    and is_followed(updates, top, listed, done)
+    and (listed.has(top) or is_distinct(listed))
+}
+
+// Each one is there because of a link that's been followed, and comes after its parent.
+spec fn is_led_to(
+  updates: [Update],
+  marks: Marks,
+  top: UpdateId,
+  listed: [UpdateId],
+  done: Int,
+) -> Bool {
   marks.of.size == updates.size
     and 0 <= done <= listed.size
     and u32(top) < updates.size
@@ -130,16 +143,22 @@ spec fn is_partly_listed(
       updates[u32(id)].parent == top
         or any earlier in 0..at { listed[earlier] == updates[u32(id)].parent }
     })
-    and (every id in listed {
+    and every id in listed {
       id == updates[u32(top)].first_child
         or any at in 0..done { leads_to(updates[u32(listed[at])], id) }
-    })
-    and is_end_or_in(listed, updates[u32(top)].first_child)
-    and (every at in 0..done {
-      is_end_or_in(listed, updates[u32(listed[at])].next)
-        and is_end_or_in(listed, updates[u32(listed[at])].first_child)
-    })
-    and (listed.has(top) or is_distinct(listed))
+    }
+}
+
+// No link of those that are done has been missed.
+spec fn is_followed(updates: [Update], top: UpdateId, listed: [UpdateId], done: Int) -> Bool {
+  0 <= done <= listed.size
+    and updates.get(u32(top)) is some(owner)
+    and is_end_or_in(listed, owner.first_child)
+    and every at in 0..done {
+      updates.get(u32(listed[at])) is some(update)
+        and is_end_or_in(listed, update.next)
+        and is_end_or_in(listed, update.first_child)
+    }
 }
 
 spec fn leads_to(update: Update, id: UpdateId) -> Bool {
@@ -164,22 +183,99 @@ proof fn listing_one_more(
   done: Int,
 ) {
   update = updates[u32(listed[done])]
+  with_next = with_link(listed, update.next)
+  with_both = with_link(with_next, update.first_child)
 
   require is_fresh(updates, marks, top),
     is_partly_listed(updates, marks, top, listed, done),
     done < listed.size
 
-  claim is_partly_listed(
-    updates,
-    marks,
-    top,
-    with_link(with_link(listed, update.next), update.first_child),
-    done + 1,
-  )
+  claim is_partly_listed(updates, marks, top, with_both, done + 1)
 
-  // Only one link leads to each update, so neither of these can be in the list yet.
-  prove listed.has(top) or not listed.has(update.next)
-  prove listed.has(top) or not listed.has(update.first_child)
+  adding_a_link(listed, update.next)
+  adding_a_link(with_next, update.first_child)
+  following_a_link(updates, marks, top, listed, done, update.next)
+  following_a_link(updates, marks, top, with_next, done, update.first_child)
+  following_both(updates, top, listed, with_both, done)
+  neither_is_listed(updates, marks, top, listed, done)
+}
+
+// Only one link leads to each update, so neither of the next two can be in the list yet.
+proof fn neither_is_listed(
+  updates: [Update],
+  marks: Marks,
+  top: UpdateId,
+  listed: [UpdateId],
+  done: Int,
+) {
+  update = updates[u32(listed[done])]
+
+  require is_fresh(updates, marks, top),
+    is_led_to(updates, marks, top, listed, done),
+    done < listed.size
+
+  claim update.next == end or update.next != update.first_child
+  claim if is_distinct(listed) and not listed.has(top) {
+    not listed.has(update.next) and not listed.has(update.first_child)
+  }
+
+  prove every at in 0..=done { is_source(updates, listed[at]) }
+  prove starts_list(updates, marks, u32(top))
+  if is_distinct(listed) and not listed.has(top) and update.first_child != end {
+    prove update.first_child != updates[u32(top)].first_child
+    prove every at in 0..done { not leads_to(updates[u32(listed[at])], update.first_child) }
+  }
+}
+
+// The updates that an attached one leads to say so, which no other's can.
+spec fn is_source(updates: [Update], id: UpdateId) -> Bool {
+  updates.get(u32(id)) is some(update)
+    and id != end
+    and (update.next == end or updates.get(u32(update.next))?.previous == id)
+    and (update.first_child == end
+      or (updates.get(u32(update.first_child)) is some(child)
+        and child.previous == end
+        and child.parent == id))
+}
+
+proof fn following_a_link(
+  updates: [Update],
+  marks: Marks,
+  top: UpdateId,
+  listed: [UpdateId],
+  done: Int,
+  id: UpdateId,
+) {
+  require is_fresh(updates, marks, top), 0 <= done < listed.size
+  require is_led_to(updates, marks, top, listed, done)
+    or is_led_to(updates, marks, top, listed, done + 1)
+  require leads_to(updates[u32(listed[done])], id)
+  claim is_led_to(updates, marks, top, with_link(listed, id), done + 1)
+
+  prove is_led_to(updates, marks, top, listed, done + 1)
+  prove id == end or (u32(id) < updates.size and marks.of[u32(id)].is_attached)
+  prove id == end or updates[u32(id)].parent == top or listed.has(updates[u32(id)].parent)
+}
+
+proof fn following_both(
+  updates: [Update],
+  top: UpdateId,
+  listed: [UpdateId],
+  longer: [UpdateId],
+  done: Int,
+) {
+  require is_followed(updates, top, listed, done), done < listed.size, listed.is_prefix_of(longer)
+  require updates.get(u32(listed[done])) is some(update)
+    and is_end_or_in(longer, update.next)
+    and is_end_or_in(longer, update.first_child)
+  claim is_followed(updates, top, longer, done + 1)
+}
+
+proof fn adding_a_link(listed: [UpdateId], id: UpdateId) {
+  claim if is_distinct(listed) and not listed.has(id) { is_distinct(with_link(listed, id)) }
+  claim every other: UpdateId {
+    with_link(listed, id).has(other) == (listed.has(other) or (other == id and id != end))
+  }
 }
 
 proof fn listing_them_all(updates: [Update], marks: Marks, top: UpdateId, listed: [UpdateId]) {

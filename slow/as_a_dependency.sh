@@ -1,0 +1,36 @@
+#!/bin/sh
+# Adds the package to a new program that makes every call, and proves that program.
+#
+# A user's `stet prove` goes through this package's proofs again, without the searches that are
+# saved in proofs/. So a proof can pass here and still stop them. It takes about a minute.
+set -e
+
+package=$(cd "$(dirname "$0")/.." && pwd)
+scratch=$(mktemp -d)
+trap 'rm -rf "$scratch"' EXIT
+
+stet new "$scratch/user" tool empty
+cd "$scratch/user"
+stet add "$package" school/foldersizes
+rm -f src/main.tests
+cat > src/main.stet <<'END'
+import school/foldersizes { Volume }
+
+fn main() {
+  var volume = Volume.new()
+  volume.make_folder("/home")
+  before = volume.list("/")
+  volume.write("/home/film", 900)
+  volume.link("/home/film", "/film")
+  volume.move("/film", "/copy")
+  Console.print("{foldersizes.growth(before, volume.list("/")).size} {volume.pending()}")
+  volume.remove_all("/home")
+  volume.flush()
+  Console.print("{volume.totals("/").bytes} {volume.file_size("/copy")} {volume.paths("/copy")}")
+  for file in volume.biggest("/", 1) { volume.remove(file.path) }
+  Console.print("{volume.record_count()} {volume.traffic().reads}")
+}
+END
+
+stet run src/main.stet
+stet prove --fresh
