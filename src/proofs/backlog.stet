@@ -192,8 +192,6 @@ proof fn listing_one_more(
 
   claim is_partly_listed(updates, marks, top, with_both, done + 1)
 
-  adding_a_link(listed, update.next)
-  adding_a_link(with_next, update.first_child)
   following_a_link(updates, marks, top, listed, done, update.next)
   following_a_link(updates, marks, top, with_next, done, update.first_child)
   following_both(updates, top, listed, with_both, done)
@@ -252,7 +250,6 @@ proof fn following_a_link(
   require leads_to(updates[u32(listed[done])], id)
   claim is_led_to(updates, marks, top, with_link(listed, id), done + 1)
 
-  prove is_led_to(updates, marks, top, listed, done + 1)
   prove id == end or (u32(id) < updates.size and marks.of[u32(id)].is_attached)
   prove id == end or updates[u32(id)].parent == top or listed.has(updates[u32(id)].parent)
 }
@@ -269,13 +266,6 @@ proof fn following_both(
     and is_end_or_in(longer, update.next)
     and is_end_or_in(longer, update.first_child)
   claim is_followed(updates, top, longer, done + 1)
-}
-
-proof fn adding_a_link(listed: [UpdateId], id: UpdateId) {
-  claim if is_distinct(listed) and not listed.has(id) { is_distinct(with_link(listed, id)) }
-  claim every other: UpdateId {
-    with_link(listed, id).has(other) == (listed.has(other) or (other == id and id != end))
-  }
 }
 
 proof fn listing_them_all(updates: [Update], marks: Marks, top: UpdateId, listed: [UpdateId]) {

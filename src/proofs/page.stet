@@ -165,11 +165,6 @@ spec fn has_same_names(a: [u8], b: [u8], names_size: Int) -> Bool {
   0 <= names_size <= min(a.size, b.size) and a[a.size - names_size..] == b[b.size - names_size..]
 }
 
-proof fn same_name(a: [u8], b: [u8], names_size: Int, offset: Int, item: Item) {
-  require has_same_names(a, b, names_size), offset <= names_size, has_name(a, offset, item)
-  claim has_name(b, offset, item)
-}
-
 proof fn same_item(a: [u8], i: Int, b: [u8], j: Int, item: Item, names_size: Int) {
   require holds_within(a, i, item, names_size)
   require has_same_cell(a, i, b, j), has_same_names(a, b, names_size)
@@ -209,13 +204,6 @@ proof fn changing_a_peak(before: Page, after: Page, slot: Int, peak: Int) {
   prove has_layout(before.block)
     and holds_within(before.block, slot, before.items[slot], names_size)
   keeping_the_others(before, after.block, slot)
-  same_name(
-    before.block,
-    after.block,
-    names_size,
-    fields_at(before.block, slot).offset,
-    before.items[slot],
-  )
 }
 
 proof fn storing_an_item(before: Page, after: Page, slot: Int, item: Item) {

@@ -343,10 +343,6 @@ proof fn splitting(
     below_is_no_higher(scene, lead, other)
   }
 
-  prove every other in after {
-    before.has(other) or scene.below(lead).has(other) or kept(rest).has(other)
-  }
-
   prove every id, node in scene.model.nodes {
     every slot, item in node.items {
       item.peak <= no_file
@@ -414,9 +410,6 @@ proof fn reporting(
   model.entry_is_sound(scene.model, file.folder, file.slot)
   prove every id, node in scene.model.nodes {
     every slot in 0..node.items.size { scene.accounts_for(opened, met + [file], after, id, slot) }
-  } by {
-    prove scene.cover(before + [lead], id, slot)
-      == scene.cover(before, id, slot) + Int(scene.covers(lead, id, slot))
   }
 }
 
