@@ -216,7 +216,11 @@ pub fn Volume.list(edit self, path: Str) -> List<Listed> fails Error {
 
 // Compares two listings of a folder, and returns the names that gained bytes, most first. A name
 // that's new gained all that it holds.
-pub fn growth(before: [Listed], after: [Listed]) -> List<Growth> { listing.growth(before, after) }
+pub fn growth(before: [Listed], after: [Listed]) -> List<Growth> {
+  claim listing.is_growth(result, before, after)
+
+  listing.growth(before, after)
+}
 
 // Returns the `count` biggest files that are charged under a folder, biggest first, or all of them
 // if there are fewer. Files of equal size come in no particular order. Once pending updates are

@@ -77,6 +77,14 @@ pub proof fn stored_is_exact(listed: Listed, model: Model, before: Model, id: In
   }
 }
 
+// Each name that gained bytes comes once. The largest gain is first, and ties are in the order that
+// `after` has them.
+pub spec fn is_growth(grown: [Growth], before: [Listed], after: [Listed]) -> Bool {
+  is_permutation(grown, gains(before, after))
+    and keeps_ties(grown, gains(before, after), (a, b) => -a.bytes < -b.bytes)
+    and every at in 1..grown.size { grown[at - 1].bytes >= grown[at].bytes }
+}
+
 pub fn growth(before: [Listed], after: [Listed]) -> List<Growth> {
   // No name that grew is missed.
   claim every now in after {
@@ -93,17 +101,16 @@ pub fn growth(before: [Listed], after: [Listed]) -> List<Growth> {
     }
   }
 
-  // Each comes once. The largest gain is first, and ties are in the order that `after` has them.
-  claim is_permutation(result, gains(before, after))
-  claim keeps_ties(result, gains(before, after), (a, b) => -a.bytes < -b.bytes)
-  claim every at in 1..result.size { result[at - 1].bytes >= result[at].bytes }
+  claim is_growth(result, before, after)
 
   // A listing is in order of name unless the caller has changed it, and only then is a map needed.
   is_searchable = is_in_order(before)
   unordered = if is_searchable { before[..0] } else { before }
   earlier = bytes_by_name(unordered)
   var grown = List<Growth>(), next: Size = 0
-  for listed in after {
+  for done, listed in after {
+    invariant grown == gains(before, after[..done])
+
     var bytes: Int = listed.totals.bytes
     if not is_searchable {
       bytes -= earlier.get(listed.name) else 0
