@@ -57,9 +57,11 @@ pub fn Volume.make_folder(edit self, path: Str) fails Error {
 pub fn Volume.write(edit self, path: Str, size: ByteCount) fails Error {
   spec before = (old @tree).model()
 
-  // It makes or resizes one file, and overwrites no other.
+  // It makes or resizes the file that the path led to, and overwrites no other.
   claim if succeeds {
-    any place: Place { @tree.model().writes(before, place, size) }
+    any lookup.follow(_, asked) returned target {
+      asked == path and names.is_write(@tree.model(), before, (old @files).ledger(), target, size)
+    }
   }
 
   claim if fails error { error.path == path }

@@ -64,6 +64,7 @@ pub inline fn Files.named_by(edit self, tree: Tree, name: Named) -> File? {
   }
 
   claim (result is none) == (name.entry is :folder(_))
+  claim result?.place == @ledger().charge_for(name)
 
   match name.entry {
     :file => File { place: name.place, size: name.peak, id: none }
@@ -76,6 +77,7 @@ pub inline fn Files.named_by(edit self, tree: Tree, name: Named) -> File? {
 fn Files.linked_by(edit self, tree: Tree, link: LinkId) -> File {
   claim @ledger() == (old self).ledger()
   claim result.id == @ledger().tie(link)?.file
+  claim result.id is some(id) and @ledger().record(id)?.charged_to == result.place
   claim if @ledger().agrees(tree.model()) { result.is_in(tree.model()) }
 
   id = @links.read(link).file

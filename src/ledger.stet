@@ -4,7 +4,7 @@
 import ./links { Tie, is_oldest }
 import ./model { Model }
 import ./page { Item }
-import ./tree { Entry, FileId, FolderId, LinkId, Place }
+import ./tree { Entry, FileId, FolderId, LinkId, Named, Place }
 
 // The record of a file that has, or once had, a link.
 pub data Shared { charged_to: Place, oldest_link: LinkId? = none }
@@ -58,6 +58,15 @@ pub spec fn Ledger.is_newest(self, file: FileId, id: LinkId) -> Bool {
     if other != id and @tie(other) is some(earlier) and earlier.file == file {
       earlier.turn < link.turn
     }
+  }
+}
+
+// Where the file that a name stands for is charged, unless it's a folder.
+pub spec fn Ledger.charge_for(self, name: Named) -> Place? {
+  match name.entry {
+    :folder(_) => none
+    :file | :shared(_) => name.place
+    :link(id) => @record(try @tie(id)?.file)?.charged_to
   }
 }
 

@@ -1,11 +1,30 @@
 // Changes to names, which have to keep the folders' and the files' records in step.
 
 import ./files { File, Files, is_sound }
-import ./ledger
-import ./lookup { Vacancy }
+import ./ledger { Ledger }
+import ./lookup { Target, Vacancy }
 import ./model { Model }
 import ./page { Item }
 import ./tree { FolderId, Named, Place, Tree, directories_are_sound }
+
+// A free name gets a new file. Any other name's file is resized, wherever that's charged.
+pub spec fn is_write(
+  after: Model,
+  before: Model,
+  records: Ledger,
+  target: Target,
+  size: Int,
+) -> Bool {
+  match target {
+    :vacant(vacancy) => any place: Place {
+      place.folder == vacancy.folder
+        and before.is_next(place)
+        and after.writes(before, place, size)
+        and after.at(place) == Item { name: vacancy.name.bytes, entry: :file, peak: size }
+    }
+    :found(name) => records.charge_for(name) is some(place) and after.writes(before, place, size)
+  }
+}
 
 // Removes the name of a file or of an empty folder.
 pub fn remove(edit tree: Tree, edit files: Files, name: Named) {
