@@ -90,6 +90,19 @@ pub fn Volume.write(edit self, path: Str, size: ByteCount) fails Error {
 
 // Gives a file another name, as a hard link does. The file stays charged to its oldest name.
 pub fn Volume.link(edit self, path: Str, new_path: Str) fails Error {
+  spec before = (old @tree).model()
+
+  // The file that one path led to gets the name that the other did, and nothing else changes.
+  claim if succeeds {
+    any lookup.find(_, asked) returned name {
+      asked == path and any lookup.find_vacancy(_, wanted) returned to {
+        wanted == new_path
+          and (old @files).ledger().charge_for(name) is some(charge)
+          and files.is_new_link(@tree.model(), before, @files.ledger(), charge, to.folder, to.name)
+      }
+    }
+  }
+
   claim if fails error { error.path == path or error.path == new_path }
 
   file = @find_file(path)

@@ -146,18 +146,33 @@ pub inline fn Files.resize(edit self, edit tree: Tree, file: File, size: ByteCou
   proof ledger.same_entries(@ledger(), before, tree.model())
 }
 
+// The charge stays where it is, at the same size. The new name is the file's newest link, and every
+// other name is as it was.
+pub spec fn is_new_link(
+  after: Model,
+  before: Model,
+  records: Ledger,
+  charge: Place,
+  folder: FolderId,
+  name: Name,
+) -> Bool {
+  before.at(charge) is some(was)
+    and after.entry_at(charge) is some(:shared(id))
+    and after.item(u32(folder), before.count(folder)).entry is :link(link)
+    and records.is_newest(id, link)
+    and after.adds(before.with_entry(charge, :shared(id), was.peak), folder, Item {
+      name: name.bytes,
+      entry: :link(link),
+      peak: no_file,
+    })
+}
+
 pub fn Files.add_link(edit self, edit tree: Tree, file: File, folder: FolderId, name: Name) {
   spec before = (old tree).model()
 
   proved require is_sound(before, @ledger()) and file.is_in(before)
   claim is_sound(tree.model(), @ledger())
-
-  // The charge stays where it is, and the new name is the file's newest link.
-  claim tree.model().at(file.place) is some(charged)
-    and charged.peak == file.size
-    and charged.entry is :shared(id)
-    and tree.model().item(u32(folder), before.count(folder)).entry is :link(link)
-    and @ledger().is_newest(id, link)
+  claim is_new_link(tree.model(), before, @ledger(), file.place, folder, name)
 
   id = if file.id is some(known) {
     @count_write()
