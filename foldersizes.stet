@@ -9,6 +9,7 @@ import ./src/files { File, Files }
 import ./src/ledger
 import ./src/listing
 import ./src/lookup
+import ./src/model { Model }
 import ./src/names
 import ./src/records
 import ./src/search { Search }
@@ -113,6 +114,19 @@ pub fn Volume.link(edit self, path: Str, new_path: Str) fails Error {
 // Moves or renames a file or a folder to a path that's free. A folder's totals shift whole, so the
 // cost doesn't depend on what's in it.
 pub fn Volume.move(edit self, path: Str, new_path: Str) fails Error {
+  spec before = (old @tree).model()
+
+  // The name that one path led to goes where the other did. Carrying a batch then changes no name.
+  claim if succeeds {
+    any lookup.find_name(_, asked) returned from {
+      asked == path and any lookup.find_vacancy(_, wanted) returned to {
+        wanted == new_path and any moved: Model {
+          names.is_move(moved, before, from, to) and @tree.model().has_same_names(moved)
+        }
+      }
+    }
+  }
+
   claim if fails error { error.path == path or error.path == new_path }
 
   name = lookup.find_name(edit @tree, path)
@@ -128,6 +142,18 @@ pub fn Volume.move(edit self, path: Str, new_path: Str) fails Error {
 // Removes an empty folder, or one name of a file. If the file was charged to that name, the charge
 // moves to its next oldest, and with its last name the file itself goes.
 pub fn Volume.remove(edit self, path: Str) fails Error {
+  spec before = (old @tree).model()
+
+  // The name that the path led to goes, and no other.
+  claim if succeeds {
+    any lookup.find_name(_, asked) returned gone {
+      asked == path and any removed: Model {
+        names.is_removal(removed, before, (old @files).ledger(), gone)
+          and @tree.model().has_same_names(removed)
+      }
+    }
+  }
+
   claim if fails error { error.path == path }
 
   name = lookup.find_name(edit @tree, path)

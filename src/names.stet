@@ -26,6 +26,25 @@ pub spec fn is_write(
   }
 }
 
+// Only this name goes. If a file with links was charged to it, the oldest of those gets the charge.
+pub spec fn is_removal(after: Model, before: Model, records: Ledger, name: Named) -> Bool {
+  if records.heir_of(name.entry) is some(heir) {
+    after.removes(before.with_entry(heir, name.entry, name.peak), name.place)
+  } else {
+    after.removes(before, name.place)
+  }
+}
+
+// Only this name moves, with all that's under it.
+pub spec fn is_move(after: Model, before: Model, name: Named, to: Vacancy) -> Bool {
+  item = Item { name: to.name.bytes, entry: name.entry, peak: name.peak }
+  any place: Place {
+    place.folder == to.folder
+      and before.is_next(place)
+      and after.moves(before, name.place, place, item)
+  }
+}
+
 // Removes the name of a file or of an empty folder.
 pub fn remove(edit tree: Tree, edit files: Files, name: Named) {
   spec before = (old tree).model()
@@ -33,15 +52,7 @@ pub fn remove(edit tree: Tree, edit files: Files, name: Named) {
 
   proved require is_sound(before, records) and before.can_remove(name)
   claim is_sound(tree.model(), files.ledger())
-
-  // Only this name goes. If a file with links was charged to it, the oldest of those gets the
-  // charge.
-  claim if records.heir_of(name.entry) is some(heir) {
-    tree.model().removes(before.with_entry(heir, name.entry, name.peak), name.place)
-  } else {
-    tree.model().removes(before, name.place)
-  }
-
+  claim is_removal(tree.model(), before, records, name)
   claim tree.model().keeps_folders(before, name.place)
 
   Named { place, entry, peak } = name
@@ -111,13 +122,7 @@ pub fn move(edit tree: Tree, edit files: Files, name: Named, to: Vacancy) {
   proved require is_sound(before, files.ledger()) and before.has(name)
   proved require if name.entry is :folder(id) { not before.is_within(u32(to.folder), u32(id)) }
   claim is_sound(tree.model(), files.ledger())
-
-  // Only this name moves, with all that's under it.
-  claim any place: Place {
-    place.folder == to.folder
-      and before.is_next(place)
-      and tree.model().moves(before, name.place, place, item)
-  }
+  claim is_move(tree.model(), before, name, to)
 
   place = tree.next_place(to.folder)
   files.relocate(name.entry, place)
