@@ -34,6 +34,10 @@ pub type Volume { tree: Tree, files: Files, search: Search, batch_size: BatchSiz
   // The tree keeps the rules in src/model.stet, and each file is charged to exactly one name.
   claim files.is_sound(@tree.model(), @files.ledger())
 
+  // No call makes a link older or newer, or gives it to another file. So the link that inherits a
+  // charge is the one that was made first, whatever has happened since.
+  claim every pub method { @files.ledger().keeps_ages((old @files).ledger()) }
+
   // A call that's refused changes nothing but the count of reads, and which paths are remembered.
   claim every pub method {
     if fails {
@@ -293,6 +297,7 @@ pub fn Volume.biggest(edit self, path: Str, count: Int) -> List<SizedFile> fails
 // question cheaper, so it suits an idle moment.
 pub fn Volume.flush(edit self) {
   claim @tree.model().has_same_names((old @tree).model())
+  claim @files.ledger() == (old @files).ledger()
 
   @settle(root)
 }
@@ -316,6 +321,7 @@ fn Volume.settle(edit self, id: FolderId) {
 
 fn Volume.flush_if_due(edit self) {
   claim @tree.model().has_same_names((old @tree).model())
+  claim @files.ledger() == (old @files).ledger()
 
   if @pending() >= @batch_size { @flush() }
 }

@@ -173,6 +173,7 @@ pub fn Files.add_link(edit self, edit tree: Tree, file: File, folder: FolderId, 
   proved require is_sound(before, @ledger()) and file.is_in(before)
   claim is_sound(tree.model(), @ledger())
   claim is_new_link(tree.model(), before, @ledger(), file.place, folder, name)
+  claim @ledger().keeps_ages((old self).ledger())
 
   id = if file.id is some(known) {
     @count_write()
@@ -224,6 +225,7 @@ pub fn Files.release(edit self, edit tree: Tree, file: File) {
   claim tree.model().is_valid()
     and @ledger().agrees_but(tree.model(), file.place)
     and file.is_in(tree.model())
+  claim @ledger().only_loses_links(records)
   claim if records.heir_of(file.entry()) is some(heir) {
     tree.model().alters(before, heir, file.entry(), file.size)
   } else {

@@ -61,6 +61,20 @@ pub spec fn Ledger.is_newest(self, file: FileId, id: LinkId) -> Bool {
   }
 }
 
+// Each link that's in both is to the same file, and has the same age.
+pub spec fn Ledger.keeps_ages(self, before: Ledger) -> Bool {
+  every id: LinkId {
+    if @tie(id) is some(now) and before.tie(id) is some(was) {
+      now.file == was.file and now.turn == was.turn
+    }
+  }
+}
+
+// The same, and no link is new, so it carries over from one step to the next.
+pub spec fn Ledger.only_loses_links(self, before: Ledger) -> Bool {
+  @keeps_ages(before) and every id: LinkId { @tie(id) is none or before.tie(id) is not none }
+}
+
 // Where the file that a name stands for is charged, unless it's a folder.
 pub spec fn Ledger.charge_for(self, name: Named) -> Place? {
   match name.entry {

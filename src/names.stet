@@ -53,6 +53,7 @@ pub fn remove(edit tree: Tree, edit files: Files, name: Named) {
   proved require is_sound(before, records) and before.can_remove(name)
   claim is_sound(tree.model(), files.ledger())
   claim is_removal(tree.model(), before, records, name)
+  claim files.ledger().only_loses_links(records)
   claim tree.model().keeps_folders(before, name.place)
 
   Named { place, entry, peak } = name
@@ -78,6 +79,7 @@ pub fn empty_folder(edit tree: Tree, edit files: Files, top: FolderId) {
 
   proved require is_sound(before, files.ledger())
   claim is_sound(tree.model(), files.ledger()) and tree.model().count(top) == 0
+  claim files.ledger().only_loses_links((old files).ledger())
   claim every place: Place {
     before.entry_at(place) != :folder(top) or tree.model().entry_at(place) == :folder(top)
   }
@@ -85,6 +87,7 @@ pub fn empty_folder(edit tree: Tree, edit files: Files, top: FolderId) {
   var entered = List<Named>(), id = top
   loop {
     invariant is_sound(tree.model(), files.ledger()) and is_trail(tree.model(), top, entered, id)
+    invariant files.ledger().only_loses_links((old files).ledger())
 
     if tree.last_name(id) is some(name) {
       entered.push(name)
@@ -123,6 +126,7 @@ pub fn move(edit tree: Tree, edit files: Files, name: Named, to: Vacancy) {
   proved require if name.entry is :folder(id) { not before.is_within(u32(to.folder), u32(id)) }
   claim is_sound(tree.model(), files.ledger())
   claim is_move(tree.model(), before, name, to)
+  claim files.ledger().keeps_ages((old files).ledger())
 
   place = tree.next_place(to.folder)
   files.relocate(name.entry, place)
