@@ -146,10 +146,13 @@ test "every answer equals a full walk, whatever is pending" (seed: u64) {
   var volume = Volume.new(batch_size), model = Plain {}
   for _ in 0..120 {
     step = random_step(edit rng, model)
-    waiting = volume.pending()
+    (waiting, writes) = (volume.pending(), volume.traffic().writes)
     refusal = run_real(edit volume, step)
     expect refusal == run_plain(edit model, step)
-    if refusal is not none { expect volume.pending() == waiting }
+    if refusal is not none {
+      expect volume.pending() == waiting and volume.traffic().writes == writes
+    }
+
     expect volume.pending() < batch_size
     expect volume.record_count() == model.names.size
     expect_same_volume(volume, model)
