@@ -38,10 +38,13 @@ fn random_size(edit rng: Rng) -> Int {
   }
 }
 
-fn random_step(edit rng: Rng, model: Plain) -> Step {
+const numbers: List<Text> = List.filled_by(12, number => "{number}")
+
+// New names are drawn from `names`.
+fn random_step(edit rng: Rng, model: Plain, names: [Text] = numbers) -> Step {
   folder = pick(edit rng, model, name => name.file is none)
   file = pick(edit rng, model, name => name.file is not none)
-  fresh = "{folder.trim_suffix("/")}/{rng.below(12)}"
+  fresh = "{folder.trim_suffix("/")}/{names[rng.below(names.size)]}"
   match rng.below(43) {
     0 => :flush
     1..=2 => :totals(folder)
@@ -188,6 +191,32 @@ test "so does a history in a folder of several pages, with an index or without" 
 
     expect run_real(edit volume, step) == run_plain(edit model, step)
     if turn % 100 == 0 { expect volume.list("/") == model.list("/") }
+  }
+
+  expect_same_volume(volume, model)
+}
+
+// Names and paths are hashed, compared and stored in different ways, by their length. These names
+// are on both sides of each such limit, and those of one length differ in a single character.
+fn lookalikes(edit rng: Rng) -> List<Text> {
+  sizes = [1, 7, 8, 15, 16, 32, 33, 47, 48, 63, 64, 65, 255, 256]
+  var names = List<Text>()
+  for _ in 0..3 {
+    size = sizes[rng.below(sizes.size)]
+    at = rng.below(size)
+    for odd in ["x", "X", ".", "\0", "é"] { names.push("{"x".repeat(at)}{odd}".pad_end(size, 'x')) }
+  }
+
+  names
+}
+
+test "a path leads to the right name among others that look like it" (seed: u64) {
+  set_time_limit(120s)
+  var rng = random.new(seed), volume = Volume.new(), model = Plain {}
+  names = lookalikes(edit rng)
+  for _ in 0..300 {
+    step = random_step(edit rng, model, names)
+    expect run_real(edit volume, step) == run_plain(edit model, step)
   }
 
   expect_same_volume(volume, model)
