@@ -78,22 +78,22 @@ test/district.stet counts the records that each job touches, on 50,000 homes wit
 A record is a folder, a file or a link. A folder's index of names and its heap count as part of its record, however large they are. The backlog is in memory, and isn't counted. The counts are those of a volume with no cache: a path costs a read for each name even if it's remembered, and a file counts as a record though it's stored in its folder's page.
 
 ## What's proved, and what's tested
-The proofs cover every history of calls on a volume, and every call that returns. They start from the folder or the name that a path led to. That it's the right one, that a fair call is accepted, and that no call panics or runs forever are only tested.
+The proofs cover every history of calls on a volume, and every call that returns. They start from the folder or the name that a path led to. That it's the right one, which calls are refused, and that no call panics or runs forever are only tested.
 
 Proved:
 - **Totals equal a full walk, whatever is pending.** That's the bytes, the file count and the largest size, from `totals` and in each row of `list`. That a listing has each name once, and in order, is only tested.
-- **A file with several names is charged to exactly one of them.** A new link leaves the charge where it is. When the charged name is removed, the oldest link gets the charge, at the same size. That a link keeps its age when it's moved, and what `paths` and `file_size` return, are only tested.
+- **A file with several names is charged to exactly one of them.** A new link leaves the charge where it is. When `remove` takes the charged name, the oldest link gets the charge, at the same size, and no call changes a link's age. What `paths` and `file_size` return is only tested.
 - **The search skips no larger file.** `biggest` returns the sizes of as many different files as you asked for, or of all there are, biggest first. No file that it leaves out is larger than one that it returns. The paths that it spells out are only tested.
-- **Storing a file overwrites no other.** A `write` leaves one file with the size given, and every other name and file as it was. This holds down to the bytes of a page. That a name which exists is always found, so that it's never stored twice, is only tested.
-- **Moving a name, or removing one, loses no other,** and a move never cuts a folder off from the root. These are claims on src/names.stet, which `move`, `remove` and `remove_all` call. That `remove_all` takes nothing outside its branch is only tested.
-- **A call that's refused changes nothing** but the count of reads and the remembered paths, and it names a path that it was given. Its reason, and which of two paths it names, are only tested.
+- **Storing a file overwrites no other.** A `write` leaves its file with the size given, even through a link, and every other name and file as it was. This holds down to the bytes of a page. That a name which exists is always found, so that it's never stored twice, is only tested.
+- **`link`, `move` and `remove` add, move or remove just the name that you gave,** and a move never cuts a folder off from the root. `make_folder` and `remove_all` are proved to keep totals exact and each file charged once. The rest of what they do is only tested, including that `remove_all` takes nothing outside its branch.
+- **A call that's refused changes no name, size, charge or total,** and it names a path that it was given. Its reason, which of two paths it names, and that it counts no write, are only tested.
 - **`totals`, `list` and `biggest` change no name or size,** and any folder that was waiting, and isn't below the one asked about, is still waiting.
 - **`growth` returns just the names that gained bytes,** with the exact amounts, largest gain first, and ties in the later listing's order.
 
-To review these, read the claims in foldersizes.stet, the walk in src/walk.stet, and the rules that hold between calls in src/model.stet and src/ledger.stet. What's in src/proofs/ only serves the prover. A program that adds the package goes through many of these proofs again in its first `stet prove`, which takes about a minute. slow/as_a_dependency.sh checks that they pass there, so run it after you change one.
+To review these, read the claims in foldersizes.stet, what each change does in src/names.stet and src/files.stet, the walk in src/walk.stet, and the rules that hold between calls in src/model.stet and src/ledger.stet. What's in src/proofs/ only serves the prover. A program that adds the package goes through many of these proofs again in its first `stet prove`, which takes about a minute. slow/as_a_dependency.sh checks that they pass there, so run it after you change one.
 
 How the rest is tested:
-- Random histories, which include questions and bad paths, are compared after every step with a plain volume that walks everything (tests/agreement.tests). A refusal has to match in its reason and its path. tests/wide.tests searches a folder of 8,320 names, and the district run checks its answers too.
+- Random histories, which include questions and bad paths, are compared after every step with a plain volume that walks everything (tests/agreement.tests). A refusal has to match in its reason and its path. Some histories use long names that differ in one character. tests/wide.tests searches a folder of 8,320 names, and the district run checks its answers too.
 - That calls open only the branches that matter, and that a move opens nothing inside its folder, isn't proved. tests/cost.tests checks it by the package's own counts, some of which are added by hand. test/scaling.stet checks it by the clock, and fails if a question or a move takes 10 times as long on a volume that's 500 times as large. Uncounted work that doesn't grow with the volume would pass both.
 - The month gives the same totals, sizes and growth as it did before tuning, and its changes count the same reads and writes.
 

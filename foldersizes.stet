@@ -38,7 +38,7 @@ pub type Volume { tree: Tree, files: Files, search: Search, batch_size: BatchSiz
   // charge is the one that was made first, whatever has happened since.
   claim every pub method { @files.ledger().keeps_ages((old @files).ledger()) }
 
-  // A call that's refused changes nothing but the count of reads, and which paths are remembered.
+  // A call that's refused changes no name, size, charge or total.
   claim every pub method {
     if fails {
       @tree.model() == (old @tree).model() and @files.ledger() == (old @files).ledger()
