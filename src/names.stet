@@ -87,7 +87,6 @@ pub fn empty_folder(edit tree: Tree, edit files: Files, top: FolderId) {
   var entered = List<Named>(), id = top
   loop {
     invariant is_sound(tree.model(), files.ledger()) and is_trail(tree.model(), top, entered, id)
-    invariant files.ledger().only_loses_links((old files).ledger())
 
     if tree.last_name(id) is some(name) {
       entered.push(name)

@@ -194,7 +194,6 @@ proof fn listing_one_more(
 
   following_a_link(updates, marks, top, listed, done, update.next)
   following_a_link(updates, marks, top, with_next, done, update.first_child)
-  following_both(updates, top, listed, with_both, done)
   neither_is_listed(updates, marks, top, listed, done)
 }
 
@@ -252,20 +251,6 @@ proof fn following_a_link(
 
   prove id == end or (u32(id) < updates.size and marks.of[u32(id)].is_attached)
   prove id == end or updates[u32(id)].parent == top or listed.has(updates[u32(id)].parent)
-}
-
-proof fn following_both(
-  updates: [Update],
-  top: UpdateId,
-  listed: [UpdateId],
-  longer: [UpdateId],
-  done: Int,
-) {
-  require is_followed(updates, top, listed, done), done < listed.size, listed.is_prefix_of(longer)
-  require updates.get(u32(listed[done])) is some(update)
-    and is_end_or_in(longer, update.next)
-    and is_end_or_in(longer, update.first_child)
-  claim is_followed(updates, top, longer, done + 1)
 }
 
 proof fn listing_them_all(updates: [Update], marks: Marks, top: UpdateId, listed: [UpdateId]) {
