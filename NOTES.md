@@ -1,11 +1,8 @@
 # Notes
 
 ## Open questions
-- The spec doesn't say which name a file is charged to. It's the oldest name that the file still has, so making a link to someone's file never takes the charge off their folder.
-- The spec doesn't say how much of a volume to simulate. It's tables of records in memory that count their reads and writes. Files have sizes and no contents, and nothing is saved.
-- The spec doesn't say whether the count of reads should fall when the package gets quicker in memory. It doesn't: `traffic` counts what a volume with no cache and a record for each file would do.
-- The spec doesn't say whether a renamed home grew. `growth` matches by name, so a home that was renamed between two listings looks new, and can come first though it gained nothing. Following a rename would need an id for each folder in a listing.
-- The spec doesn't say how much one read can fetch. A folder counts as one record however many names it has, though 50,000 homes fill 782 pages. Counting pages would be closer to a real disk, and would raise the counts for wide folders.
+- The ticket on marks doesn't say whether a file that was made after a mark can be handed over since that mark. It can, since its heir's folder would otherwise grow with no word of why.
+- It doesn't say whether what's kept for marks is on the volume. It's in memory, as the backlog is, so it adds nothing to `record_count`, and a change counts the same reads and writes with marks as without.
 
 ## Rules that must always hold
 1. A folder's bytes, file count and largest file are what I'd get by walking all of it, even with updates pending.
@@ -14,8 +11,14 @@
 4. Moving a folder shifts its totals whole. Nothing is lost or counted twice, and nothing inside it is opened.
 5. A question opens only the branches that could matter, however big the volume is.
 6. A change that's refused changes nothing.
+7. A report is what I'd get by comparing full walks from the mark and from now, whatever was pending and whichever other marks were set or dropped.
+8. Marks change no total, name or charge.
 
 ## Other rules
+- A file is charged to the oldest name that it still has, so making a link to someone's file never takes the charge off their folder.
+- The volume is tables of records in memory. Files have sizes and no contents, and nothing is saved.
+- `traffic` counts what a volume with no cache and a record for each file would do. A folder is one record however many names it has.
+- `growth` matches by name, so a home that was renamed between two listings looks new. A report since a mark follows the folder.
 - A name keeps its age, and any charge, when it's moved or renamed.
 - A name that isn't charged adds nothing to any total, not even to the file count, and the search never returns it.
 - Only files can have several names. Folders take no bytes, and aren't counted as files.
@@ -24,3 +27,9 @@
 - Names are compared byte for byte, and have no limit on their length or depth.
 - A write is refused if it would take the volume past 2^63 - 1 bytes.
 - Records have 32-bit numbers, so more than 2^32 folders, files with links, links or names in one folder is a panic, as running out of memory is.
+- Any text can name a mark, even an empty one, and there may be any number of marks. Setting a name that's in use is refused, as is dropping or asking about one that isn't. The mark is checked before the path.
+- A folder is the same one when it's renamed or moved. One that's removed and made again is another, so a subfolder that's moved out of the first and into the second has arrived.
+- A report's rows are for folders that stayed, are new, arrived or are gone. It leaves out one that stayed and has the same bytes, and any row with 0 bytes both then and now. The greatest gain is first, then they go by name, and then a gone row is last.
+- A handover is a file that still exists, and whose charge has passed to another name since the mark. It has the path that was given to the latest removal that passed the charge, as that was spelled then. The largest is first, and ties go by present path. A move is no handover.
+- Setting a mark carries what's pending, and opens nothing else. A report carries only what's pending under its folder, and then looks only at the folders directly in it that have come, gone or had a change under them. Handovers looks only at files whose charge has passed, and their paths.
+- Memory for marks follows what has changed since them, and dropping them releases it. Changes don't get slower with each mark kept.
