@@ -293,6 +293,23 @@ pub fn Volume.biggest(edit self, path: Str, count: Int) -> List<SizedFile> fails
   @search.biggest(edit @tree, id, path, count)
 }
 
+// Marks this moment, under any name that's not in use. It carries what's pending, and opens nothing
+// else.
+pub fn Volume.set_mark(edit self, name: Str) fails Error {
+  if @tree.marks.has(name) { fail Error { reason: :mark_in_use, path: name } }
+
+  @flush()
+  @tree.marks.add(name)
+}
+
+// Drops a mark, and releases what was kept only for it.
+pub fn Volume.drop_mark(edit self, name: Str) fails Error {
+  @tree.marks.remove(@tree.marks.time_of(name))
+}
+
+// The names of the marks, oldest first.
+pub fn Volume.marks(self) -> List<Text> { @tree.marks.names() }
+
 // Carries every pending update to the root. Answers are exact without it, but it makes the next
 // question cheaper, so it suits an idle moment.
 pub fn Volume.flush(edit self) {

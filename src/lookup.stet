@@ -15,7 +15,10 @@ pub type Reason =
   | is_root
   | inside_itself
   | too_large
+  | mark_in_use
+  | unknown_mark
 
+// If the reason is about a mark, `path` is that mark's name.
 pub data Error { reason: Reason, path: Text }
 
 Error is Shown {
@@ -30,6 +33,8 @@ Error is Shown {
       :is_root => "the root has to stay where it is"
       :inside_itself => "{@path} is inside the folder that would be moved there"
       :too_large => "{@path} would take the volume past 2^63 - 1 bytes"
+      :mark_in_use => "there's already a mark named {@path}"
+      :unknown_mark => "there's no mark named {@path}"
     }
   }
 }

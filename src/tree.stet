@@ -10,6 +10,7 @@
 import ./backlog { Backlog, Update, UpdateId }
 import ./directory { Directory }
 import ./listing { Listed }
+import ./marks { Marks }
 import ./model { Model, Node, is_charged }
 import ./page { Item }
 import ./prefetch { Prefetcher }
@@ -56,6 +57,7 @@ pub type Tree {
   folders: Table<Folder>,
   backlog: Backlog,
   pub readonly recent: Recent,
+  pub marks: Marks = Marks.new(),
   prefetcher: Prefetcher = Prefetcher.new(),
   order: List<UpdateId> = [],
   heights: ProofOnly<Heights> = proof_only(Heights { of: [0] }),
