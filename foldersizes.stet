@@ -12,6 +12,7 @@ import ./src/lookup
 import ./src/model { Model }
 import ./src/names
 import ./src/records
+import ./src/report
 import ./src/search { Search }
 import ./src/tree { FolderId, Named, Place, Tree, root }
 import ./src/walk
@@ -22,6 +23,7 @@ pub type Growth = listing.Growth
 pub type Kind = listing.Kind
 pub type Listed = listing.Listed
 pub type Reason = lookup.Reason
+pub type Report = report.Report
 pub type SizedFile = search.SizedFile
 pub type Totals = listing.Totals
 pub type Traffic = records.Traffic
@@ -309,6 +311,15 @@ pub fn Volume.drop_mark(edit self, name: Str) fails Error {
 
 // The names of the marks, oldest first.
 pub fn Volume.marks(self) -> List<Text> { @tree.marks.names() }
+
+// Says how a folder has changed since a mark, even if it's been renamed or moved. It carries only
+// what's pending under the folder.
+pub fn Volume.report(edit self, mark: Str, path: Str) -> Report fails Error {
+  time = @tree.marks.time_of(mark)
+  id = lookup.find_folder(edit @tree, path)
+  @settle(id)
+  report.since(edit @tree, id, time)
+}
 
 // Carries every pending update to the root. Answers are exact without it, but it makes the next
 // question cheaper, so it suits an idle moment.

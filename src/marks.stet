@@ -1,17 +1,34 @@
-// The moments that a caller has marked.
+// The moments that a caller has marked, and what the folders were then.
+//
+// Nothing is pending when a mark is set, so each folder's record is exact. The first change to a
+// record after that saves it as a past, which serves every mark since the change before. So a
+// change saves at most one, however many marks there are. These hold between calls:
+// - A folder has a note in `changes` if, and only if, it was made or changed after the oldest mark.
+// - A past is kept for as long as some mark falls in its span, and the newest of those holds it.
 
 import sorted { SortedMap }
 import ./lookup { Error }
+import ./timeline { Time, Timeline }
+import ./tree { FolderId }
 
-// Each event gets a higher number than any before it.
-pub type Time = Int
+// Before any mark.
+const long_ago = 0
 
-type Mark { name: Text }
+// What a folder was, from a time until its next change.
+pub data Past { from: Time, bytes: Int }
+
+// `held` has the end of each past that the mark holds, by its start and its folder.
+type Mark { name: Text, held: SortedMap<(Time, u32), Time> = SortedMap.new() }
+
+// A removed folder's number is used again, so `made` tells this one from those that had it before.
+type Change { made: Time }
 
 pub type Marks {
-  clock: Time = 0,
+  clock: Time = long_ago,
   times: SortedMap<Text, Time> = SortedMap.new(),
   marks: SortedMap<Time, Mark> = SortedMap.new(),
+  changes: Timeline<Change> = Timeline.new(),
+  pasts: SortedMap<(u32, Time), Past> = SortedMap.new(),  // By folder, and the end of the span.
 }
 
 pub fn Marks.new() -> Marks { Marks {} }
@@ -20,6 +37,8 @@ fn Marks.tick(edit self) -> Time {
   @clock += 1
   @clock
 }
+
+pub inline fn Marks.is_empty(self) -> Bool { @marks.size == 0 }
 
 pub fn Marks.has(self, name: Str) -> Bool { @times.has(name) }
 
@@ -32,14 +51,60 @@ pub fn Marks.time_of(self, name: Str) -> Time {
   @times.get(name) else fail Error { reason: :unknown_mark, path: name }
 }
 
-// Sets a mark, under a name that's free.
+// Sets a mark, under a name that's free. Nothing may be pending.
 pub fn Marks.add(edit self, name: Str) {
   now = @tick()
   _ = @times.put(name, now)
   _ = @marks.put(now, Mark { name })
 }
 
+// Drops a mark. The one before it takes over the pasts that it needs, and the rest are released.
 pub fn Marks.remove(edit self, time: Time) {
-  mark = @marks.remove(time) else panic("a mark was dropped twice")
+  var mark = @marks.remove(time) else panic("a mark was dropped twice")
   _ = @times.remove(mark.name)
+  previous = @marks.iter().less_than(time).descending().next()?.key
+  while mark.held.last()?.key is some((from, folder)) and from >= (previous else long_ago) {
+    until = mark.held.remove((from, folder)) else panic("a mark's last past is missing")
+    _ = @pasts.remove((folder, until))
+  }
+
+  if previous is some(earlier) and edit @marks.get(earlier) is some(heir) {
+    // Moving the smaller set keeps it cheap to drop many marks, newest first.
+    if heir.held.size < mark.held.size { swap(edit heir.held, edit mark.held) }
+    for (key, until) in mark.held.pairs() { _ = heir.held.put(key, until) }
+  }
+
+  oldest = @marks.first()?.key else @tick()
+  while @changes.oldest_before(oldest) is some(folder) { @changes.remove(folder) }
+}
+
+// Has to be called before a folder's record changes, while there are marks.
+pub fn Marks.save(edit self, id: FolderId, bytes: Int) {
+  last = @changes.get(u32(id))
+  (from, made) = (last?.time else long_ago, last?.value.made else long_ago)
+  newest = @marks.last()?.key else return
+  if from > newest { return }
+
+  now = @tick()
+  _ = @pasts.put((u32(id), now), Past { from, bytes })
+  edit mark = @marks.get(newest) else panic("the newest mark is missing")
+  _ = mark.held.put((from, u32(id)), now)
+  @changes.put(u32(id), now, Change { made })
+}
+
+pub fn Marks.note_made(edit self, id: FolderId) {
+  now = @tick()
+  @changes.put(u32(id), now, Change { made: now })
+}
+
+pub fn Marks.note_removed(edit self, id: FolderId) { @changes.remove(u32(id)) }
+
+pub fn Marks.is_made_after(self, id: FolderId, mark: Time) -> Bool {
+  (@changes.get(u32(id))?.value.made else long_ago) > mark
+}
+
+// The folder that had this number at a mark, unless there was none or it hasn't changed since.
+pub fn Marks.past_at(self, id: FolderId, mark: Time) -> read Past? {
+  next = try @pasts.iter().greater_than((u32(id), mark)).next()
+  if next.key.0 == u32(id) and next.value.from < mark { next.value } else { none }
 }

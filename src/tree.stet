@@ -225,6 +225,7 @@ pub fn Tree.add_folder(edit self, parent: FolderId, name: Name) -> FolderId {
 
   place = @next_place(parent)
   id = FolderId(@folders.add(Folder { place }))
+  if not @marks.is_empty() { @marks.note_made(id) }
   @add_entry(parent, name, :folder(id), no_file)
   @heights = proof_only(Heights { of: before.heights_with_leaf(u32(id)) })
   proof model.adding_a_folder(before, @model(), place, id, name.bytes)
@@ -426,6 +427,8 @@ fn Tree.remove_folder(edit self, id: FolderId, place: ProofOnly<Place>) {
   proof model.emptied(before, u32(id))
   if update != backlog.end { _ = @carry(update) }
   spec carried = @model()
+  @save_for_marks(id)
+  if not @marks.is_empty() { @marks.note_removed(id) }
   _ = @leave_parent(id)
   spec left = @model()
   proof model.dropping_a_folder(carried, left, place, id)
@@ -639,6 +642,7 @@ fn Tree.carry(edit self, update: UpdateId) -> Update {
   claim u32(result.folder) == id and result.known_peak == before.slip(id).known_peak
 
   carried = @backlog.carry(update)
+  if carried.difference.bytes != 0 { @save_for_marks(carried.folder) }
   edit folder = @uncounted(carried.folder)
   folder.bytes = Int(folder.bytes + carried.difference.bytes)
   folder.files += carried.difference.files
@@ -646,4 +650,9 @@ fn Tree.carry(edit self, update: UpdateId) -> Update {
   // A change to the folder's own files was counted as a write when it was made.
   @folders.add_traffic(Traffic { writes: Int(carried.first_child != backlog.end) })
   carried
+}
+
+// Lets the marks keep a folder's record, which is about to change.
+inline fn Tree.save_for_marks(edit self, id: FolderId) {
+  if not @marks.is_empty() { @marks.save(id, @uncounted(id).bytes) }
 }

@@ -17,6 +17,9 @@ type Step =
   | biggest(Text, Int)
   | paths(Text)
   | flush
+  | set_mark(Text)
+  | drop_mark(Text)
+  | report(Text, Text)
 
 // Usually a name of the kind that's asked for. So that steps get refused, it's sometimes any name,
 // or a path that leads past one.
@@ -63,6 +66,17 @@ fn random_step(edit rng: Rng, model: Plain, names: [Text] = numbers) -> Step {
   }
 }
 
+// One step in five is about a mark. There are few of those, so some are refused.
+fn random_step_with_marks(edit rng: Rng, model: Plain, marks: Int) -> Step {
+  mark = "{rng.below(marks)}"
+  match rng.below(25) {
+    0..=1 => :set_mark(mark)
+    2..=3 => :drop_mark(mark)
+    4 => :report(mark, pick(edit rng, model, name => name.file is none))
+    else => random_step(edit rng, model, numbers[..4])
+  }
+}
+
 // These two return the refusal, if the step got one.
 fn run_real(edit volume: Volume, step: Step) -> Error? {
   {
@@ -78,6 +92,9 @@ fn run_real(edit volume: Volume, step: Step) -> Error? {
       :biggest(path, count) => _ = volume.biggest(path, count)
       :paths(path) => _ = volume.paths(path)
       :flush => volume.flush()
+      :set_mark(name) => volume.set_mark(name)
+      :drop_mark(name) => volume.drop_mark(name)
+      :report(mark, path) => _ = volume.report(mark, path)
     }
   } catch error {
     return error
@@ -98,6 +115,9 @@ fn run_plain(edit model: Plain, step: Step) -> Error? {
       :totals(path) | :list(path) | :biggest(path, _) => _ = model.totals(path)
       :paths(path) => _ = model.file(path)
       :flush => {}
+      :set_mark(name) => model.set_mark(name)
+      :drop_mark(name) => model.drop_mark(name)
+      :report(mark, path) => _ = model.report(mark, path)
     }
   } catch error {
     return error
@@ -107,7 +127,7 @@ fn run_plain(edit model: Plain, step: Step) -> Error? {
 }
 
 // Each question goes to a copy, or it would carry the updates that the next should find pending.
-// It may carry only what's under its folder, so all three leave the same number waiting.
+// It may carry only what's under its folder, so they all leave the same number waiting.
 fn expect_same_folder(volume: Volume, model: Plain, path: Str) {
   var asked = copy volume
   expect asked.totals(path) == model.totals(path)
@@ -116,6 +136,12 @@ fn expect_same_folder(volume: Volume, model: Plain, path: Str) {
 
   asked = copy volume
   expect asked.list(path) == model.list(path) and asked.pending() == waiting
+
+  for mark in model.marks {
+    asked = copy volume
+    expect asked.report(mark.name, path) == model.report(mark.name, path)
+    expect asked.pending() == waiting
+  }
 
   walked = model.walk(path).sorted_by(file => -file.size)
   for count in [3, walked.size + 1] {
@@ -138,6 +164,7 @@ fn expect_same_files(volume: Volume, model: Plain) {
 
 fn expect_same_volume(volume: Volume, model: Plain) {
   expect_same_files(volume, model)
+  expect volume.marks() == model.marks.map(mark => mark.name)
   for name in model.names {
     if name.file is none { expect_same_folder(volume, model, name.path) }
   }
@@ -163,6 +190,18 @@ test "every answer equals a full walk, whatever is pending" (seed: u64) {
 
   volume.flush()
   expect volume.pending() == 0
+}
+
+test "every report equals two full walks, whichever marks were set and dropped" (seed: u64) {
+  set_time_limit(120s)
+  var rng = random.new(seed), model = Plain {}
+  var volume = Volume.new(batch_size: [1, 4, 1024, 1024][rng.below(4)])
+  marks = [1, 3, 8][rng.below(3)]
+  for turn in 0..200 {
+    step = random_step_with_marks(edit rng, model, marks)
+    expect run_real(edit volume, step) == run_plain(edit model, step)
+    if turn % 4 == 3 { expect_same_volume(volume, model) }
+  }
 }
 
 test "a long history on a larger volume ends with the same answers" (seed: u64) {

@@ -1,6 +1,6 @@
 // Marks, and what's reported since them.
 
-import foldersizes { Error, Volume }
+import foldersizes { Error, Report, Volume }
 
 fn monday() -> Volume {
   var volume = Volume.new(batch_size: each(1, 1024))
@@ -37,4 +37,21 @@ test "a refusal names its mark, and carries nothing" {
   expect volume.marks() == ["mon"] and volume.pending() == waiting and volume.traffic() == traffic
   expect "{Error { reason: :mark_in_use, path: "mon" }}" == "there's already a mark named mon"
   expect "{Error { reason: :unknown_mark, path: "" }}" == `there's no mark named ""`
+}
+
+test "a report checks its mark before its path" {
+  var volume = monday()
+  expect volume.report("fri", "home") fails Error { reason: :unknown_mark, path: "fri" }
+  expect volume.report("mon", "home") fails Error { reason: :bad_path, path: "home" }
+  essay = "/home/bo/essay"
+  expect volume.report("mon", essay) fails refusal
+    and refusal == Error { reason: :not_a_folder, path: essay }
+}
+
+test "a mark that's set again includes what was pending" {
+  var volume = monday()
+  volume.write("/home/bo/essay", 5)
+  volume.drop_mark("mon")
+  volume.set_mark("mon")
+  expect volume.report("mon", "/home") == Report { bytes_then: 1405, bytes_now: 1405 }
 }

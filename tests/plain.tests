@@ -1,13 +1,21 @@
 // A plain volume, written from the spec: a list of whole paths that every question walks in full.
 // It shares the package's types for answers, and none of its code.
 
-import foldersizes { Error, Listed, SizedFile, Totals }
+import foldersizes { Error, Listed, Report, SizedFile, Totals }
 
-// `file` is a position in `sizes`, or none for a folder.
-pub data Name { path: Text, file: Int? }
+// `file` is a position in `sizes`, or none for a folder. No two folders ever get the same `serial`.
+pub data Name { path: Text, file: Int?, serial: Int = 0 }
+
+// A mark is a copy of the whole volume.
+pub data Mark { name: Text, names: List<Name>, sizes: List<Int> }
 
 // The names are in the order that they were made.
-pub data Plain { names: List<Name> = [Name { path: "/", file: none }], sizes: List<Int> = [] }
+pub data Plain {
+  names: List<Name> = [Name { path: "/", file: none }],
+  sizes: List<Int> = [],
+  marks: List<Mark> = [],
+  folders_made: Int = 0,
+}
 
 fn is_inside(path: Str, folder: Str) -> Bool {
   path != folder and (folder == "/" or path.starts_with("{folder}/"))
@@ -60,7 +68,8 @@ fn Plain.charge(self, name: Name) -> Int? {
 
 pub fn Plain.make_folder(edit self, path: Str) {
   @check_vacant(path)
-  @names.push(Name { path, file: none })
+  @folders_made += 1
+  @names.push(Name { path, file: none, serial: @folders_made })
 }
 
 pub fn Plain.write(edit self, path: Str, size: Int) {
@@ -138,4 +147,28 @@ pub fn Plain.list(self, path: Str) -> List<Listed> {
 
 fn add_up(sizes: [Int]) -> Totals {
   Totals { bytes: sizes.sum(), files: sizes.size, largest: sizes.max() }
+}
+
+pub fn Plain.set_mark(edit self, name: Str) {
+  if @marks.any(mark => mark.name == name) { fail Error { reason: :mark_in_use, path: name } }
+  @marks.push(Mark { name, names: @names, sizes: @sizes })
+}
+
+fn Plain.find_mark(self, name: Str) -> Int {
+  @marks.find_where(mark => mark.name == name) else fail Error { reason: :unknown_mark, path: name }
+}
+
+pub fn Plain.drop_mark(edit self, name: Str) { _ = @marks.remove(@find_mark(name)) }
+
+// Where a folder is, if this volume has it.
+fn Plain.path_of(self, folder: Name) -> Text? {
+  @names.first_where(name => name.file is none and name.serial == folder.serial)?.path
+}
+
+pub fn Plain.report(self, mark_name: Str, path: Str) -> Report {
+  mark = @marks[@find_mark(mark_name)]
+  then = Plain { names: mark.names, sizes: mark.sizes }
+  bytes_now = @totals(path).bytes
+  old_path = then.path_of(@find(path))
+  Report { bytes_then: if old_path is some(was) { then.totals(was).bytes } else { 0 }, bytes_now }
 }
