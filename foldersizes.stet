@@ -24,6 +24,8 @@ pub type Kind = listing.Kind
 pub type Listed = listing.Listed
 pub type Reason = lookup.Reason
 pub type Report = report.Report
+pub type Row = report.Row
+pub type RowKind = report.RowKind
 pub type SizedFile = search.SizedFile
 pub type Totals = listing.Totals
 pub type Traffic = records.Traffic
@@ -313,7 +315,9 @@ pub fn Volume.drop_mark(edit self, name: Str) fails Error {
 pub fn Volume.marks(self) -> List<Text> { @tree.marks.names() }
 
 // Says how a folder has changed since a mark, even if it's been renamed or moved. It carries only
-// what's pending under the folder.
+// what's pending under the folder, and then reads only the subfolders that have come, gone or
+// changed. The rows are in order of gain, greatest first, then of name, and then a gone one is
+// last.
 pub fn Volume.report(edit self, mark: Str, path: Str) -> Report fails Error {
   time = @tree.marks.time_of(mark)
   id = lookup.find_folder(edit @tree, path)

@@ -5,23 +5,28 @@
 // change saves at most one, however many marks there are. These hold between calls:
 // - A folder has a note in `changes` if, and only if, it was made or changed after the oldest mark.
 // - A past is kept for as long as some mark falls in its span, and the newest of those holds it.
+// - Each note and each past has one hold on its folder's visit to the parent that it names.
 
 import sorted { SortedMap }
 import ./lookup { Error }
 import ./timeline { Time, Timeline }
 import ./tree { FolderId }
+import ./visits { Visits }
 
 // Before any mark.
 const long_ago = 0
 
+// What a report needs to know of a folder. The root has no parent.
+pub data Standing { parent: FolderId?, name: Text, bytes: Int }
+
 // What a folder was, from a time until its next change.
-pub data Past { from: Time, bytes: Int }
+type Past { from: Time, standing: Standing }
 
 // `held` has the end of each past that the mark holds, by its start and its folder.
 type Mark { name: Text, held: SortedMap<(Time, u32), Time> = SortedMap.new() }
 
 // A removed folder's number is used again, so `made` tells this one from those that had it before.
-type Change { made: Time }
+type Change { made: Time, parent: FolderId? }
 
 pub type Marks {
   clock: Time = long_ago,
@@ -29,6 +34,7 @@ pub type Marks {
   marks: SortedMap<Time, Mark> = SortedMap.new(),
   changes: Timeline<Change> = Timeline.new(),
   pasts: SortedMap<(u32, Time), Past> = SortedMap.new(),  // By folder, and the end of the span.
+  pub readonly visits: Visits = Visits.new(),
 }
 
 pub fn Marks.new() -> Marks { Marks {} }
@@ -65,7 +71,8 @@ pub fn Marks.remove(edit self, time: Time) {
   previous = @marks.iter().less_than(time).descending().next()?.key
   while mark.held.last()?.key is some((from, folder)) and from >= (previous else long_ago) {
     until = mark.held.remove((from, folder)) else panic("a mark's last past is missing")
-    _ = @pasts.remove((folder, until))
+    past = @pasts.remove((folder, until)) else panic("a past was released twice")
+    if past.standing.parent is some(parent) { @visits.release(parent, FolderId(folder)) }
   }
 
   if previous is some(earlier) and edit @marks.get(earlier) is some(heir) {
@@ -75,36 +82,59 @@ pub fn Marks.remove(edit self, time: Time) {
   }
 
   oldest = @marks.first()?.key else @tick()
-  while @changes.oldest_before(oldest) is some(folder) { @changes.remove(folder) }
+  while @changes.oldest_before(oldest) is some(folder) { @forget(FolderId(folder)) }
 }
 
-// Has to be called before a folder's record changes, while there are marks.
-pub fn Marks.save(edit self, id: FolderId, bytes: Int) {
-  last = @changes.get(u32(id))
-  (from, made) = (last?.time else long_ago, last?.value.made else long_ago)
-  newest = @marks.last()?.key else return
-  if from > newest { return }
+// Whether a change to a folder would lose what the newest mark saw of it.
+pub fn Marks.needs(self, id: FolderId) -> Bool {
+  newest = @marks.last()?.key else return false
+  (@changes.get(u32(id))?.time else long_ago) < newest
+}
 
+// Keeps what the newest mark `needs` of a folder, which is about to change.
+pub fn Marks.save(edit self, id: FolderId, take standing: Standing) {
+  newest = @marks.last()?.key else panic("a folder was saved for no mark")
+  from = @changes.get(u32(id))?.time else long_ago
   now = @tick()
-  _ = @pasts.put((u32(id), now), Past { from, bytes })
   edit mark = @marks.get(newest) else panic("the newest mark is missing")
   _ = mark.held.put((from, u32(id)), now)
-  @changes.put(u32(id), now, Change { made })
+  if standing.parent is some(parent) { @visits.hold(parent, id, now) }
+  @note(id, Change { made: @made_at(id), parent: standing.parent })
+  _ = @pasts.put((u32(id), now), Past { from, standing })
 }
 
-pub fn Marks.note_made(edit self, id: FolderId) {
+pub fn Marks.note_made(edit self, id: FolderId, parent: FolderId) {
+  made = @tick()
+  @note(id, Change { made, parent })
+}
+
+pub fn Marks.note_moved(edit self, id: FolderId, parent: FolderId) {
+  @note(id, Change { made: @made_at(id), parent })
+}
+
+fn Marks.note(edit self, id: FolderId, change: Change) {
+  @forget(id)
   now = @tick()
-  @changes.put(u32(id), now, Change { made: now })
+  if change.parent is some(parent) { @visits.hold(parent, id, now) }
+  @changes.put(u32(id), now, change)
 }
 
-pub fn Marks.note_removed(edit self, id: FolderId) { @changes.remove(u32(id)) }
-
-pub fn Marks.is_made_after(self, id: FolderId, mark: Time) -> Bool {
-  (@changes.get(u32(id))?.value.made else long_ago) > mark
+// Drops a folder's note, and leaves its pasts.
+pub fn Marks.forget(edit self, id: FolderId) {
+  if @present_parent(id) is some(parent) { @visits.release(parent, id) }
+  @changes.remove(u32(id))
 }
+
+// Where the folder with this number is, if there is one and it's changed since the oldest mark.
+pub fn Marks.present_parent(self, id: FolderId) -> FolderId? {
+  (try @changes.get(u32(id))).value.parent
+}
+
+// When a folder was made. If that was before the oldest mark, this may be any time before it.
+pub fn Marks.made_at(self, id: FolderId) -> Time { @changes.get(u32(id))?.value.made else long_ago }
 
 // The folder that had this number at a mark, unless there was none or it hasn't changed since.
-pub fn Marks.past_at(self, id: FolderId, mark: Time) -> read Past? {
+pub fn Marks.past_at(self, id: FolderId, mark: Time) -> read Standing? {
   next = try @pasts.iter().greater_than((u32(id), mark)).next()
-  if next.key.0 == u32(id) and next.value.from < mark { next.value } else { none }
+  if next.key.0 == u32(id) and next.value.from < mark { next.value.standing } else { none }
 }

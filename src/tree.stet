@@ -10,7 +10,7 @@
 import ./backlog { Backlog, Update, UpdateId }
 import ./directory { Directory }
 import ./listing { Listed }
-import ./marks { Marks }
+import ./marks { Marks, Standing }
 import ./model { Model, Node, is_charged }
 import ./page { Item }
 import ./prefetch { Prefetcher }
@@ -148,6 +148,8 @@ fn Tree.uncounted(self, id: FolderId) -> edit Folder { @folders.uncounted(u32(id
 // Counts the folders that following or spelling out a path would read, one for each of its names.
 pub fn Tree.count_path(edit self, names: Int) { @folders.add_traffic(Traffic { reads: names }) }
 
+pub fn Tree.count_reads(edit self, reads: Int) { @folders.add_traffic(Traffic { reads }) }
+
 // Looks for a name in a folder. The caller counts this, with `count_path`.
 pub inline fn Tree.find(self, id: FolderId, name: Name) -> Named? {
   claim @model().is_live(u32(id))
@@ -225,7 +227,7 @@ pub fn Tree.add_folder(edit self, parent: FolderId, name: Name) -> FolderId {
 
   place = @next_place(parent)
   id = FolderId(@folders.add(Folder { place }))
-  if not @marks.is_empty() { @marks.note_made(id) }
+  if not @marks.is_empty() { @marks.note_made(id, parent) }
   @add_entry(parent, name, :folder(id), no_file)
   @heights = proof_only(Heights { of: before.heights_with_leaf(u32(id)) })
   proof model.adding_a_folder(before, @model(), place, id, name.bytes)
@@ -428,7 +430,7 @@ fn Tree.remove_folder(edit self, id: FolderId, place: ProofOnly<Place>) {
   if update != backlog.end { _ = @carry(update) }
   spec carried = @model()
   @save_for_marks(id)
-  if not @marks.is_empty() { @marks.note_removed(id) }
+  if not @marks.is_empty() { @marks.forget(id) }
   _ = @leave_parent(id)
   spec left = @model()
   proof model.dropping_a_folder(carried, left, place, id)
@@ -450,6 +452,8 @@ fn Tree.move_folder(edit self, id: FolderId, place: Place) {
   proved require not before.is_within(u32(place.folder), u32(id))
   claim @model().is_after_move(before, u32(id), place)
 
+  @save_for_marks(id)
+  if not @marks.is_empty() { @marks.note_moved(id, place.folder) }
   given = @leave_parent(id)
   spec left = @model()
   @charge(place.folder, given)
@@ -654,5 +658,12 @@ fn Tree.carry(edit self, update: UpdateId) -> Update {
 
 // Lets the marks keep a folder's record, which is about to change.
 inline fn Tree.save_for_marks(edit self, id: FolderId) {
-  if not @marks.is_empty() { @marks.save(id, @uncounted(id).bytes) }
+  if not @marks.is_empty() and @marks.needs(id) { @marks.save(id, @standing(id)) }
+}
+
+// The caller counts this, if it's for a question.
+pub fn Tree.standing(self, id: FolderId) -> Standing {
+  Folder { place, bytes, .. } = @uncounted(id)
+  if id == root { return Standing { parent: none, name: "", bytes } }
+  Standing { parent: place.folder, name: @uncounted(place.folder).entries.name(place.slot), bytes }
 }

@@ -1,7 +1,7 @@
 // A plain volume, written from the spec: a list of whole paths that every question walks in full.
 // It shares the package's types for answers, and none of its code.
 
-import foldersizes { Error, Listed, Report, SizedFile, Totals }
+import foldersizes { Error, Listed, Report, Row, SizedFile, Totals }
 
 // `file` is a position in `sizes`, or none for a folder. No two folders ever get the same `serial`.
 pub data Name { path: Text, file: Int?, serial: Int = 0 }
@@ -133,8 +133,7 @@ pub fn Plain.totals(self, path: Str) -> Totals { add_up(@walk(path).map(file => 
 
 pub fn Plain.list(self, path: Str) -> List<Listed> {
   @check_folder(path)
-  children = @names.filter(name => name.path != "/" and parent_of(name.path) == path)
-  children.sorted_by(child => child.path[..]).map(child => {
+  @children(path).sorted_by(child => child.path[..]).map(child => {
     name = child.path.trim_prefix(path).trim_prefix("/")
     if child.file is none {
       return Listed { name, kind: :folder, totals: @totals(child.path) }
@@ -165,10 +164,55 @@ fn Plain.path_of(self, folder: Name) -> Text? {
   @names.first_where(name => name.file is none and name.serial == folder.serial)?.path
 }
 
+fn Plain.children(self, path: Str) -> List<Name> {
+  @names.filter(name => name.path != "/" and parent_of(name.path) == path)
+}
+
+fn Plain.own_bytes(self, path: Str) -> Int { @children(path).sum(name => @charge(name) else 0) }
+
+fn last_name(path: Str) -> Str { path.cut_last('/').1 else "" }
+
 pub fn Plain.report(self, mark_name: Str, path: Str) -> Report {
   mark = @marks[@find_mark(mark_name)]
   then = Plain { names: mark.names, sizes: mark.sizes }
-  bytes_now = @totals(path).bytes
-  old_path = then.path_of(@find(path))
-  Report { bytes_then: if old_path is some(was) { then.totals(was).bytes } else { 0 }, bytes_now }
+  var report = Report {
+    bytes_then: 0,
+    bytes_now: @totals(path).bytes,
+    own_change: @own_bytes(path),
+    rows: [],
+  }
+
+  var were_here = List<Name>()
+  if then.path_of(@find(path)) is some(was) {
+    report.bytes_then = then.totals(was).bytes
+    report.own_change -= then.own_bytes(was)
+    were_here = then.children(was).filter(name => name.file is none)
+  }
+
+  are_here = @children(path).filter(name => name.file is none)
+  for folder in are_here {
+    var row = Row {
+      name: last_name(folder.path),
+      kind: :new,
+      bytes_then: 0,
+      bytes_now: @totals(folder.path).bytes,
+    }
+
+    if then.path_of(folder) is some(was) {
+      row.kind = if were_here.any(name => name.path == was) { :stayed } else { :arrived }
+      row.bytes_then = then.totals(was).bytes
+    }
+
+    report.rows.push(row)
+  }
+
+  for folder in were_here.filter(was => are_here.all(name => name.serial != was.serial)) {
+    bytes_then = then.totals(folder.path).bytes
+    report.rows.push(Row { name: last_name(folder.path), kind: :gone, bytes_then, bytes_now: 0 })
+  }
+
+  report.rows.retain(row => not (row.kind == :stayed and row.bytes_then == row.bytes_now))
+  report.rows.retain(row => not (row.bytes_then == 0 and row.bytes_now == 0))
+  report.rows.sort_by(row => (row.bytes_then - row.bytes_now, row.name.bytes, row.kind == :gone))
+  report
 }
