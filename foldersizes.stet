@@ -6,6 +6,7 @@
 pub module
 
 import ./src/files { File, Files }
+import ./src/handovers
 import ./src/ledger
 import ./src/listing
 import ./src/lookup
@@ -20,6 +21,7 @@ import ./src/walk
 pub type ByteCount = files.ByteCount
 pub type Error = lookup.Error
 pub type Growth = listing.Growth
+pub type Handover = handovers.Handover
 pub type Kind = listing.Kind
 pub type Listed = listing.Listed
 pub type Reason = lookup.Reason
@@ -169,7 +171,7 @@ pub fn Volume.remove(edit self, path: Str) fails Error {
     fail Error { reason: :not_empty, path }
   }
 
-  names.remove(edit @tree, edit @files, name)
+  names.remove(edit @tree, edit @files, name, path)
   @flush_if_due()
 }
 
@@ -178,8 +180,8 @@ pub fn Volume.remove_all(edit self, path: Str) fails Error {
   claim if fails error { error.path == path }
 
   name = lookup.find_name(edit @tree, path)
-  if name.entry is :folder(id) { names.empty_folder(edit @tree, edit @files, id) }
-  names.remove(edit @tree, edit @files, name)
+  if name.entry is :folder(id) { names.empty_folder(edit @tree, edit @files, id, path) }
+  names.remove(edit @tree, edit @files, name, path)
   @flush_if_due()
 }
 
@@ -323,6 +325,13 @@ pub fn Volume.report(edit self, mark: Str, path: Str) -> Report fails Error {
   id = lookup.find_folder(edit @tree, path)
   @settle(id)
   report.since(edit @tree, id, time)
+}
+
+// Returns each file that still exists and whose charge has passed to another name since a mark. The
+// largest is first, and ties go by path. It reads only those files, and the folders above them.
+pub fn Volume.handovers(edit self, mark: Str) -> List<Handover> fails Error {
+  time = @tree.marks.time_of(mark)
+  handovers.since(edit @tree, edit @files, time)
 }
 
 // Carries every pending update to the root. Answers are exact without it, but it makes the next

@@ -85,6 +85,11 @@ fn Files.linked_by(edit self, tree: Tree, link: LinkId) -> File {
   File { place, size: tree.peak_at(place), id }
 }
 
+pub fn Files.read_shared(edit self, tree: Tree, id: FileId) -> File {
+  place = @shared.read(u32(id), record => record.charged_to)
+  File { place, size: tree.peak_at(place), id }
+}
+
 pub fn Files.read_size(edit self, file: File) -> ByteCount {
   @count_reads(1)
   file.size
@@ -216,8 +221,9 @@ pub fn Files.remove_link(edit self, id: LinkId) -> Place {
 }
 
 // Lets go of the name that a file is charged to, which is about to be removed. The charge goes to
-// the file's next oldest name, and if there's none, the file is deleted.
-pub fn Files.release(edit self, edit tree: Tree, file: File) {
+// the file's next oldest name, and if there's none, the file is deleted. `path` is what the removal
+// was given.
+pub fn Files.release(edit self, edit tree: Tree, file: File, path: Str) {
   spec before = (old tree).model()
   spec records = (old self).ledger()
 
@@ -237,6 +243,7 @@ pub fn Files.release(edit self, edit tree: Tree, file: File) {
     spec unlinked = @ledger()
     @relocate(:shared(id), place)
     tree.charge_link(place, id, file.size)
+    if not tree.marks.is_empty() { tree.marks.note_handover(id, path) }
     proof ledger.inheriting(
       records,
       unlinked,
@@ -250,7 +257,13 @@ pub fn Files.release(edit self, edit tree: Tree, file: File) {
       file.size,
     )
   } else {
-    if file.id is some(id) { _ = @shared.remove(u32(id)) } else { @count_write() }
+    if file.id is some(id) {
+      _ = @shared.remove(u32(id))
+      tree.marks.forget_file(id)
+    } else {
+      @count_write()
+    }
+
     @count -= 1
     @bytes -= file.size
   }

@@ -10,7 +10,7 @@
 import sorted { SortedMap }
 import ./lookup { Error }
 import ./timeline { Time, Timeline }
-import ./tree { FolderId }
+import ./tree { FileId, FolderId }
 import ./visits { Visits }
 
 // Before any mark.
@@ -35,6 +35,9 @@ pub type Marks {
   changes: Timeline<Change> = Timeline.new(),
   pasts: SortedMap<(u32, Time), Past> = SortedMap.new(),  // By folder, and the end of the span.
   pub readonly visits: Visits = Visits.new(),
+
+  // For each file whose charge has passed since the oldest mark, the removal that last passed it.
+  pub readonly handovers: Timeline<Text> = Timeline.new(),
 }
 
 pub fn Marks.new() -> Marks { Marks {} }
@@ -83,6 +86,7 @@ pub fn Marks.remove(edit self, time: Time) {
 
   oldest = @marks.first()?.key else @tick()
   while @changes.oldest_before(oldest) is some(folder) { @forget(FolderId(folder)) }
+  while @handovers.oldest_before(oldest) is some(file) { @handovers.remove(file) }
 }
 
 // Whether a change to a folder would lose what the newest mark saw of it.
@@ -138,3 +142,10 @@ pub fn Marks.past_at(self, id: FolderId, mark: Time) -> read Standing? {
   next = try @pasts.iter().greater_than((u32(id), mark)).next()
   if next.key.0 == u32(id) and next.value.from < mark { next.value.standing } else { none }
 }
+
+pub fn Marks.note_handover(edit self, file: FileId, removed: Str) {
+  now = @tick()
+  @handovers.put(u32(file), now, removed)
+}
+
+pub fn Marks.forget_file(edit self, file: FileId) { @handovers.remove(u32(file)) }

@@ -45,8 +45,8 @@ pub spec fn is_move(after: Model, before: Model, name: Named, to: Vacancy) -> Bo
   }
 }
 
-// Removes the name of a file or of an empty folder.
-pub fn remove(edit tree: Tree, edit files: Files, name: Named) {
+// Removes the name of a file or of an empty folder. `path` is what the caller asked to remove.
+pub fn remove(edit tree: Tree, edit files: Files, name: Named, path: Str) {
   spec before = (old tree).model()
   spec records = (old files).ledger()
 
@@ -59,8 +59,8 @@ pub fn remove(edit tree: Tree, edit files: Files, name: Named) {
   Named { place, entry, peak } = name
   match entry {
     :folder(_) => {}
-    :file => files.release(edit tree, File { place, size: peak, id: none })
-    :shared(id) => files.release(edit tree, File { place, size: peak, id })
+    :file => files.release(edit tree, File { place, size: peak, id: none }, path)
+    :shared(id) => files.release(edit tree, File { place, size: peak, id }, path)
     :link(id) => _ = files.remove_link(id)
   }
 
@@ -74,7 +74,7 @@ pub fn remove(edit tree: Tree, edit files: Files, name: Named) {
 }
 
 // Removes all that's in a folder. It's a loop, so that no tree is too deep for the stack.
-pub fn empty_folder(edit tree: Tree, edit files: Files, top: FolderId) {
+pub fn empty_folder(edit tree: Tree, edit files: Files, top: FolderId, path: Str) {
   spec before = (old tree).model()
 
   proved require is_sound(before, files.ledger())
@@ -103,7 +103,7 @@ pub fn empty_folder(edit tree: Tree, edit files: Files, top: FolderId) {
       and start.is_last(leaf.place)
     prove leaf.entry != :folder(top)
       and every name in entered { name.place.folder != leaf.place.folder }
-    remove(edit tree, edit files, leaf)
+    remove(edit tree, edit files, leaf, path)
     id = leaf.place.folder
   }
 }

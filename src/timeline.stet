@@ -29,3 +29,10 @@ pub fn Timeline.oldest_before(self, time: Time) -> u32? {
   oldest = try @order.first()
   if oldest.key < time { oldest.value } else { none }
 }
+
+// The things that were noted after a time, each with its note.
+pub fn Timeline.since<V: Owned + Copy>(self, time: Time) -> List<(u32, V)> {
+  @order.iter().greater_than(time).map((_, number) => {
+    (number, @notes.get(number)?.value else panic("a note is in the order, and is missing"))
+  })
+}

@@ -20,6 +20,7 @@ type Step =
   | set_mark(Text)
   | drop_mark(Text)
   | report(Text, Text)
+  | handovers(Text)
 
 // Usually a name of the kind that's asked for. So that steps get refused, it's sometimes any name,
 // or a path that leads past one.
@@ -69,10 +70,11 @@ fn random_step(edit rng: Rng, model: Plain, names: [Text] = numbers) -> Step {
 // One step in five is about a mark. There are few of those, so some are refused.
 fn random_step_with_marks(edit rng: Rng, model: Plain, marks: Int) -> Step {
   mark = "{rng.below(marks)}"
-  match rng.below(25) {
+  match rng.below(30) {
     0..=1 => :set_mark(mark)
     2..=3 => :drop_mark(mark)
     4 => :report(mark, pick(edit rng, model, name => name.file is none))
+    5 => :handovers(mark)
     else => random_step(edit rng, model, numbers[..4])
   }
 }
@@ -95,6 +97,7 @@ fn run_real(edit volume: Volume, step: Step) -> Error? {
       :set_mark(name) => volume.set_mark(name)
       :drop_mark(name) => volume.drop_mark(name)
       :report(mark, path) => _ = volume.report(mark, path)
+      :handovers(mark) => _ = volume.handovers(mark)
     }
   } catch error {
     return error
@@ -118,6 +121,7 @@ fn run_plain(edit model: Plain, step: Step) -> Error? {
       :set_mark(name) => model.set_mark(name)
       :drop_mark(name) => model.drop_mark(name)
       :report(mark, path) => _ = model.report(mark, path)
+      :handovers(mark) => _ = model.handovers(mark)
     }
   } catch error {
     return error
@@ -160,6 +164,12 @@ fn expect_same_files(volume: Volume, model: Plain) {
     expect asked.file_size(name.path) == model.sizes[file]
     expect asked.paths(name.path) == model.paths(file)
   }
+
+  for mark in model.marks {
+    expect asked.handovers(mark.name) == model.handovers(mark.name)
+  }
+
+  expect asked.pending() == volume.pending()
 }
 
 fn expect_same_volume(volume: Volume, model: Plain) {

@@ -1,6 +1,6 @@
 // Marks, and what's reported since them.
 
-import foldersizes { Error, Report, Row, RowKind, Volume }
+import foldersizes { Error, Handover, Report, Row, RowKind, Volume }
 
 fn monday() -> Volume {
   var volume = Volume.new(batch_size: each(1, 1024))
@@ -26,6 +26,8 @@ fn row(name: Str, kind: RowKind, bytes_then: Int, bytes_now: Int) -> Row {
   Row { name, kind, bytes_then, bytes_now }
 }
 
+fn handover(path: Str, size: Int, removed: Str) -> Handover { Handover { path, size, removed } }
+
 test "marks are listed oldest first, and one that's set again is the newest" {
   var volume = monday()
   for name in ["tue", "", "/home"] { volume.set_mark(name) }
@@ -42,6 +44,7 @@ test "a refusal names its mark, and carries nothing" {
   (waiting, traffic) = (volume.pending(), volume.traffic())
   expect volume.set_mark("mon") fails Error { reason: :mark_in_use, path: "mon" }
   expect volume.drop_mark("fri") fails Error { reason: :unknown_mark, path: "fri" }
+  expect volume.handovers("fri") fails Error { reason: :unknown_mark, path: "fri" }
   expect volume.marks() == ["mon"] and volume.pending() == waiting and volume.traffic() == traffic
   expect "{Error { reason: :mark_in_use, path: "mon" }}" == "there's already a mark named mon"
   expect "{Error { reason: :unknown_mark, path: "" }}" == `there's no mark named ""`
@@ -70,6 +73,7 @@ test "a home that's only renamed didn't grow" {
   volume.move("/home/cy", "/home/cyd")
   expect volume.report("mon", "/home") == went(1404, 1444, [row("bo", :stayed, 4, 44)])
   expect volume.report("mon", "/home/cyd") == went(500, 500)
+  expect volume.handovers("mon").is_empty()
 }
 
 test "a home grows by the charge that it inherits" {
@@ -78,6 +82,17 @@ test "a home grows by the charge that it inherits" {
   expect volume.report("mon", "/home")
     == went(1404, 1404, [row("bo", :stayed, 4, 904), row("ann", :gone, 900, 0)])
   expect volume.report("mon", "/home/bo") == went(4, 904, own_change: 900)
+  expect volume.handovers("mon") == [handover("/home/bo/film", 900, "/home/ann")]
+
+  volume.move("/home/bo/film", "/shared/film")
+  volume.write("/shared/film", 950)
+  expect volume.handovers("mon") == [handover("/shared/film", 950, "/home/ann")]
+  volume.remove("/shared/film")
+  expect volume.handovers("mon").is_empty()
+
+  // This file gets the record that the film had.
+  volume.link("/home/bo/essay", "/essay")
+  expect volume.handovers("mon").is_empty()
 }
 
 test "a folder that's moved has arrived in one place, and gone from the other" {
@@ -174,4 +189,32 @@ test "a report's sums fit when a full volume's bytes change hands" {
   volume.move("/a/b", "/b")
   rows = [row("a", :stayed, full, 0), row("b", :arrived, full, 0)]
   expect volume.report("mon", "/") == went(full, full, rows, own_change: full)
+}
+
+test "a handover names the latest removal that passed the charge, and no other" {
+  var volume = monday()
+  for path in ["/shared/film", "/film"] { volume.link("/home/ann/film", path) }
+  volume.move("/home/ann/film", "/home/cy/film")
+  expect volume.handovers("mon").is_empty()
+
+  volume.remove("/home/cy/film")
+  volume.set_mark("tue")
+  volume.remove("/film")
+  expect volume.handovers("mon") == [handover("/home/bo/film", 900, "/home/cy/film")]
+  expect volume.handovers("tue").is_empty()
+
+  volume.remove_all("/home")
+  expect volume.handovers(each("mon", "tue")) == [handover("/shared/film", 900, "/home")]
+}
+
+test "handovers come largest first and then by path, even of files made after the mark" {
+  var volume = monday()
+  for (name, size) in [("é", 900), ("a", 901), ("Z", 900), ("empty", 0)] {
+    volume.write("/home/ann/{name}", size)
+    volume.link("/home/ann/{name}", "/{name}")
+  }
+
+  volume.remove_all("/home/ann")
+  expect volume.handovers("mon").map(file => file.path)
+    == ["/a", "/Z", "/home/bo/film", "/é", "/empty"]
 }

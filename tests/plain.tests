@@ -1,13 +1,14 @@
 // A plain volume, written from the spec: a list of whole paths that every question walks in full.
 // It shares the package's types for answers, and none of its code.
 
-import foldersizes { Error, Listed, Report, Row, SizedFile, Totals }
+import foldersizes { Error, Handover, Listed, Report, Row, SizedFile, Totals }
 
 // `file` is a position in `sizes`, or none for a folder. No two folders ever get the same `serial`.
 pub data Name { path: Text, file: Int?, serial: Int = 0 }
 
-// A mark is a copy of the whole volume.
-pub data Mark { name: Text, names: List<Name>, sizes: List<Int> }
+// A mark is a copy of the whole volume. `passed` has each file whose charged name has been removed
+// since, with the path that the latest such removal was given.
+pub data Mark { name: Text, names: List<Name>, sizes: List<Int>, passed: Map<Int, Text> = Map() }
 
 // The names are in the order that they were made.
 pub data Plain {
@@ -111,6 +112,12 @@ pub fn Plain.remove(edit self, path: Str) {
 
 pub fn Plain.remove_all(edit self, path: Str) {
   if @find(path).path == "/" { fail Error { reason: :is_root, path } }
+  for gone in @names.filter(name => name.path == path or is_inside(name.path, path)) {
+    if gone.file is some(file) and @charge(gone) is not none {
+      for edit mark in @marks { mark.passed[file] = path }
+    }
+  }
+
   @names.retain(name => name.path != path and not is_inside(name.path, path))
 }
 
@@ -215,4 +222,12 @@ pub fn Plain.report(self, mark_name: Str, path: Str) -> Report {
   report.rows.retain(row => not (row.bytes_then == 0 and row.bytes_now == 0))
   report.rows.sort_by(row => (row.bytes_then - row.bytes_now, row.name.bytes, row.kind == :gone))
   report
+}
+
+pub fn Plain.handovers(self, mark_name: Str) -> List<Handover> {
+  found = @marks[@find_mark(mark_name)].passed.filter_map((file, removed) => {
+    Handover { path: try @paths(file).first(), size: @sizes[file], removed }
+  })
+
+  found.sorted_by(handover => (-handover.size, handover.path.bytes))
 }
