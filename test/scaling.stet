@@ -1,9 +1,9 @@
 // Checks that a call's work doesn't grow with the rest of the volume, going by the clock and not by
 // the package's own counts, which can't see a record that's reached uncounted.
 //
-// Each call is timed on a small district and on one that's 500 times as large. A call that did
-// anything for each home would take hundreds of times as long there. The fastest of many tries is
-// compared, so a busy machine doesn't matter.
+// Each call is timed on a small district and on one that's 500 times as large, with 500 times as
+// many marks if it's about those. A call that did anything for each home would take hundreds of
+// times as long there. The fastest of many tries is compared, so a busy machine doesn't matter.
 
 import foldersizes { Volume }
 
@@ -23,6 +23,10 @@ type Job =
   | biggest_of_one_home
   | names_of_a_file
   | move_of_all_homes
+  | mark_set_and_dropped
+  | report_since_a_new_mark
+  | report_since_an_old_mark
+  | handovers_since_a_new_mark
 
 // A question about one home has to pass over the others' updates, so it gets them all pending.
 fn district(homes: Int, job: Job) -> Volume {
@@ -35,7 +39,31 @@ fn district(homes: Int, job: Job) -> Volume {
   }
 
   if job is :total_of_the_volume | :total_of_all_homes | :biggest_of_all_homes { volume.flush() }
+  if job is :mark_set_and_dropped | :report_since_a_new_mark | :report_since_an_old_mark
+      | :handovers_since_a_new_mark {
+    add_marks(edit volume, homes)
+  }
+
   volume
+}
+
+// Every home changes and hands over a file. Then come as many marks as homes, with a change to one
+// home between each and the next.
+fn add_marks(edit volume: Volume, homes: Int) {
+  volume.set_mark("first")
+  for home in 0..homes {
+    volume.link("/home/{home}/work/1", "/home/{home}/kept")
+    volume.remove("/home/{home}/work/1")
+    volume.write("/home/{home}/work/2", 7)
+  }
+
+  volume.set_mark("old")
+  for day in 0..homes {
+    volume.write("/home/7/work/0", day)
+    volume.set_mark("{day}")
+  }
+
+  volume.set_mark("new")
 }
 
 // Each call follows a write, so that it has something to carry.
@@ -53,6 +81,15 @@ fn run(edit volume: Volume, job: Job, size: Int) {
       volume.move("/home", "/old")
       volume.move("/old", "/home")
     }
+    :mark_set_and_dropped => {
+      volume.set_mark("brief")
+      volume.write("/home/7/work/0", size + 1)
+      _ = volume.totals("/")
+      volume.drop_mark("brief")
+    }
+    :report_since_a_new_mark => _ = volume.report("new", "/home")
+    :report_since_an_old_mark => _ = volume.report("old", "/home")
+    :handovers_since_a_new_mark => _ = volume.handovers("new")
   }
 }
 

@@ -1,6 +1,6 @@
 // What each call reads and writes. The counts are the same on a small volume and a larger one.
 
-import foldersizes { Totals, Traffic, Volume }
+import foldersizes { Row, Totals, Traffic, Volume }
 
 // Every file has the same size, which is the hardest case for the search to prune.
 fn district(homes: Int) -> Volume {
@@ -27,19 +27,21 @@ test "with nothing pending, the volume's total reads only the root" {
   expect cost(edit volume, asked => _ = asked.totals("/")) == Traffic { reads: 1 }
 }
 
-type Question = totals | list | biggest
+type Question = totals | list | biggest | report
 
 fn ask(edit volume: Volume, question: Question, path: Str) {
   match question {
     :totals => _ = volume.totals(path)
     :list => _ = volume.list(path)
     :biggest => _ = volume.biggest(path, 3)
+    :report => _ = volume.report("mon", path)
   }
 }
 
 test "no question touches what's pending in other branches" {
   (homes, question) = (each(5, 300), each(Question.all))
   var volume = district(homes)
+  if question is :report { volume.set_mark("mon") }
   is_changed = each(true, false)
   if is_changed { volume.write("/home/0/work/0", 7) }
   var quiet = copy volume
@@ -77,6 +79,7 @@ test "a write changes only its file and its folder, in a busy branch or a quiet 
 test "a move costs the same whatever is in the folder, and whatever is pending there" {
   homes = each(5, 300)
   var volume = district(homes)
+  if each(false, true) { volume.set_mark("mon") }
   for home in 0..homes { volume.write("/home/{home}/work/0", 7) }
   spent = cost(edit volume, changed => changed.move("/home", "/archive/home"))
   expect spent == Traffic { reads: 9, writes: 5 }
@@ -105,4 +108,72 @@ test "a listing reads one record for each home" {
   homes = each(5, 300)
   var volume = district(homes)
   expect cost(edit volume, asked => _ = asked.list("/home")) == Traffic { reads: 2 + homes }
+}
+
+test "among 50,000 homes, a report reads only those that changed" {
+  set_time_limit(120s)
+  var volume = Volume.new()
+  volume.make_folder("/home")
+  for home in 0..50_000 {
+    volume.make_folder("/home/{home}")
+    volume.write("/home/{home}/file", 100)
+  }
+
+  volume.flush()
+  expect cost(edit volume, marked => marked.set_mark("mon")) == Traffic {}
+  expect cost(edit volume, asked => expect asked.report("mon", "/home").rows.is_empty()).reads == 2
+
+  volume.write("/home/7/file", 4000)
+  volume.move("/home/8", "/home/eight")
+  grown = Row { name: "7", kind: :stayed, bytes_then: 100, bytes_now: 4000 }
+  expect cost(edit volume, asked => expect asked.report("mon", "/home").rows == [grown]).reads == 6
+}
+
+test "a report reads a home once, and not at all for what it did before the mark" {
+  var volume = district(each(5, 300))
+  volume.set_mark("start")
+  for home in 0..5 { volume.write("/home/{home}/work/0", 7) }
+  for day in 0..each(1, 100) {
+    volume.set_mark("{day}")
+    volume.write("/home/3/work/0", day)
+    volume.move("/home/3", "/archive/3")
+    volume.set_mark("{day} away")
+    volume.move("/archive/3", "/home/3")
+  }
+
+  volume.flush()
+  expect cost(edit volume, asked => _ = asked.report("0", "/home")) == Traffic { reads: 2 + 1 }
+  expect cost(edit volume, asked => _ = asked.report("start", "/home")) == Traffic { reads: 2 + 5 }
+}
+
+test "a report on a new folder reads nothing of the removed one that had its record" {
+  homes = each(5, 300)
+  var volume = district(homes)
+  volume.set_mark("mon")
+  volume.remove_all("/home")
+  volume.make_folder("/home")
+  expect cost(edit volume, asked => _ = asked.report("mon", "/home")) == Traffic { reads: 2 }
+}
+
+test "a report reads a folder that's gone, and the new one that has its record" {
+  var volume = district(5)
+  volume.set_mark("mon")
+  volume.remove_all("/home/3")
+  volume.make_folder("/home/new")
+  volume.flush()
+  expect cost(edit volume, asked => _ = asked.report("mon", "/home")) == Traffic { reads: 2 + 2 }
+}
+
+test "handovers reads only the files whose charge has passed since the mark, and their paths" {
+  homes = each(5, 300)
+  var volume = district(homes)
+  volume.set_mark("mon")
+  for home in 0..homes {
+    volume.link("/home/{home}/work/0", "/archive/{home}")
+    if home > 0 { volume.remove("/home/{home}/work/0") }
+  }
+
+  volume.set_mark("tue")
+  volume.remove("/home/0/work/0")
+  expect cost(edit volume, asked => _ = asked.handovers("tue")) == Traffic { reads: 1 + 2 }
 }
