@@ -10,11 +10,13 @@ import ./src/handovers
 import ./src/ledger
 import ./src/listing
 import ./src/lookup
+import ./src/marks { Marks }
 import ./src/model { Model }
 import ./src/names
 import ./src/records
 import ./src/report
 import ./src/search { Search }
+import ./src/timeline { Time }
 import ./src/tree { FolderId, Named, Place, Tree, root }
 import ./src/walk
 
@@ -302,26 +304,39 @@ pub fn Volume.biggest(edit self, path: Str, count: Int) -> List<SizedFile> fails
 // Marks this moment, under any name that's not in use. It carries what's pending, and opens nothing
 // else.
 pub fn Volume.set_mark(edit self, name: Str) fails Error {
-  if @tree.marks.has(name) { fail Error { reason: :mark_in_use, path: name } }
+  if @tree.marks?.time_of(name) is not none { fail Error { reason: :mark_in_use, path: name } }
 
   @flush()
-  @tree.marks.add(name)
+  if edit @tree.marks is some(marks) {
+    marks.add(name)
+  } else {
+    @tree.marks = Box.of(Marks.new(name))
+  }
 }
 
 // Drops a mark, and releases what was kept only for it.
 pub fn Volume.drop_mark(edit self, name: Str) fails Error {
-  @tree.marks.remove(@tree.marks.time_of(name))
+  time = @find_mark(name)
+  if edit @tree.marks is some(marks) and marks.count() > 1 {
+    marks.remove(time)
+  } else {
+    @tree.marks = none
+  }
+}
+
+fn Volume.find_mark(self, name: Str) -> Time {
+  @tree.marks?.time_of(name) else fail Error { reason: :unknown_mark, path: name }
 }
 
 // The names of the marks, oldest first.
-pub fn Volume.marks(self) -> List<Text> { @tree.marks.names() }
+pub fn Volume.marks(self) -> List<Text> { @tree.marks?.names() else [] }
 
 // Says how a folder has changed since a mark, even if it's been renamed or moved. It carries only
 // what's pending under the folder, and then reads only the subfolders that have come, gone or
 // changed. The rows are in order of gain, greatest first, then of name, and then a gone one is
 // last.
 pub fn Volume.report(edit self, mark: Str, path: Str) -> Report fails Error {
-  time = @tree.marks.time_of(mark)
+  time = @find_mark(mark)
   id = lookup.find_folder(edit @tree, path)
   @settle(id)
   report.since(edit @tree, id, time)
@@ -330,7 +345,7 @@ pub fn Volume.report(edit self, mark: Str, path: Str) -> Report fails Error {
 // Returns each file that still exists and whose charge has passed to another name since a mark. The
 // largest is first, and ties go by path. It reads only those files, and the folders above them.
 pub fn Volume.handovers(edit self, mark: Str) -> List<Handover> fails Error {
-  time = @tree.marks.time_of(mark)
+  time = @find_mark(mark)
   handovers.since(edit @tree, edit @files, time)
 }
 

@@ -243,7 +243,7 @@ pub fn Files.release(edit self, edit tree: Tree, file: File, path: Str) {
     spec unlinked = @ledger()
     @relocate(:shared(id), place)
     tree.charge_link(place, id, file.size)
-    if not tree.marks.is_empty() { tree.marks.note_handover(id, path) }
+    if edit tree.marks is some(marks) { marks.note_handover(id, path) }
     proof ledger.inheriting(
       records,
       unlinked,
@@ -259,7 +259,7 @@ pub fn Files.release(edit self, edit tree: Tree, file: File, path: Str) {
   } else {
     if file.id is some(id) {
       _ = @shared.remove(u32(id))
-      tree.marks.forget_file(id)
+      if edit tree.marks is some(marks) { marks.forget_file(id) }
     } else {
       @count_write()
     }

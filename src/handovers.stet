@@ -11,7 +11,7 @@ pub data Handover { path: Text, size: ByteCount, removed: Text }
 
 pub fn since(edit tree: Tree, edit files: Files, mark: Time) -> List<Handover> {
   var found = List<Handover>()
-  for (id, removed) in take tree.marks.handovers.since(mark) {
+  for (id, removed) in take tree.known_marks().handovers.since(mark) {
     file = files.read_shared(tree, FileId(id))
     found.push(Handover { path: lookup.path_of(edit tree, file.place), size: file.size, removed })
   }

@@ -8,7 +8,6 @@
 // - Each note and each past has one hold on its folder's visit to the parent that it names.
 
 import sorted { SortedMap }
-import ./lookup { Error }
 import ./timeline { Time, Timeline }
 import ./tree { FileId, FolderId }
 import ./visits { Visits }
@@ -28,6 +27,7 @@ type Mark { name: Text, held: SortedMap<(Time, u32), Time> = SortedMap.new() }
 // A removed folder's number is used again, so `made` tells this one from those that had it before.
 type Change { made: Time, parent: FolderId? }
 
+// There's always at least one mark.
 pub type Marks {
   clock: Time = long_ago,
   times: SortedMap<Text, Time> = SortedMap.new(),
@@ -40,25 +40,23 @@ pub type Marks {
   pub readonly handovers: Timeline<Text> = Timeline.new(),
 }
 
-pub fn Marks.new() -> Marks { Marks {} }
+pub fn Marks.new(first: Str) -> Marks {
+  var marks = Marks {}
+  marks.add(first)
+  marks
+}
 
 fn Marks.tick(edit self) -> Time {
   @clock += 1
   @clock
 }
 
-pub inline fn Marks.is_empty(self) -> Bool { @marks.size == 0 }
-
-pub fn Marks.has(self, name: Str) -> Bool { @times.has(name) }
+pub fn Marks.count(self) -> Int { @marks.size }
 
 // Oldest first.
 pub fn Marks.names(self) -> List<Text> { @marks.iter().map((_, mark) => mark.name) }
 
-pub fn Marks.time_of(self, name: Str) -> Time {
-  claim if fails error { error == Error { reason: :unknown_mark, path: name } }
-
-  @times.get(name) else fail Error { reason: :unknown_mark, path: name }
-}
+pub fn Marks.time_of(self, name: Str) -> Time? { @times.get(name) }
 
 // Sets a mark, under a name that's free. Nothing may be pending.
 pub fn Marks.add(edit self, name: Str) {
@@ -67,7 +65,8 @@ pub fn Marks.add(edit self, name: Str) {
   _ = @marks.put(now, Mark { name })
 }
 
-// Drops a mark. The one before it takes over the pasts that it needs, and the rest are released.
+// Drops a mark that isn't the only one. The one before it takes over the pasts that it needs, and
+// the rest are released.
 pub fn Marks.remove(edit self, time: Time) {
   var mark = @marks.remove(time) else panic("a mark was dropped twice")
   _ = @times.remove(mark.name)
@@ -84,21 +83,21 @@ pub fn Marks.remove(edit self, time: Time) {
     for (key, until) in mark.held.pairs() { _ = heir.held.put(key, until) }
   }
 
-  oldest = @marks.first()?.key else @tick()
+  oldest = @marks.first()?.key else panic("the only mark was dropped")
   while @changes.oldest_before(oldest) is some(folder) { @forget(FolderId(folder)) }
   while @handovers.oldest_before(oldest) is some(file) { @handovers.remove(file) }
 }
 
 // Whether a change to a folder would lose what the newest mark saw of it.
-pub fn Marks.needs(self, id: FolderId) -> Bool {
-  newest = @marks.last()?.key else return false
-  (@changes.get(u32(id))?.time else long_ago) < newest
-}
+pub fn Marks.needs(self, id: FolderId) -> Bool { @changed_at(id) < @newest() }
+
+fn Marks.newest(self) -> Time { @marks.last()?.key else panic("there's no mark") }
+
+fn Marks.changed_at(self, id: FolderId) -> Time { @changes.get(u32(id))?.time else long_ago }
 
 // Keeps what the newest mark `needs` of a folder, which is about to change.
 pub fn Marks.save(edit self, id: FolderId, take standing: Standing) {
-  newest = @marks.last()?.key else panic("a folder was saved for no mark")
-  from = @changes.get(u32(id))?.time else long_ago
+  (from, newest) = (@changed_at(id), @newest())
   now = @tick()
   edit mark = @marks.get(newest) else panic("the newest mark is missing")
   _ = mark.held.put((from, u32(id)), now)

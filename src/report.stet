@@ -17,18 +17,21 @@ pub data Report { bytes_then: ByteCount, bytes_now: ByteCount, own_change: Int, 
 // Nothing may be pending under the folder.
 pub fn since(edit tree: Tree, id: FolderId, mark: Time) -> Report {
   bytes_now = tree.read(id, folder => folder.bytes)
-  made = tree.marks.made_at(id)
-  bytes_then = if made > mark { 0 } else { tree.marks.past_at(id, mark)?.bytes else bytes_now }
+  marks = tree.known_marks()
+  made = marks.made_at(id)
+  bytes_then = if made > mark { 0 } else { marks.past_at(id, mark)?.bytes else bytes_now }
 
   // What was noted before the folder was made is about another that had its number.
-  var rows = List<Row>()
-  for child in tree.marks.visits.since(id, max(mark, made)) {
+  var rows = List<Row>(), reads = 0
+  for child in marks.visits.since(id, max(mark, made)) {
     (present, gone) = rows_for(tree, id, child, mark)
-    tree.count_reads(if present is none or gone is none { 1 } else { 2 })
+    reads += if present is none or gone is none { 1 } else { 2 }
     for row in [present, gone] {
       if row is some(found) and is_shown(found) { rows.push(found) }
     }
   }
+
+  tree.count_reads(reads)
 
   // Any folder with no row has the same bytes here as it had, so the rest is the files' doing.
   rest_then = bytes_then - rows.sum(row => if row.kind is :arrived { 0 } else { row.bytes_then })
@@ -40,18 +43,19 @@ pub fn since(edit tree: Tree, id: FolderId, mark: Time) -> Report {
 // The rows for the folder that has a number now, if it's in `parent`, and for the one that had that
 // number at the mark, if it's gone from there.
 fn rows_for(tree: Tree, parent: FolderId, child: FolderId, mark: Time) -> (Row?, Row?) {
-  past = tree.marks.past_at(child, mark)
-  was_here = past?.parent == parent and tree.marks.made_at(parent) < mark
+  marks = tree.known_marks()
+  past = marks.past_at(child, mark)
+  was_here = past?.parent == parent and marks.made_at(parent) < mark
   gone = if was_here and past is some(was) {
     Row { name: was.name, kind: :gone, bytes_then: was.bytes, bytes_now: 0 }
   } else {
     none
   }
 
-  if tree.marks.present_parent(child) != parent { return (none, gone) }
+  if marks.present_parent(child) != parent { return (none, gone) }
 
   now = tree.standing(child)
-  if tree.marks.made_at(child) > mark {
+  if marks.made_at(child) > mark {
     return (Row { name: now.name, kind: :new, bytes_then: 0, bytes_now: now.bytes }, gone)
   }
 

@@ -57,7 +57,7 @@ pub type Tree {
   folders: Table<Folder>,
   backlog: Backlog,
   pub readonly recent: Recent,
-  pub marks: Marks = Marks.new(),
+  pub marks: Box<Marks>? = none,  // A volume with no mark has none, and pays nothing for them.
   prefetcher: Prefetcher = Prefetcher.new(),
   order: List<UpdateId> = [],
   heights: ProofOnly<Heights> = proof_only(Heights { of: [0] }),
@@ -227,7 +227,7 @@ pub fn Tree.add_folder(edit self, parent: FolderId, name: Name) -> FolderId {
 
   place = @next_place(parent)
   id = FolderId(@folders.add(Folder { place }))
-  if not @marks.is_empty() { @marks.note_made(id, parent) }
+  if edit @marks is some(marks) { marks.note_made(id, parent) }
   @add_entry(parent, name, :folder(id), no_file)
   @heights = proof_only(Heights { of: before.heights_with_leaf(u32(id)) })
   proof model.adding_a_folder(before, @model(), place, id, name.bytes)
@@ -430,7 +430,7 @@ fn Tree.remove_folder(edit self, id: FolderId, place: ProofOnly<Place>) {
   if update != backlog.end { _ = @carry(update) }
   spec carried = @model()
   @save_for_marks(id)
-  if not @marks.is_empty() { @marks.forget(id) }
+  if edit @marks is some(marks) { marks.forget(id) }
   _ = @leave_parent(id)
   spec left = @model()
   proof model.dropping_a_folder(carried, left, place, id)
@@ -453,7 +453,7 @@ fn Tree.move_folder(edit self, id: FolderId, place: Place) {
   claim @model().is_after_move(before, u32(id), place)
 
   @save_for_marks(id)
-  if not @marks.is_empty() { @marks.note_moved(id, place.folder) }
+  if edit @marks is some(marks) { marks.note_moved(id, place.folder) }
   given = @leave_parent(id)
   spec left = @model()
   @charge(place.folder, given)
@@ -656,14 +656,22 @@ fn Tree.carry(edit self, update: UpdateId) -> Update {
   carried
 }
 
+// For a question about a mark that's been found.
+pub fn Tree.known_marks(self) -> read Marks {
+  @marks else panic("a mark was found, and there are none")
+}
+
 // Lets the marks keep a folder's record, which is about to change.
 inline fn Tree.save_for_marks(edit self, id: FolderId) {
-  if not @marks.is_empty() and @marks.needs(id) { @marks.save(id, @standing(id)) }
+  if edit @marks is some(marks) and marks.needs(id) { marks.save(id, standing_of(@folders, id)) }
 }
 
 // The caller counts this, if it's for a question.
-pub fn Tree.standing(self, id: FolderId) -> Standing {
-  Folder { place, bytes, .. } = @uncounted(id)
+pub fn Tree.standing(self, id: FolderId) -> Standing { standing_of(@folders, id) }
+
+fn standing_of(folders: Table<Folder>, id: FolderId) -> Standing {
+  Folder { place, bytes, .. } = folders.uncounted(u32(id))
   if id == root { return Standing { parent: none, name: "", bytes } }
-  Standing { parent: place.folder, name: @uncounted(place.folder).entries.name(place.slot), bytes }
+  name = folders.uncounted(u32(place.folder)).entries.name(place.slot)
+  Standing { parent: place.folder, name, bytes }
 }
