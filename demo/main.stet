@@ -34,9 +34,20 @@ fn main() {
   }
 
   // Ann leaves. Bo still has a name for the film, so it's now charged to him.
+  volume.set_mark("morning")
   volume.remove("/home/ann/film.mov")
   volume.make_folder("/alumni")
   volume.move("/home/ann", "/alumni/ann")
   print_totals(edit volume, "/alumni")
   print_totals(edit volume, "/home/bo")
+
+  // The mark says where the bytes went, and why Bo's home grew.
+  for row in volume.report("morning", "/home").rows {
+    (then, now) = (row.bytes_then.with_commas(), row.bytes_now.with_commas())
+    Console.print("{row.name} ({row.kind.name}): {then} bytes, and now {now}")
+  }
+
+  for file in volume.handovers("morning") {
+    Console.print("{file.path} took the charge when {file.removed} was removed")
+  }
 }

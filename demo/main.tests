@@ -12,5 +12,8 @@ test "the demo finds the film, and charges it to Bo once Ann has gone" {
     "big: /home/cy/essay.txt, 6,500 bytes",
     "/alumni: 4,000 bytes in 1 file",
     "/home/bo: 900,004,000 bytes in 2 files",
+    "bo (stayed): 4,000 bytes, and now 900,004,000",
+    "ann (gone): 900,004,000 bytes, and now 0",
+    "/home/bo/our-film.mov took the charge when /home/ann/film.mov was removed",
   ]
 }

@@ -24,7 +24,10 @@ fn main() {
   volume.link("/home/film", "/film")
   volume.move("/film", "/copy")
   Console.print("{foldersizes.growth(before, volume.list("/")).size} {volume.pending()}")
+  volume.set_mark("mon")
   volume.remove_all("/home")
+  Console.print("{volume.report("mon", "/").rows.size} {volume.handovers("mon").size}")
+  for mark in volume.marks() { volume.drop_mark(mark) }
   volume.flush()
   Console.print("{volume.totals("/").bytes} {volume.file_size("/copy")} {volume.paths("/copy")}")
   for file in volume.biggest("/", 1) { volume.remove(file.path) }

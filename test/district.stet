@@ -1,7 +1,7 @@
 // Runs a whole district, fifty thousand homes and five million files. It prints what each job
 // costs, and checks the answers against a flat list of the files' sizes.
 
-import foldersizes { Growth, Totals, Volume }
+import foldersizes { Growth, Row, Totals, Volume }
 import random { Rng }
 
 const homes = 50_000
@@ -68,6 +68,31 @@ fn expected_growth(before: [Totals], after: [Totals]) -> List<Growth> {
   changes.filter(change => change.bytes > 0).sorted_by(change => -change.bytes)
 }
 
+fn expected_rows(before: [Totals], after: [Totals]) -> List<Row> {
+  rows = List.filled_by(homes, home => {
+    Row {
+      name: home_name(home),
+      kind: :stayed,
+      bytes_then: before[home].bytes,
+      bytes_now: after[home].bytes,
+    }
+  })
+
+  rows
+    .filter(row => row.bytes_then != row.bytes_now)
+    .sorted_by(row => row.bytes_then - row.bytes_now)
+}
+
+// Sets a mark, rewrites some files, and checks the report on all the homes.
+fn mark_and_report(edit volume: Volume, edit sizes: [Int], edit rng: Rng, count: Int) {
+  (mark, walked) = ("before {count.with_commas()} writes", home_totals(sizes))
+  measure(edit volume, "set a mark", timed => timed.set_mark(mark))
+  measure(edit volume, "write after it", timed => rewrite(edit timed, edit sizes, edit rng, count))
+  report = measure(edit volume, "report since {mark}", timed => timed.report(mark, "/home"))
+  verify(report.rows == expected_rows(walked, home_totals(sizes)) and report.own_change == 0)
+  verify(report.bytes_then == walked.sum(home => home.bytes) and report.bytes_now == sizes.sum())
+}
+
 fn main() {
   var rng = random.new(1), volume = Volume.new()
   var sizes = List.filled_by(homes * files_per_home, _ => random_size(edit rng))
@@ -94,6 +119,11 @@ fn main() {
   })
 
   verify(grown == expected_growth(walked_yesterday, home_totals(sizes)))
+
+  for count in [0, 300, 1_000_000] { mark_and_report(edit volume, edit sizes, edit rng, count) }
+  measure(edit volume, "drop the marks", timed => {
+    for mark in timed.marks().reversed() { timed.drop_mark(mark) }
+  })
 
   rewrite(edit volume, edit sizes, edit rng, 300)
   measure(edit volume, "move all the homes", timed => timed.move("/home", "/archive/home"))
