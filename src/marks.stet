@@ -102,23 +102,23 @@ pub fn Marks.save(edit self, id: FolderId, take standing: Standing) {
   edit mark = @marks.get(newest) else panic("the newest mark is missing")
   _ = mark.held.put((from, u32(id)), now)
   if standing.parent is some(parent) { @visits.hold(parent, id, now) }
-  @note(id, Change { made: @made_at(id), parent: standing.parent })
+  @note(id, now, Change { made: @made_at(id), parent: standing.parent })
   _ = @pasts.put((u32(id), now), Past { from, standing })
 }
 
 pub fn Marks.note_made(edit self, id: FolderId, parent: FolderId) {
-  made = @tick()
-  @note(id, Change { made, parent })
+  now = @tick()
+  @note(id, now, Change { made: now, parent })
 }
 
 pub fn Marks.note_moved(edit self, id: FolderId, parent: FolderId) {
-  @note(id, Change { made: @made_at(id), parent })
+  now = @tick()
+  @note(id, now, Change { made: @made_at(id), parent })
 }
 
-fn Marks.note(edit self, id: FolderId, change: Change) {
-  @forget(id)
-  now = @tick()
+fn Marks.note(edit self, id: FolderId, now: Time, change: Change) {
   if change.parent is some(parent) { @visits.hold(parent, id, now) }
+  if @present_parent(id) is some(parent) { @visits.release(parent, id) }
   @changes.put(u32(id), now, change)
 }
 

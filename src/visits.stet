@@ -19,8 +19,9 @@ pub fn Visits.new() -> Visits { Visits { visits: SortedMap.new(), order: SortedM
 pub fn Visits.hold(edit self, parent: FolderId, child: FolderId, time: Time) {
   key = (u32(parent), u32(child))
   if edit @visits.get(key) is some(visit) {
-    _ = @order.remove((u32(parent), visit.time))
-    visit = Visit { time, holds: visit.holds + 1 }
+    visit.holds += 1
+    if visit.time == time { return }
+    _ = @order.remove((u32(parent), replace(edit visit.time, time)))
   } else {
     _ = @visits.put(key, Visit { time, holds: 1 })
   }

@@ -1,0 +1,84 @@
+// Times marks at their extremes. Each job should take time in line with its size.
+
+import foldersizes { Error, Volume }
+import random
+
+const homes = 50_000
+
+fn time(edit volume: Volume, job: Str, work: fn(edit Volume) fails Error) {
+  start = Clock.monotonic()
+  work(edit volume)
+  Console.print("{job}: {(Clock.monotonic() - start).ms()} ms")
+}
+
+fn district() -> Volume {
+  var volume = Volume.new()
+  for path in ["/home", "/kept"] { volume.make_folder(path) }
+  for home in 0..homes {
+    volume.make_folder("/home/{home}")
+    volume.write("/home/{home}/file", 100)
+  }
+
+  volume
+}
+
+// Every home changes every day, and every day's mark is kept.
+fn busy_days() {
+  var volume = district(), rng = random.new(1), order = List.filled_by(homes, home => home)
+  for first in 0..100 by 20 {
+    time(edit volume, "days {first} to {first + 19}", timed => {
+      for day in first..first + 20 {
+        timed.set_mark("{day}")
+        rng.shuffle(edit order)
+        for home in order { timed.write("/home/{home}/file", day) }
+      }
+    })
+  }
+
+  time(edit volume, "a report since the first", timed => _ = timed.report("0", "/home"))
+  time(edit volume, "dropping them", timed => {
+    for mark in timed.marks() { timed.drop_mark(mark) }
+  })
+}
+
+type Order = oldest_first | newest_first | shuffled
+
+fn many_marks(order: Order) {
+  var volume = district(), rng = random.new(1)
+  time(edit volume, "a million marks, with a write after each", timed => {
+    for mark in 0..1_000_000 {
+      timed.set_mark("{mark}")
+      timed.write("/home/{rng.below(homes)}/file", mark)
+    }
+  })
+
+  var marks = volume.marks()
+  match order {
+    :oldest_first => {}
+    :newest_first => marks.reverse()
+    :shuffled => rng.shuffle(edit marks)
+  }
+
+  time(edit volume, "dropping them, {order.name}", timed => {
+    for mark in marks { timed.drop_mark(mark) }
+  })
+}
+
+fn many_handovers() {
+  var volume = district()
+  for file in 0..1_000_000 {
+    path = "/home/{file % homes}/{file}"
+    volume.write(path, file % 1000)
+    volume.link(path, "/kept/{file}")
+  }
+
+  volume.set_mark("mon")
+  time(edit volume, "a removal that passes a million charges", timed => timed.remove_all("/home"))
+  time(edit volume, "listing the handovers", timed => _ = timed.handovers("mon"))
+}
+
+fn main() {
+  busy_days()
+  for order in Order.all { many_marks(order) }
+  many_handovers()
+}
