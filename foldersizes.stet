@@ -46,10 +46,12 @@ pub type Volume { tree: Tree, files: Files, search: Search, batch_size: BatchSiz
   // charge is the one that was made first, whatever has happened since.
   claim every pub method { @files.ledger().keeps_ages((old @files).ledger()) }
 
-  // A call that's refused changes no name, size, charge or total.
+  // A call that's refused changes no name, size, charge, total or mark.
   claim every pub method {
     if fails {
-      @tree.model() == (old @tree).model() and @files.ledger() == (old @files).ledger()
+      @tree.model() == (old @tree).model()
+        and @files.ledger() == (old @files).ledger()
+        and identical(@tree.marks, (old @tree).marks)
     }
   }
 
@@ -304,6 +306,14 @@ pub fn Volume.biggest(edit self, path: Str, count: Int) -> List<SizedFile> fails
 // Marks this moment, under any name that's not in use. It carries what's pending, and opens nothing
 // else.
 pub fn Volume.set_mark(edit self, name: Str) fails Error {
+  // It changes no name, size or charge, and so no total.
+  claim @tree.model().has_same_names((old @tree).model())
+    and @files.ledger() == (old @files).ledger()
+
+  // What the marks save is exact only because of this.
+  claim if succeeds { @tree.model().is_settled(u32(root)) }
+  claim if fails error { error.reason == :mark_in_use and error.path == name }
+
   if @tree.marks?.time_of(name) is not none { fail Error { reason: :mark_in_use, path: name } }
 
   @flush()
@@ -316,6 +326,9 @@ pub fn Volume.set_mark(edit self, name: Str) fails Error {
 
 // Drops a mark, and releases what was kept only for it.
 pub fn Volume.drop_mark(edit self, name: Str) fails Error {
+  claim @tree.model() == (old @tree).model() and @files.ledger() == (old @files).ledger()
+  claim if fails error { error.reason == :unknown_mark and error.path == name }
+
   time = @find_mark(name)
   if edit @tree.marks is some(marks) and marks.count() > 1 {
     marks.remove(time)
@@ -336,6 +349,24 @@ pub fn Volume.marks(self) -> List<Text> { @tree.marks?.names() else [] }
 // changed. The rows are in order of gain, greatest first, then of name, and then a gone one is
 // last.
 pub fn Volume.report(edit self, mark: Str, path: Str) -> Report fails Error {
+  spec before = (old @tree).model()
+
+  // The bytes now are what a full walk would find, whatever was pending.
+  claim if succeeds {
+    any lookup.find_folder(_, asked) returned id {
+      asked == path and result.bytes_now == walk.walk(before, u32(id)).sum(file => file.size)
+    }
+  }
+
+  claim if succeeds { report.is_tidy(result.rows) }
+
+  claim every lookup.find_folder(_, _) returned id {
+    @tree.model().is_after_question(before, u32(id))
+  }
+
+  claim @files.ledger() == (old @files).ledger()
+  claim if fails error { error.path == mark or error.path == path }
+
   time = @find_mark(mark)
   id = lookup.find_folder(edit @tree, path)
   @settle(id)
@@ -345,6 +376,10 @@ pub fn Volume.report(edit self, mark: Str, path: Str) -> Report fails Error {
 // Returns each file that still exists and whose charge has passed to another name since a mark. The
 // largest is first, and ties go by path. It reads only those files, and the folders above them.
 pub fn Volume.handovers(edit self, mark: Str) -> List<Handover> fails Error {
+  claim if succeeds { handovers.is_in_order(result) }
+  claim @tree.model() == (old @tree).model() and @files.ledger() == (old @files).ledger()
+  claim if fails error { error.reason == :unknown_mark and error.path == mark }
+
   time = @find_mark(mark)
   handovers.since(edit @tree, edit @files, time)
 }

@@ -9,7 +9,17 @@ import ./tree { FileId, Tree }
 // that passed its charge.
 pub data Handover { path: Text, size: ByteCount, removed: Text }
 
+pub spec fn is_in_order(found: [Handover]) -> Bool {
+  every at in 1..found.size {
+    (first, next) = (found[at - 1], found[at])
+    first.size >= next.size and if first.size == next.size { first.path <= next.path }
+  }
+}
+
 pub fn since(edit tree: Tree, edit files: Files, mark: Time) -> List<Handover> {
+  claim tree.model() == (old tree).model() and files.ledger() == (old files).ledger()
+  claim is_in_order(result)
+
   var found = List<Handover>()
   for (id, removed) in take tree.known_marks().handovers.since(mark) {
     file = files.read_shared(tree, FileId(id))

@@ -14,8 +14,29 @@ pub data Row { name: Text, kind: RowKind, bytes_then: ByteCount, bytes_now: Byte
 // `own_change` is the change in bytes of the files that are charged directly in the folder.
 pub data Report { bytes_then: ByteCount, bytes_now: ByteCount, own_change: Int, rows: List<Row> }
 
+// No row is one that should be left out, and they're in order.
+pub spec fn is_tidy(rows: [Row]) -> Bool {
+  (every row in rows { is_news(row) }) and every at in 1..rows.size {
+    (first, next) = (rows[at - 1], rows[at])
+    (gain, next_gain) = (first.bytes_now - first.bytes_then, next.bytes_now - next.bytes_then)
+    gain >= next_gain
+      and if gain == next_gain {
+        first.name <= next.name
+          and if first.name == next.name and first.kind == :gone { next.kind == :gone }
+      }
+  }
+}
+
+spec fn is_news(row: Row) -> Bool {
+  not (row.kind == :stayed and row.bytes_then == row.bytes_now)
+    and not (row.bytes_then == 0 and row.bytes_now == 0)
+}
+
 // Nothing may be pending under the folder.
 pub fn since(edit tree: Tree, id: FolderId, mark: Time) -> Report {
+  claim tree.model() == (old tree).model()
+  claim result.bytes_now == tree.model().node(u32(id)).bytes and is_tidy(result.rows)
+
   bytes_now = tree.read(id, folder => folder.bytes)
   marks = tree.known_marks()
   made = marks.made_at(id)
