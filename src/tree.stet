@@ -462,6 +462,12 @@ fn Tree.move_folder(edit self, id: FolderId, place: Place) {
   @heights = proof_only(Heights { of: charged.heights_above(u32(id)) })
   proof model.rehanging(charged, @model(), u32(id), place)
   spec hung = @model()
+
+  // Without this, the step about `opened` takes a long search.
+  prove every other in 0..hung.nodes.size {
+    hung.is_loose(other) == (other == u32(id) and hung.is_waiting(u32(id)))
+  }
+
   if not @is_in_backlog(id) { @open_update(id) }
   spec opened = @model()
   prove opened.only_marks(hung) and opened.has_same_pending(hung)
