@@ -214,6 +214,28 @@ test "every report equals two full walks, whichever marks were set and dropped" 
   }
 }
 
+// Setting a mark or asking for a report carries what's pending, so the other volume does that too.
+test "a change counts the same with marks as without" (seed: u64) {
+  var rng = random.new(seed), marked = Volume.new(), unmarked = Volume.new(), model = Plain {}
+  for _ in 0..200 {
+    step = random_step_with_marks(edit rng, model, 3)
+    (before, unmarked_before) = (marked.traffic(), unmarked.traffic())
+    refusal = run_real(edit marked, step)
+    expect refusal == run_plain(edit model, step)
+    match step {
+      :set_mark(_) => if refusal is none { unmarked.flush() }
+      :report(_, path) => if refusal is none { _ = unmarked.totals(path) }
+      :drop_mark(_) | :handovers(_) => {}
+      else => {
+        expect run_real(edit unmarked, step) == refusal
+        expect marked.traffic().since(before) == unmarked.traffic().since(unmarked_before)
+      }
+    }
+
+    expect marked.record_count() == unmarked.record_count()
+  }
+}
+
 test "a long history on a larger volume ends with the same answers" (seed: u64) {
   set_time_limit(120s)
   var rng = random.new(seed), volume = Volume.new(), model = Plain {}
