@@ -68,3 +68,17 @@ test "marks that were dropped leave nothing behind with one that's kept" {
 test "a mark takes memory only for what has changed since" {
   expect memory_for_marks(1000, [999], each(0, 1000)) < 2000
 }
+
+test "what a mark took over from later ones is released with it" {
+  var marked = district(), unmarked = district()
+  unmarked.flush()
+  for day in 0..homes {
+    marked.set_mark("{day}")
+    live_a_day(edit marked, day)
+    live_a_day(edit unmarked, day)
+  }
+
+  marked.set_mark("last")
+  for day in reverse 0..homes { marked.drop_mark("{day}") }
+  expect memory(marked) - memory(unmarked) < 1000
+}
