@@ -15,8 +15,12 @@ fn main() {
   volume.link("/home/ann/film.mov", "/home/bo/film.mov")
   Console.print("{volume.totals("/home").bytes}")  // 904, since the film counts once
 
+  volume.set_mark("mon")
   volume.remove_all("/home/ann")
   for file in volume.biggest("/", 1) { Console.print(file.path) }  // /home/bo/film.mov
+  for row in volume.report("mon", "/home").rows {
+    Console.print("{row.name} {row.kind.name}: {row.bytes_now}")  // bo stayed: 904, ann gone: 0
+  }
 }
 ```
 
@@ -33,13 +37,18 @@ demo/main.stet is a longer example. Run it with `stet run demo/main.stet`.
 | `remove(path)`, `remove_all(path)` | Remove a file's name or an empty folder, or a whole branch. |
 | `totals(path)` | Returns a folder's exact bytes, file count and largest size. |
 | `list(path)` | Returns each name in a folder, with its totals. |
-| `foldersizes.growth(before, after)` | Compares two listings, and returns the names that grew, most first. |
+| `foldersizes.growth(before, after)` | Compares two listings by name, and returns the names that grew, most first. |
+| `set_mark(name)`, `drop_mark(name)`, `marks()` | Mark this moment, drop a mark, or list the marks, oldest first. |
+| `report(mark, path)` | Returns a folder's `bytes_then` and `bytes_now`, the `own_change` in its own files' bytes, and `rows` for its subfolders, greatest gain first. It follows folders through renames and moves. |
+| `handovers(mark)` | Returns each file whose charge has passed since a mark, largest first: its `path` and `size` now, and the path that was `removed`. |
 | `biggest(path, count)` | Returns the biggest files under a folder. |
 | `file_size(path)`, `paths(path)` | Return a file's size, or all its names with the charged one first. |
 | `flush()`, `pending()` | Carry all pending updates now, or count the folders that have some. |
 | `traffic()`, `record_count()` | Count the records read and written so far, or those that the volume holds. |
 
-A path is `/` or looks like `/home/ann`, with no name that's empty, `.` or `..`. A call that's refused fails with an `Error`, which has a `reason` and a `path`, and changes nothing.
+A path is `/` or looks like `/home/ann`, with no name that's empty, `.` or `..`. A call that's refused fails with an `Error`, which has a `reason` and a `path`, and changes nothing. If the reason is `mark_in_use` or `unknown_mark`, `path` is the mark's name.
+
+A report's row has a `name`, `bytes_then`, `bytes_now` and a `kind`. A subfolder `stayed` if it was here at the mark and is now, is `new` if it was made since, `arrived` if it was elsewhere then, and is `gone` if it's been moved away or removed. There's no row for one that stayed and has the same bytes, or has none both then and now.
 
 ## How it works
 A write changes the file's record and its folder's, and leaves a difference in the backlog (src/backlog.stet), where it's combined with others. A batch carries differences upward, children first, and writes each folder once (src/tree.stet). A question first carries just what's pending under the folder that it asks about.
@@ -47,6 +56,8 @@ A write changes the file's record and its folder's, and leaves a difference in t
 A folder's names are packed into pages of up to 64 (src/page.stet), each name beside the size of the largest file under it, and a folder of several pages keeps them in a heap (src/ranking.stet). That finds the runner-up when the largest file shrinks, and leads the search straight to each big file (src/search.stet).
 
 The volume remembers where recent paths led (src/recent.stet), so most calls look up only their last name. Moving or removing a folder forgets them all.
+
+Setting a mark carries what's pending, and copies nothing. The first change to a folder after that saves its parent, name and bytes, once for all the marks that saw them (src/marks.stet). Each folder's changed subfolders are kept in order of time (src/visits.stet), so a report goes straight to those that changed after its mark (src/report.stet).
 
 ## What it costs
 test/month.stet runs a school district's month. To repeat it, use `stet build test/month.stet -o tmp/month && tmp/month`. These times are from a shared machine, and vary by a third or more.
@@ -71,11 +82,16 @@ test/district.stet counts the records that each job touches, on 50,000 homes wit
 | The volume's total, with nothing pending | 1 | 0 | 0.001 ms |
 | The same, with 687 folders pending | 688 | 345 | 0.02 ms |
 | The 100 biggest files | 702 | 0 | 0.1 ms |
-| Which homes grew | 50,602 | 301 | 4 ms |
+| Which homes grew, by two listings | 50,602 | 301 | 4 ms |
+| Setting a mark, with nothing pending | 0 | 0 | 0.005 ms |
+| A report on all the homes, when nothing has changed | 2 | 0 | 0.01 ms |
+| The same, after 300 writes that are still pending | 900 | 300 | 0.9 ms |
 | Moving the folder of all the homes | 9 | 5 | 0.005 ms |
 | A million writes to random files | 8,990,164 | 2,998,333 | 0.7 s |
 
-A record is a folder, a file or a link. A folder's index of names and its heap count as part of its record, however large they are. The backlog is in memory, and isn't counted. The counts are those of a volume with no cache: a path costs a read for each name even if it's remembered, and a file counts as a record though it's stored in its folder's page.
+A record is a folder, a file or a link. A folder's index of names and its heap count as part of its record, however large they are. The backlog and what's kept for marks are in memory, and aren't counted. The counts are those of a volume with no cache: a path costs a read for each name even if it's remembered, and a file counts as a record though it's stored in its folder's page.
+
+With no mark, the month and the shapes take the time that they did before there were marks. While there is one, a change counts the same but takes longer: the million writes take about 2.6 times as long, and a folder's first change after a mark takes about 7 microseconds and 160 bytes. That was no slower with 100 marks than with 20. bench/marks.stet times it, and a million marks and handovers too.
 
 ## What's proved, and what's tested
 The proofs cover every history of calls on a volume, and every call that returns. They start from the folder or the name that a path led to. That it's the right one, which calls are refused, and that no call panics or runs forever are only tested.
@@ -86,15 +102,20 @@ Proved:
 - **The search skips no larger file.** `biggest` returns the sizes of as many different files as you asked for, or of all there are, biggest first. No file that it leaves out is larger than one that it returns. The paths that it spells out are only tested.
 - **Storing a file overwrites no other.** A `write` leaves its file with the size given, even through a link, and every other name and file as it was. This holds down to the bytes of a page. That a name which exists is always found, so that it's never stored twice, is only tested.
 - **`link`, `move` and `remove` add, move or remove just the name that you gave,** and a move never cuts a folder off from the root. `make_folder` and `remove_all` are proved to keep totals exact and each file charged once. The rest of what they do is only tested, including that `remove_all` takes nothing outside its branch.
-- **A call that's refused changes no name, size, charge or total,** and it names a path that it was given. Its reason, which of two paths it names, and that it counts no write, are only tested.
-- **`totals`, `list` and `biggest` change no name or size,** and any folder that was waiting, and isn't below the one asked about, is still waiting.
+- **A call that's refused changes no name, size, charge, total or mark,** and it names a path or a mark that it was given. Its reason, which of two paths it names, and that it counts no write, are only tested.
+- **`totals`, `list`, `biggest` and `report` change no name or size,** and any folder that was waiting, and isn't below the one asked about, is still waiting.
 - **`growth` returns just the names that gained bytes,** with the exact amounts, largest gain first, and ties in the later listing's order.
+- **Setting a mark, dropping one or asking about one changes no name, size or charge,** and so no total. Setting one leaves nothing pending, and dropping one or asking for handovers carries nothing.
+- **A report's bytes now equal a full walk.** Its rows are in the right order, and none is of a sort that's left out. Its bytes then, the change in its own files, which rows it has and what they say are only tested.
+- **Handovers come largest first, and then by path.** Which files they are, and their paths and sizes, are only tested.
+- **What's been saved of a folder for a mark isn't altered or released** by a later save, or by setting or dropping another mark. That the right thing is saved in time, and is found again, is only tested.
 
-To review these, read the claims in foldersizes.stet, what each change does in src/names.stet and src/files.stet, the walk in src/walk.stet, and the rules that hold between calls in src/model.stet and src/ledger.stet. What's in src/proofs/ only serves the prover. A program that adds the package goes through many of these proofs again in its first `stet prove`, which takes about a minute. slow/as_a_dependency.sh checks that they pass there, so run it after you change one.
+To review these, read the claims in foldersizes.stet, what each change does in src/names.stet and src/files.stet, the walk in src/walk.stet, and the rules that hold between calls in src/model.stet, src/ledger.stet and src/marks.stet. What's in src/proofs/ only serves the prover. A program that adds the package goes through many of these proofs again in its first `stet prove`, which takes a minute or two. slow/as_a_dependency.sh checks that they pass there, so run it after you change one.
 
 How the rest is tested:
-- Random histories, which include questions and bad paths, are compared after every step with a plain volume that walks everything (tests/agreement.tests). A refusal has to match in its reason and its path. Some histories use long names that differ in one character. tests/wide.tests searches a folder of 8,320 names, and the district run checks its answers too.
-- That calls open only the branches that matter, and that a move opens nothing inside its folder, isn't proved. tests/cost.tests checks it by the package's own counts, some of which are added by hand. test/scaling.stet checks it by the clock, and fails if a question or a move takes 10 times as long on a volume that's 500 times as large. Uncounted work that doesn't grow with the volume would pass both.
+- Random histories, which include questions and bad paths, are compared after every step with a plain volume that walks everything (tests/agreement.tests). A refusal has to match in its reason and its path. Histories with marks are compared at every fourth step, on every folder since every mark, with a whole copy of the plain volume for each mark. Some histories use long names that differ in one character. tests/wide.tests searches a folder of 8,320 names, and the district run checks its answers too.
+- That calls open only the branches that matter, and that a move opens nothing inside its folder, isn't proved. tests/cost.tests checks it by the package's own counts, some of which are added by hand. test/scaling.stet checks it by the clock, and fails if a question or a move takes 10 times as long on a volume that's 500 times as large. For marks, reports and handovers, that volume has 500 times as many marks too. Uncounted work that doesn't grow with the volume would pass both.
+- tests/memory.tests checks that a mark's memory follows what has changed, and that dropping it releases that.
 - The month gives the same totals, sizes and growth as it did before tuning, and its changes count the same reads and writes.
 
 Checked at run time: a negative size or count, or a batch size below 1, is the caller's mistake, and panics. So would a slip that changed a slot which a folder doesn't have, or found one in a wide folder's index.

@@ -2,7 +2,7 @@
 # Adds the package to a new program that makes every call, and proves that program.
 #
 # A user's `stet prove` goes through this package's proofs again, without the searches that are
-# saved in proofs/. So a proof can pass here and still stop them. It takes about a minute.
+# saved in proofs/. So a proof can pass here and still stop them. It takes a minute or two.
 set -e
 
 package=$(cd "$(dirname "$0")/.." && pwd)
