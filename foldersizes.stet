@@ -9,13 +9,14 @@ import ./src/files { File, Files }
 import ./src/handovers
 import ./src/ledger
 import ./src/listing
-import ./src/lookup
+import ./src/lookup { Vacancy }
 import ./src/marks { Marks }
 import ./src/model { Model }
 import ./src/names
 import ./src/records
 import ./src/report
 import ./src/search { Search }
+import ./src/spelling { Name }
 import ./src/timeline { Time }
 import ./src/tree { FolderId, Named, Place, Tree, root }
 import ./src/walk
@@ -151,6 +152,38 @@ pub fn Volume.move(edit self, path: Str, new_path: Str) fails Error {
 
   names.move(edit @tree, edit @files, name, vacancy)
   @flush_if_due()
+}
+
+// Like `move`, but only for a file, which takes the place of any file at `new_path`. That one loses
+// its name as it would to `remove`, so it's deleted unless it has another.
+pub fn Volume.replace(edit self, path: Str, new_path: Str) fails Error {
+  claim if fails error { error.path == path or error.path == new_path }
+
+  name = lookup.find(edit @tree, path)
+  if name.entry is :folder(_) { fail Error { reason: :not_a_file, path } }
+
+  match lookup.follow(edit @tree, new_path) {
+    :vacant(vacancy) => names.move(edit @tree, edit @files, name, vacancy)
+    :found(taken) => {
+      if taken.entry is :folder(_) { fail Error { reason: :not_a_file, path: new_path } }
+      if taken.place == name.place { return }
+      @move_over(name, taken, new_path)
+    }
+  }
+
+  @flush_if_due()
+}
+
+// Removes `taken`, which `new_path` led to, and moves another name to where it was.
+fn Volume.move_over(edit self, name: Named, taken: Named, new_path: Str) {
+  new_name = @tree.name_at(taken.place)
+  names.remove(edit @tree, edit @files, taken, new_path)
+
+  // If this waited, it would carry the move's updates too, and count more than the two calls do.
+  @flush_if_due()
+  moved = @tree.find_after_removal(name.place, taken.place)
+  vacancy = Vacancy { folder: taken.place.folder, name: Name(new_name) }
+  names.move(edit @tree, edit @files, moved, vacancy)
 }
 
 // Removes an empty folder, or one name of a file. If the file was charged to that name, the charge

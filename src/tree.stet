@@ -171,6 +171,24 @@ pub fn Tree.last_name(edit self, id: FolderId) -> Named? {
   }))
 }
 
+// Reads a name again, now that the one at `gone` has been removed. It may have shifted into that
+// slot, or inherited a charge.
+pub fn Tree.find_after_removal(edit self, was: Place, gone: Place) -> Named {
+  @read(was.folder, folder => {
+    place = if was.slot == folder.entries.count() { gone } else { was }
+    Named {
+      place,
+      entry: folder.entries.entry(place.slot),
+      peak: folder.entries.peak_of(place.slot),
+    }
+  })
+}
+
+// Spells a name that's just been found, so its folder's read is already counted.
+pub fn Tree.name_at(self, place: Place) -> Text {
+  @uncounted(place.folder).entries.name(place.slot)
+}
+
 pub inline fn Tree.prefetch(edit self, id: FolderId) { @prefetcher.around(@folders, @recent, id) }
 
 // Describes each name in a folder, in order of name. It reads each subfolder's record.
