@@ -23,6 +23,7 @@ type Job =
   | biggest_of_one_home
   | names_of_a_file
   | move_of_all_homes
+  | replace_beside_all_homes
   | mark_set_and_dropped
   | report_since_a_new_mark
   | report_since_an_old_mark
@@ -80,6 +81,10 @@ fn run(edit volume: Volume, job: Job, size: Int) {
     :move_of_all_homes => {
       volume.move("/home", "/old")
       volume.move("/old", "/home")
+    }
+    :replace_beside_all_homes => {
+      volume.write("/home/draft", size)
+      volume.replace("/home/draft", "/home/notice")
     }
     :mark_set_and_dropped => {
       volume.set_mark("brief")

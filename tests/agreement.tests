@@ -10,6 +10,7 @@ type Step =
   | write(Text, Int)
   | link(Text, Text)
   | move(Text, Text)
+  | replace(Text, Text)
   | remove(Text)
   | remove_all(Text)
   | totals(Text)
@@ -49,7 +50,7 @@ fn random_step(edit rng: Rng, model: Plain, names: [Text] = numbers) -> Step {
   folder = pick(edit rng, model, name => name.file is none)
   file = pick(edit rng, model, name => name.file is not none)
   fresh = "{folder.trim_suffix("/")}/{names[rng.below(names.size)]}"
-  match rng.below(43) {
+  match rng.below(47) {
     0 => :flush
     1..=2 => :totals(folder)
     3..=4 => :list(folder)
@@ -63,6 +64,8 @@ fn random_step(edit rng: Rng, model: Plain, names: [Text] = numbers) -> Step {
     30..=34 => :link(file, fresh)
     35..=36 => :biggest(folder, rng.below(4))
     37 => :paths(file)
+    38 => :replace(file, fresh)
+    39..=41 => :replace(file, pick(edit rng, model, name => name.file is not none))
     else => :write(file, random_size(edit rng))
   }
 }
@@ -87,6 +90,7 @@ fn run_real(edit volume: Volume, step: Step) -> Error? {
       :write(path, size) => volume.write(path, size)
       :link(path, new_path) => volume.link(path, new_path)
       :move(path, new_path) => volume.move(path, new_path)
+      :replace(path, new_path) => volume.replace(path, new_path)
       :remove(path) => volume.remove(path)
       :remove_all(path) => volume.remove_all(path)
       :totals(path) => _ = volume.totals(path)
@@ -113,6 +117,7 @@ fn run_plain(edit model: Plain, step: Step) -> Error? {
       :write(path, size) => model.write(path, size)
       :link(path, new_path) => model.link(path, new_path)
       :move(path, new_path) => model.move(path, new_path)
+      :replace(path, new_path) => model.replace(path, new_path)
       :remove(path) => model.remove(path)
       :remove_all(path) => model.remove_all(path)
       :totals(path) | :list(path) | :biggest(path, _) => _ = model.totals(path)
@@ -233,6 +238,23 @@ test "a change counts the same with marks as without" (seed: u64) {
     }
 
     expect marked.record_count() == unmarked.record_count()
+  }
+}
+
+test "a replace counts no more than a removal and a move" (seed: u64) {
+  var rng = random.new(seed), model = Plain {}
+  var volume = Volume.new(batch_size: [1, 2, 3, 4, 1024][rng.below(5)])
+  for _ in 0..200 {
+    step = random_step(edit rng, model)
+    var apart = copy volume
+    refusal = run_real(edit volume, step)
+    expect refusal == run_plain(edit model, step)
+    if step is :replace(path, new_path) and refusal is none and path != new_path {
+      apart.remove(new_path) catch Error { reason: :missing, .. } {}
+      apart.move(path, new_path)
+      saved = apart.traffic().since(volume.traffic())
+      expect saved.reads >= 0 and saved.writes >= 0
+    }
   }
 }
 

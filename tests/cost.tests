@@ -110,8 +110,7 @@ test "a listing reads one record for each home" {
   expect cost(edit volume, asked => _ = asked.list("/home")) == Traffic { reads: 2 + homes }
 }
 
-test "among 50,000 homes, a report reads only those that changed" {
-  set_time_limit(120s)
+fn fifty_thousand_homes() -> Volume {
   var volume = Volume.new()
   volume.make_folder("/home")
   for home in 0..50_000 {
@@ -120,6 +119,22 @@ test "among 50,000 homes, a report reads only those that changed" {
   }
 
   volume.flush()
+  volume
+}
+
+test "among 50,000 homes, saving over a file reads only its own branch" {
+  set_time_limit(120s)
+  var volume = fifty_thousand_homes()
+  volume.write("/home/7/draft", 30)
+  volume.flush()
+  spent = cost(edit volume, changed => changed.replace("/home/7/draft", "/home/7/file"))
+  expect spent.reads == 11
+  expect volume.totals("/home") == Totals { bytes: 4_999_930, files: 50_000, largest: 100 }
+}
+
+test "among 50,000 homes, a report reads only those that changed" {
+  set_time_limit(120s)
+  var volume = fifty_thousand_homes()
   expect cost(edit volume, marked => marked.set_mark("mon")) == Traffic {}
   expect cost(edit volume, asked => expect asked.report("mon", "/home").rows.is_empty()).reads == 2
 

@@ -102,6 +102,17 @@ pub fn Plain.move(edit self, path: Str, new_path: Str) {
   }
 }
 
+pub fn Plain.replace(edit self, path: Str, new_path: Str) {
+  _ = @file(path)
+  if path == new_path { return }
+  if @look_up(new_path) is not none {
+    _ = @file(new_path)
+    @remove(new_path)
+  }
+
+  @move(path, new_path)
+}
+
 pub fn Plain.remove(edit self, path: Str) {
   if @find(path).path != "/" and @names.any(name => is_inside(name.path, path)) {
     fail Error { reason: :not_empty, path }
