@@ -1,10 +1,10 @@
 // What each call reads and writes. The counts are the same on a small volume and a larger one.
 
-import foldersizes { Row, Totals, Traffic, Volume }
+import foldersizes { BatchSize, Row, Totals, Traffic, Volume }
 
 // Every file has the same size, which is the hardest case for the search to prune.
-fn district(homes: Int) -> Volume {
-  var volume = Volume.new()
+fn district(homes: Int, batch_size: BatchSize = 1024) -> Volume {
+  var volume = Volume.new(batch_size)
   for path in ["/home", "/archive"] { volume.make_folder(path) }
   for home in 0..homes {
     volume.make_folder("/home/{home}")
@@ -84,6 +84,19 @@ test "a move costs the same whatever is in the folder, and whatever is pending t
   spent = cost(edit volume, changed => changed.move("/home", "/archive/home"))
   expect spent == Traffic { reads: 9, writes: 5 }
   expect volume.totals("/archive") == Totals { bytes: 907 * homes, files: 10 * homes, largest: 100 }
+}
+
+test "a replace counts no more than a removal and a move, even if the removal fills a batch" {
+  var volume = district(5, batch_size: each(1..10))
+  for home in 2..each(2..=5) { volume.write("/home/{home}/work/0", 7) }
+  var other = copy volume
+  apart = cost(edit other, changed => {
+    changed.remove("/home/1/work/0")
+    changed.move("/home/0/work/0", "/home/1/work/0")
+  })
+
+  spent = cost(edit volume, changed => changed.replace("/home/0/work/0", "/home/1/work/0"))
+  expect spent.reads <= apart.reads and spent.writes <= apart.writes
 }
 
 test "the search reads at most each path that it returns, down and back up, even when sizes tie" {
