@@ -157,13 +157,48 @@ pub fn Volume.move(edit self, path: Str, new_path: Str) fails Error {
 // Like `move`, but only for a file, which takes the place of any file at `new_path`. That one loses
 // its name as it would to `remove`, so it's deleted unless it has another.
 pub fn Volume.replace(edit self, path: Str, new_path: Str) fails Error {
+  spec before = (old @tree).model()
+  spec charges = (old @files).ledger()
+
+  // The second path has the file that the first led to, at the size that it had.
+  claim if succeeds {
+    any lookup.find(_, asked) returned from {
+      asked == path and any lookup.follow(_, wanted) returned to {
+        wanted == new_path
+          and names.has_arrived(
+            @tree.model(),
+            @files.ledger(),
+            before,
+            to,
+            charges.file_at(before, from.place),
+          )
+      }
+    }
+  }
+
+  // Only the first name moves, and only the second goes.
+  claim if succeeds {
+    any lookup.find(_, asked) returned from {
+      asked == path and any lookup.follow(_, wanted) returned to {
+        wanted == new_path and any moved: Model {
+          names.is_replacement(moved, before, charges, from, to)
+            and @tree.model().has_same_names(moved)
+        }
+      }
+    }
+  }
+
   claim if fails error { error.path == path or error.path == new_path }
 
   name = lookup.find(edit @tree, path)
   if name.entry is :folder(_) { fail Error { reason: :not_a_file, path } }
 
   match lookup.follow(edit @tree, new_path) {
-    :vacant(vacancy) => names.move(edit @tree, edit @files, name, vacancy)
+    :vacant(vacancy) => {
+      proof tree.directories_are_sound(@tree)
+      names.move(edit @tree, edit @files, name, vacancy)
+      proof names.arriving(before, charges, @tree.model(), @files.ledger(), name, vacancy)
+    }
     :found(taken) => {
       if taken.entry is :folder(_) { fail Error { reason: :not_a_file, path: new_path } }
       if taken.place == name.place { return }
@@ -171,19 +206,43 @@ pub fn Volume.replace(edit self, path: Str, new_path: Str) fails Error {
     }
   }
 
+  spec moved = @tree.model()
   @flush_if_due()
+  proof names.carrying(moved, @tree.model(), @files.ledger())
 }
 
 // Removes `taken`, which `new_path` led to, and moves another name to where it was.
 fn Volume.move_over(edit self, name: Named, taken: Named, new_path: Str) {
+  spec before = (old @tree).model()
+  spec charges = (old @files).ledger()
+
+  proved require before.has(name) and before.has(taken) and name.place != taken.place
+  proved require name.entry is not :folder(_) and taken.entry is not :folder(_)
+  claim names.has_arrived(
+    @tree.model(),
+    @files.ledger(),
+    before,
+    :found(taken),
+    charges.file_at(before, name.place),
+  )
+  claim names.is_move_over(@tree.model(), before, charges, name, taken)
+  claim @files.ledger().keeps_ages(charges)
+
   new_name = @tree.name_at(taken.place)
+  proof tree.directories_are_sound(@tree)
   names.remove(edit @tree, edit @files, taken, new_path)
+  spec (removed, left) = (@tree.model(), @files.ledger())
+  proof names.removing_another(before, charges, removed, left, taken, name.place)
 
   // If this waited, it would carry the move's updates too, and count more than the two calls do.
   @flush_if_due()
-  moved = @tree.find_after_removal(name.place, taken.place)
+  spec carried = @tree.model()
+  proof names.carrying(removed, carried, left)
+  proof tree.directories_are_sound(@tree)
+  shifted = @tree.find_after_removal(name.place, taken.place)
   vacancy = Vacancy { folder: taken.place.folder, name: Name(new_name) }
-  names.move(edit @tree, edit @files, moved, vacancy)
+  names.move(edit @tree, edit @files, shifted, vacancy)
+  proof names.arriving(carried, left, @tree.model(), @files.ledger(), shifted, vacancy)
 }
 
 // Removes an empty folder, or one name of a file. If the file was charged to that name, the charge

@@ -84,6 +84,22 @@ pub spec fn Ledger.charge_for(self, name: Named) -> Place? {
   }
 }
 
+// A file, whichever of its names it's reached by. One that's never had a link has no id.
+pub spec data FileFacts { id: FileId?, size: Int }
+
+pub spec fn Ledger.file_at(self, model: Model, place: Place) -> FileFacts? {
+  item = try model.at(place)
+  match item.entry {
+    :folder(_) => none
+    :file => FileFacts { id: none, size: item.peak }
+    :shared(id) => FileFacts { id, size: item.peak }
+    :link(link) => {
+      id = try @tie(link)?.file
+      FileFacts { id, size: try model.at(try @record(id)?.charged_to)?.peak }
+    }
+  }
+}
+
 // The name that takes over a file's charge from this entry, which is its oldest link.
 pub spec fn Ledger.heir_of(self, entry: Entry) -> Place? {
   :shared(id) = entry else return none

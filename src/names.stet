@@ -1,7 +1,9 @@
 // Changes to names, which have to keep the folders' and the files' records in step.
 
+part proofs/names
+
 import ./files { File, Files, is_sound }
-import ./ledger { Ledger }
+import ./ledger { FileFacts, Ledger }
 import ./lookup { Target, Vacancy }
 import ./model { Model }
 import ./page { Item }
@@ -42,6 +44,78 @@ pub spec fn is_move(after: Model, before: Model, name: Named, to: Vacancy) -> Bo
     place.folder == to.folder
       and before.is_next(place)
       and after.moves(before, name.place, place, item)
+  }
+}
+
+// The name that's taken goes, the other moves to where it was, and no third name goes or moves.
+pub spec fn is_move_over(
+  after: Model,
+  before: Model,
+  records: Ledger,
+  name: Named,
+  taken: Named,
+) -> Bool {
+  any removed: Model {
+    is_removal(removed, before, records, taken) and any carried: Model {
+      carried.has_same_names(removed) and any shifted: Named {
+        shifted.place == place_after(before, name.place, taken.place)
+          and carried.has(shifted)
+          and any to: Vacancy {
+            to.folder == taken.place.folder
+              and before.at(taken.place)?.name == to.name.bytes
+              and is_move(after, carried, shifted, to)
+          }
+      }
+    }
+  }
+}
+
+// Where a name is kept once another has been removed.
+pub spec fn place_after(before: Model, place: Place, gone: Place) -> Place {
+  if place.folder == gone.folder and before.is_last(place) { gone } else { place }
+}
+
+pub spec fn is_replacement(
+  after: Model,
+  before: Model,
+  records: Ledger,
+  name: Named,
+  to: Target,
+) -> Bool {
+  match to {
+    :vacant(vacancy) => is_move(after, before, name, vacancy)
+    :found(taken) if taken.place == name.place => after == before
+    :found(taken) => is_move_over(after, before, records, name, taken)
+  }
+}
+
+// A folder has this file, under this name.
+pub spec fn has_file(
+  model: Model,
+  records: Ledger,
+  folder: FolderId,
+  name: [u8],
+  file: FileFacts?,
+) -> Bool {
+  file is not none and any place: Place {
+    place.folder == folder
+      and model.at(place)?.name == name
+      and records.file_at(model, place) == file
+  }
+}
+
+// The file is where a path led before the change: in the same folder, and under the same name.
+pub spec fn has_arrived(
+  after: Model,
+  records: Ledger,
+  before: Model,
+  to: Target,
+  file: FileFacts?,
+) -> Bool {
+  match to {
+    :vacant(vacancy) => has_file(after, records, vacancy.folder, vacancy.name.bytes, file)
+    :found(taken) => before.at(taken.place) is some(item)
+      and has_file(after, records, taken.place.folder, item.name, file)
   }
 }
 
@@ -125,7 +199,7 @@ pub fn move(edit tree: Tree, edit files: Files, name: Named, to: Vacancy) {
   proved require if name.entry is :folder(id) { not before.is_within(u32(to.folder), u32(id)) }
   claim is_sound(tree.model(), files.ledger())
   claim is_move(tree.model(), before, name, to)
-  claim files.ledger().keeps_ages((old files).ledger())
+  claim files.ledger().only_loses_links((old files).ledger())
 
   place = tree.next_place(to.folder)
   files.relocate(name.entry, place)

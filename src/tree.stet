@@ -174,6 +174,12 @@ pub fn Tree.last_name(edit self, id: FolderId) -> Named? {
 // Reads a name again, now that the one at `gone` has been removed. It may have shifted into that
 // slot, or inherited a charge.
 pub fn Tree.find_after_removal(edit self, was: Place, gone: Place) -> Named {
+  claim @model() == (old self).model()
+  claim result.place == if was.slot == @model().count(was.folder) { gone } else { was }
+  claim if result.place.folder == was.folder and @model().at(result.place) is not none {
+    @model().has(result)
+  }
+
   @read(was.folder, folder => {
     place = if was.slot == folder.entries.count() { gone } else { was }
     Named {
@@ -186,6 +192,8 @@ pub fn Tree.find_after_removal(edit self, was: Place, gone: Place) -> Named {
 
 // Spells a name that's just been found, so its folder's read is already counted.
 pub fn Tree.name_at(self, place: Place) -> Text {
+  claim if @model().at(place) is some(item) { result.bytes == item.name }
+
   @uncounted(place.folder).entries.name(place.slot)
 }
 
