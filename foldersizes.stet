@@ -238,7 +238,6 @@ fn Volume.move_over(edit self, name: Named, taken: Named, new_path: Str) {
   @flush_if_due()
   spec carried = @tree.model()
   proof names.carrying(removed, carried, left)
-  proof tree.directories_are_sound(@tree)
   shifted = @tree.find_after_removal(name.place, taken.place)
   vacancy = Vacancy { folder: taken.place.folder, name: Name(new_name) }
   names.move(edit @tree, edit @files, shifted, vacancy)
