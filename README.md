@@ -34,6 +34,7 @@ demo/main.stet is a longer example. Run it with `stet run demo/main.stet`.
 | `write(path, size)` | Creates a file, or sets its size. Files have no contents. |
 | `link(path, new_path)` | Gives a file another name. A file is charged to its oldest name. |
 | `move(path, new_path)` | Moves or renames a file or a folder. It never replaces anything. |
+| `replace(path, new_path)` | Moves a file, which takes the place of any file at `new_path`, as when a draft is saved over its original. The old file is deleted, unless it has another name. A folder at either path is refused as `not_a_file`, and putting a path over itself changes nothing. |
 | `remove(path)`, `remove_all(path)` | Remove a file's name or an empty folder, or a whole branch. |
 | `totals(path)` | Returns a folder's exact bytes, file count and largest size. |
 | `list(path)` | Returns each name in a folder, with its totals. |
@@ -102,6 +103,7 @@ Proved:
 - **The search skips no larger file.** `biggest` returns the sizes of as many different files as you asked for, or of all there are, biggest first. No file that it leaves out is larger than one that it returns. The paths that it spells out are only tested.
 - **Storing a file overwrites no other.** A `write` leaves its file with the size given, even through a link, and every other name and file as it was. This holds down to the bytes of a page. That a name which exists is always found, so that it's never stored twice, is only tested.
 - **`link`, `move` and `remove` add, move or remove just the name that you gave,** and a move never cuts a folder off from the root. `make_folder` and `remove_all` are proved to keep totals exact and each file charged once. The rest of what they do is only tested, including that `remove_all` takes nothing outside its branch.
+- **After a `replace`, the second path has the moved file, at the size that it had,** even if either name is a link, or both are names of one file. It changes the names just as removing the second, if that's another name in use, and then moving the first would.
 - **A call that's refused changes no name, size, charge, total or mark,** and it names a path or a mark that it was given. Its reason, which of two paths it names, and that it counts no write, are only tested.
 - **`totals`, `list`, `biggest` and `report` change no name or size,** and any folder that was waiting, and isn't below the one asked about, is still waiting.
 - **`growth` returns just the names that gained bytes,** with the exact amounts, largest gain first, and ties in the later listing's order.
@@ -114,7 +116,8 @@ To review these, read the claims in foldersizes.stet, what each change does in s
 
 How the rest is tested:
 - Random histories, which include questions and bad paths, are compared after every step with a plain volume that walks everything (tests/agreement.tests). A refusal has to match in its reason and its path. Histories with marks are compared at every fourth step, on every folder since every mark, with a whole copy of the plain volume for each mark. Some histories use long names that differ in one character. tests/wide.tests searches a folder of 8,320 names, and the district run checks its answers too.
-- That calls open only the branches that matter, and that a move opens nothing inside its folder, isn't proved. tests/cost.tests checks it by the package's own counts, some of which are added by hand. test/scaling.stet checks it by the clock, and fails if a question or a move takes 10 times as long on a volume that's 500 times as large. For marks, reports and handovers, that volume has 500 times as many marks too. Uncounted work that doesn't grow with the volume would pass both.
+- That calls open only the branches that matter, and that a move opens nothing inside its folder, isn't proved. tests/cost.tests checks it by the package's own counts, some of which are added by hand. test/scaling.stet checks it by the clock, and fails if a question, a move or a replace takes 10 times as long on a volume that's 500 times as large. For marks, reports and handovers, that volume has 500 times as many marks too. Uncounted work that doesn't grow with the volume would pass both.
+- That a replace counts no more than a removal and a move is checked at several batch sizes, in tests/cost.tests and in random histories.
 - tests/memory.tests checks that a mark's memory follows what has changed, and that dropping it releases that.
 - The month gives the same totals, sizes and growth as it did before tuning, and its changes count the same reads and writes.
 

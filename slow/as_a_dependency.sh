@@ -20,7 +20,9 @@ fn main() {
   var volume = Volume.new()
   volume.make_folder("/home")
   before = volume.list("/")
-  volume.write("/home/film", 900)
+  volume.write("/home/film", 800)
+  volume.write("/home/draft", 900)
+  volume.replace("/home/draft", "/home/film")
   volume.link("/home/film", "/film")
   volume.move("/film", "/copy")
   Console.print("{foldersizes.growth(before, volume.list("/")).size} {volume.pending()}")
