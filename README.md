@@ -95,22 +95,27 @@ A record is a folder, a file or a link. A folder's index of names and its heap c
 With no mark, the month and the shapes take the time that they did before there were marks. While there is one, a change counts the same but takes longer: the million writes take about 2.6 times as long, and a folder's first change after a mark takes about 7 microseconds and 160 bytes. That was no slower with 100 marks than with 20. bench/marks.stet times it, and a million marks and handovers too.
 
 ## What's proved, and what's tested
-The proofs cover every history of calls on a volume, and every call that returns. They start from the folder or the name that a path led to. That it's the right one, which calls are refused, and that no call panics or runs forever are only tested.
+The proofs hold after any history of calls, for every call that returns. Three things are only tested, for all the rules below:
+- **Following a path.** The proofs start from the folder or the name that a path led to. They don't show that it's the right one, or that a name which exists is always found, so that it's never stored twice.
+- **Which calls are refused,** and for what reason.
+- **That no call panics or runs forever.**
 
 Proved:
 - **Totals equal a full walk, whatever is pending.** That's the bytes, the file count and the largest size, from `totals` and in each row of `list`. That a listing has each name once, and in order, is only tested.
-- **A file with several names is charged to exactly one of them.** A new link leaves the charge where it is. When `remove` takes the charged name, the oldest link gets the charge, at the same size, and no call changes a link's age. What `paths` and `file_size` return is only tested.
+- **A file with several names is charged to exactly one of them.** A new link leaves the charge where it is. When `remove` or `replace` removes the charged name, the oldest link gets the charge, at the same size. No call changes a link's age. What `paths` and `file_size` return is only tested.
 - **The search skips no larger file.** `biggest` returns the sizes of as many different files as you asked for, or of all there are, biggest first. No file that it leaves out is larger than one that it returns. The paths that it spells out are only tested.
-- **Storing a file overwrites no other.** A `write` leaves its file with the size given, even through a link, and every other name and file as it was. This holds down to the bytes of a page. That a name which exists is always found, so that it's never stored twice, is only tested.
-- **`link`, `move` and `remove` add, move or remove just the name that you gave,** and a move never cuts a folder off from the root. `make_folder` and `remove_all` are proved to keep totals exact and each file charged once. The rest of what they do is only tested, including that `remove_all` takes nothing outside its branch.
-- **After a `replace`, the second path has the moved file, at the size that it had,** even if either name is a link, or both are names of one file. It changes the names just as removing the second, if that's another name in use, and then moving the first would.
-- **A call that's refused changes no name, size, charge, total or mark,** and it names a path or a mark that it was given. Its reason, which of two paths it names, and that it counts no write, are only tested.
-- **`totals`, `list`, `biggest` and `report` change no name or size,** and any folder that was waiting, and isn't below the one asked about, is still waiting.
+- **A `write` overwrites no other file.** Its file gets the size given, even through a link, and every other name and file stays as it was.
+- **`link`, `move` and `remove` add, move or remove just the name that you gave,** and a move never cuts a folder off from the root.
+- **`make_folder` and `remove_all` keep totals exact, and each file charged once.** The rest of what they do is only tested, including that `remove_all` takes nothing outside its branch, and which name inherits a charge from it.
+- **After a `replace`, the second path has the moved file, at the size that it had,** even if either name is a link, or both are names of one file. No third name is moved or removed.
+- **A call that's refused changes no name, size, charge, total or mark.** Its error names a path or a mark that you gave. Which of two it names, and that the call counts no write, are only tested.
+- **`totals`, `list`, `biggest` and `report` change no name or size.** Any folder outside the one that you asked about is still waiting to be carried, if it was before.
 - **`growth` returns just the names that gained bytes,** with the exact amounts, largest gain first, and ties in the later listing's order.
-- **Setting a mark, dropping one or asking about one changes no name, size or charge,** and so no total. Setting one leaves nothing pending, and dropping one or asking for handovers carries nothing.
-- **A report's bytes now equal a full walk.** Its rows are in the right order, and none is of a sort that's left out. Its bytes then, the change in its own files, which rows it has and what they say are only tested.
+- **Marks change no name, size, charge or total,** whether you set one, drop one or ask about one. Setting one leaves nothing pending, and dropping one or asking for handovers carries nothing.
+- **A report's `bytes_now` equals a full walk of the folder that you asked about.** Its rows are in the right order. No row is for a folder that stayed with the same bytes, or has 0 bytes both then and now. The rest is only tested: `bytes_then`, `own_change`, which rows there are, and all that's in them.
 - **Handovers come largest first, and then by path.** Which files they are, and their paths and sizes, are only tested.
-- **What's been saved of a folder for a mark isn't altered or released** by a later save, or by setting or dropping another mark. That the right thing is saved in time, and is found again, is only tested.
+
+That a mark remembers the volume as it was, whichever other marks are set or dropped, is only tested. One part of it is proved: src/marks.stet never alters or releases what it has saved for a mark that it still has. That doesn't show that the right thing is saved and found again, or that `set_mark` and `drop_mark` keep the other marks.
 
 To review these, read the claims in foldersizes.stet, what each change does in src/names.stet and src/files.stet, the walk in src/walk.stet, and the rules that hold between calls in src/model.stet, src/ledger.stet and src/marks.stet. What's in src/proofs/ only serves the prover. A program that adds the package goes through many of these proofs again in its first `stet prove`, which takes a minute or two. slow/as_a_dependency.sh checks that they pass there, so run it after you change one.
 
