@@ -17,3 +17,16 @@ These follow NOTES.md, so they aren't bugs, but each could hurt or puzzle a user
 
 ### What's called proved
 README.md said that dropping one mark is proved to keep what's saved for the others. That's proved only inside src/marks.stet. In a scratch copy, I had `drop_mark` throw away both marks when there are two, and all 437 claims still passed. tests/agreement.tests caught it. The README now calls that part tested.
+
+## 2027-01-08, a second look, at ed3dddf
+**I found no bug.** I have nothing to add to the three points above for the owner, which are still open.
+
+### What I tried
+I read the code and the tickets on tuning, marks and replacing, and kept to what the first review left out. Answers were checked against a new model that walks everything, and all of them agreed.
+- **Marks on a large volume:** 2.2 million calls on 50,000 homes, over ten days with a mark for each, some of them dropped. Every other day moved and removed no folder, so that the memory of recent paths could fill up.
+- **Input aimed at the tables:** 1,500 names built to have the same 64-bit hash, added to one folder, moved and removed again. Also paths on both sides of 255 names and 65,535 bytes, where they stop being remembered.
+- **"Counts as it does today":** about 270,000 calls each on the versions from before replacing and before marks. Every answer, read, write and pending count was the same as now. The version from before tuning counts the same too, but for 35 searches.
+- **A replace beside a removal and a move:** every ordered pair of file names in 600 small volumes, 20,970 pairs in all, at batch sizes from 1 to 1,024. The totals, sizes and names, and any report and handovers, were the same, and the replace never counted more. Each pair ran on a copy of its volume, and the original never changed.
+- **Other builds:** one caller gave the same answers and counts as an optimized program, a development build, and a library for JavaScript, WebAssembly and Python. `stet release` passes.
+- **Memory over time:** 2 million rounds of saving, linking, moving and removing on a volume of steady size stayed within 14 MB, with no mark, one old mark, or a week of rolling marks.
+- Four tasks saving over the same files through a shared port, `growth` on unsorted and repeated names and the largest sizes, and the wording of errors for odd paths. The counts in the README's table match what test/district.stet prints.
