@@ -12,7 +12,7 @@ import ./usage { Usage }
 pub type UpdateId = distinct u32
 
 // The root's update is always there, so that every trail has an end. It's nobody's child, so its
-// number also ends each list, and marks any other folder as not waiting.
+// number also ends each list, and any other folder that has it isn't waiting.
 pub const end = UpdateId(0)
 
 pub data Update {
@@ -30,10 +30,10 @@ pub type Backlog {
   updates: List<Update>,
   vacant: UpdateId = end,
   pub readonly waiting: Int = 0,
-  marks: ProofOnly<Marks> = proof_only(Marks {}),
+  statuses: ProofOnly<Statuses> = proof_only(Statuses {}),
 }
-  claim @marks.of.size == @updates.size and @updates.size > 0
-  claim has_right_lists(@updates, @marks) and has_right_vacancies(@updates, @marks, @vacant)
+  claim @statuses.of.size == @updates.size and @updates.size > 0
+  claim has_right_lists(@updates, @statuses) and has_right_vacancies(@updates, @statuses, @vacant)
 
 // An update, as the tree's proofs see it. It's attached if it's in its parent's list, and stale if
 // its own list can't be followed, since its children are being carried.
@@ -52,10 +52,10 @@ pub spec fn Backlog.slips(self) -> [Slip] {
   opaque
 
   claim result.size == @updates.size
-  claim every id, slip in result { slip == slip_of(@updates[id], @marks.of[id]) }
+  claim every id, slip in result { slip == slip_of(@updates[id], @statuses.of[id]) }
   claim has_sound_parents(result)
 
-  range_list(0, @updates.size).map(id => slip_of(@updates[id], @marks.of[id]))
+  range_list(0, @updates.size).map(id => slip_of(@updates[id], @statuses.of[id]))
 }
 
 pub spec fn is_used(slips: [Slip], id: Int) -> Bool { 0 <= id < slips.size and slips[id].is_used }
@@ -96,7 +96,7 @@ pub fn Backlog.open(edit self, folder: FolderId, known_peak: Peak) -> UpdateId {
   id = @vacant
   if id == end {
     @updates.push(Update { folder, known_peak })
-    @marks = proof_only(Marks { ..@marks, of: @marks.of + [Mark {}] })
+    @statuses = proof_only(Statuses { ..@statuses, of: @statuses.of + [Status {}] })
     return UpdateId(u32(@updates.size - 1))
   }
 
@@ -104,8 +104,11 @@ pub fn Backlog.open(edit self, folder: FolderId, known_peak: Peak) -> UpdateId {
   next = update.next
   update = Update { folder, known_peak }
   @vacant = next
-  @marks = proof_only(
-    Marks { ..@marks.with_mark(u32(id), Mark {}), vacant: @marks.vacant[..@marks.vacant.size - 1] }
+  @statuses = proof_only(
+    Statuses {
+      ..@statuses.with_status(u32(id), Status {}),
+      vacant: @statuses.vacant[..@statuses.vacant.size - 1],
+    }
   )
   id
 }
@@ -121,8 +124,10 @@ pub fn Backlog.close(edit self, id: UpdateId) {
   @waiting -= 1
   next = replace(edit @vacant, id)
   @updates[u32(id)].next = next
-  spec mark = Mark { ..@marks.of[u32(id)], is_used: false, stamp: @marks.vacant.size }
-  @marks = proof_only(Marks { ..@marks.with_mark(u32(id), mark), vacant: @marks.vacant + [id] })
+  spec status = Status { ..@statuses.of[u32(id)], is_used: false, stamp: @statuses.vacant.size }
+  @statuses = proof_only(
+    Statuses { ..@statuses.with_status(u32(id), status), vacant: @statuses.vacant + [id] }
+  )
 }
 
 // Combines a difference with what a folder has pending.
@@ -156,8 +161,9 @@ pub fn Backlog.attach(edit self, id: UpdateId, parent: UpdateId) {
   update.parent = parent
   update.previous = end
   update.next = next
-  spec mark = Mark { ..@marks.of[u32(id)], is_attached: true, stamp: @marks.clock }
-  @marks = proof_only(Marks { ..@marks.with_mark(u32(id), mark), clock: @marks.clock + 1 })
+  spec status = Status { ..@statuses.of[u32(id)], is_attached: true, stamp: @statuses.clock }
+  @statuses =
+    proof_only(Statuses { ..@statuses.with_status(u32(id), status), clock: @statuses.clock + 1 })
 }
 
 // Takes an update out of its parent's list. What's waiting inside it stays with it.
@@ -175,7 +181,9 @@ pub fn Backlog.detach(edit self, id: UpdateId) {
   }
 
   @updates[u32(next)].previous = previous
-  @marks = proof_only(@marks.with_mark(u32(id), Mark { ..@marks.of[u32(id)], is_attached: false }))
+  @statuses = proof_only(
+    @statuses.with_status(u32(id), Status { ..@statuses.of[u32(id)], is_attached: false })
+  )
 }
 
 // Lists the updates below `top`, each after its parent, and returns how many there are. They then
@@ -198,20 +206,20 @@ pub fn Backlog.list_under(edit self, top: UpdateId, edit order: List<UpdateId>) 
     invariant 0 <= done <= count and count <= order.size and order[..count] == listed
 
     // Only one link leads to each update, so following each link once lists none twice.
-    invariant is_partly_listed(@updates, @marks, top, listed, done)
+    invariant is_partly_listed(@updates, @statuses, top, listed, done)
 
     update = @updates[u32(order[done])]
     order[count] = update.next
     count += Int(update.next != end)
     order[count] = update.first_child
     count += Int(update.first_child != end)
-    proof listing_one_more(@updates, @marks, top, listed, done)
+    proof listing_one_more(@updates, @statuses, top, listed, done)
     spec listed = with_link(with_link(listed, update.next), update.first_child)
     done += 1
   }
 
-  proof listing_them_all(@updates, @marks, top, listed)
-  @marks = proof_only(@marks.unhooked(top, listed))
+  proof listing_them_all(@updates, @statuses, top, listed)
+  @statuses = proof_only(@statuses.unhooked(top, listed))
   count
 }
 
@@ -265,6 +273,7 @@ pub fn Backlog.carry(edit self, id: UpdateId) -> Update {
   edit update = @updates[u32(id)]
   update.difference = Usage {}
   update.first_child = end
-  @marks = proof_only(@marks.with_mark(u32(id), Mark { ..@marks.of[u32(id)], is_stale: false }))
+  @statuses =
+    proof_only(@statuses.with_status(u32(id), Status { ..@statuses.of[u32(id)], is_stale: false }))
   carried
 }

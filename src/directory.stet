@@ -293,7 +293,7 @@ inline fn Wide.is_unchanged(self, slot: u32) -> Bool {
   @unchanged.get(page_number(slot)) is some(bits) and (bits >> in_page(slot)) & 1 != 0
 }
 
-fn Wide.mark_changed(edit self, slot: u32) {
+fn Wide.forget_order_of(edit self, slot: u32) {
   if edit @unchanged.get(page_number(slot)) is some(bits) { bits &= ~(u64(1) << in_page(slot)) }
 }
 
@@ -380,8 +380,8 @@ fn Wide.swap_remove(edit self, slot: u32, removed: Peak, items: ProofOnly<List<I
     @rerank(last_number, shifted, no_file)
   }
 
-  @mark_changed(slot)
-  @mark_changed(last)
+  @forget_order_of(slot)
+  @forget_order_of(last)
   @count -= 1
   if in_page(last) == 0 {
     @pages.pop()

@@ -185,7 +185,7 @@ pub fn Files.add_link(edit self, edit tree: Tree, file: File, folder: FolderId, 
     known
   } else {
     added = FileId(@shared.add(Shared { charged_to: file.place }))
-    tree.mark_shared(file.place, added)
+    tree.share_file(file.place, added)
     proof ledger.sharing(
       (old self).ledger(),
       @ledger(),
@@ -198,15 +198,15 @@ pub fn Files.add_link(edit self, edit tree: Tree, file: File, folder: FolderId, 
     added
   }
 
-  spec (marked, recorded) = (tree.model(), @ledger())
-  prove is_sound(marked, recorded) and marked.entry_at(file.place) == :shared(id)
+  spec (named, recorded) = (tree.model(), @ledger())
+  prove is_sound(named, recorded) and named.entry_at(file.place) == :shared(id)
   place = tree.next_place(folder)
   edit record = @shared.uncounted(u32(id))
   link = @links.add(id, place, record.oldest_link)
   if record.oldest_link is none { record.oldest_link = link }
   tree.add_link(folder, name, link)
   spec item = Item { name: name.bytes, entry: :link(link), peak: no_file }
-  proof ledger.linking(recorded, @ledger(), marked, tree.model(), id, link, place, item)
+  proof ledger.linking(recorded, @ledger(), named, tree.model(), id, link, place, item)
 }
 
 // Deletes the record of a link, and returns the place of its name.

@@ -321,7 +321,7 @@ pub inline fn Tree.resize_file(edit self, place: Place, old_size: Int, size: Int
   proof model.replacing(before, charged, @model(), place, Item { ..item, peak: size })
 }
 
-pub fn Tree.mark_shared(edit self, place: Place, id: FileId) {
+pub fn Tree.share_file(edit self, place: Place, id: FileId) {
   spec before = (old self).model()
   spec item = before.item(u32(place.folder), place.slot)
 
@@ -496,9 +496,9 @@ fn Tree.move_folder(edit self, id: FolderId, place: Place) {
 
   if not @is_in_backlog(id) { @open_update(id) }
   spec opened = @model()
-  prove opened.only_marks(hung) and opened.has_same_pending(hung)
+  prove opened.only_starts_waiting(hung) and opened.has_same_pending(hung)
   prove every other in 0..opened.nodes.size { opened.is_loose(other) == (other == u32(id)) }
-  @mark_trail(id)
+  @attach_trail(id)
   proof model.finishing_a_move(before, left, charged, hung, opened, @model(), u32(id), place)
 }
 
@@ -564,7 +564,7 @@ fn Tree.start_waiting(edit self, id: FolderId) -> UpdateId {
   claim @model().is_after_charge(before, u32(id), 0, 0) and u32(result) == @model().ticket(u32(id))
 
   @open_update(id)
-  @mark_trail(id)
+  @attach_trail(id)
   @uncounted(id).update
 }
 
@@ -578,7 +578,7 @@ fn Tree.open_update(edit self, id: FolderId) {
   spec before = (old self).model()
 
   proved require before.can_charge() and not before.is_in_backlog(u32(id))
-  claim @model().only_marks(before)
+  claim @model().only_starts_waiting(before)
     and @model().has_same_pending(before)
     and before.is_live(u32(id))
   claim @model().is_loose(u32(id))
@@ -593,21 +593,21 @@ fn Tree.open_update(edit self, id: FolderId) {
 }
 
 // Joins a folder in the backlog to the nearest one above it that's already there.
-fn Tree.mark_trail(edit self, changed: FolderId) {
+fn Tree.attach_trail(edit self, changed: FolderId) {
   spec before = (old self).model()
 
   proved require before.can_charge() and before.is_loose(u32(changed))
-  claim @model().only_marks(before) and @model().has_same_pending(before)
+  claim @model().only_starts_waiting(before) and @model().has_same_pending(before)
   claim every other in 0..before.nodes.size {
     @model().is_loose(other) == (before.is_loose(other) and other != u32(changed))
   }
 
-  claim @model().only_marks_above(before, u32(changed))
+  claim @model().only_waits_above(before, u32(changed))
 
   var id = changed, is_loose = true
   while is_loose {
-    invariant @model().only_marks(before) and @model().has_same_pending(before)
-    invariant @model().only_marks_above(before, u32(changed))
+    invariant @model().only_starts_waiting(before) and @model().has_same_pending(before)
+    invariant @model().only_waits_above(before, u32(changed))
       and before.is_within(u32(changed), u32(id))
     invariant not is_loose
       or (before.is_live(u32(id)) and (id == changed or not before.is_loose(u32(id))))

@@ -27,7 +27,7 @@ test "settling a folder leaves other branches, and the folders above it, pending
   pupils = tree.add_folder(root, Name("pupils"))
   ann = tree.add_folder(staff, Name("ann"))
   bo = tree.add_folder(pupils, Name("bo"))
-  tree.add_file(ann, Name("marks"), :file, 5)
+  tree.add_file(ann, Name("grades"), :file, 5)
   tree.add_file(bo, Name("game"), :file, 70)
 
   tree.settle(staff)

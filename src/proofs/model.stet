@@ -13,7 +13,7 @@ pub proof fn attaching(before: Model, after: Model, id: Int) {
   require 0 <= before.ticket(id) < before.slips.size
   require after == Model { ..before, slips: before.slips.with_item_at(before.ticket(id), slip) }
 
-  claim after.only_marks(before) and after.has_same_pending(before)
+  claim after.only_starts_waiting(before) and after.has_same_pending(before)
   claim every other in 0..before.nodes.size {
     after.is_loose(other) == (before.is_loose(other) and other != id)
   }
@@ -31,7 +31,7 @@ pub proof fn detaching(before: Model, after: Model, id: Int) {
     after == before
   }
 
-  claim after.only_marks(before) and after.has_same_pending(before)
+  claim after.only_starts_waiting(before) and after.has_same_pending(before)
   claim every other in 0..before.nodes.size {
     after.is_loose(other) == (other == id and before.is_waiting(id))
   }
@@ -594,8 +594,8 @@ pub proof fn finishing_a_move(
   require before.is_live(id), id != 0, left.is_after_leaving(before, id), before.has_parents()
   require charged.is_after_charge(left, u32(to.folder), node.bytes, node.files)
   require hung == Model { ..charged.with_place(id, to), heights: hung.heights }, hung.has_parents()
-  require opened.only_marks(hung), opened.has_same_pending(hung)
-  require after.only_marks(opened), after.has_same_pending(opened), after.is_at_rest()
+  require opened.only_starts_waiting(hung), opened.has_same_pending(hung)
+  require after.only_starts_waiting(opened), after.has_same_pending(opened), after.is_at_rest()
 
   claim after.is_after_move(before, id, to)
 

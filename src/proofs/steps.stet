@@ -3,7 +3,7 @@
 part of model
 
 // Only the backlog differs, and there only by folders that have started to wait.
-pub spec fn Model.only_marks(self, before: Model) -> Bool {
+pub spec fn Model.only_starts_waiting(self, before: Model) -> Bool {
   @nodes == before.nodes
     and @heights == before.heights
     and @is_tracked()
@@ -37,7 +37,8 @@ pub spec fn Model.has_same_loose(self, before: Model) -> Bool {
   every id in 0..@nodes.size { @is_loose(id) == before.is_loose(id) }
 }
 
-pub spec fn Model.only_marks_above(self, before: Model, changed: Int) -> Bool {
+// Any folder that has started to wait is `changed`, or is above it.
+pub spec fn Model.only_waits_above(self, before: Model, changed: Int) -> Bool {
   every id in 0..@nodes.size {
     @ticket(id) == before.ticket(id) or before.is_within(changed, id)
   }
@@ -47,9 +48,9 @@ pub spec fn Model.can_charge(self) -> Bool { @has_parents() and @is_tracked() an
 
 // What `Tree.charge` does.
 pub spec fn Model.is_after_charge(self, before: Model, id: Int, bytes: Int, files: Int) -> Bool {
-  @only_marks(before)
+  @only_starts_waiting(before)
     and @has_same_loose(before)
-    and @only_marks_above(before, id)
+    and @only_waits_above(before, id)
     and @has_more_pending(before, id, bytes, files)
     and @is_live(id)
     and @is_in_backlog(id)
@@ -224,7 +225,7 @@ pub spec fn Model.is_after_move(self, before: Model, id: Int, to: Place) -> Bool
 // What `Tree.leave_parent` does.
 pub spec fn Model.is_after_leaving(self, before: Model, id: Int) -> Bool {
   node = before.node(id)
-  @only_marks(before)
+  @only_starts_waiting(before)
     and @has_more_pending(before, node.parent, -node.bytes, -node.files)
     and @is_in_backlog(node.parent)
     and @ticket(id) == before.ticket(id)
