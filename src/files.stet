@@ -1,4 +1,4 @@
-// The files, and the charges that they make to the tree.
+// The files, and which name each is charged to.
 //
 // A file's size is the peak of the one entry that carries its charge, which is its oldest name. For
 // most files that entry is all there is. One that's given a second name becomes `:shared`, with a

@@ -267,10 +267,10 @@ pub inline fn Tree.add_file(edit self, id: FolderId, name: Name, entry: Entry, s
   proved require before.is_valid() and is_charged(entry) and size >= 0
   claim @model().is_valid() and @model().adds(before, id, item)
 
-  @charge(id, Usage { bytes: size, files: 1 })
-  spec charged = @model()
+  @add_pending(id, Usage { bytes: size, files: 1 })
+  spec queued = @model()
   @add_entry(id, name, entry, size)
-  proof model.appending(before, charged, @model(), u32(id), item)
+  proof model.appending(before, queued, @model(), u32(id), item)
 }
 
 pub fn Tree.add_link(edit self, id: FolderId, name: Name, link: LinkId) {
@@ -315,10 +315,10 @@ pub inline fn Tree.resize_file(edit self, place: Place, old_size: Int, size: Int
     and size >= 0
   claim @model().is_valid() and @model().alters(before, place, item.entry, size)
 
-  @charge(place.folder, Usage { bytes: size - old_size })
-  spec charged = @model()
+  @add_pending(place.folder, Usage { bytes: size - old_size })
+  spec queued = @model()
   @set_peak(place, size)
-  proof model.replacing(before, charged, @model(), place, Item { ..item, peak: size })
+  proof model.replacing(before, queued, @model(), place, Item { ..item, peak: size })
 }
 
 pub fn Tree.share_file(edit self, place: Place, id: FileId) {
@@ -340,17 +340,17 @@ pub fn Tree.charge_link(edit self, place: Place, id: FileId, size: Int) {
   proved require before.is_valid() and before.entry_at(place) is some(:link(_)) and size >= 0
   claim @model().is_valid() and @model().alters(before, place, :shared(id), size)
 
-  @charge(place.folder, Usage { bytes: size, files: 1 })
-  spec charged = @model()
+  @add_pending(place.folder, Usage { bytes: size, files: 1 })
+  spec queued = @model()
   @write(place.folder).entries.set_entry(place.slot, :shared(id))
   spec (folder, named) = (u32(place.folder), Item { ..item, entry: :shared(id) })
   prove @model().nodes
-    == charged.with_item(folder, place.slot, named, charged.node(folder).peak).nodes
-  prove @model().tickets == charged.tickets
+    == queued.with_item(folder, place.slot, named, queued.node(folder).peak).nodes
+  prove @model().tickets == queued.tickets
   @set_peak(place, size)
   prove @model().node(folder).items
-    == charged.node(folder).items.with_item_at(place.slot, Item { ..named, peak: size })
-  proof model.replacing(before, charged, @model(), place, Item {
+    == queued.node(folder).items.with_item_at(place.slot, Item { ..named, peak: size })
+  proof model.replacing(before, queued, @model(), place, Item {
     ..item,
     entry: :shared(id),
     peak: size,
@@ -378,7 +378,7 @@ pub fn Tree.remove_name(edit self, name: Named) -> Entry? {
 
   match name.entry {
     :folder(id) => @remove_folder(id, proof_only(name.place))
-    :file | :shared(_) => @charge(name.place.folder, Usage { bytes: -name.peak, files: -1 })
+    :file | :shared(_) => @add_pending(name.place.folder, Usage { bytes: -name.peak, files: -1 })
     :link(_) => {}
   }
 
@@ -482,11 +482,11 @@ fn Tree.move_folder(edit self, id: FolderId, place: Place) {
   if edit @marks is some(marks) { marks.note_moved(id, place.folder) }
   given = @leave_parent(id)
   spec left = @model()
-  @charge(place.folder, given)
-  spec charged = @model()
+  @add_pending(place.folder, given)
+  spec queued = @model()
   @uncounted(id).place = place
-  @heights = proof_only(Heights { of: charged.heights_above(u32(id)) })
-  proof model.rehanging(charged, @model(), u32(id), place)
+  @heights = proof_only(Heights { of: queued.heights_above(u32(id)) })
+  proof model.rehanging(queued, @model(), u32(id), place)
   spec hung = @model()
 
   // Without this, the step about `opened` takes a long search.
@@ -499,7 +499,7 @@ fn Tree.move_folder(edit self, id: FolderId, place: Place) {
   prove opened.only_starts_waiting(hung) and opened.has_same_pending(hung)
   prove every other in 0..opened.nodes.size { opened.is_loose(other) == (other == u32(id)) }
   @attach_trail(id)
-  proof model.finishing_a_move(before, left, charged, hung, opened, @model(), u32(id), place)
+  proof model.finishing_a_move(before, left, queued, hung, opened, @model(), u32(id), place)
 }
 
 // Whether `inner` is `outer`, or is somewhere inside it.
@@ -538,30 +538,30 @@ fn Tree.leave_parent(edit self, id: FolderId) -> Usage {
   @recent.forget_all()
   if update != backlog.end { @backlog.detach(update) }
   proof model.detaching(before, @model(), u32(id))
-  @charge(place.folder, Usage {}.minus(given))
+  @add_pending(place.folder, Usage {}.minus(given))
   given
 }
 
-// Changes what's charged to a folder, whose record is the only one written. This has to come before
-// any change to the peaks in it, since its update notes the peak that it started with.
-inline fn Tree.charge(edit self, id: FolderId, difference: Usage) {
+// Adds to the difference that's pending at a folder, whose record is the only one written. This has
+// to come before any change to the peaks in it, since its update notes the peak that it had.
+inline fn Tree.add_pending(edit self, id: FolderId, difference: Usage) {
   spec before = (old self).model()
 
-  proved require before.can_charge()
-  claim @model().is_after_charge(before, u32(id), difference.bytes, difference.files)
+  proved require before.can_add_pending()
+  claim @model().is_after_pending(before, u32(id), difference.bytes, difference.files)
 
   var update = @write(id).update
   if update == backlog.end and id != root { update = @start_waiting(id) }
   spec waiting = @model()
   @backlog.add(update, difference)
-  proof model.charging(before, waiting, @model(), u32(id), difference.bytes, difference.files)
+  proof model.adding_pending(before, waiting, @model(), u32(id), difference.bytes, difference.files)
 }
 
 fn Tree.start_waiting(edit self, id: FolderId) -> UpdateId {
   spec before = (old self).model()
 
-  proved require before.can_charge() and not before.is_in_backlog(u32(id))
-  claim @model().is_after_charge(before, u32(id), 0, 0) and u32(result) == @model().ticket(u32(id))
+  proved require before.can_add_pending() and not before.is_in_backlog(u32(id))
+  claim @model().is_after_pending(before, u32(id), 0, 0) and u32(result) == @model().ticket(u32(id))
 
   @open_update(id)
   @attach_trail(id)
@@ -577,7 +577,7 @@ fn Tree.is_in_backlog(self, id: FolderId) -> Bool {
 fn Tree.open_update(edit self, id: FolderId) {
   spec before = (old self).model()
 
-  proved require before.can_charge() and not before.is_in_backlog(u32(id))
+  proved require before.can_add_pending() and not before.is_in_backlog(u32(id))
   claim @model().only_starts_waiting(before)
     and @model().has_same_pending(before)
     and before.is_live(u32(id))
@@ -596,7 +596,7 @@ fn Tree.open_update(edit self, id: FolderId) {
 fn Tree.attach_trail(edit self, changed: FolderId) {
   spec before = (old self).model()
 
-  proved require before.can_charge() and before.is_loose(u32(changed))
+  proved require before.can_add_pending() and before.is_loose(u32(changed))
   claim @model().only_starts_waiting(before) and @model().has_same_pending(before)
   claim every other in 0..before.nodes.size {
     @model().is_loose(other) == (before.is_loose(other) and other != u32(changed))

@@ -6,7 +6,7 @@ pub proof fn attaching(before: Model, after: Model, id: Int) {
   parent = before.node(id).parent
   slip = Slip { ..before.slip(id), parent: before.ticket(parent), is_attached: true }
 
-  require before.can_charge(),
+  require before.can_add_pending(),
     before.is_loose(id),
     before.is_in_backlog(parent),
     has_sound_parents(after.slips)
@@ -37,7 +37,7 @@ pub proof fn detaching(before: Model, after: Model, id: Int) {
   }
 }
 
-pub proof fn charging(
+pub proof fn adding_pending(
   before: Model,
   waiting: Model,
   after: Model,
@@ -45,17 +45,17 @@ pub proof fn charging(
   bytes: Int,
   files: Int,
 ) {
-  require before.can_charge(), before.is_live(id)
-  require waiting.is_after_charge(before, id, 0, 0)
+  require before.can_add_pending(), before.is_live(id)
+  require waiting.is_after_pending(before, id, 0, 0)
     or (waiting == before and before.is_in_backlog(id))
   require after == Model {
     ..waiting,
     slips: backlog.with_more(waiting.slips, waiting.ticket(id), bytes, files),
   }
 
-  claim after.is_after_charge(before, id, bytes, files)
+  claim after.is_after_pending(before, id, bytes, files)
 
-  prove waiting.is_after_charge(before, id, 0, 0)
+  prove waiting.is_after_pending(before, id, 0, 0)
   prove after.is_tracked()
 }
 
@@ -154,26 +154,26 @@ proof fn staying_tracked(before: Model, after: Model) {
   claim after.is_tracked()
 }
 
-// `charged` is `before` with these amounts charged to a folder. It may be the same, if they're 0.
-spec fn is_ready(before: Model, charged: Model, id: Int, bytes: Int, files: Int) -> Bool {
+// `queued` is `before` with this much more pending at a folder. It may be the same, if that's 0.
+spec fn is_ready(before: Model, queued: Model, id: Int, bytes: Int, files: Int) -> Bool {
   before.is_valid()
     and before.is_live(id)
-    and (charged.is_after_charge(before, id, bytes, files)
-      or (charged == before and bytes == 0 and files == 0))
+    and (queued.is_after_pending(before, id, bytes, files)
+      or (queued == before and bytes == 0 and files == 0))
 }
 
-// Changes a folder's files and links, once the difference has been charged to it.
-proof fn editing(before: Model, charged: Model, id: Int, items: [Item], peak: Int) {
-  (was, after) = (before.node(id).items, charged.with_items(id, items, peak))
+// Changes a folder's files and links, once the difference is pending at it.
+proof fn editing(before: Model, queued: Model, id: Int, items: [Item], peak: Int) {
+  (was, after) = (before.node(id).items, queued.with_items(id, items, peak))
 
   require is_ready(
     before,
-    charged,
+    queued,
     id,
     load(before.nodes, items, :bytes) - load(before.nodes, was, :bytes),
     load(before.nodes, items, :files) - load(before.nodes, was, :files),
   )
-  require charged.is_in_backlog(id) or peak == before.node(id).peak
+  require queued.is_in_backlog(id) or peak == before.node(id).peak
   require every slot, item in was { item.entry is not :folder(_) or items.get(slot) == item }
   require every slot, item in items {
     was.get(slot) == item or (item.entry is not :folder(_) and before.is_sound(item, id, slot))
@@ -181,7 +181,7 @@ proof fn editing(before: Model, charged: Model, id: Int, items: [Item], peak: In
 
   claim after.is_valid()
 
-  staying_tracked(charged, after)
+  staying_tracked(queued, after)
   prove after.has_parents()
   prove after.has_right_entries()
   prove after.is_at_rest()
@@ -190,44 +190,44 @@ proof fn editing(before: Model, charged: Model, id: Int, items: [Item], peak: In
   staying_balanced(before, after)
 }
 
-pub proof fn appending(before: Model, charged: Model, after: Model, id: Int, item: Item) {
+pub proof fn appending(before: Model, queued: Model, after: Model, id: Int, item: Item) {
   (items, peak) = (before.node(id).items + [item], after.node(id).peak)
 
   require is_ready(
     before,
-    charged,
+    queued,
     id,
     share(before.nodes, item, :bytes),
     share(before.nodes, item, :files),
   )
-  require after == charged.with_items(id, items, peak)
-  require charged.is_in_backlog(id) or peak == before.node(id).peak
+  require after == queued.with_items(id, items, peak)
+  require queued.is_in_backlog(id) or peak == before.node(id).peak
   require item.entry is not :folder(_), before.is_sound(item, id, 0)
 
   claim after.is_valid()
 
-  editing(before, charged, id, items, peak)
+  editing(before, queued, id, items, peak)
 }
 
-pub proof fn replacing(before: Model, charged: Model, after: Model, place: Place, item: Item) {
+pub proof fn replacing(before: Model, queued: Model, after: Model, place: Place, item: Item) {
   id = u32(place.folder)
   (was, peak) = (before.item(id, place.slot), after.node(id).peak)
 
   require before.at(place) is not none, was.entry is not :folder(_)
   require is_ready(
     before,
-    charged,
+    queued,
     id,
     share(before.nodes, item, :bytes) - share(before.nodes, was, :bytes),
     share(before.nodes, item, :files) - share(before.nodes, was, :files),
   )
-  require after == charged.with_item(id, place.slot, item, peak)
-  require charged.is_in_backlog(id) or peak == before.node(id).peak
+  require after == queued.with_item(id, place.slot, item, peak)
+  require queued.is_in_backlog(id) or peak == before.node(id).peak
   require item.entry is not :folder(_), before.is_sound(item, id, 0)
 
   claim after.is_valid()
 
-  editing(before, charged, id, before.node(id).items.with_item_at(place.slot, item), peak)
+  editing(before, queued, id, before.node(id).items.with_item_at(place.slot, item), peak)
 }
 
 // What the rules say of one entry.
@@ -236,20 +236,20 @@ pub proof fn entry_is_sound(model: Model, id: Int, slot: Int) {
   claim model.is_live(id) and model.is_sound(model.item(id, slot), id, slot)
 }
 
-pub proof fn blanking(before: Model, charged: Model, name: Named) {
+pub proof fn blanking(before: Model, queued: Model, name: Named) {
   id = u32(name.place.folder)
 
   require before.is_valid(), before.has(name), name.entry is not :folder(_)
   require if name.entry is :link(_) {
-    charged == before
+    queued == before
   } else {
-    charged.is_after_charge(before, id, -name.peak, -1)
+    queued.is_after_pending(before, id, -name.peak, -1)
   }
 
-  claim charged.can_vacate(name.place)
+  claim queued.can_vacate(name.place)
 
   entry_is_sound(before, id, name.place.slot)
-  replacing(before, charged, charged.blanked(name.place), name.place, blank())
+  replacing(before, queued, queued.blanked(name.place), name.place, blank())
 }
 
 // A blank entry can go, if a folder that shifts into its slot is told so.
@@ -414,10 +414,10 @@ pub proof fn dropping_a_folder(before: Model, left: Model, place: Place, folder:
 
 // A folder that's out of its parent's list can hang from any folder that isn't inside it.
 pub proof fn rehanging(before: Model, after: Model, id: Int, to: Place) {
-  require before.can_charge(), before.is_live(id), id != 0, before.is_live(u32(to.folder))
+  require before.can_add_pending(), before.is_live(id), id != 0, before.is_live(u32(to.folder))
   require not before.is_within(u32(to.folder), id), before.is_loose(id) or not before.is_waiting(id)
   require after == Model { ..before.with_place(id, to), heights: before.heights_above(id) }
-  claim after.can_charge()
+  claim after.can_add_pending()
 
   prove after.has_parents()
 }
@@ -582,7 +582,7 @@ pub proof fn finishing_settling(model: Model, before: Model, top: Int) {
 pub proof fn finishing_a_move(
   before: Model,
   left: Model,
-  charged: Model,
+  queued: Model,
   hung: Model,
   opened: Model,
   after: Model,
@@ -592,14 +592,14 @@ pub proof fn finishing_a_move(
   node = before.node(id)
 
   require before.is_live(id), id != 0, left.is_after_leaving(before, id), before.has_parents()
-  require charged.is_after_charge(left, u32(to.folder), node.bytes, node.files)
-  require hung == Model { ..charged.with_place(id, to), heights: hung.heights }, hung.has_parents()
+  require queued.is_after_pending(left, u32(to.folder), node.bytes, node.files)
+  require hung == Model { ..queued.with_place(id, to), heights: hung.heights }, hung.has_parents()
   require opened.only_starts_waiting(hung), opened.has_same_pending(hung)
   require after.only_starts_waiting(opened), after.has_same_pending(opened), after.is_at_rest()
 
   claim after.is_after_move(before, id, to)
 
-  prove every other in 0..before.nodes.size { hung.known_peak(other) == charged.known_peak(other) }
+  prove every other in 0..before.nodes.size { hung.known_peak(other) == queued.known_peak(other) }
   prove after.has_parents()
 }
 

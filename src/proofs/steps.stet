@@ -44,10 +44,10 @@ pub spec fn Model.only_waits_above(self, before: Model, changed: Int) -> Bool {
   }
 }
 
-pub spec fn Model.can_charge(self) -> Bool { @has_parents() and @is_tracked() and @is_fresh() }
+pub spec fn Model.can_add_pending(self) -> Bool { @has_parents() and @is_tracked() and @is_fresh() }
 
-// What `Tree.charge` does.
-pub spec fn Model.is_after_charge(self, before: Model, id: Int, bytes: Int, files: Int) -> Bool {
+// What `Tree.add_pending` does.
+pub spec fn Model.is_after_pending(self, before: Model, id: Int, bytes: Int, files: Int) -> Bool {
   @only_starts_waiting(before)
     and @has_same_loose(before)
     and @only_waits_above(before, id)
@@ -210,7 +210,7 @@ pub spec fn Model.has_same_items(self, before: Model) -> Bool {
 pub spec fn Model.is_after_move(self, before: Model, id: Int, to: Place) -> Bool {
   node = before.node(id)
   @nodes == before.with_place(id, to).nodes
-    and @can_charge()
+    and @can_add_pending()
     and @is_at_rest()
     and @is_in_backlog(node.parent)
     and @is_in_backlog(u32(to.folder))
