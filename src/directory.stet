@@ -39,7 +39,7 @@ type Wide {
 spec fn Wide.holds(self, items: [Item]) -> Bool {
   @count == items.size <= 1 << 32
     and @pages.size == page_count(items)
-    and @ranking.slot_count() == @pages.size
+    and @ranking.page_count() == @pages.size
     and every number, page in @pages {
       page.is_valid()
         and page.items == on_page(items, number)
@@ -65,7 +65,7 @@ pub spec fn Directory.chart(self) -> Chart {
   }
 
   match @pages {
-    :narrow(_) => Chart { heap: [Ranked { peak: @peak, slot: 0 }], ranks: [0] }
+    :narrow(_) => Chart { heap: [Ranked { peak: @peak, page: 0 }], ranks: [0] }
     :wide(wide) => wide.ranking.chart()
   }
 }
@@ -131,7 +131,7 @@ pub inline fn Directory.ranked_page(self, rank: Int) -> Ranked? {
   claim result == @chart().heap.get(rank)
 
   match @pages {
-    :narrow(_) => if rank == 0 { Ranked { peak: @peak, slot: 0 } } else { none }
+    :narrow(_) => if rank == 0 { Ranked { peak: @peak, page: 0 } } else { none }
     :wide(wide) => wide.ranking.at(rank)
   }
 }
@@ -392,13 +392,13 @@ fn Wide.swap_remove(edit self, slot: u32, removed: Peak, items: ProofOnly<List<I
 // Mends the ranking after one of a page's peaks has changed.
 fn Wide.rerank(edit self, number: u32, before: Peak, after: Peak) {
   proved require number < @pages.size
-    and number < @ranking.slot_count()
+    and number < @ranking.page_count()
     and @pages[number].is_valid()
   proved require is_nearly_peak(@pages[number].items, @ranking.peak_of(number), before, after)
   claim identical(self, Wide { ..old self, ranking: @ranking })
-  claim @ranking.slot_count() == (old @ranking).slot_count()
+  claim @ranking.page_count() == (old @ranking).page_count()
   claim is_peak(@pages[number].items, @ranking.peak_of(number))
-  claim every other in 0..@ranking.slot_count() {
+  claim every other in 0..@ranking.page_count() {
     other == number or @ranking.peak_of(other) == (old @ranking).peak_of(other)
   }
 

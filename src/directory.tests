@@ -14,7 +14,7 @@ fn expect_same(directory: Directory, plain: [Kept]) {
 
   for rank in 0..plain.size.ceil_div(capacity) {
     ranked = directory.ranked_page(rank) else panic("each page has a rank")
-    on_page = plain[ranked.slot * capacity..].first_items(capacity)
+    on_page = plain[ranked.page * capacity..].first_items(capacity)
     expect ranked.peak == on_page.map(kept => kept.peak).max()
   }
 }

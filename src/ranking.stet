@@ -10,65 +10,65 @@ pub type Peak = Int where it >= no_file
 // Ranks below an empty file, so a search never opens a branch that has no files.
 pub const no_file = -1
 
-// Here, a slot is a page's number.
-pub data Ranked { peak: Peak, slot: u32 }
+// A page, by its number in its folder, and the highest peak on it.
+pub data Ranked { peak: Peak, page: u32 }
 
-// A rank is a position in `heap`, and `ranks` has the rank of each slot.
+// A rank is a position in `heap`, and `ranks` has the rank of each page.
 pub type Ranking { heap: List<Ranked>, ranks: List<u32> }
   claim is_indexed(@heap, @ranks)
   claim is_ordered(@heap)
 
 pub fn Ranking.new() -> Ranking {
-  claim result.slot_count() == 0
+  claim result.page_count() == 0
 
   Ranking { heap: [], ranks: [] }
 }
 
-// The highest peak of any slot.
+// The highest peak of any page.
 pub fn Ranking.peak(self) -> Peak {
-  claim every slot in 0..@slot_count() { @peak_of(slot) <= result }
-  claim if @slot_count() == 0 { result == no_file } else { result == @peak_of(@heap[0].slot) }
+  claim every page in 0..@page_count() { @peak_of(page) <= result }
+  claim if @page_count() == 0 { result == no_file } else { result == @peak_of(@heap[0].page) }
 
   prove every rank in 0..@heap.size { @heap[rank].peak <= @heap[0].peak }
 
   @heap.first()?.peak else no_file
 }
 
-pub fn Ranking.get(self, slot: u32) -> Peak {
-  claim result == @peak_of(slot)
+pub fn Ranking.get(self, page: u32) -> Peak {
+  claim result == @peak_of(page)
 
-  @heap[@ranks[slot]].peak
+  @heap[@ranks[page]].peak
 }
 
 // The entry at a rank. The highest is at 0, and the two below rank r are at 2r + 1 and 2r + 2.
 pub fn Ranking.at(self, rank: Int) -> Ranked? {
-  claim (result is not none) == (0 <= rank < @slot_count())
-  claim if result is some(ranked) { ranked.peak == @peak_of(ranked.slot) }
+  claim (result is not none) == (0 <= rank < @page_count())
+  claim if result is some(ranked) { ranked.peak == @peak_of(ranked.page) }
   claim result == @chart().heap.get(rank)
 
   @heap.get(rank)
 }
 
-// Adds a slot after the last one.
+// Adds a page after the last one.
 pub fn Ranking.push(edit self, peak: Peak) {
-  spec added = (old self).slot_count()
+  spec added = (old self).page_count()
 
-  claim @slot_count() == added + 1 and @peak_of(added) == peak
-  claim every slot in 0..added { @peak_of(slot) == (old self).peak_of(slot) }
+  claim @page_count() == added + 1 and @peak_of(added) == peak
+  claim every page in 0..added { @peak_of(page) == (old self).peak_of(page) }
 
   last = u32(@ranks.size)
-  @heap.push(Ranked { peak, slot: last })
+  @heap.push(Ranked { peak, page: last })
   @ranks.push(last)
   raise(edit @heap, edit @ranks, last)
 }
 
-pub fn Ranking.set(edit self, slot: u32, peak: Peak) {
-  claim @slot_count() == (old self).slot_count()
-  claim every other in 0..@slot_count() {
-    @peak_of(other) == if other == slot { peak } else { (old self).peak_of(other) }
+pub fn Ranking.set(edit self, page: u32, peak: Peak) {
+  claim @page_count() == (old self).page_count()
+  claim every other in 0..@page_count() {
+    @peak_of(other) == if other == page { peak } else { (old self).peak_of(other) }
   }
 
-  rank = @ranks[slot]
+  rank = @ranks[page]
   before = replace(edit @heap[rank].peak, peak)
   if peak > before {
     raise(edit @heap, edit @ranks, rank)
@@ -77,25 +77,25 @@ pub fn Ranking.set(edit self, slot: u32, peak: Peak) {
   }
 }
 
-// Removes a slot and gives its number to the last one.
-pub fn Ranking.swap_remove(edit self, slot: u32) {
-  require slot < @ranks.size
-  claim @slot_count() == (old self).slot_count() - 1
-  claim every other in 0..@slot_count() {
-    @peak_of(other) == (old self).peak_of(if other == slot { @slot_count() } else { other })
+// Removes a page and gives its number to the last one.
+pub fn Ranking.swap_remove(edit self, page: u32) {
+  require page < @ranks.size
+  claim @page_count() == (old self).page_count() - 1
+  claim every other in 0..@page_count() {
+    @peak_of(other) == (old self).peak_of(if other == page { @page_count() } else { other })
   }
 
   peak = @pop()
-  if slot < @ranks.size { @set(slot, peak) }
+  if page < @ranks.size { @set(page, peak) }
 }
 
-// Removes the last slot, and returns its peak.
+// Removes the last page, and returns its peak.
 fn Ranking.pop(edit self) -> Peak {
   require @ranks.size > 0
-  claim @slot_count() == (old self).slot_count() - 1 and result == (old self).peak_of(@slot_count())
-  claim every slot in 0..@slot_count() { @peak_of(slot) == (old self).peak_of(slot) }
+  claim @page_count() == (old self).page_count() - 1 and result == (old self).peak_of(@page_count())
+  claim every page in 0..@page_count() { @peak_of(page) == (old self).peak_of(page) }
 
-  // The heap's last item is the only one that can go without leaving a hole, so its slot takes
+  // The heap's last item is the only one that can go without leaving a hole, so its page takes
   // over the rank of the one that's removed.
   end = @ranks.size - 1
   rank = @ranks[end]
@@ -104,9 +104,9 @@ fn Ranking.pop(edit self) -> Peak {
   @heap.truncate(end)
   @ranks.truncate(end)
   if rank != end {
-    @heap[rank].slot = last.slot
-    @ranks[last.slot] = rank
-    @set(last.slot, last.peak)
+    @heap[rank].page = last.page
+    @ranks[last.page] = rank
+    @set(last.page, last.peak)
   }
 
   peak
@@ -149,13 +149,13 @@ fn lower(edit heap: [Ranked], edit ranks: [u32], start: Size) {
 
 fn swap_ranks(edit heap: [Ranked], edit ranks: [u32], a: Size, b: Size) {
   heap.swap(a, b)
-  ranks[heap[a].slot] = u32(a)
-  ranks[heap[b].slot] = u32(b)
+  ranks[heap[a].page] = u32(a)
+  ranks[heap[b].page] = u32(b)
 }
 
-pub spec fn Ranking.slot_count(self) -> Int { @ranks.size }
+pub spec fn Ranking.page_count(self) -> Int { @ranks.size }
 
-pub spec fn Ranking.peak_of(self, slot: Int) -> Int { @heap[@ranks[slot]].peak }
+pub spec fn Ranking.peak_of(self, page: Int) -> Int { @heap[@ranks[page]].peak }
 
 // A ranking, as the search's proof sees it.
 pub spec data Chart { heap: List<Ranked>, ranks: List<u32> }
@@ -197,17 +197,17 @@ pub proof fn under_is_no_higher(chart: Chart, rank: Int, top: Int) {
   if rank > 0 { under_is_no_higher(chart, above(rank), top) }
 }
 
-// Each slot is in the heap exactly once, where `ranks` says that it is.
+// Each page is in the heap exactly once, where `ranks` says that it is.
 spec fn is_indexed(heap: [Ranked], ranks: [u32]) -> Bool {
   heap.size == ranks.size
     and (every rank in 0..heap.size {
-      heap[rank].slot < ranks.size and ranks[heap[rank].slot] == rank
+      heap[rank].page < ranks.size and ranks[heap[rank].page] == rank
     })
-    and every slot in 0..ranks.size { ranks[slot] < heap.size and heap[ranks[slot]].slot == slot }
+    and every page in 0..ranks.size { ranks[page] < heap.size and heap[ranks[page]].page == page }
 }
 
 spec fn same_peaks(heap: [Ranked], ranks: [u32], old_heap: [Ranked], old_ranks: [u32]) -> Bool {
-  every slot in 0..ranks.size { heap[ranks[slot]].peak == old_heap[old_ranks[slot]].peak }
+  every page in 0..ranks.size { heap[ranks[page]].peak == old_heap[old_ranks[page]].peak }
 }
 
 spec fn above(rank: Int) -> Int { (rank - 1) / 2 }

@@ -164,7 +164,7 @@ inline fn Search.take_best(
 
   ranked = entries.ranked_page(lead.rank) else panic("a lead has a page")
   proof page_of_lead(scene, lead)
-  held = entries.page(ranked.slot)
+  held = entries.page(ranked.page)
   if lead.taken == 0 { held.prefetch() }
   left = held.slots() & ~lead.taken
   prove every bit in 0..capacity {
@@ -175,10 +175,10 @@ inline fn Search.take_best(
   rest = Lead { ..lead, peak: runner_up, taken: lead.taken | (u64(1) << slot) }
   @add_lead(rest)
   prove is_permutation(@leads.items(), before + scene.below(lead) + kept(rest))
-  proof splitting(scene, before, lead, @leads.items(), ranked.slot, left, slot, rest)
+  proof splitting(scene, before, lead, @leads.items(), ranked.page, left, slot, rest)
   @path.push('/')
   @path.add(held.text(slot))
-  (held.entry(slot), ranked.slot * capacity + slot)
+  (held.entry(slot), ranked.page * capacity + slot)
 }
 
 inline fn Search.add_page(edit self, entries: Directory, above: Lead, rank: Int) {

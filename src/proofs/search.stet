@@ -188,7 +188,7 @@ proof fn slot_is_ranked(scene: Scene, id: Int, slot: Int, top: Int) {
   require scene.is_sound(), 0 <= slot < scene.items(id).size, top >= 0
 
   claim 0 <= rank < chart.heap.size
-    and chart.heap[rank].slot == slot / capacity
+    and chart.heap[rank].page == slot / capacity
     and chart.heap.size < 1 << 32
   claim if is_under(rank, top) { scene.item(id, slot).peak <= chart.peak_at(top) }
 
@@ -239,7 +239,7 @@ proof fn page_of_lead(scene: Scene, lead: Lead) {
   require scene.is_sound(), scene.is_true(lead)
 
   claim scene.chart(id).heap.get(lead.rank) is some(ranked)
-    and ranked.slot < directory.page_count(scene.items(id))
+    and ranked.page < directory.page_count(scene.items(id))
   claim is_chart_of(scene.chart(id), scene.items(id)) and lead.peak != no_file
 }
 
@@ -285,7 +285,7 @@ spec fn is_split_page(
   items = scene.items(u32(lead.folder))
   scene.is_sound()
     and scene.is_true(lead)
-    and scene.chart(u32(lead.folder)).heap.get(lead.rank)?.slot == number
+    and scene.chart(u32(lead.folder)).heap.get(lead.rank)?.page == number
     and 0 <= number < directory.page_count(items)
     and (every bit in 0..capacity {
       has_bit(left, bit) == (bit < on_page(items, number).size and not has_bit(lead.taken, bit))
