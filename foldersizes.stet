@@ -351,7 +351,7 @@ pub fn Volume.list(edit self, path: Str) -> List<Listed> fails Error {
 
   id = lookup.find_folder(edit @tree, path)
   @settle(id)
-  listed = @tree.describe(id)
+  listed = listing.list(edit @tree, id)
   @files.count_reads(listed.count(name => name.kind == :file))
   prove every row in listed { listing.is_exact(row, before, u32(id)) } by {
     listing.stored_is_exact(row, @tree.model(), before, u32(id))

@@ -1,10 +1,10 @@
-// What a folder's listing holds, and how two listings compare.
+// Lists a folder's names with their totals, and compares two listings.
 
 import ./files { ByteCount }
 import ./model { Model, entry_is_sound }
 import ./page { Item }
 import ./ranking { Peak, no_file }
-import ./tree { Entry, Folder }
+import ./tree { Entry, Folder, FolderId, Tree }
 import ./walk { Met }
 
 // All that's charged to a name and to the names inside it. With no files, there's no largest.
@@ -26,7 +26,35 @@ pub fn stored_totals(folder: Folder) -> Totals {
   Totals { bytes: folder.bytes, files: folder.files, largest: ByteCount.of(folder.entries.peak) }
 }
 
-pub inline fn describe(name: Str, entry: Entry, peak: Peak, record: read Folder?) -> Listed {
+// Describes each name in a folder, in order of name. It reads each subfolder's record.
+pub fn list(edit tree: Tree, id: FolderId) -> List<Listed> {
+  claim tree.model() == (old tree).model()
+  claim every listed in result {
+    any item in tree.model().node(u32(id)).items { is_stored(listed, tree.model(), item) }
+  }
+
+  slots = tree.sorted_slots(id)
+  spec sorted = tree.model()
+  entries = tree.peek(id).entries
+  targets = List.filled_by(entries.count(), slot => entries.entry(u32(slot)))
+  var described = List<Listed>()
+  described.reserve_exact(slots.size)
+  for at, slot in slots {
+    if slots.get(at + 16) is some(soon) and targets[soon] is :folder(child) {
+      tree.prefetch_record(child)
+    }
+
+    record: read Folder? = if targets[slot] is :folder(child) { tree.peek(child) } else { none }
+    listed = describe(entries.name(slot), targets[slot], entries.peak_of(slot), record)
+    prove is_stored(listed, sorted, entries.items[slot])
+    described.push(listed)
+  }
+
+  tree.count_reads(1 + targets.count(entry => entry is :folder(_)))
+  described
+}
+
+inline fn describe(name: Str, entry: Entry, peak: Peak, record: read Folder?) -> Listed {
   if record is some(folder) {
     Listed { name, kind: :folder, totals: stored_totals(folder) }
   } else if entry is :link(_) {

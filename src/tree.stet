@@ -9,7 +9,6 @@
 
 import ./backlog { Backlog, Update, UpdateId }
 import ./directory { Directory }
-import ./listing { Listed }
 import ./marks { Marks, Standing }
 import ./model { Model, Node, is_charged }
 import ./page { Item }
@@ -141,6 +140,9 @@ pub fn Tree.read_entries(edit self, id: FolderId) -> edit Directory {
   @uncounted(id).entries
 }
 
+// Lends a folder's record. The caller counts this.
+pub fn Tree.peek(self, id: FolderId) -> read Folder { @uncounted(id) }
+
 fn Tree.write(edit self, id: FolderId) -> edit Folder { @folders.write(u32(id)) }
 
 fn Tree.uncounted(self, id: FolderId) -> edit Folder { @folders.uncounted(u32(id)) }
@@ -199,33 +201,13 @@ pub fn Tree.name_at(self, place: Place) -> Text {
 
 pub inline fn Tree.prefetch(edit self, id: FolderId) { @prefetcher.around(@folders, @recent, id) }
 
-// Describes each name in a folder, in order of name. It reads each subfolder's record.
-pub fn Tree.describe(edit self, id: FolderId) -> List<Listed> {
+pub fn Tree.prefetch_record(self, id: FolderId) { @folders.prefetch(u32(id)) }
+
+// A folder's slots, in order of name. The caller counts this.
+pub fn Tree.sorted_slots(edit self, id: FolderId) -> List<u32> {
   claim @model() == (old self).model()
-  claim every listed in result {
-    any item in @model().node(u32(id)).items { listing.is_stored(listed, @model(), item) }
-  }
 
-  slots = @uncounted(id).entries.sorted_slots()
-  spec sorted = @model()
-  prove sorted == (old self).model()
-  entries = @uncounted(id).entries
-  targets = List.filled_by(entries.count(), slot => entries.entry(u32(slot)))
-  var described = List<Listed>()
-  described.reserve_exact(slots.size)
-  for at, slot in slots {
-    if slots.get(at + 16) is some(soon) and targets[soon] is :folder(child) {
-      @folders.prefetch(u32(child))
-    }
-
-    record: read Folder? = if targets[slot] is :folder(child) { @uncounted(child) } else { none }
-    listed = listing.describe(entries.name(slot), targets[slot], entries.peak_of(slot), record)
-    prove listing.is_stored(listed, sorted, entries.items[slot])
-    described.push(listed)
-  }
-
-  @folders.add_traffic(Traffic { reads: 1 + targets.count(entry => entry is :folder(_)) })
-  described
+  @uncounted(id).entries.sorted_slots()
 }
 
 pub fn Tree.remember(edit self, path: Route, reached: Reached) {
