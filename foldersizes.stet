@@ -10,7 +10,6 @@ import ./src/handovers
 import ./src/ledger
 import ./src/listing
 import ./src/lookup { Vacancy }
-import ./src/marks { Marks }
 import ./src/model { Model }
 import ./src/names
 import ./src/records
@@ -52,7 +51,7 @@ pub type Volume { tree: Tree, files: Files, search: Search, batch_size: BatchSiz
     if fails {
       @tree.model() == (old @tree).model()
         and @files.ledger() == (old @files).ledger()
-        and identical(@tree.marks, (old @tree).marks)
+        and @tree.has_same_marks(old @tree)
     }
   }
 
@@ -401,18 +400,13 @@ pub fn Volume.set_mark(edit self, name: Str) fails Error {
   claim @tree.model().has_same_names((old @tree).model())
     and @files.ledger() == (old @files).ledger()
 
-  // What the marks save is exact only because of this.
   claim if succeeds { @tree.model().is_settled(u32(root)) }
   claim if fails error { error.reason == :mark_in_use and error.path == name }
 
-  if @tree.marks?.time_of(name) is not none { fail Error { reason: :mark_in_use, path: name } }
+  if @tree.find_mark(name) is not none { fail Error { reason: :mark_in_use, path: name } }
 
   @flush()
-  if edit @tree.marks is some(marks) {
-    marks.add(name)
-  } else {
-    @tree.marks = Box.of(Marks.new(name))
-  }
+  @tree.add_mark(name)
 }
 
 // Drops a mark, and releases what was kept only for it.
@@ -421,19 +415,15 @@ pub fn Volume.drop_mark(edit self, name: Str) fails Error {
   claim if fails error { error.reason == :unknown_mark and error.path == name }
 
   time = @find_mark(name)
-  if edit @tree.marks is some(marks) and marks.count() > 1 {
-    marks.remove(time)
-  } else {
-    @tree.marks = none
-  }
+  @tree.drop_mark(time)
 }
 
 fn Volume.find_mark(self, name: Str) -> Time {
-  @tree.marks?.time_of(name) else fail Error { reason: :unknown_mark, path: name }
+  @tree.find_mark(name) else fail Error { reason: :unknown_mark, path: name }
 }
 
 // The names of the marks, oldest first.
-pub fn Volume.marks(self) -> List<Text> { @tree.marks?.names() else [] }
+pub fn Volume.marks(self) -> List<Text> { @tree.mark_names() }
 
 // Says how a folder has changed since a mark, even if it's been renamed or moved. It carries only
 // what's pending under the folder, and then reads only the subfolders that have come, gone or

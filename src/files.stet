@@ -243,7 +243,7 @@ pub fn Files.release(edit self, edit tree: Tree, file: File, path: Str) {
     spec unlinked = @ledger()
     @relocate(:shared(id), place)
     tree.charge_link(place, id, file.size)
-    if edit tree.marks is some(marks) { marks.note_handover(id, path) }
+    tree.note_handover(id, path)
     proof ledger.inheriting(
       records,
       unlinked,
@@ -259,7 +259,7 @@ pub fn Files.release(edit self, edit tree: Tree, file: File, path: Str) {
   } else {
     if file.id is some(id) {
       _ = @shared.remove(u32(id))
-      if edit tree.marks is some(marks) { marks.forget_file(id) }
+      tree.note_file_deleted(id)
     } else {
       @count_write()
     }

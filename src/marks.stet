@@ -1,4 +1,5 @@
-// The moments that a caller has marked, and what the folders were then.
+// The moments that a caller has marked, and what the folders were then. src/tree/marking.stet says
+// what they're told, and when.
 //
 // Nothing is pending when a mark is set, so each folder's record is exact. The first change to a
 // record after that saves it as a past, which serves every mark since the change before. So a

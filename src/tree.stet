@@ -15,6 +15,7 @@ import ./ranking { Peak, no_file }
 import ./recent { Reached, Recent, Trace }
 import ./records { Table, Traffic }
 import ./spelling { Name, Route }
+import ./timeline { Time }
 import ./usage { Usage }
 import ./walk { has_true_peaks }
 
@@ -54,7 +55,7 @@ pub type Tree {
   folders: Table<Folder>,
   backlog: Backlog,
   pub readonly recent: Recent,
-  pub marks: Box<Marks>? = none,  // A volume with no mark has none, and pays nothing for them.
+  marks: Box<Marks>? = none,
   prefetcher: Prefetcher = Prefetcher.new(),
   order: List<UpdateId> = [],
   heights: ProofOnly<Heights> = proof_only(Heights { of: [0] }),

@@ -145,7 +145,7 @@ fn Tree.carry(edit self, update: UpdateId) -> Update {
   claim u32(result.folder) == id and result.known_peak == before.slip(id).known_peak
 
   carried = @backlog.carry(update)
-  if carried.difference.bytes != 0 { @save_for_marks(carried.folder) }
+  if carried.difference.bytes != 0 { @note_folder_resizing(carried.folder) }
   edit folder = @uncounted(carried.folder)
   folder.bytes = Int(folder.bytes + carried.difference.bytes)
   folder.files += carried.difference.files

@@ -14,7 +14,7 @@ pub fn Tree.add_folder(edit self, parent: FolderId, name: Name) -> FolderId {
 
   place = @next_place(parent)
   id = FolderId(@folders.add(Folder { place }))
-  if edit @marks is some(marks) { marks.note_made(id, parent) }
+  @note_folder_made(id, parent)
   @add_entry(parent, name, :folder(id), no_file)
   @heights = proof_only(Heights { of: before.heights_with_leaf(u32(id)) })
   proof model.adding_a_folder(before, @model(), place, id, name.bytes)
@@ -210,8 +210,7 @@ fn Tree.remove_folder(edit self, id: FolderId, place: ProofOnly<Place>) {
   proof model.emptied(before, u32(id))
   if update != backlog.end { _ = @carry(update) }
   spec carried = @model()
-  @save_for_marks(id)
-  if edit @marks is some(marks) { marks.forget(id) }
+  @note_folder_removing(id)
   _ = @leave_parent(id)
   spec left = @model()
   proof model.dropping_a_folder(carried, left, place, id)
@@ -233,8 +232,7 @@ fn Tree.move_folder(edit self, id: FolderId, place: Place) {
   proved require not before.is_within(u32(place.folder), u32(id))
   claim @model().is_after_move(before, u32(id), place)
 
-  @save_for_marks(id)
-  if edit @marks is some(marks) { marks.note_moved(id, place.folder) }
+  @note_folder_moving(id, place.folder)
   given = @leave_parent(id)
   spec left = @model()
   @add_pending(place.folder, given)
