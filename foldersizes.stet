@@ -9,13 +9,12 @@ import ./src/files { File, Files }
 import ./src/handovers
 import ./src/ledger
 import ./src/listing
-import ./src/lookup { Vacancy }
+import ./src/lookup
 import ./src/model { Model }
 import ./src/names
 import ./src/records
 import ./src/report
 import ./src/search { Search }
-import ./src/spelling { Name }
 import ./src/timeline { Time }
 import ./src/tree { FolderId, Named, Place, Tree, root }
 import ./src/walk
@@ -38,7 +37,7 @@ pub type Traffic = records.Traffic
 pub type BatchSize = Int where it >= 1
 
 // Questions take `edit self` too, since they count their reads and carry what's pending.
-pub type Volume { tree: Tree, files: Files, search: Search, batch_size: BatchSize }
+pub type Volume { tree: Tree, files: Files, search: Search }
   // The tree keeps the rules in src/model.stet, and each file is charged to exactly one name.
   claim files.is_sound(@tree.model(), @files.ledger())
 
@@ -57,7 +56,7 @@ pub type Volume { tree: Tree, files: Files, search: Search, batch_size: BatchSiz
 
 // Makes an empty volume. A larger batch saves writes, and leaves more for a question to carry.
 pub fn Volume.new(batch_size: BatchSize = 1024) -> Volume {
-  Volume { tree: Tree.new(), files: Files.new(), search: Search.new(), batch_size }
+  Volume { tree: Tree.new(batch_size), files: Files.new(), search: Search.new() }
 }
 
 // Makes an empty folder inside one that exists.
@@ -157,32 +156,21 @@ pub fn Volume.move(edit self, path: Str, new_path: Str) fails Error {
 // its name as it would to `remove`, so it's deleted unless it has another.
 pub fn Volume.replace(edit self, path: Str, new_path: Str) fails Error {
   spec before = (old @tree).model()
-  spec charges = (old @files).ledger()
 
-  // The second path has the file that the first led to, at the size that it had.
+  // The second path has the file that the first led to, at the size that it had. Only the first
+  // name moves, and only the second goes.
   claim if succeeds {
     any lookup.find(_, asked) returned from {
       asked == path and any lookup.follow(_, wanted) returned to {
         wanted == new_path
-          and names.has_arrived(
+          and names.is_replace(
             @tree.model(),
             @files.ledger(),
             before,
+            (old @files).ledger(),
+            from,
             to,
-            charges.file_at(before, from.place),
           )
-      }
-    }
-  }
-
-  // Only the first name moves, and only the second goes.
-  claim if succeeds {
-    any lookup.find(_, asked) returned from {
-      asked == path and any lookup.follow(_, wanted) returned to {
-        wanted == new_path and any moved: Model {
-          names.is_replacement(moved, before, charges, from, to)
-            and @tree.model().has_same_names(moved)
-        }
       }
     }
   }
@@ -192,55 +180,12 @@ pub fn Volume.replace(edit self, path: Str, new_path: Str) fails Error {
   name = lookup.find(edit @tree, path)
   if name.entry is :folder(_) { fail Error { reason: :not_a_file, path } }
 
-  match lookup.follow(edit @tree, new_path) {
-    :vacant(vacancy) => {
-      proof tree.directories_are_sound(@tree)
-      names.move(edit @tree, edit @files, name, vacancy)
-      proof names.arriving(before, charges, @tree.model(), @files.ledger(), name, vacancy)
-    }
-    :found(taken) => {
-      if taken.entry is :folder(_) { fail Error { reason: :not_a_file, path: new_path } }
-      if taken.place == name.place { return }
-      @move_over(name, taken, new_path)
-    }
+  target = lookup.follow(edit @tree, new_path)
+  if target is :found(taken) and taken.entry is :folder(_) {
+    fail Error { reason: :not_a_file, path: new_path }
   }
 
-  spec moved = @tree.model()
-  @flush_if_due()
-  proof names.carrying(moved, @tree.model(), @files.ledger())
-}
-
-// Removes `taken`, which `new_path` led to, and moves another name to where it was.
-fn Volume.move_over(edit self, name: Named, taken: Named, new_path: Str) {
-  spec before = (old @tree).model()
-  spec charges = (old @files).ledger()
-
-  proved require before.has(name) and before.has(taken) and name.place != taken.place
-  proved require name.entry is not :folder(_) and taken.entry is not :folder(_)
-  claim names.has_arrived(
-    @tree.model(),
-    @files.ledger(),
-    before,
-    :found(taken),
-    charges.file_at(before, name.place),
-  )
-  claim names.is_move_over(@tree.model(), before, charges, name, taken)
-  claim @files.ledger().keeps_ages(charges)
-
-  new_name = @tree.name_at(taken.place)
-  proof tree.directories_are_sound(@tree)
-  names.remove(edit @tree, edit @files, taken, new_path)
-  spec (removed, left) = (@tree.model(), @files.ledger())
-  proof names.removing_another(before, charges, removed, left, taken, name.place)
-
-  // If this waited, it would carry the move's updates too, and count more than the two calls do.
-  @flush_if_due()
-  spec carried = @tree.model()
-  proof names.carrying(removed, carried, left)
-  shifted = @tree.find_after_removal(name.place, taken.place)
-  vacancy = Vacancy { folder: taken.place.folder, name: Name(new_name) }
-  names.move(edit @tree, edit @files, shifted, vacancy)
-  proof names.arriving(carried, left, @tree.model(), @files.ledger(), shifted, vacancy)
+  names.replace(edit @tree, edit @files, name, target, new_path)
 }
 
 // Removes an empty folder, or one name of a file. If the file was charged to that name, the charge
@@ -495,7 +440,9 @@ fn Volume.flush_if_due(edit self) {
   claim @tree.model().has_same_names((old @tree).model())
   claim @files.ledger() == (old @files).ledger()
 
-  if @pending() >= @batch_size { @flush() }
+  spec before = @tree.model()
+  @tree.flush_if_due()
+  proof ledger.same_entries(@files.ledger(), before, @tree.model())
 }
 
 // How many folders are waiting to pass an update to their parents.

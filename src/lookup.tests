@@ -11,7 +11,7 @@ test is_path {
 }
 
 test "a path is followed with one read for each name" {
-  var tree = Tree.new()
+  var tree = Tree.new(batch_size: 1024)
   home = tree.add_folder(root, Name("home"))
   ann = tree.add_folder(home, Name("ann"))
   before = tree.traffic()
@@ -22,7 +22,7 @@ test "a path is followed with one read for each name" {
 }
 
 test "a new name needs a folder that doesn't have it yet" {
-  var tree = Tree.new()
+  var tree = Tree.new(batch_size: 1024)
   home = tree.add_folder(root, Name("home"))
   expect find_vacancy(edit tree, "/home/ann") == Vacancy { folder: home, name: Name("ann") }
   expect find_vacancy(edit tree, "/etc") == Vacancy { folder: root, name: Name("etc") }

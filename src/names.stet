@@ -7,6 +7,7 @@ import ./ledger { FileFacts, Ledger }
 import ./lookup { Target, Vacancy }
 import ./model { Model }
 import ./page { Item }
+import ./spelling { Name }
 import ./tree { FolderId, Named, Place, Tree, directories_are_sound }
 
 // A free name gets a new file. Any other name's file is resized, wherever that's charged.
@@ -48,7 +49,7 @@ pub spec fn is_move(after: Model, before: Model, name: Named, to: Vacancy) -> Bo
 }
 
 // The name that's taken goes, the other moves to where it was, and no third name goes or moves.
-pub spec fn is_move_over(
+spec fn is_move_over(
   after: Model,
   before: Model,
   records: Ledger,
@@ -71,17 +72,12 @@ pub spec fn is_move_over(
 }
 
 // Where a name is kept once another has been removed.
-pub spec fn place_after(before: Model, place: Place, gone: Place) -> Place {
+spec fn place_after(before: Model, place: Place, gone: Place) -> Place {
   if place.folder == gone.folder and before.is_last(place) { gone } else { place }
 }
 
-pub spec fn is_replacement(
-  after: Model,
-  before: Model,
-  records: Ledger,
-  name: Named,
-  to: Target,
-) -> Bool {
+// The same, for any second path. One that's free makes a move, and the name's own changes nothing.
+spec fn is_move_to(after: Model, before: Model, records: Ledger, name: Named, to: Target) -> Bool {
   match to {
     :vacant(vacancy) => is_move(after, before, name, vacancy)
     :found(taken) if taken.place == name.place => after == before
@@ -90,7 +86,7 @@ pub spec fn is_replacement(
 }
 
 // A folder has this file, under this name.
-pub spec fn has_file(
+spec fn has_file(
   model: Model,
   records: Ledger,
   folder: FolderId,
@@ -105,7 +101,7 @@ pub spec fn has_file(
 }
 
 // The file is where a path led before the change: in the same folder, and under the same name.
-pub spec fn has_arrived(
+spec fn has_arrived(
   after: Model,
   records: Ledger,
   before: Model,
@@ -116,6 +112,20 @@ pub spec fn has_arrived(
     :vacant(vacancy) => has_file(after, records, vacancy.folder, vacancy.name.bytes, file)
     :found(taken) => before.at(taken.place) is some(item)
       and has_file(after, records, taken.place.folder, item.name, file)
+  }
+}
+
+// All that a replace promises: the file has arrived at its size, and no third name went or moved.
+pub spec fn is_replace(
+  after: Model,
+  left: Ledger,
+  before: Model,
+  records: Ledger,
+  name: Named,
+  to: Target,
+) -> Bool {
+  has_arrived(after, left, before, to, records.file_at(before, name.place)) and any moved: Model {
+    is_move_to(moved, before, records, name, to) and after.has_same_names(moved)
   }
 }
 
@@ -215,4 +225,63 @@ pub fn move(edit tree: Tree, edit files: Files, name: Named, to: Vacancy) {
     place,
     item,
   )
+}
+
+// Puts a file's name where `new_path` led, in place of any file's name that's there. Unlike the
+// other changes, it carries any batch that it fills, since one can fall due halfway through.
+pub fn replace(edit tree: Tree, edit files: Files, name: Named, to: Target, new_path: Str) {
+  spec before = (old tree).model()
+  spec records = (old files).ledger()
+
+  proved require is_sound(before, records) and before.has(name) and name.entry is not :folder(_)
+  proved require if to is :found(taken) { before.has(taken) and taken.entry is not :folder(_) }
+  claim is_sound(tree.model(), files.ledger())
+  claim is_replace(tree.model(), files.ledger(), before, records, name, to)
+  claim files.ledger().keeps_ages(records)
+
+  match to {
+    :vacant(vacancy) => {
+      proof directories_are_sound(tree)
+      move(edit tree, edit files, name, vacancy)
+      proof arriving(before, records, tree.model(), files.ledger(), name, vacancy)
+    }
+    :found(taken) => {
+      if taken.place == name.place { return }
+      move_over(edit tree, edit files, name, taken, new_path)
+    }
+  }
+
+  spec moved = tree.model()
+  tree.flush_if_due()
+  proof carrying(moved, tree.model(), files.ledger())
+}
+
+// Removes `taken`, which `new_path` led to, and moves another name to where it was.
+fn move_over(edit tree: Tree, edit files: Files, name: Named, taken: Named, new_path: Str) {
+  spec before = (old tree).model()
+  spec records = (old files).ledger()
+  spec file = records.file_at(before, name.place)
+
+  proved require is_sound(before, records)
+  proved require before.has(name) and before.has(taken) and name.place != taken.place
+  proved require name.entry is not :folder(_) and taken.entry is not :folder(_)
+  claim is_sound(tree.model(), files.ledger())
+  claim has_arrived(tree.model(), files.ledger(), before, :found(taken), file)
+  claim is_move_over(tree.model(), before, records, name, taken)
+  claim files.ledger().keeps_ages(records)
+
+  new_name = tree.name_at(taken.place)
+  proof directories_are_sound(tree)
+  remove(edit tree, edit files, taken, new_path)
+  spec (removed, left) = (tree.model(), files.ledger())
+  proof removing_another(before, records, removed, left, taken, name.place)
+
+  // If this waited, it would carry the move's updates too, and count more than the two calls do.
+  tree.flush_if_due()
+  spec carried = tree.model()
+  proof carrying(removed, carried, left)
+  shifted = tree.find_after_removal(name.place, taken.place)
+  vacancy = Vacancy { folder: taken.place.folder, name: Name(new_name) }
+  move(edit tree, edit files, shifted, vacancy)
+  proof arriving(carried, left, tree.model(), files.ledger(), shifted, vacancy)
 }

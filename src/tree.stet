@@ -54,6 +54,7 @@ pub data Folder {
 pub type Tree {
   folders: Table<Folder>,
   backlog: Backlog,
+  batch_size: Int,
   pub readonly recent: Recent,
   marks: Box<Marks>? = none,
   prefetcher: Prefetcher = Prefetcher.new(),
@@ -114,12 +115,12 @@ pub spec fn node_of(record: Folder?) -> Node {
   }
 }
 
-pub fn Tree.new() -> Tree {
+pub fn Tree.new(batch_size: Int) -> Tree {
   claim result.model().is_valid() and result.model().nodes == [Node { is_live: true }]
 
   var folders = Table<Folder>.new()
   _ = folders.add(Folder { place: root_place })
-  Tree { folders, backlog: Backlog.new(), recent: Recent.new() }
+  Tree { folders, backlog: Backlog.new(), batch_size, recent: Recent.new() }
 }
 
 pub fn Tree.traffic(self) -> Traffic { @folders.traffic }

@@ -7,7 +7,7 @@ fn Tree.stored(edit self, id: FolderId) -> (Usage, Int) {
 }
 
 test "differences are combined until they're carried" {
-  var tree = Tree.new()
+  var tree = Tree.new(batch_size: 1024)
   home = tree.add_folder(root, Name("home"))
   ann = tree.add_folder(home, Name("ann"))
   tree.add_file(ann, Name("essay"), :file, 5)
@@ -22,7 +22,7 @@ test "differences are combined until they're carried" {
 }
 
 test "settling a folder leaves other branches, and the folders above it, pending" {
-  var tree = Tree.new()
+  var tree = Tree.new(batch_size: 1024)
   staff = tree.add_folder(root, Name("staff"))
   pupils = tree.add_folder(root, Name("pupils"))
   ann = tree.add_folder(staff, Name("ann"))

@@ -2,7 +2,7 @@
 
 part of names
 
-pub proof fn removing_another(
+proof fn removing_another(
   before: Model,
   records: Ledger,
   after: Model,
@@ -22,16 +22,19 @@ pub proof fn removing_another(
   claim kept == if place.slot == after.count(place.folder) { gone.place } else { place }
 }
 
-pub proof fn carrying(before: Model, after: Model, records: Ledger) {
+proof fn carrying(before: Model, after: Model, records: Ledger) {
   require records.agrees(before), after.has_same_names(before)
+  claim records.agrees(after)
   claim every folder: FolderId { after.count(folder) == before.count(folder) }
   claim every place: Place {
     after.at(place)?.name == before.at(place)?.name
       and records.file_at(after, place) == records.file_at(before, place)
   }
+
+  ledger.same_entries(records, before, after)
 }
 
-pub proof fn arriving(
+proof fn arriving(
   before: Model,
   records: Ledger,
   after: Model,

@@ -96,6 +96,14 @@ fn Tree.attach_trail(edit self, changed: FolderId) {
   }
 }
 
+// Carries everything to the root, if a whole batch of folders is waiting.
+pub fn Tree.flush_if_due(edit self) {
+  proved require @model().is_valid()
+  claim @model().is_valid() and @model().has_same_names((old self).model())
+
+  if @waiting_count() >= @batch_size { @settle(root) }
+}
+
 // Carries all that's pending below a folder up to it, so that its record is exact. Children go
 // before their parents, so each record is written once, however much has changed under it.
 pub fn Tree.settle(edit self, top: FolderId) {
