@@ -295,8 +295,7 @@ pub fn Volume.list(edit self, path: Str) -> List<Listed> fails Error {
 
   id = lookup.find_folder(edit @tree, path)
   @settle(id)
-  listed = listing.list(edit @tree, id)
-  @files.count_reads(listed.count(name => name.kind == :file))
+  listed = listing.list(edit @tree, edit @files, id)
   prove every row in listed { listing.is_exact(row, before, u32(id)) } by {
     listing.stored_is_exact(row, @tree.model(), before, u32(id))
   }

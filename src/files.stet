@@ -52,9 +52,10 @@ pub fn Files.traffic(self) -> Traffic { @shared.traffic.plus(@links.traffic()) }
 
 pub fn Files.record_count(self) -> Int { @count + @links.record_count() }
 
-pub fn Files.count_reads(edit self, reads: Int) { @shared.add_traffic(Traffic { reads }) }
+// Counts reads of files' records that a caller has made from their entries.
+pub fn Files.count_reads(edit self, reads: Int) { @shared.count_reads(reads) }
 
-fn Files.count_write(edit self) { @shared.add_traffic(Traffic { writes: 1 }) }
+fn Files.count_writes(edit self, writes: Int) { @shared.count_writes(writes) }
 
 // The file that an entry is a name of, unless it's a folder.
 pub inline fn Files.named_by(edit self, tree: Tree, name: Named) -> File? {
@@ -131,8 +132,8 @@ pub inline fn Files.create(
   claim is_sound(tree.model(), @ledger())
   claim tree.model().adds(before, folder, Item { name: name.bytes, entry: :file, peak: size })
 
-  // The read is of the folder, to choose the file's place.
-  @shared.add_traffic(Traffic { reads: 1, writes: 1 })
+  tree.count_reads(1)  // The folder is read to choose the file's place.
+  @count_writes(1)
   @count += 1
   @bytes += size
   tree.add_file(folder, name, :file, size)
@@ -145,7 +146,7 @@ pub inline fn Files.resize(edit self, edit tree: Tree, file: File, size: ByteCou
   claim is_sound(tree.model(), @ledger())
     and tree.model().alters(before, file.place, file.entry(), size)
 
-  @count_write()
+  @count_writes(1)
   @bytes += size - file.size
   tree.resize_file(file.place, file.size, size)
   proof ledger.same_entries(@ledger(), before, tree.model())
@@ -181,7 +182,7 @@ pub fn Files.add_link(edit self, edit tree: Tree, file: File, folder: FolderId, 
   claim @ledger().keeps_ages((old self).ledger())
 
   id = if file.id is some(known) {
-    @count_write()
+    @count_writes(1)
     known
   } else {
     added = FileId(@shared.add(Shared { charged_to: file.place }))
@@ -261,7 +262,7 @@ pub fn Files.release(edit self, edit tree: Tree, file: File, path: Str) {
       _ = @shared.remove(u32(id))
       tree.note_file_deleted(id)
     } else {
-      @count_write()
+      @count_writes(1)
     }
 
     @count -= 1
@@ -275,7 +276,7 @@ pub fn Files.relocate(edit self, entry: Entry, place: Place) {
 
   match entry {
     :folder(_) => {}
-    :file => @count_write()
+    :file => @count_writes(1)
     :shared(id) => @shared.write(u32(id)).charged_to = place
     :link(id) => @links.relocate(id, place)
   }

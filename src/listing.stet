@@ -1,6 +1,6 @@
 // Lists a folder's names with their totals, and compares two listings.
 
-import ./files { ByteCount }
+import ./files { ByteCount, Files }
 import ./model { Model, entry_is_sound }
 import ./page { Item }
 import ./ranking { Peak, no_file }
@@ -26,9 +26,10 @@ pub fn stored_totals(folder: Folder) -> Totals {
   Totals { bytes: folder.bytes, files: folder.files, largest: ByteCount.of(folder.entries.peak) }
 }
 
-// Describes each name in a folder, in order of name. It reads each subfolder's record.
-pub fn list(edit tree: Tree, id: FolderId) -> List<Listed> {
-  claim tree.model() == (old tree).model()
+// Describes each name in a folder, in order of name. It reads the folder's record, and that of
+// each subfolder and each file that's charged there.
+pub fn list(edit tree: Tree, edit files: Files, id: FolderId) -> List<Listed> {
+  claim tree.model() == (old tree).model() and files.ledger() == (old files).ledger()
   claim every listed in result {
     any item in tree.model().node(u32(id)).items { is_stored(listed, tree.model(), item) }
   }
@@ -51,6 +52,7 @@ pub fn list(edit tree: Tree, id: FolderId) -> List<Listed> {
   }
 
   tree.count_reads(1 + targets.count(entry => entry is :folder(_)))
+  files.count_reads(described.count(listed => listed.kind == :file))
   described
 }
 

@@ -71,7 +71,7 @@ pub inline fn follow(edit tree: Tree, path: Str) -> Target {
 
   (above, name) = (Route(path.bytes[..slash]), Name(last))
   Reached { folder, depth } = (tree.recent.get(above) else walk(edit tree, above, path))
-  tree.count_path(depth + 1)
+  tree.count_reads(depth + 1)
   tree.prefetch(folder)
   if tree.find(folder, name) is some(found) {
     :found(found)
@@ -99,7 +99,7 @@ fn walk(edit tree: Tree, above: Route, path: Str) -> Reached {
     some(:folder(folder)) = found?.entry else {
       // No folder has a bad name, so a path needs checking only when it leads nowhere.
       if not is_path(path) { fail Error { reason: :bad_path, path } }
-      tree.count_path(reached.depth + 1)
+      tree.count_reads(reached.depth + 1)
       fail Error { reason: if found is none { :missing } else { :not_a_folder }, path }
     }
 
@@ -121,13 +121,14 @@ pub fn find(edit tree: Tree, path: Str) -> Named {
   found
 }
 
+// Like `follow`, it counts a read for each name in a path that's remembered.
 pub fn find_folder(edit tree: Tree, path: Str) -> FolderId {
   claim tree.model() == (old tree).model()
   claim if fails error { error.path == path }
 
   // The root's route is empty, but its path can't be.
   if not path.is_empty() and tree.recent.get(Route(path)) is some(reached) {
-    tree.count_path(reached.depth)
+    tree.count_reads(reached.depth)
     return reached.folder
   }
 

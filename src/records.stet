@@ -1,4 +1,9 @@
 // The simulated medium: tables of numbered records, which count each read and write.
+//
+// Each kind of record is counted by its own table: folders in `Tree`, files in `Files` and links in
+// `Links`. A table counts every `add`, `read`, `write` and `remove` by itself. Code that takes a
+// short cut, such as a cache or `uncounted`, calls `count_reads` or `count_writes` for what a plain
+// volume would have touched. There's no other way to count.
 
 // How many records have been read and written. It counts as a volume with no cache would, so a
 // record that's read twice counts twice. Changing a record in place counts as one write.
@@ -67,7 +72,9 @@ pub fn Table.guess(self, number: Int) -> read T? { try @records.get(number) }
 
 pub fn Table.prefetch(self, number: Int) { @records.prefetch(number) }
 
-pub fn Table.add_traffic(edit self, traffic: Traffic) { @traffic = @traffic.plus(traffic) }
+pub fn Table.count_reads(edit self, reads: Int) { @traffic.reads += reads }
+
+pub fn Table.count_writes(edit self, writes: Int) { @traffic.writes += writes }
 
 pub fn Table.remove(edit self, number: u32) -> T {
   @traffic.writes += 1

@@ -124,13 +124,16 @@ fn Search.descend(edit self, edit tree: Tree, start: Lead, file: Int, scene: Pro
 
     spec (leads, was_opened) = (@leads.items(), @opened)
     proof last_lead_is_true(scene, @opened, @met, leads, lead)
-    (entry, slot) = @take_best(tree.read_entries(opened.id), lead, scene)
+    tree.count_reads(1)
+    (entry, slot) = @take_best(tree.peek(opened.id).entries, lead, scene)
     depth = opened.depth + 1
     :folder(id) = entry else {
       spec reported = Met { folder: u32(lead.folder), slot, size: lead.peak }
       proof reporting(scene, @opened, @met, leads, lead, @leads.items(), reported)
       @met = proof_only(@met + [reported])
-      return tree.count_path(depth)
+
+      // Spelling the path out would read a folder for each of its names.
+      return tree.count_reads(depth)
     }
 
     spec taken = lead

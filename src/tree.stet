@@ -134,12 +134,6 @@ pub fn Tree.read<R: Owned>(edit self, id: FolderId, pick: fn(Folder) -> R) -> R 
   @folders.read(u32(id), pick)
 }
 
-// Reads a folder's record, and lends its entries.
-pub fn Tree.read_entries(edit self, id: FolderId) -> edit Directory {
-  @folders.add_traffic(Traffic { reads: 1 })
-  @uncounted(id).entries
-}
-
 // Lends a folder's record. The caller counts this.
 pub fn Tree.peek(self, id: FolderId) -> read Folder { @uncounted(id) }
 
@@ -147,12 +141,10 @@ fn Tree.write(edit self, id: FolderId) -> edit Folder { @folders.write(u32(id)) 
 
 fn Tree.uncounted(self, id: FolderId) -> edit Folder { @folders.uncounted(u32(id)) }
 
-// Counts the folders that following or spelling out a path would read, one for each of its names.
-pub fn Tree.count_path(edit self, names: Int) { @folders.add_traffic(Traffic { reads: names }) }
+// Counts reads of folders' records that a caller has made, or saved, by a short cut.
+pub fn Tree.count_reads(edit self, reads: Int) { @folders.count_reads(reads) }
 
-pub fn Tree.count_reads(edit self, reads: Int) { @folders.add_traffic(Traffic { reads }) }
-
-// Looks for a name in a folder. The caller counts this, with `count_path`.
+// Looks for a name in a folder. The caller counts this.
 pub inline fn Tree.find(self, id: FolderId, name: Name) -> Named? {
   claim @model().is_live(u32(id))
   claim if result is some(found) { @model().has(found) }

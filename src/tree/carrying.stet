@@ -159,6 +159,6 @@ fn Tree.carry(edit self, update: UpdateId) -> Update {
   folder.files += carried.difference.files
 
   // A change to the folder's own files was counted as a write when it was made.
-  @folders.add_traffic(Traffic { writes: Int(carried.first_child != backlog.end) })
+  @folders.count_writes(Int(carried.first_child != backlog.end))
   carried
 }
