@@ -13,6 +13,9 @@ pub type UpdateId = distinct u32
 
 // The root's update is always there, so that every trail has an end. It's nobody's child, so its
 // number also ends each list, and any other folder that has it isn't waiting.
+//
+// Since the root is in no list, nothing reads its `previous`. So `attach` and `detach` can write
+// there at the end of a list, which saves testing for the end.
 pub const end = UpdateId(0)
 
 pub data Update {
@@ -156,7 +159,7 @@ pub fn Backlog.attach(edit self, id: UpdateId, parent: UpdateId) {
   })
 
   next = replace(edit @updates[u32(parent)].first_child, id)
-  @updates[u32(next)].previous = id
+  @updates[u32(next)].previous = id  // If `next` is `end`, this is never read.
   edit update = @updates[u32(id)]
   update.parent = parent
   update.previous = end
@@ -180,7 +183,7 @@ pub fn Backlog.detach(edit self, id: UpdateId) {
     @updates[u32(previous)].next = next
   }
 
-  @updates[u32(next)].previous = previous
+  @updates[u32(next)].previous = previous  // If `next` is `end`, this is never read.
   @statuses = proof_only(
     @statuses.with_status(u32(id), Status { ..@statuses.of[u32(id)], is_attached: false })
   )
@@ -268,6 +271,7 @@ pub fn Backlog.carry(edit self, id: UpdateId) -> Update {
     == with_more(slips, slip.parent, slip.bytes, slip.files)
       .with_item_at(u32(id), Slip { ..slip, bytes: 0, files: 0, is_stale: false })
 
+  // The root is its own parent, so what it passes on is cleared with the rest of its difference.
   carried = @updates[u32(id)]
   @add(carried.parent, carried.difference)
   edit update = @updates[u32(id)]

@@ -4,7 +4,7 @@
 // most files that entry is all there is. One that's given a second name becomes `:shared`, with a
 // record here that leads from its links to its charge. Either way a file counts as one record.
 
-import ./ledger { Ledger, Shared }
+import ./ledger { Ledger }
 import ./links { Links }
 import ./model { Model }
 import ./page { Item }
@@ -25,6 +25,9 @@ pub spec fn File.entry(self) -> Entry {
 pub spec fn File.is_in(self, model: Model) -> Bool {
   model.has(Named { place: @place, entry: @entry(), peak: @size })
 }
+
+// The record of a file that has, or once had, a link.
+pub data Shared { charged_to: Place, oldest_link: LinkId? = none }
 
 pub type Files {
   shared: Table<Shared>,  // Its traffic includes that of the files that aren't shared.

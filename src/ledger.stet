@@ -1,13 +1,11 @@
 // The files' records as their proofs see them, and how they agree with the tree's names. None of
 // this is built.
 
+import ./files { Shared }
 import ./links { Tie, is_oldest }
 import ./model { Model }
 import ./page { Item }
 import ./tree { Entry, FileId, FolderId, LinkId, Named, Place }
-
-// The record of a file that has, or once had, a link.
-pub data Shared { charged_to: Place, oldest_link: LinkId? = none }
 
 pub spec data Ledger { shared: List<Shared?>, ties: List<Tie?>, count: Int, bytes: Int }
 

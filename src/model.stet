@@ -1,7 +1,8 @@
 // The tree as its proofs see it, and the rules that it keeps between calls. None of this is built.
 //
-// Folders and updates go by their numbers. What no answer depends on is left out: the counts of
-// traffic, the remembered paths and the prefetching.
+// Folders and updates go by their numbers. It has the names, sizes, totals and pending updates. It
+// leaves out the marks, the remembered paths, the counts of traffic, the batch size and the
+// prefetching, so no claim about a model says anything of those. src/marks.stet has its own claims.
 
 part changes, proofs/model, proofs/steps
 

@@ -76,7 +76,7 @@ spec fn place_after(before: Model, place: Place, gone: Place) -> Place {
   if place.folder == gone.folder and before.is_last(place) { gone } else { place }
 }
 
-// The same, for any second path. One that's free makes a move, and the name's own changes nothing.
+// A name moves to a free path, stays if the path is its own, and otherwise moves over another.
 spec fn is_move_to(after: Model, before: Model, records: Ledger, name: Named, to: Target) -> Bool {
   match to {
     :vacant(vacancy) => is_move(after, before, name, vacancy)

@@ -56,6 +56,10 @@ type Cell { peak: Peak, kind: Kind, name_size: Size, offset: Size }
 type Kind = Int where 0 <= it <= 3
 
 const file_kind = 0
+const folder_kind = 1
+const shared_kind = 2
+const link_kind = 3
+
 const number_size = 4
 
 // A packed cell has 38 bits for its peak, then 2, 8 and 16 for the other fields. If one entry needs
@@ -189,18 +193,18 @@ inline fn Page.entry_in(self, cell: Cell) -> Entry {
 
   number = @block.load_le32(@block.size - cell.offset + cell.name_size)
   match cell.kind {
-    1 => :folder(FolderId(number))
-    2 => :shared(FileId(number))
-    else => :link(LinkId(number))
+    page.folder_kind => :folder(FolderId(number))
+    page.shared_kind => :shared(FileId(number))
+    else => :link(LinkId(number))  // Only `link_kind` is left.
   }
 }
 
 inline fn kind_and_number(entry: Entry) -> (Kind, u32) {
   match entry {
     :file => (file_kind, 0)
-    :folder(id) => (1, u32(id))
-    :shared(id) => (2, u32(id))
-    :link(id) => (3, u32(id))
+    :folder(id) => (folder_kind, u32(id))
+    :shared(id) => (shared_kind, u32(id))
+    :link(id) => (link_kind, u32(id))
   }
 }
 

@@ -1,4 +1,6 @@
-// Runs random histories on a real volume and a plain one, which have to agree after every step.
+// Runs random histories on a real volume and a plain one. Each step has to be accepted by both, or
+// refused by both in the same way. Comparing all their answers is slow, so only the first test does
+// that after every step. The others do it now and then or at the end, or compare counts instead.
 
 import foldersizes { Error, Volume }
 import random { Rng }
