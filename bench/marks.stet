@@ -2,6 +2,7 @@
 
 import foldersizes { Error, Volume }
 import random
+import ./numbered { numbered_homes }
 
 const homes = 50_000
 
@@ -11,20 +12,11 @@ fn time(edit volume: Volume, job: Str, work: fn(edit Volume) fails Error) {
   Console.print("{job}: {(Clock.monotonic() - start).ms()} ms")
 }
 
-fn district() -> Volume {
-  var volume = Volume.new()
-  for path in ["/home", "/kept"] { volume.make_folder(path) }
-  for home in 0..homes {
-    volume.make_folder("/home/{home}")
-    volume.write("/home/{home}/file", 100)
-  }
-
-  volume
-}
-
 // Every home changes every day, and every day's mark is kept.
 fn busy_days() {
-  var volume = district(), rng = random.new(1), order = List.filled_by(homes, home => home)
+  var volume = numbered_homes(homes, :one_file)
+  var rng = random.new(1)
+  var order = List.filled_by(homes, home => home)
   for first in 0..100 by 20 {
     time(edit volume, "days {first} to {first + 19}", timed => {
       for day in first..first + 20 {
@@ -44,7 +36,7 @@ fn busy_days() {
 type Order = oldest_first | newest_first | shuffled
 
 fn many_marks(order: Order) {
-  var volume = district(), rng = random.new(1)
+  var volume = numbered_homes(homes, :one_file), rng = random.new(1)
   time(edit volume, "a million marks, with a write after each", timed => {
     for mark in 0..1_000_000 {
       timed.set_mark("{mark}")
@@ -65,11 +57,11 @@ fn many_marks(order: Order) {
 }
 
 fn many_handovers() {
-  var volume = district()
+  var volume = numbered_homes(homes, :one_file)
   for file in 0..1_000_000 {
     path = "/home/{file % homes}/{file}"
     volume.write(path, file % 1000)
-    volume.link(path, "/kept/{file}")
+    volume.link(path, "/archive/{file}")
   }
 
   volume.set_mark("mon")

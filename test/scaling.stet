@@ -6,6 +6,7 @@
 // times as long there. The fastest of many tries is compared, so a busy machine doesn't matter.
 
 import foldersizes { Volume }
+import /bench/numbered { numbered_homes }
 
 const few_homes = 100
 const many_homes = 50_000
@@ -30,15 +31,8 @@ type Job =
   | handovers_since_a_new_mark
 
 // A question about one home has to pass over the others' updates, so it gets them all pending.
-fn district(homes: Int, job: Job) -> Volume {
-  var volume = Volume.new(batch_size: Int.max_value())
-  volume.make_folder("/home")
-  for home in 0..homes {
-    volume.make_folder("/home/{home}")
-    volume.make_folder("/home/{home}/work")
-    for file in 0..4 { volume.write("/home/{home}/work/{file}", 100) }
-  }
-
+fn volume_for(homes: Int, job: Job) -> Volume {
+  var volume = numbered_homes(homes, :work_files(4), batch_size: Int.max_value())
   if job is :total_of_the_volume | :total_of_all_homes | :biggest_of_all_homes { volume.flush() }
   if job is :mark_set_and_dropped | :report_since_a_new_mark | :report_since_an_old_mark
       | :handovers_since_a_new_mark {
@@ -99,7 +93,7 @@ fn run(edit volume: Volume, job: Job, size: Int) {
 }
 
 fn fastest_try(homes: Int, job: Job) -> Duration {
-  var volume = district(homes, job), fastest = 1h
+  var volume = volume_for(homes, job), fastest = 1h
   for _ in 0..tries {
     start = Clock.monotonic()
     for call in 0..calls_per_try { run(edit volume, job, call) }

@@ -1,17 +1,15 @@
 // What each call reads and writes. The counts are the same on a small volume and a larger one.
 
 import foldersizes { BatchSize, Row, Totals, Traffic, Volume }
+import /bench/numbered { Contents, numbered_homes }
 
-// Every file has the same size, which is the hardest case for the search to prune.
-fn district(homes: Int, batch_size: BatchSize = 1024) -> Volume {
-  var volume = Volume.new(batch_size)
-  for path in ["/home", "/archive"] { volume.make_folder(path) }
-  for home in 0..homes {
-    volume.make_folder("/home/{home}")
-    volume.make_folder("/home/{home}/work")
-    for file in 0..10 { volume.write("/home/{home}/work/{file}", 100) }
-  }
-
+// These tests start with nothing pending.
+fn settled(
+  homes: Int,
+  contents: Contents = :work_files(10),
+  batch_size: BatchSize = 1024,
+) -> Volume {
+  var volume = numbered_homes(homes, contents, batch_size)
   volume.flush()
   volume
 }
@@ -23,7 +21,7 @@ fn cost(edit volume: Volume, work: fn(edit Volume) fails foldersizes.Error) -> T
 }
 
 test "with nothing pending, the volume's total reads only the root" {
-  var volume = district(each(5, 300))
+  var volume = settled(each(5, 300))
   expect cost(edit volume, asked => _ = asked.totals("/")) == Traffic { reads: 1 }
 }
 
@@ -40,7 +38,7 @@ fn ask(edit volume: Volume, question: Question, path: Str) {
 
 test "no question touches what's pending in other branches" {
   (homes, question) = (each(5, 300), each(Question.all))
-  var volume = district(homes)
+  var volume = settled(homes)
   if question is :report { volume.set_mark("mon") }
   is_changed = each(true, false)
   if is_changed { volume.write("/home/0/work/0", 7) }
@@ -57,7 +55,7 @@ test "no question touches what's pending in other branches" {
 }
 
 test "any number of writes to a folder are carried as one difference, along one branch" {
-  var volume = district(each(5, 300))
+  var volume = settled(each(5, 300))
   for size in 0..each(1, 1000) { volume.write("/home/3/work/{size % 10}", size) }
   expect volume.pending() == 3
   expect cost(edit volume, asked => _ = asked.totals("/")) == Traffic { reads: 4, writes: 3 }
@@ -65,20 +63,20 @@ test "any number of writes to a folder are carried as one difference, along one 
 
 test "a batch writes each folder above the changes once" {
   homes = each(5, 300)
-  var volume = district(homes)
+  var volume = settled(homes)
   for home in 0..homes { volume.write("/home/{home}/work/0", 7) }
   expect cost(edit volume, flushed => flushed.flush()).writes == homes + 2
 }
 
 test "a write changes only its file and its folder, in a busy branch or a quiet one" {
-  var volume = district(5)
+  var volume = settled(5)
   if each(true, false) { volume.write("/home/3/work/0", 1) }
   expect cost(edit volume, changed => changed.write("/home/3/work/1", 2)).writes == 2
 }
 
 test "a move costs the same whatever is in the folder, and whatever is pending there" {
   homes = each(5, 300)
-  var volume = district(homes)
+  var volume = settled(homes)
   if each(false, true) { volume.set_mark("mon") }
   for home in 0..homes { volume.write("/home/{home}/work/0", 7) }
   spent = cost(edit volume, changed => changed.move("/home", "/archive/home"))
@@ -87,7 +85,7 @@ test "a move costs the same whatever is in the folder, and whatever is pending t
 }
 
 test "a replace counts no more than a removal and a move, even if the removal fills a batch" {
-  var volume = district(5, batch_size: each(1..10))
+  var volume = settled(5, batch_size: each(1..10))
   for home in 2..each(2..=5) { volume.write("/home/{home}/work/0", 7) }
   var other = copy volume
   apart = cost(edit other, changed => {
@@ -100,14 +98,14 @@ test "a replace counts no more than a removal and a move, even if the removal fi
 }
 
 test "the search reads at most each path that it returns, down and back up, even when sizes tie" {
-  var volume = district(each(5, 300))
+  var volume = settled(each(5, 300))
   count = each(1, 30)
   spent = cost(edit volume, asked => _ = asked.biggest("/", count))
   expect spent.reads <= 1 + count * 8 and spent.writes == 0
 }
 
 test "the search doesn't open branches that have no files charged to them" {
-  var volume = district(1)
+  var volume = settled(1)
   for number in 0..50 {
     volume.make_folder("/archive/{number}")
     volume.link("/home/0/work/0", "/archive/{number}/link")
@@ -119,25 +117,13 @@ test "the search doesn't open branches that have no files charged to them" {
 
 test "a listing reads one record for each home" {
   homes = each(5, 300)
-  var volume = district(homes)
+  var volume = settled(homes)
   expect cost(edit volume, asked => _ = asked.list("/home")) == Traffic { reads: 2 + homes }
-}
-
-fn fifty_thousand_homes() -> Volume {
-  var volume = Volume.new()
-  volume.make_folder("/home")
-  for home in 0..50_000 {
-    volume.make_folder("/home/{home}")
-    volume.write("/home/{home}/file", 100)
-  }
-
-  volume.flush()
-  volume
 }
 
 test "among 50,000 homes, saving over a file reads only its own branch" {
   set_time_limit(120s)
-  var volume = fifty_thousand_homes()
+  var volume = settled(50_000, :one_file)
   volume.write("/home/7/draft", 30)
   volume.flush()
   spent = cost(edit volume, changed => changed.replace("/home/7/draft", "/home/7/file"))
@@ -147,7 +133,7 @@ test "among 50,000 homes, saving over a file reads only its own branch" {
 
 test "among 50,000 homes, a report reads only those that changed" {
   set_time_limit(120s)
-  var volume = fifty_thousand_homes()
+  var volume = settled(50_000, :one_file)
   expect cost(edit volume, marked => marked.set_mark("mon")) == Traffic {}
   expect cost(edit volume, asked => expect asked.report("mon", "/home").rows.is_empty()).reads == 2
 
@@ -158,7 +144,7 @@ test "among 50,000 homes, a report reads only those that changed" {
 }
 
 test "a report reads a home once, and not at all for what it did before the mark" {
-  var volume = district(each(5, 300))
+  var volume = settled(each(5, 300))
   volume.set_mark("start")
   for home in 0..5 { volume.write("/home/{home}/work/0", 7) }
   for day in 0..each(1, 100) {
@@ -176,7 +162,7 @@ test "a report reads a home once, and not at all for what it did before the mark
 
 test "a report on a new folder reads nothing of the removed one that had its record" {
   homes = each(5, 300)
-  var volume = district(homes)
+  var volume = settled(homes)
   volume.set_mark("mon")
   volume.remove_all("/home")
   volume.make_folder("/home")
@@ -184,7 +170,7 @@ test "a report on a new folder reads nothing of the removed one that had its rec
 }
 
 test "a report reads a folder that's gone, and the new one that has its record" {
-  var volume = district(5)
+  var volume = settled(5)
   volume.set_mark("mon")
   volume.remove_all("/home/3")
   volume.make_folder("/home/new")
@@ -194,7 +180,7 @@ test "a report reads a folder that's gone, and the new one that has its record" 
 
 test "handovers reads only the files whose charge has passed since the mark, and their paths" {
   homes = each(5, 300)
-  var volume = district(homes)
+  var volume = settled(homes)
   volume.set_mark("mon")
   for home in 0..homes {
     volume.link("/home/{home}/work/0", "/archive/{home}")

@@ -2,23 +2,13 @@
 
 import foldersizes { Volume }
 import sim
+import /bench/numbered { numbered_homes }
 
 const homes = 200
 
 fn memory(volume: Volume) -> Int {
   var copies = List<Volume>()
   sim.bytes_allocated(() => copies.push(volume))
-}
-
-fn district() -> Volume {
-  var volume = Volume.new()
-  for path in ["/home", "/archive"] { volume.make_folder(path) }
-  for home in 0..homes {
-    volume.make_folder("/home/{home}")
-    volume.write("/home/{home}/file", 100)
-  }
-
-  volume
 }
 
 // Each day has every kind of change, and leaves one home away and the volume much as it was.
@@ -39,7 +29,7 @@ fn live_a_day(edit volume: Volume, day: Int) {
 // What marks add to a volume after some days. Each of the `kept` days starts with a mark that's
 // still there, and each other day with one that's dropped `lag` days later.
 fn memory_for_marks(days: Int, kept: [Int], lag: Int) -> Int {
-  var marked = district(), unmarked = district()
+  var marked = numbered_homes(homes, :one_file), unmarked = numbered_homes(homes, :one_file)
   for day in 0..days + lag {
     if day < days {
       marked.set_mark("{day}")
@@ -70,7 +60,7 @@ test "a mark takes memory only for what has changed since" {
 }
 
 test "what a mark took over from later ones is released with it" {
-  var marked = district(), unmarked = district()
+  var marked = numbered_homes(homes, :one_file), unmarked = numbered_homes(homes, :one_file)
   unmarked.flush()
   for day in 0..homes {
     marked.set_mark("{day}")
