@@ -1,16 +1,10 @@
 // Times marks at their extremes. Each job should take time in line with its size.
 
-import foldersizes { Error, Volume }
 import random
 import ./numbered { numbered_homes }
+import ./timing { measure }
 
 const homes = 50_000
-
-fn time(edit volume: Volume, job: Str, work: fn(edit Volume) fails Error) {
-  start = Clock.monotonic()
-  work(edit volume)
-  Console.print("{job}: {(Clock.monotonic() - start).ms()} ms")
-}
 
 // Every home changes every day, and every day's mark is kept.
 fn busy_days() {
@@ -18,7 +12,7 @@ fn busy_days() {
   var rng = random.new(1)
   var order = List.filled_by(homes, home => home)
   for first in 0..100 by 20 {
-    time(edit volume, "days {first} to {first + 19}", timed => {
+    measure(edit volume, "days {first} to {first + 19}", timed => {
       for day in first..first + 20 {
         timed.set_mark("{day}")
         rng.shuffle(edit order)
@@ -27,8 +21,8 @@ fn busy_days() {
     })
   }
 
-  time(edit volume, "a report since the first", timed => _ = timed.report("0", "/home"))
-  time(edit volume, "dropping them", timed => {
+  measure(edit volume, "a report since the first", timed => _ = timed.report("0", "/home"))
+  measure(edit volume, "dropping them", timed => {
     for mark in timed.marks() { timed.drop_mark(mark) }
   })
 }
@@ -37,7 +31,7 @@ type Order = oldest_first | newest_first | shuffled
 
 fn many_marks(order: Order) {
   var volume = numbered_homes(homes, :one_file), rng = random.new(1)
-  time(edit volume, "a million marks, with a write after each", timed => {
+  measure(edit volume, "a million marks, with a write after each", timed => {
     for mark in 0..1_000_000 {
       timed.set_mark("{mark}")
       timed.write("/home/{rng.below(homes)}/file", mark)
@@ -51,7 +45,7 @@ fn many_marks(order: Order) {
     :shuffled => rng.shuffle(edit marks)
   }
 
-  time(edit volume, "dropping them, {order.name}", timed => {
+  measure(edit volume, "dropping them, {order.name}", timed => {
     for mark in marks { timed.drop_mark(mark) }
   })
 }
@@ -65,8 +59,12 @@ fn many_handovers() {
   }
 
   volume.set_mark("mon")
-  time(edit volume, "a removal that passes a million charges", timed => timed.remove_all("/home"))
-  time(edit volume, "listing the handovers", timed => _ = timed.handovers("mon"))
+  measure(
+    edit volume,
+    "a removal that passes a million charges",
+    timed => timed.remove_all("/home"),
+  )
+  measure(edit volume, "listing the handovers", timed => _ = timed.handovers("mon"))
 }
 
 fn main() {

@@ -2,13 +2,17 @@
 
 import foldersizes { Error, Volume }
 import random
+import ./timing { measure }
 
-fn time(shape: Str, work: fn(edit Volume) fails Error) {
+// Each shape starts from an empty volume, and its time includes carrying what it leaves pending.
+fn run(shape: Str, work: fn(edit Volume) fails Error) {
   var volume = Volume.new()
-  start = Clock.monotonic()
-  work(edit volume)
-  bytes = volume.totals("/").bytes
-  Console.print("{shape}: {(Clock.monotonic() - start).ms()} ms, {bytes} bytes")
+  bytes = measure(edit volume, shape, timed => {
+    work(edit timed)
+    timed.totals("/").bytes
+  })
+
+  Console.print("  leaving {bytes.with_commas()} bytes")
 }
 
 fn tiny_volumes(edit volume: Volume) {
@@ -54,11 +58,11 @@ fn deep_and_renamed(edit volume: Volume) {
 }
 
 fn main() {
-  time("200,000 tiny volumes", tiny_volumes)
-  time("a million files in one folder", volume => one_folder(edit volume, 1_000_000, "", 1 << 20))
-  time("files of one size", volume => one_folder(edit volume, 200_000, "", 1))
-  time("files of terabytes", volume => one_folder(edit volume, 200_000, "", 1 << 44))
-  time("names of 2,000 bytes", volume => one_folder(edit volume, 50_000, "x".repeat(2000), 1000))
-  time("scattered writes", scattered)
-  time("a deep branch, renamed after each write", deep_and_renamed)
+  run("200,000 tiny volumes", tiny_volumes)
+  run("a million files in one folder", volume => one_folder(edit volume, 1_000_000, "", 1 << 20))
+  run("files of one size", volume => one_folder(edit volume, 200_000, "", 1))
+  run("files of terabytes", volume => one_folder(edit volume, 200_000, "", 1 << 44))
+  run("names of 2,000 bytes", volume => one_folder(edit volume, 50_000, "x".repeat(2000), 1000))
+  run("scattered writes", scattered)
+  run("a deep branch, renamed after each write", deep_and_renamed)
 }

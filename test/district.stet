@@ -3,6 +3,7 @@
 
 import foldersizes { Growth, Row, Totals, Volume }
 import random { Rng }
+import /bench/timing { measure }
 
 const homes = 50_000
 const files_per_home = 100
@@ -23,19 +24,6 @@ fn add_up(sizes: [Int]) -> Totals {
 }
 
 fn home_totals(sizes: [Int]) -> List<Totals> { sizes.chunks(files_per_home).map(add_up) }
-
-fn measure<R: Owned, E>(edit volume: Volume, job: Str, work: fn(edit Volume) -> R fails E) -> R
-    fails E {
-  before = volume.traffic()
-  start = Clock.monotonic()
-  answer = work(edit volume)
-  elapsed = Clock.monotonic() - start
-  spent = volume.traffic().since(before)
-  Console.print(
-    "{job}: {spent.reads.with_commas()} reads, {spent.writes.with_commas()} writes, {elapsed}"
-  )
-  answer
-}
 
 fn verify(is_right: Bool) {
   if not is_right { panic("the last answer differs from a full walk") }

@@ -3,6 +3,7 @@
 
 import foldersizes { SizedFile, Totals, Volume }
 import /bench/load { Call, District, Scale }
+import /bench/timing
 
 // What the package answered before it was tuned, with its counts of reads, writes and folders
 // pending.
@@ -12,12 +13,11 @@ type Job = fill | changes | home_questions | retiring | volume_questions | growt
 
 type Run { volume: Volume, spent: Map<Job, Duration> = Map(), digest: u64 = 0 }
 
-fn Run.time<R: Owned, E>(edit self, job: Job, work: fn(edit Volume) -> R fails E) -> R fails E {
-  start = Clock.monotonic()
-  answer = work(edit @volume)
-  elapsed = Clock.monotonic() - start
-  @spent.get_or_insert(job, 0s) += elapsed
-  answer
+// Does some work, and adds its time to its job's.
+fn Run.spend<R: Owned, E>(edit self, job: Job, work: fn(edit Volume) -> R fails E) -> R fails E {
+  timed = timing.time(edit @volume, work)
+  @spent.get_or_insert(job, 0s) += timed.elapsed
+  take timed.answer
 }
 
 fn Run.note(edit self, numbers: [Int]) {
@@ -28,7 +28,7 @@ fn Run.note(edit self, numbers: [Int]) {
 
 fn Run.call(edit self, job: Job, calls: [Call]) {
   before = @volume.traffic()
-  @time(job, volume => {
+  @spend(job, volume => {
     for call in calls {
       match call {
         :make_folder(path) => volume.make_folder(path)
@@ -47,7 +47,7 @@ fn Run.call(edit self, job: Job, calls: [Call]) {
 
 // Files of equal size may come in any order, so only the sizes go in the digest.
 fn Run.ask(edit self, job: Job, path: Str, count: Int) -> List<SizedFile> {
-  (totals, biggest) = @time(job, volume => (volume.totals(path), volume.biggest(path, count)))
+  (totals, biggest) = @spend(job, volume => (volume.totals(path), volume.biggest(path, count)))
   @note([totals.bytes, totals.files, totals.largest else -1])
   @note(biggest.map(file => file.size))
   biggest
@@ -58,7 +58,7 @@ fn main() {
   var district = District.new(scale, 1), run = Run { volume: Volume.new() }
   run.call(:fill, [:make_folder("/home"), :make_folder("/archive")])
   for _ in 0..scale.homes { run.call(:fill, district.fill_home()) }
-  var yesterday = run.time(:growth, volume => volume.list("/home"))
+  var yesterday = run.spend(:growth, volume => volume.list("/home"))
   for _ in 0..20 {
     district.start_day()
     for _ in 0..2_500 {
@@ -71,7 +71,7 @@ fn main() {
       run.note([run.volume.file_size(file.path)])
     }
 
-    grown = run.time(:growth, volume => {
+    grown = run.spend(:growth, volume => {
       before = replace(edit yesterday, volume.list("/home"))
       foldersizes.growth(before, yesterday)
     })

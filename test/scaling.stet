@@ -7,6 +7,7 @@
 
 import foldersizes { Volume }
 import /bench/numbered { numbered_homes }
+import /bench/timing
 
 const few_homes = 100
 const many_homes = 50_000
@@ -95,9 +96,11 @@ fn run(edit volume: Volume, job: Job, size: Int) {
 fn fastest_try(homes: Int, job: Job) -> Duration {
   var volume = volume_for(homes, job), fastest = 1h
   for _ in 0..tries {
-    start = Clock.monotonic()
-    for call in 0..calls_per_try { run(edit volume, job, call) }
-    fastest = min(fastest, Clock.monotonic() - start)
+    tried = timing.time(edit volume, timed => {
+      for call in 0..calls_per_try { run(edit timed, job, call) }
+    })
+
+    fastest = min(fastest, tried.elapsed)
   }
 
   fastest
