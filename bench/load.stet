@@ -1,14 +1,7 @@
-// Makes up a school district's month, as the calls that a program would make on its volume.
+// Makes up a school district's month, as the steps that a program would take on its volume.
 
 import random { Rng }
-
-pub type Call =
-  | make_folder(Text)
-  | write(Text, Int)
-  | link(Text, Text)
-  | move(Text, Text)
-  | remove(Text)
-  | remove_all(Text)
+import ./steps { Step }
 
 // The defaults are the full size, which comes to about five million files.
 pub data Scale {
@@ -74,8 +67,8 @@ fn any_size(edit rng: Rng) -> Int {
   rng.below(1 << if rng.below(1000) == 0 { 33 } else { rng.between(8, 23) })
 }
 
-// The calls that make the next home and its files.
-pub fn District.fill_home(edit self) -> List<Call> {
+// The steps that make the next home and its files.
+pub fn District.fill_home(edit self) -> List<Step> {
   large = @scale.large_home_files
   is_large = @rng.below(500) == 0
   count = if is_large { @rng.between(large / 2, large * 3 / 2) } else { @rng.between(12, 84) }
@@ -88,19 +81,19 @@ pub fn District.fill_home(edit self) -> List<Call> {
     home.folders.push(path)
   }
 
-  var calls = home.folders.map(path => Call.make_folder(path))
+  var steps = home.folders.map(path => Step.make_folder(path))
   home.files.reserve_exact(count)
   for _ in 0..count {
     path = home.add_file(home.any_folder(edit @rng))
-    calls.push(:write(path, any_size(edit @rng)))
-    if @rng.below(100) == 0 and not @homes.is_empty() { calls.push(@link_elsewhere(path)) }
+    steps.push(:write(path, any_size(edit @rng)))
+    if @rng.below(100) == 0 and not @homes.is_empty() { steps.push(@link_elsewhere(path)) }
   }
 
   @homes.push(home)
-  calls
+  steps
 }
 
-fn District.link_elsewhere(edit self, path: Str) -> Call {
+fn District.link_elsewhere(edit self, path: Str) -> Step {
   edit other = @homes[@rng.below(@homes.size)]
   :link(path, other.add_file(other.any_folder(edit @rng)))
 }
@@ -114,17 +107,17 @@ pub fn District.any_busy_home(edit self) -> Text {
 }
 
 // Changes that come in short bursts, each in one of the day's busy homes.
-pub fn District.changes(edit self, count: Int) -> List<Call> {
-  var calls = List<Call>()
-  while calls.size < count {
+pub fn District.changes(edit self, count: Int) -> List<Step> {
+  var steps = List<Step>()
+  while steps.size < count {
     home = @busy[@rng.below(@busy.size)]
-    for _ in 0..min(@rng.between(1, 20), count - calls.size) { calls.push(@change(home)) }
+    for _ in 0..min(@rng.between(1, 20), count - steps.size) { steps.push(@change(home)) }
   }
 
-  calls
+  steps
 }
 
-fn District.change(edit self, number: Int) -> Call {
+fn District.change(edit self, number: Int) -> Step {
   edit home = @homes[number]
   roll = @rng.below(100)
   if roll < 15 or home.files.is_empty() {
@@ -141,12 +134,12 @@ fn District.change(edit self, number: Int) -> Call {
   :move(path, home.add_file(if roll < 97 { file.folder } else { home.any_folder(edit @rng) }))
 }
 
-// The calls that archive some homes and remove others.
-pub fn District.retire_homes(edit self) -> List<Call> {
+// The steps that archive some homes and remove others.
+pub fn District.retire_homes(edit self) -> List<Step> {
   List.filled_by(@scale.archived_daily + @scale.removed_daily, number => {
     home = @homes.swap_remove(@rng.below(@homes.size))
     path = home.folders[0]
-    if number >= @scale.archived_daily { return Call.remove_all(path) }
-    Call.move(path, "/archive{path.trim_prefix("/home")}")
+    if number >= @scale.archived_daily { return Step.remove_all(path) }
+    Step.move(path, "/archive{path.trim_prefix("/home")}")
   })
 }

@@ -2,7 +2,8 @@
 // up the calls isn't timed.
 
 import foldersizes { SizedFile, Totals, Volume }
-import /bench/load { Call, District, Scale }
+import /bench/load { District, Scale }
+import /bench/steps { Step }
 import /bench/timing
 
 // What the package answered before it was tuned, with its counts of reads, writes and folders
@@ -26,19 +27,10 @@ fn Run.note(edit self, numbers: [Int]) {
   }
 }
 
-fn Run.call(edit self, job: Job, calls: [Call]) {
+fn Run.apply(edit self, job: Job, steps: [Step]) {
   before = @volume.traffic()
   @spend(job, volume => {
-    for call in calls {
-      match call {
-        :make_folder(path) => volume.make_folder(path)
-        :write(path, size) => volume.write(path, size)
-        :link(path, new_path) => volume.link(path, new_path)
-        :move(path, new_path) => volume.move(path, new_path)
-        :remove(path) => volume.remove(path)
-        :remove_all(path) => volume.remove_all(path)
-      }
-    }
+    for step in steps { step.run(edit volume) }
   })
 
   traffic = @volume.traffic().since(before)
@@ -56,17 +48,17 @@ fn Run.ask(edit self, job: Job, path: Str, count: Int) -> List<SizedFile> {
 fn main() {
   scale = Scale {}
   var district = District.new(scale, 1), run = Run { volume: Volume.new() }
-  run.call(:fill, [:make_folder("/home"), :make_folder("/archive")])
-  for _ in 0..scale.homes { run.call(:fill, district.fill_home()) }
+  run.apply(:fill, [:make_folder("/home"), :make_folder("/archive")])
+  for _ in 0..scale.homes { run.apply(:fill, district.fill_home()) }
   var yesterday = run.spend(:growth, volume => volume.list("/home"))
   for _ in 0..20 {
     district.start_day()
     for _ in 0..2_500 {
-      run.call(:changes, district.changes(100))
+      run.apply(:changes, district.changes(100))
       _ = run.ask(:home_questions, district.any_busy_home(), 10)
     }
 
-    run.call(:retiring, district.retire_homes())
+    run.apply(:retiring, district.retire_homes())
     for file in run.ask(:volume_questions, "/", 1_000) {
       run.note([run.volume.file_size(file.path)])
     }

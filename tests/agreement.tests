@@ -4,26 +4,9 @@
 
 import foldersizes { Error, Volume }
 import random { Rng }
-import /bench/load { Call, District, Scale }
+import /bench/load { District, Scale }
+import /bench/steps { Step }
 import ./plain { Plain }
-
-type Step =
-  | make_folder(Text)
-  | write(Text, Int)
-  | link(Text, Text)
-  | move(Text, Text)
-  | replace(Text, Text)
-  | remove(Text)
-  | remove_all(Text)
-  | totals(Text)
-  | list(Text)
-  | biggest(Text, Int)
-  | paths(Text)
-  | flush
-  | set_mark(Text)
-  | drop_mark(Text)
-  | report(Text, Text)
-  | handovers(Text)
 
 // Usually a name of the kind that's asked for. So that steps get refused, it's sometimes any name,
 // or a path that leads past one.
@@ -86,28 +69,7 @@ fn random_step_with_marks(edit rng: Rng, model: Plain, marks: Int) -> Step {
 
 // These two return the refusal, if the step got one.
 fn run_real(edit volume: Volume, step: Step) -> Error? {
-  {
-    match step {
-      :make_folder(path) => volume.make_folder(path)
-      :write(path, size) => volume.write(path, size)
-      :link(path, new_path) => volume.link(path, new_path)
-      :move(path, new_path) => volume.move(path, new_path)
-      :replace(path, new_path) => volume.replace(path, new_path)
-      :remove(path) => volume.remove(path)
-      :remove_all(path) => volume.remove_all(path)
-      :totals(path) => _ = volume.totals(path)
-      :list(path) => _ = volume.list(path)
-      :biggest(path, count) => _ = volume.biggest(path, count)
-      :paths(path) => _ = volume.paths(path)
-      :flush => volume.flush()
-      :set_mark(name) => volume.set_mark(name)
-      :drop_mark(name) => volume.drop_mark(name)
-      :report(mark, path) => _ = volume.report(mark, path)
-      :handovers(mark) => _ = volume.handovers(mark)
-    }
-  } catch error {
-    return error
-  }
+  step.run(edit volume) catch error { return error }
 
   none
 }
@@ -317,30 +279,19 @@ test "a path leads to the right name among others that look like it" (seed: u64)
   expect_same_volume(volume, model)
 }
 
-fn step_of(call: Call) -> Step {
-  match call {
-    :make_folder(path) => :make_folder(path)
-    :write(path, size) => :write(path, size)
-    :link(path, new_path) => :link(path, new_path)
-    :move(path, new_path) => :move(path, new_path)
-    :remove(path) => :remove(path)
-    :remove_all(path) => :remove_all(path)
-  }
-}
-
 test "a small district's month ends with the same answers" {
   set_time_limit(120s)
   scale = Scale { homes: 9, busy_homes: 3, archived_daily: 1, removed_daily: 1 }
   var district = District.new(scale, 1), volume = Volume.new(), model = Plain {}
-  var calls: List<Call> = [:make_folder("/home"), :make_folder("/archive")]
-  for _ in 0..scale.homes { calls.append(district.fill_home()) }
+  var steps: List<Step> = [:make_folder("/home"), :make_folder("/archive")]
+  for _ in 0..scale.homes { steps.append(district.fill_home()) }
   for _ in 0..3 {
     district.start_day()
-    calls.append(district.changes(300))
-    calls.append(district.retire_homes())
+    steps.append(district.changes(300))
+    steps.append(district.retire_homes())
   }
 
-  for step in calls.map(step_of) {
+  for step in steps {
     expect run_real(edit volume, step) is none and run_plain(edit model, step) is none
   }
 
