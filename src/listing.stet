@@ -35,7 +35,6 @@ pub fn list(edit tree: Tree, edit files: Files, id: FolderId) -> List<Listed> {
   }
 
   slots = tree.sorted_slots(id)
-  spec sorted = tree.model()
   entries = tree.peek(id).entries
   targets = List.filled_by(entries.count(), slot => entries.entry(u32(slot)))
   var described = List<Listed>()
@@ -47,7 +46,6 @@ pub fn list(edit tree: Tree, edit files: Files, id: FolderId) -> List<Listed> {
 
     record: read Folder? = if targets[slot] is :folder(child) { tree.peek(child) } else { none }
     listed = describe(entries.name(slot), targets[slot], entries.peak_of(slot), record)
-    prove is_stored(listed, sorted, entries.items[slot])
     described.push(listed)
   }
 

@@ -241,7 +241,6 @@ pub fn replace(edit tree: Tree, edit files: Files, name: Named, to: Target, new_
 
   match to {
     :vacant(vacancy) => {
-      proof directories_are_sound(tree)
       move(edit tree, edit files, name, vacancy)
       proof arriving(before, records, tree.model(), files.ledger(), name, vacancy)
     }

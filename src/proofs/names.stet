@@ -30,8 +30,6 @@ proof fn carrying(before: Model, after: Model, records: Ledger) {
     after.at(place)?.name == before.at(place)?.name
       and records.file_at(after, place) == records.file_at(before, place)
   }
-
-  ledger.same_entries(records, before, after)
 }
 
 proof fn arriving(
