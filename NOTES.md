@@ -20,12 +20,10 @@
 - A replace onto another name has the effect of removing that name and then moving the first, and counts no more reads or writes than those two would, at any batch size. So if the paths are different names of one file, the second name goes, and the first takes its place.
 - A write is refused if it would take the volume past 2^63 - 1 bytes.
 - Records have 32-bit numbers, so more than 2^32 folders, files with links, links or names in one folder is a panic, as running out of memory is.
-- The volume is tables of records in memory, and nothing is saved.
 
 ### Searches and listings
 - Files of equal size come out of the search in no particular order, and any of them may take the last place.
 - If a caller puts a name twice in the earlier listing that it gives to `growth`, the later one counts.
-- To `growth`, a home that was renamed between two listings looks new.
 
 ### Marks
 - Any text can name a mark, even an empty one, and there may be any number of marks. Setting a name that's in use is refused, as is dropping or asking about one that isn't. The mark is checked before the path.
@@ -33,4 +31,3 @@
 - A report's rows that have the same gain go by name, and then a gone row is last.
 - A handover is a file that still exists, and whose charge has passed to another name since the mark, even if it was made after the mark. It has the path that was given to the latest removal that passed the charge, as that was spelled then. For a replace, that's its second path, even if the heir is the name that then moves there. A move is no handover.
 - Setting a mark carries what's pending, and opens nothing else. A report carries only what's pending under its folder, and then looks only at the folders directly in it that have come, gone or had a change under them. Handovers looks only at files whose charge has passed, and their paths.
-- Memory for marks follows what has changed since them, and dropping them releases it. Changes don't get slower with each mark kept.

@@ -1,5 +1,6 @@
 #!/bin/sh
-# Adds the package to a new program that makes every call, and proves that program.
+# Adds the package to a new program. It checks that the README's example prints what's shown there,
+# and then proves a program that makes every call.
 #
 # A user's `stet prove` goes through this package's proofs again, without the searches that are
 # saved in proofs/. So a proof can pass here and still stop them. It takes a minute or two.
@@ -13,6 +14,13 @@ stet new "$scratch/user" tool empty
 cd "$scratch/user"
 stet add "$package" school/foldersizes
 rm -f src/main.tests
+
+# Prints the README's block of code in one language.
+block() { sed -n "/^\`\`\`$1\$/,/^\`\`\`\$/p" "$package/README.md" | sed '1d;$d'; }
+block stet > src/main.stet
+stet run src/main.stet > "$scratch/printed"
+block text | diff - "$scratch/printed"
+
 cat > src/main.stet <<'END'
 import school/foldersizes { Volume }
 
