@@ -15,6 +15,7 @@ fn run(shape: Str, work: fn(edit Volume) fails Error) {
   Console.print("  leaving {bytes.with_commas()} bytes")
 }
 
+// The reads and writes that are printed for this are just the last volume's.
 fn tiny_volumes(edit volume: Volume) {
   for size in 0..200_000 {
     volume = Volume.new()

@@ -3,7 +3,7 @@
 
 part of tree
 
-// What the marks must be told, and when. Nothing else affects them.
+// What the marks must be told, and when. No other change to the volume concerns them.
 
 // Call this once a new folder has its number.
 inline fn Tree.note_folder_made(edit self, id: FolderId, parent: FolderId) {
